@@ -1,0 +1,133 @@
+// Builds a tree from the tags and text that are kept, and repairs how they nest. Text is never
+// dropped or put in another order.
+
+import ./nesting { Context }
+import ./report { Reason }
+import ./tree { Node }
+import ./vocabulary { Element, Role }
+
+// An element that's still open.
+type Open {
+  element: Element,
+  inside: Context,
+  children: List<Node> = [],
+  is_implied: Bool = false,  // It had no start tag, and a repair opened it.
+  is_ended: Bool = false,    // Its end tag came early, so it closes once its last child does.
+  shown_before: Int = 0,
+}
+
+// `stack` begins with the frame. `shown` counts the runs of words, images and rules so far.
+pub type Builder { stack: List<Open>, shown: Int = 0 } where stack.size >= 1
+
+pub fn Builder.new() -> Builder {
+  Builder { stack: [Open { element: :div, inside: Context {} }] }
+}
+
+pub fn Builder.add_text(edit self, take text: Text) {
+  if text.is_blank() {
+    if @context().is_between_cells() or text.is_empty() { return }
+  } else {
+    @make_room(:phrase)
+    @shown += 1
+  }
+
+  @append(:text(text))
+}
+
+pub fn Builder.start(edit self, element: Element) {
+  @make_room(element.role)
+  if element is :img | :hr { @shown += 1 }
+  if element.role.is_void() { @append(:element(element, [])) } else { @open(element) }
+}
+
+// Returns why the end tag was ignored, if it was.
+pub fn Builder.end(edit self, element: Element) -> Reason? {
+  position = @find_open(element) else return :malformed
+
+  // Closing <b> in `<b><p>one</b> two` would split the paragraph. A link can't wait like that, or
+  // it would take in words that aren't its own.
+  holds_block = @stack[position + 1..].any(open => not open.element.role.is_inline())
+  if holds_block and element.role is :phrase | :format {
+    @stack[position].is_ended = true
+  } else {
+    while @stack.size > position { @close() }
+  }
+
+  none
+}
+
+pub fn Builder.finish(take self) -> List<Node> {
+  while @stack.size > 1 { @close() }
+  replace(edit @stack[0].children, [])
+}
+
+fn Builder.context(self) -> Context { @stack[@stack.size - 1].inside }
+
+fn Builder.append(edit self, take node: Node) { @stack[@stack.size - 1].children.push(node) }
+
+fn Builder.open(edit self, element: Element, is_implied: Bool = false) {
+  inside = @context().inside(element.role)
+  @stack.push(Open { element, inside, is_implied, shown_before: @shown })
+}
+
+// Opens and closes elements until one with this role can go next.
+fn Builder.make_room(edit self, role: Role) {
+  claim @context().repair_for(role) is none
+
+  // A list that was opened for stray items ends with them.
+  is_in_implied_list = @stack[@stack.size - 1].is_implied and @context().parent is :list | :glossary
+  if is_in_implied_list and role is not :item | :entry { @close() }
+
+  while @context().repair_for(role) is some(repair) {
+    match repair {
+      :close_parent => @close()
+      :open(element) => @open(element, is_implied: true)
+    }
+  }
+}
+
+// Closes the innermost element, and any that were only waiting for it.
+fn Builder.close(edit self) {
+  loop {
+    if @stack.size == 1 { panic("the frame can't be closed") }
+    closed = @stack.pop() else panic("the frame is always open")
+
+    // A cell that was opened for a stray tag would push its row's real cells aside.
+    is_empty = if closed.element is :td {
+      closed.shown_before == @shown
+    } else {
+      closed.children.is_empty()
+    }
+
+    if not (closed.is_implied and is_empty) { @append(:element(closed.element, closed.children)) }
+    if not @stack[@stack.size - 1].is_ended { return }
+  }
+}
+
+// Returns the position in the stack of the element that this end tag closes.
+fn Builder.find_open(self, element: Element) -> Size? {
+  claim if result is some(position) { 1 <= position < @stack.size }
+
+  for position in reverse 1..@stack.size {
+    open = @stack[position]
+    if is_ended_by(open.element, element) and not open.is_ended { return position }
+    if shields(open.element.role, element.role) { return none }
+  }
+
+  none
+}
+
+// Senders often mix up the levels of a heading, and the two kinds of cell.
+fn is_ended_by(open: Element, end_tag: Element) -> Bool {
+  open == end_tag or (open.role == end_tag.role and open.role is :heading | :cell)
+}
+
+// Whether an open element keeps an end tag from reaching those around it.
+fn shields(open: Role, end_tag: Role) -> Bool {
+  match open {
+    :table => true
+    :list => end_tag is :item
+    :glossary => end_tag is :entry
+    else => false
+  }
+}

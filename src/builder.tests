@@ -1,0 +1,36 @@
+import ./trying { kept, removed }
+
+test "unclosed tags are closed where a browser closes them" {
+  expect kept("<p>one<p>two<div>three") == "<p>one</p><p>two</p><div>three</div>"
+  expect kept("<ul><li>a<ol><li>b</ol><li>c") == "<ul><li>a<ol><li>b</li></ol></li><li>c</li></ul>"
+  expect kept("<dl><dt>a<dd>b<dt>c") == "<dl><dt>a</dt><dd>b</dd><dt>c</dt></dl>"
+  expect kept("<h1>a<h2>b</h3>c") == "<h1>a</h1><h2>b</h2>c"
+  expect kept("<table><tr><td>a<th>b<tr><td>c</table>d")
+    == "<table><tbody><tr><td>a</td><th>b</th></tr><tr><td>c</td></tr></tbody></table>d"
+}
+
+test "a stray end tag can't close the frame, or anything outside its table" {
+  expect kept("a</div></td></table>b") == "ab"
+  expect removed("a</div></div>") == "2 element /div: malformed"
+  expect kept("<div><table><td>a</div>b")
+    == "<div><table><tbody><tr><td>ab</td></tr></tbody></table></div>"
+}
+
+test "a stray item or cell gets a list or a table" {
+  expect kept("<li>a<li>b</li>c") == "<ul><li>a</li><li>b</li></ul>c"
+  expect kept("<li><div><li>a</div>b") == "<ul><li><div></div></li><li>ab</li></ul>"
+  expect kept("<p>a<td>b") == "<p>a</p><table><tbody><tr><td>b</td></tr></tbody></table>"
+  expect kept("<table><col><col>") == "<table><colgroup><col/><col/></colgroup></table>"
+}
+
+test "words between cells get a cell, and a stray tag there doesn't" {
+  expect kept("<table><tr><td>a</td></tr> <p>b")
+    == "<table><tbody><tr><td>a</td></tr><tr><td><p>b</p></td></tr></tbody></table>"
+  expect kept("<table><font> <tr><center> <td></td></tr>")
+    == "<table><tbody><tr><td></td></tr></tbody></table>"
+}
+
+test "an early end tag doesn't split a paragraph" {
+  expect kept("<b><p>a</b></p>b") == "<b><p>a</p></b>b"
+  expect kept("<b><p>a</b><p>b") == "<b><p>a</p></b><p>b</p>"
+}

@@ -1,0 +1,54 @@
+// The tree of what's kept from a message, and how it's written. All output comes from here.
+
+import ./nesting { Context }
+import ./vocabulary { Element }
+
+pub type Node = text(Text) | element(Element, List<Node>)
+
+// A box that scrolls clips all that's inside it, however wide or tall, and holds its floats. Don't
+// add `position` or `contain`, which would lift the message over a toolbar that it scrolls under.
+pub const frame_start = `<div style="overflow:auto">`
+pub const frame_end = "</div>"
+
+// Returns the nodes, in their frame, as HTML that's also well-formed XML.
+pub fn write(nodes: [Node]) -> Text {
+  var out = ""
+  out.add(frame_start)
+  write_nodes(edit out, nodes, Context {})
+  out.add(frame_end)
+  out
+}
+
+fn write_nodes(edit out: Text, nodes: [Node], context: Context) {
+  for node in nodes {
+    match node {
+      :text(text) => {
+        if context.is_between_cells() { panic("text was left between a table's cells") }
+        write_escaped(edit out, text)
+      }
+      :element(element, children) => {
+        // Nothing is written that a browser would move, even if a repair has gone wrong.
+        if context.repair_for(element.role) is not none {
+          panic("an element was left out of place")
+        }
+
+        out.add("<{element.tag}")
+        if element.role.is_void() {
+          out.add("/>")
+        } else {
+          out.push('>')
+          write_nodes(edit out, children, context.inside(element.role))
+          out.add("</{element.tag}>")
+        }
+      }
+    }
+  }
+}
+
+fn write_escaped(edit out: Text, text: Str) {
+  // Text can't open a tag, or end the attribute that it's in.
+  claim out.starts_with(old out)
+  claim every at in (old out).size..out.size { out[at] is not '<' | '>' | '"' }
+
+  out.add_html_escaped(text)
+}

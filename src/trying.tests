@@ -1,0 +1,21 @@
+// Short ways for tests to clean a message.
+
+import ./cleaner { Cleaned }
+import ./policy { Allowlist, Policy }
+import ./tree { frame_end, frame_start }
+
+pub fn cleaned(message: Str, allowlist: Allowlist = Allowlist.everything()) -> Cleaned {
+  cleaner.clean(message, Policy(allowlist))
+}
+
+// Returns what's inside the frame.
+pub fn kept(message: Str, allowlist: Allowlist = Allowlist.everything()) -> Text {
+  html = cleaned(message, allowlist).html
+  html.strip_prefix(frame_start)?.strip_suffix(frame_end) else panic("there's no frame")
+}
+
+pub fn removed(message: Str, allowlist: Allowlist = Allowlist.everything()) -> Text {
+  cleaned(message, allowlist).removals
+    .map(each => "{each.count} {each.kind.name} {each.name}: {each.reason.name}")
+    .join(", ")
+}
