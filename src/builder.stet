@@ -16,11 +16,18 @@ type Open {
   shown_before: Int = 0,
 }
 
-// `stack` begins with the frame. `shown` counts the runs of words, images and rules so far.
-pub type Builder { stack: List<Open>, shown: Int = 0 } where stack.size >= 1
+// A line is `ended` after the edge of a block whose tags were removed.
+type Line = empty | begun | ended
 
-pub fn Builder.new() -> Builder {
-  Builder { stack: [Open { element: :div, inside: Context {} }] }
+pub type Builder {
+  stack: List<Open>,  // It begins with the frame.
+  may_use_br: Bool,
+  line: Line = :empty,
+  shown: Int = 0,  // This counts the runs of words, images and rules so far.
+} where stack.size >= 1
+
+pub fn Builder.new(may_use_br: Bool) -> Builder {
+  Builder { stack: [Open { element: :div, inside: Context {} }], may_use_br }
 }
 
 pub fn Builder.add_text(edit self, take text: Text) {
@@ -28,21 +35,32 @@ pub fn Builder.add_text(edit self, take text: Text) {
     if @context().is_between_cells() or text.is_empty() { return }
   } else {
     @make_room(:phrase)
+    @continue_line()
     @shown += 1
   }
 
   @append(:text(text))
 }
 
+// Keeps the next words apart from the last, in place of a tag that would have.
+pub fn Builder.end_line(edit self) {
+  if @line is :begun { @line = :ended }
+}
+
 pub fn Builder.start(edit self, element: Element) {
   @make_room(element.role)
+  if element is :img { @continue_line() }
+  if element is :br | :hr { @line = :empty }
   if element is :img | :hr { @shown += 1 }
   if element.role.is_void() { @append(:element(element, [])) } else { @open(element) }
 }
 
 // Returns why the end tag was ignored, if it was.
 pub fn Builder.end(edit self, element: Element) -> Reason? {
-  position = @find_open(element) else return :malformed
+  position = @find_open(element) else {
+    if not element.role.is_inline() { @end_line() }
+    return :malformed
+  }
 
   // Closing <b> in `<b><p>one</b> two` would split the paragraph. A link can't wait like that, or
   // it would take in words that aren't its own.
@@ -65,7 +83,16 @@ fn Builder.context(self) -> Context { @stack[@stack.size - 1].inside }
 
 fn Builder.append(edit self, take node: Node) { @stack[@stack.size - 1].children.push(node) }
 
+fn Builder.continue_line(edit self) {
+  if @line is :ended {
+    @append(if @may_use_br { :element(:br, []) } else { :text("\n") })
+  }
+
+  @line = :begun
+}
+
 fn Builder.open(edit self, element: Element, is_implied: Bool = false) {
+  if not element.role.is_inline() { @line = :empty }
   inside = @context().inside(element.role)
   @stack.push(Open { element, inside, is_implied, shown_before: @shown })
 }
@@ -91,6 +118,7 @@ fn Builder.close(edit self) {
   loop {
     if @stack.size == 1 { panic("the frame can't be closed") }
     closed = @stack.pop() else panic("the frame is always open")
+    if not closed.element.role.is_inline() { @line = :empty }
 
     // A cell that was opened for a stray tag would push its row's real cells aside.
     is_empty = if closed.element is :td {

@@ -10,15 +10,15 @@ test "unclosed tags are closed where a browser closes them" {
 }
 
 test "a stray end tag can't close the frame, or anything outside its table" {
-  expect kept("a</div></td></table>b") == "ab"
+  expect kept("a</div></td></table>b") == "a<br/>b"
   expect removed("a</div></div>") == "2 element /div: malformed"
   expect kept("<div><table><td>a</div>b")
-    == "<div><table><tbody><tr><td>ab</td></tr></tbody></table></div>"
+    == "<div><table><tbody><tr><td>a<br/>b</td></tr></tbody></table></div>"
 }
 
 test "a stray item or cell gets a list or a table" {
   expect kept("<li>a<li>b</li>c") == "<ul><li>a</li><li>b</li></ul>c"
-  expect kept("<li><div><li>a</div>b") == "<ul><li><div></div></li><li>ab</li></ul>"
+  expect kept("<li><div><li>a</div>b") == "<ul><li><div></div></li><li>a<br/>b</li></ul>"
   expect kept("<p>a<td>b") == "<p>a</p><table><tbody><tr><td>b</td></tr></tbody></table>"
   expect kept("<table><col><col>") == "<table><colgroup><col/><col/></colgroup></table>"
 }

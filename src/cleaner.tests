@@ -1,3 +1,4 @@
+import ./policy { Allowlist }
 import ./trying { kept, removed }
 
 test "code goes with its contents, and other elements leave their words" {
@@ -6,4 +7,20 @@ test "code goes with its contents, and other elements leave their words" {
   expect removed(message)
     == "1 element title: not_shown, 1 element script: could_run, "
       + "1 comment : not_shown, 1 element o:p: not_allowed, 1 element svg: could_run"
+}
+
+fn allowing(elements: List<Text>) -> Allowlist { Allowlist { ..Allowlist.everything(), elements } }
+
+test "words stay apart when the tags between them are removed" {
+  table = "<table><tr><td>a</td><td>b<b>c</b></table>d"
+  expect kept(table, allowing(["br"])) == "a<br/>bc<br/>d"
+  expect kept(table, allowing([])) == "a\nbc\nd"
+  expect kept("a<br>b<hr>c<p>d", allowing([])) == "a\nb\nc\nd"
+  expect kept("<form><p>a</p></form>b</p>c") == "<p>a</p>b<br/>c"
+  expect kept("<select><option>a<option>b</select>") == "a<br/>b"
+}
+
+test "control characters are removed" {
+  expect kept("a\u{0}b&#1;c&#xffff;\u{c}é\n") == "abc é\n"
+  expect removed("a\u{0}b") == "1 characters control characters: malformed"
 }
