@@ -1,1 +1,24 @@
 // Rebuilds untrusted HTML email as safe, well-formed markup, and reports what it removed and why.
+// Go calls these functions through the package in go/.
+
+import ./src/browser
+import ./src/cleaner { Cleaned, Limits, TooLarge }
+import ./src/policy { Allowlist, BadAllowlist, Policy }
+import ./src/report { Kind, Reason }
+
+// Returns the widest allowlist. A caller may leave names out, but can't add any.
+export fn default_allowlist() -> Allowlist { Allowlist.everything() }
+
+export fn default_limits() -> Limits { Limits {} }
+
+pub type Refusal = bad_allowlist(Text) | too_large(Text)
+
+// Cleans a message's body, which is in UTF-8.
+export fn clean(body: [u8], allowlist: Allowlist, limits: Limits) -> Cleaned fails Refusal {
+  policy = Policy(allowlist) catch e { fail :bad_allowlist("{e}") }
+  cleaner.clean(body, policy, limits) catch e { fail :too_large("{e}") }
+}
+
+export fn kind_name(kind: Kind) -> Text { kind.name }
+export fn reason_name(reason: Reason) -> Text { reason.name }
+export fn reason_explanation(reason: Reason) -> Text { reason.explanation }

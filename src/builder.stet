@@ -16,12 +16,20 @@ type Open {
   shown_before: Int = 0,
 }
 
+// How deep each kind of element may be. Those that matter least give way first, so that a thousand
+// unclosed <font> tags don't cost a message its paragraphs, or as many <div> tags its tables. The
+// deepest leaves room for the mail page, since browsers flatten whatever is over 512 deep.
+const max_phrase_depth = 160
+const max_block_depth = 256
+const max_table_depth = 384
+
 // A line is `ended` after the edge of a block whose tags were removed.
 type Line = empty | begun | ended
 
 pub type Builder {
   stack: List<Open>,  // It begins with the frame.
   may_use_br: Bool,
+  skipped: Map<Element, Int> = Map(),  // The end tags to come of elements that were too deep.
   line: Line = :empty,
   shown: Int = 0,  // This counts the runs of words, images and rules so far.
 } where stack.size >= 1
@@ -47,7 +55,28 @@ pub fn Builder.end_line(edit self) {
   if @line is :begun { @line = :ended }
 }
 
+// Returns true if the element would be too deep. Then it mustn't be started, and its contents go in
+// its place. A link or a table is never too deep.
+pub fn Builder.skips(edit self, element: Element) -> Bool {
+  claim if element.role is :link | :table or element.role.is_table_part() { not result }
+
+  role = element.role
+  if role is :link | :table or role.is_table_part() or role.is_void() { return false }
+  if @stack.size < (if role.is_inline() { max_phrase_depth } else { max_block_depth }) {
+    return false
+  }
+
+  @skipped.increment(element)
+  if not role.is_inline() { @end_line() }
+  true
+}
+
 pub fn Builder.start(edit self, element: Element) {
+  // A table that's too deep to go inside another goes after it.
+  if element is :table and @stack.size >= max_table_depth and @find_open(:table) is some(position) {
+    while @stack.size > position { @close() }
+  }
+
   @make_room(element.role)
   if element is :img { @continue_line() }
   if element is :br | :hr { @line = :empty }
@@ -57,6 +86,12 @@ pub fn Builder.start(edit self, element: Element) {
 
 // Returns why the end tag was ignored, if it was.
 pub fn Builder.end(edit self, element: Element) -> Reason? {
+  if edit @skipped.get(element) is some(count) and count > 0 {
+    count -= 1
+    if not element.role.is_inline() { @end_line() }
+    return none
+  }
+
   position = @find_open(element) else {
     if not element.role.is_inline() { @end_line() }
     return :malformed
@@ -119,6 +154,7 @@ fn Builder.close(edit self) {
     if @stack.size == 1 { panic("the frame can't be closed") }
     closed = @stack.pop() else panic("the frame is always open")
     if not closed.element.role.is_inline() { @line = :empty }
+    if @stack.size < max_phrase_depth and not @skipped.is_empty() { @skipped.clear() }
 
     // A cell that was opened for a stray tag would push its row's real cells aside.
     is_empty = if closed.element is :td {

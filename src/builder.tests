@@ -34,3 +34,26 @@ test "an early end tag doesn't split a paragraph" {
   expect kept("<b><p>a</b></p>b") == "<b><p>a</p></b>b"
   expect kept("<b><p>a</b><p>b") == "<b><p>a</p></b><p>b</p>"
 }
+
+test "words, links and tables outlast any depth of other tags" {
+  html =
+    kept(each("<font>", "<div>", "<blockquote><b>", "<ul><li>").repeat(2000) + "a<table><td><a>b")
+  expect html.contains("a<table><tbody><tr><td><a>b</a></td></tr></tbody></table>")
+  expect html.count("</") < 270
+}
+
+test "paragraphs outlast any depth of phrases" {
+  expect kept("<font>".repeat(2000) + "<p>a<p>b").contains("<p>a</p><p>b</p>")
+}
+
+test "blocks that are too deep become lines, and their end tags close nothing else" {
+  message = "<div>".repeat(255) + "a" + "<div>b".repeat(3) + "</div>".repeat(3) + "c"
+  expect kept(message) == "<div>".repeat(255) + "a<br/>b<br/>b<br/>b<br/>c" + "</div>".repeat(255)
+  expect removed(message) == "3 element div: over_limit"
+}
+
+test "tables that are too deep go side by side" {
+  html = kept("<table><tr><td>a".repeat(1000))
+  expect html.count("<table><tbody><tr><td>a") == 1000
+  expect html.ends_with("<td>a" + "</td></tr></tbody></table>".repeat(96))
+}

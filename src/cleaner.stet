@@ -9,29 +9,59 @@ import ./tree
 
 pub data Cleaned { html: Text, removals: List<Removal> }
 
-type Cleaner { policy: read Policy, builder: Builder, report: Report }
+// A message is refused if it has more bytes than this, or more start and end tags.
+pub data Limits { max_bytes: Size = 25 << 20, max_tags: Size = 1_000_000 }
 
-pub fn clean(message: Str, policy: Policy) -> Cleaned {
+pub type TooLarge = bytes(Int) | tags(Int)
+
+TooLarge is Shown {
+  fn text(self) -> Text {
+    match self {
+      :bytes(limit) => "it has more than {limit} bytes"
+      :tags(limit) => "it has more than {limit} tags"
+    }
+  }
+}
+
+type Cleaner { policy: read Policy, limits: Limits, builder: Builder, report: Report }
+
+pub fn clean(body: [u8], policy: Policy, limits: Limits) -> Cleaned fails TooLarge {
+  claim if body.size > limits.max_bytes { fails }
+
+  if body.size > limits.max_bytes { fail :bytes(limits.max_bytes) }
   var cleaner = Cleaner {
     policy,
+    limits,
     builder: Builder(may_use_br: policy.elements.has("br")),
     report: Report(),
   }
 
-  var reader = Reader(message)
-  while reader.next() is some(token) {
-    match take token {
-      :start(tag) => cleaner.start(tag)
-      :end(name) => cleaner.end(name)
-      :text(text) => cleaner.builder.add_text(cleaner.printable(text))
-      :comment => cleaner.report.add(:comment, "", :not_shown)
-      :code(name) => cleaner.report.add(:element, name, reason_against_element(name))
-      :broken_tag => cleaner.report.add(:element, "", :malformed)
-    }
+  if body.utf8() is some(message) {
+    cleaner.read(message)
+  } else {
+    cleaner.report.add(:characters, "invalid UTF-8", :malformed)
+    cleaner.read(body.utf8_lossy())
   }
 
   Cleaner { builder, report, .. } = take cleaner
   Cleaned { html: tree.write(builder.finish()), removals: report.removals() }
+}
+
+fn Cleaner.read(edit self, message: Str) {
+  var reader = Reader(message.trim_prefix("\u{feff}")), tags = 0
+  while reader.next() is some(token) {
+    if token is not :text(_) { tags += 1 }
+    if tags > @limits.max_tags { fail TooLarge.tags(@limits.max_tags) }
+
+    match take token {
+      :start(tag) => @start(tag)
+      :end(name) => @end(name)
+      :text(text) => @builder.add_text(@printable(text))
+      :comment => @report.add(:comment, "", :not_shown)
+      :code(name) => @report.add(:element, name, reason_against_element(name))
+      :broken_tag => @report.add(:element, "", :malformed)
+    }
+  }
 }
 
 fn Cleaner.start(edit self, tag: Tag) {
@@ -39,6 +69,8 @@ fn Cleaner.start(edit self, tag: Tag) {
     @report.add(:element, tag.name, reason_against_element(tag.name))
     return @skip_tag(tag.name)
   }
+
+  if @builder.skips(element) { return @report.add(:element, tag.name, :over_limit) }
 
   for (name, _) in tag.attributes { @report.add(:attribute, name, :not_allowed) }
   @builder.start(element)

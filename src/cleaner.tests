@@ -24,3 +24,16 @@ test "control characters are removed" {
   expect kept("a\u{0}b&#1;c&#xffff;\u{c}é\n") == "abc é\n"
   expect removed("a\u{0}b") == "1 characters control characters: malformed"
 }
+
+test "a message may reach its limits, but not pass them" {
+  policy = Policy(Allowlist.everything())
+  expect clean("<b>a</b>", policy, Limits { max_bytes: 8, max_tags: 2 }) succeeds
+  expect clean("<b>a</b>", policy, Limits { max_bytes: 7 }) fails :bytes(7)
+  expect clean("<b>a</b>", policy, Limits { max_tags: 1 }) fails :tags(1)
+}
+
+test "bytes that aren't UTF-8 are replaced" {
+  cleaned = clean(['a', 0xc0, '<', 'b', '>'], Policy(Allowlist.everything()), Limits {})
+  expect cleaned.html.contains("a\u{fffd}<b></b>")
+  expect cleaned.removals.map(removal => removal.name) == ["invalid UTF-8"]
+}

@@ -1,11 +1,11 @@
 // Short ways for tests to clean a message.
 
-import ./cleaner { Cleaned }
+import ./cleaner { Cleaned, Limits }
 import ./policy { Allowlist, Policy }
 import ./tree { frame_end, frame_start }
 
 pub fn cleaned(message: Str, allowlist: Allowlist = Allowlist.everything()) -> Cleaned {
-  cleaner.clean(message, Policy(allowlist))
+  cleaner.clean(message, Policy(allowlist), Limits {})
 }
 
 // Returns what's inside the frame.
