@@ -1,0 +1,3 @@
+module mailclean
+
+go 1.22

@@ -1,0 +1,92 @@
+// Package mailclean rebuilds untrusted HTML email as safe, well-formed markup, and reports what it
+// removed and why. Every decision is made by the Stet library in lib/, which has to be built first.
+package mailclean
+
+import (
+	"errors"
+	"fmt"
+	"slices"
+	"unicode/utf8"
+)
+
+// An Allowlist names what may be kept, in lower case. It can hold only names that are in
+// DefaultAllowlist, so no Allowlist makes the output unsafe.
+type Allowlist struct {
+	Elements   []string // such as "td"
+	Attributes []string // such as "colspan"
+	Properties []string // of inline styles, such as "font-size"
+	Schemes    []string // of links, such as "https"
+}
+
+// Limits bound the work that one message can cause. Zero means none allowed, not no limit.
+type Limits struct {
+	MaxBytes int // A longer body is refused with ErrTooLarge.
+	MaxTags  int // So is one with more start tags, end tags and comments.
+}
+
+// Options say how to clean a message. Start from DefaultOptions.
+type Options struct {
+	Allowlist Allowlist
+	Limits    Limits
+}
+
+// A Result is a cleaned message.
+type Result struct {
+	// HTML is a single div. Put it, unchanged, wherever a div may go in a UTF-8 page.
+	HTML string `json:"html"`
+	// Removals are in the order that each first happened.
+	Removals []Removal `json:"removals"`
+}
+
+// A Removal counts the times that one thing was removed for one reason.
+type Removal struct {
+	// Kind is "element", "attribute", "style", "link", "image", "comment" or "characters".
+	Kind string `json:"kind"`
+	// Name is up to 100 bytes of the sender's own text. Escape it before showing it.
+	Name string `json:"name"`
+	// Reason is a code, such as "could_run", and Why is the same in English.
+	Reason string `json:"reason"`
+	Why    string `json:"why"`
+	Count  int    `json:"count"`
+}
+
+// Each error from Clean wraps one of these.
+var (
+	ErrTooLarge   = errors.New("mailclean: the message is too large")
+	ErrBadOptions = errors.New("mailclean: bad options")
+	// ErrStopped means that the library ran out of memory or has a bug. Other calls are unharmed.
+	ErrStopped = errors.New("mailclean: the cleaner stopped")
+)
+
+// DefaultAllowlist returns a new copy of the widest allowlist.
+func DefaultAllowlist() Allowlist { return defaultAllowlist() }
+
+// DefaultOptions returns the default allowlist and limits.
+func DefaultOptions() Options {
+	return Options{Allowlist: DefaultAllowlist(), Limits: defaultLimits()}
+}
+
+// Clean rebuilds body, which is HTML in UTF-8. Any number of goroutines may call it at once.
+// If it returns an error, there's no HTML to show.
+func Clean(body string, options Options) (Result, error) {
+	if err := options.check(); err != nil {
+		return Result{}, fmt.Errorf("%w: %v", ErrBadOptions, err)
+	}
+	return clean(body, options)
+}
+
+// check finds the values that the library's types can't hold.
+func (options Options) check() error {
+	for _, limit := range []int{options.Limits.MaxBytes, options.Limits.MaxTags} {
+		if limit < 0 || int64(limit) > 1<<56 {
+			return fmt.Errorf("a limit has to be from 0 to 2^56, not %d", limit)
+		}
+	}
+	list := options.Allowlist
+	for _, name := range slices.Concat(list.Elements, list.Attributes, list.Properties, list.Schemes) {
+		if !utf8.ValidString(name) {
+			return fmt.Errorf("%q isn't UTF-8", name)
+		}
+	}
+	return nil
+}
