@@ -1,6 +1,7 @@
 // Builds a tree from the tags and text that are kept, and repairs how they nest. Text is never
 // dropped or put in another order.
 
+import ./attributes { Kept }
 import ./nesting { Context }
 import ./report { Reason }
 import ./tree { Node }
@@ -9,6 +10,7 @@ import ./vocabulary { Element, Role }
 // An element that's still open.
 type Open {
   element: Element,
+  attributes: List<Kept> = [],
   inside: Context,
   children: List<Node> = [],
   is_implied: Bool = false,  // It had no start tag, and a repair opened it.
@@ -71,7 +73,7 @@ pub fn Builder.skips(edit self, element: Element) -> Bool {
   true
 }
 
-pub fn Builder.start(edit self, element: Element) {
+pub fn Builder.start(edit self, element: Element, take attributes: List<Kept>) {
   // A table that's too deep to go inside another goes after it.
   if element is :table and @stack.size >= max_table_depth and @find_open(:table) is some(position) {
     while @stack.size > position { @close() }
@@ -81,7 +83,11 @@ pub fn Builder.start(edit self, element: Element) {
   if element is :img { @continue_line() }
   if element is :br | :hr { @line = :empty }
   if element is :img | :hr { @shown += 1 }
-  if element.role.is_void() { @append(:element(element, [])) } else { @open(element) }
+  if element.role.is_void() {
+    @append(:element(element, attributes, []))
+  } else {
+    @open(element, attributes)
+  }
 }
 
 // Returns why the end tag was ignored, if it was.
@@ -120,16 +126,21 @@ fn Builder.append(edit self, take node: Node) { @stack[@stack.size - 1].children
 
 fn Builder.continue_line(edit self) {
   if @line is :ended {
-    @append(if @may_use_br { :element(:br, []) } else { :text("\n") })
+    @append(if @may_use_br { :element(:br, [], []) } else { :text("\n") })
   }
 
   @line = :begun
 }
 
-fn Builder.open(edit self, element: Element, is_implied: Bool = false) {
+fn Builder.open(
+  edit self,
+  element: Element,
+  take attributes: List<Kept>,
+  is_implied: Bool = false,
+) {
   if not element.role.is_inline() { @line = :empty }
   inside = @context().inside(element.role)
-  @stack.push(Open { element, inside, is_implied, shown_before: @shown })
+  @stack.push(Open { element, attributes, inside, is_implied, shown_before: @shown })
 }
 
 // Opens and closes elements until one with this role can go next.
@@ -143,7 +154,7 @@ fn Builder.make_room(edit self, role: Role) {
   while @context().repair_for(role) is some(repair) {
     match repair {
       :close_parent => @close()
-      :open(element) => @open(element, is_implied: true)
+      :open(element) => @open(element, [], is_implied: true)
     }
   }
 }
@@ -163,7 +174,10 @@ fn Builder.close(edit self) {
       closed.children.is_empty()
     }
 
-    if not (closed.is_implied and is_empty) { @append(:element(closed.element, closed.children)) }
+    if not (closed.is_implied and is_empty) {
+      @append(:element(closed.element, closed.attributes, closed.children))
+    }
+
     if not @stack[@stack.size - 1].is_ended { return }
   }
 }

@@ -1,11 +1,14 @@
 // Goes through a message's tokens, and passes each to the builder or to the report.
 
 import html/appearance
+import ./attributes { Kept }
 import ./builder { Builder }
+import ./links
 import ./policy { Policy }
 import ./report { Reason, Removal, Report }
 import ./tokens { Reader, Tag }
 import ./tree
+import ./vocabulary { Element }
 
 pub data Cleaned { html: Text, removals: List<Removal> }
 
@@ -72,8 +75,37 @@ fn Cleaner.start(edit self, tag: Tag) {
 
   if @builder.skips(element) { return @report.add(:element, tag.name, :over_limit) }
 
-  for (name, _) in tag.attributes { @report.add(:attribute, name, :not_allowed) }
-  @builder.start(element)
+  @builder.start(element, @keep_attributes(element, tag))
+}
+
+fn Cleaner.keep_attributes(edit self, element: Element, tag: Tag) -> List<Kept> {
+  var all_kept = List<Kept>()
+  for (name, value) in tag.attributes {
+    if @keep_attribute(element, name, value) is some(kept) { all_kept.push(kept) }
+  }
+
+  all_kept
+}
+
+fn Cleaner.keep_attribute(edit self, element: Element, name: Str, written: Str) -> Kept? {
+  value = @printable(written)
+  match @policy.attributes.get(name) {
+    some(:href) if element is :a => {
+      if links.check(value, @policy.schemes) is some(link) { return :href(link) }
+      @report.add(:link, value, links.reason_against(value))
+    }
+    none | some(:href | :src | :style) =>
+      @report.add(:attribute, name, attributes.reason_against(name))
+    some(attribute) => {
+      if attributes.check_harmless(attribute, value) is some(harmless) {
+        return :harmless(harmless)
+      }
+
+      @report.add(:attribute, name, :bad_value)
+    }
+  }
+
+  none
 }
 
 fn Cleaner.end(edit self, name: Str) {

@@ -1,9 +1,10 @@
 // The tree of what's kept from a message, and how it's written. All output comes from here.
 
+import ./attributes { Kept }
 import ./nesting { Context }
-import ./vocabulary { Element }
+import ./vocabulary { Attribute, Element }
 
-pub type Node = text(Text) | element(Element, List<Node>)
+pub type Node = text(Text) | element(Element, List<Kept>, List<Node>)
 
 // A box that scrolls clips all that's inside it, however wide or tall, and holds its floats. Don't
 // add `position` or `contain`, which would lift the message over a toolbar that it scrolls under.
@@ -26,13 +27,14 @@ fn write_nodes(edit out: Text, nodes: [Node], context: Context) {
         if context.is_between_cells() { panic("text was left between a table's cells") }
         write_escaped(edit out, text)
       }
-      :element(element, children) => {
+      :element(element, attributes, children) => {
         // Nothing is written that a browser would move, even if a repair has gone wrong.
         if context.repair_for(element.role) is not none {
           panic("an element was left out of place")
         }
 
         out.add("<{element.tag}")
+        for attribute in attributes { write_kept(edit out, attribute) }
         if element.role.is_void() {
           out.add("/>")
         } else {
@@ -43,6 +45,24 @@ fn write_nodes(edit out: Text, nodes: [Node], context: Context) {
       }
     }
   }
+}
+
+fn write_kept(edit out: Text, kept: Kept) {
+  match kept {
+    :harmless(harmless) => write_attribute(edit out, harmless.attribute, harmless.value)
+    :href(link) => {
+      write_attribute(edit out, :href, link.address)
+
+      // The page that's opened can't replace the mail page, reach into it or learn its address.
+      out.add(` target="_blank" rel="noopener noreferrer"`)
+    }
+  }
+}
+
+fn write_attribute(edit out: Text, attribute: Attribute, value: Str) {
+  out.add(" {attribute.written}=\"")
+  write_escaped(edit out, value)
+  out.push('"')
 }
 
 fn write_escaped(edit out: Text, text: Str) {

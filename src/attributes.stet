@@ -1,0 +1,35 @@
+// The attributes that an element keeps.
+
+import ./links { Link }
+import ./report { Reason }
+import ./vocabulary { Attribute }
+
+// Each attribute that can do harm has a type that only its own check makes.
+pub type Kept = harmless(Harmless) | href(Link)
+
+// An attribute that can't load or run anything, whatever its value.
+pub type Harmless { pub readonly attribute: Attribute, pub readonly value: Text }
+  claim @attribute is not :href | :src | :style
+
+const in_keywords = ascii_set_where(c => c.is_letter() or c.is_digit() or "#%.+-*_ ".has(c))
+
+// Only a description or a font's name is free text. The rest are numbers, colors and keywords.
+pub fn check_harmless(attribute: Attribute, value: Str) -> Harmless? {
+  if attribute is :href | :src | :style { return none }
+  if attribute is not :alt | :title | :face and value.skip(0, in_keywords) < value.size {
+    return none
+  }
+
+  Harmless { attribute, value }
+}
+
+// Explains why an attribute isn't kept.
+pub fn reason_against(name: Str) -> Reason {
+  if name.starts_with("on") or name is "srcdoc" | "formaction" { return :could_run }
+
+  match name {
+    "background" | "src" | "srcset" | "lowsrc" | "dynsrc" | "poster" | "ping" => :could_load
+    "id" | "name" | "class" | "popover" => :could_cover
+    else => :not_allowed
+  }
+}
