@@ -6,6 +6,7 @@ import ./builder { Builder }
 import ./links
 import ./policy { Policy }
 import ./report { Reason, Removal, Report }
+import ./styles
 import ./tokens { Reader, Tag }
 import ./tree
 import ./vocabulary { Element }
@@ -67,7 +68,7 @@ fn Cleaner.read(edit self, message: Str) {
   }
 }
 
-fn Cleaner.start(edit self, tag: Tag) {
+fn Cleaner.start(edit self, take tag: Tag) {
   element = @policy.elements.get(tag.name) else {
     @report.add(:element, tag.name, reason_against_element(tag.name))
     return @skip_tag(tag.name)
@@ -75,7 +76,20 @@ fn Cleaner.start(edit self, tag: Tag) {
 
   if @builder.skips(element) { return @report.add(:element, tag.name, :over_limit) }
 
+  if element is :body { move_colors_to_style(edit tag) }
   @builder.start(element, @keep_attributes(element, tag))
+}
+
+// A body is written as a div, on which a browser ignores `bgcolor` and `text`.
+fn move_colors_to_style(edit body: Tag) {
+  var style = ""
+  if body.get("bgcolor") is some(color) { style.add("background-color:{color};") }
+  if body.get("text") is some(color) { style.add("color:{color};") }
+  if style.is_empty() { return }
+
+  style.add(body.get("style") else "")
+  body.attributes.retain(((name, _)) => name is not "bgcolor" | "text" | "style")
+  body.attributes.push(("style", style))
 }
 
 fn Cleaner.keep_attributes(edit self, element: Element, tag: Tag) -> List<Kept> {
@@ -94,8 +108,11 @@ fn Cleaner.keep_attribute(edit self, element: Element, name: Str, written: Str) 
       if links.check(value, @policy.schemes) is some(link) { return :href(link) }
       @report.add(:link, value, links.reason_against(value))
     }
-    none | some(:href | :src | :style) =>
-      @report.add(:attribute, name, attributes.reason_against(name))
+    some(:style) => {
+      declarations = styles.parse(value, @policy.properties, edit @report)
+      if not declarations.is_empty() { return :style(declarations) }
+    }
+    none | some(:href | :src) => @report.add(:attribute, name, attributes.reason_against(name))
     some(attribute) => {
       if attributes.check_harmless(attribute, value) is some(harmless) {
         return :harmless(harmless)

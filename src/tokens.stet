@@ -10,6 +10,11 @@ import html/scan
 
 pub data Tag { name: Text, attributes: List<(Text, Text)> = [] }
 
+pub fn Tag.get(self, name: Str) -> Str? {
+  position = try @attributes.find_where(attribute => attribute.0 == name)
+  @attributes[position].1
+}
+
 pub type Token =
   | start(Tag)
   | end(Text)

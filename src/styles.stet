@@ -1,0 +1,179 @@
+// Parses an inline style, and keeps the declarations that are known to be safe.
+//
+// Nothing here looks for known attacks. A value may only be made of words, numbers that aren't
+// negative, colors and quoted names, so whatever needs an escape or another function is left out.
+
+import html/css_syntax
+import ./report { Reason, Report }
+import ./vocabulary { Property }
+
+pub type Declaration { pub readonly property: Property, pub readonly value: Text }
+  claim every at in 0..@value.size { is_safe_at(@value, at) }
+
+// What a browser would need in order to do harm with a value.
+pub proof fn no_value_does_harm(declaration: Declaration, at: Size) {
+  require at < declaration.value.size
+
+  spec value = declaration.value.bytes
+
+  // It can't start another declaration, a rule, an escape or a comment, or override the page.
+  claim value[at] is not ';' | ':' | '{' | '}' | '@' | '\\' | '*' | '!' | '<'
+
+  // It calls no function but a color's, so not url(), image-set(), expression(), var() or calc().
+  claim if value[at] == '(' {
+    ["rgb", "rgba", "hsl", "hsla"].any(name => {
+      at >= name.size and value[at - name.size..at].equals_no_case_ascii(name)
+    })
+  }
+
+  // It has no negative number, which could pull a box over what's around it.
+  claim if value[at] == '-' {
+    at + 1 < value.size and not value[at + 1].is_digit() and value[at + 1] != '.'
+  }
+}
+
+// Returns the declarations of `style` that are allowed and safe, and reports the others.
+pub fn parse(style: Str, allowed: Map<Text, Property>, edit report: Report) -> List<Declaration> {
+  plain = css_syntax.strip_comments(style).replace("\t", " ").replace("\n", " ").replace("\r", " ")
+  var declarations = List<Declaration>(), rest: Str? = plain[..]
+  while rest is some(text) {
+    (source, after) = css_syntax.cut_outside(text, ";")
+    if not source.is_blank() and parse_declaration(source, allowed, edit report) is some(kept) {
+      declarations.push(kept)
+    }
+
+    rest = after
+  }
+
+  declarations
+}
+
+fn parse_declaration(
+  source: Str,
+  allowed: Map<Text, Property>,
+  edit report: Report,
+) -> Declaration? {
+  claim if result is some(kept) {
+    any _, property in allowed { property == kept.property }
+  }
+
+  (before, after) = source.cut(':')
+  name = before.trim().lower_ascii()
+  value = without_priority(after else "")
+  property = allowed.get(name) else {
+    report.add(:style, name, reason_against_property(name, value))
+    return none
+  }
+
+  if check(property, value) is some(kept) { return kept }
+
+  report.add(:style, name, reason_against_value(value) else :bad_value)
+
+  // Light text needs the color that's behind a background's image.
+  if property is :background { check(property, safe_words(value)) } else { none }
+}
+
+fn without_priority(value: Str) -> Str {
+  (before, after) = value.cut_last('!')
+  if (after else "").trim().equals_no_case_ascii("important") {
+    before.trim()
+  } else {
+    value.trim()
+  }
+}
+
+pub fn check(property: Property, value: Str) -> Declaration? {
+  claim if result is some(kept) { kept.property == property and kept.value == value }
+
+  if not is_safe(value) { return none }
+  if not value.is_ascii() and property is not :font | :font_family { return none }
+  Declaration { property, value }
+}
+
+fn is_safe(value: [u8]) -> Bool {
+  claim if result {
+    every at in 0..value.size { is_safe_at(value, at) }
+  }
+
+  for at in 0..value.size {
+    if not is_safe_at(value, at) { return false }
+  }
+
+  not value.is_empty() and is_balanced(value)
+}
+
+const ordinary = ascii_set_where(c => c.is_letter() or c.is_digit() or " #%.,/+_)'\"".has(c))
+
+fn is_safe_at(value: [u8], at: Size) -> Bool {
+  if at >= value.size { return false }
+
+  match value[at] {
+    '(' => ends_with_color_function(value[..at])
+    '-' => at + 1 < value.size and value[at + 1].is_letter()
+    else => value[at] >= 128 or ordinary.has(value[at])
+  }
+}
+
+fn ends_with_color_function(before: [u8]) -> Bool {
+  ends_with_word(before, "rgb")
+    or ends_with_word(before, "rgba")
+    or ends_with_word(before, "hsl")
+    or ends_with_word(before, "hsla")
+}
+
+fn ends_with_word(text: [u8], word: Str) -> Bool {
+  text.size >= word.size and text[text.size - word.size..].equals_no_case_ascii(word)
+}
+
+// An open quote or bracket would swallow the declarations after it. Neither nests in a safe value.
+fn is_balanced(value: [u8]) -> Bool {
+  var awaited: u8? = none
+  for c in value {
+    if awaited == c {
+      awaited = none
+    } else if c is '(' | ')' | '"' | '\'' {
+      if awaited is not none or c == ')' { return false }
+      awaited = if c == '(' { ')' } else { c }
+    }
+  }
+
+  awaited is none
+}
+
+fn safe_words(value: Str) -> Text {
+  var words = "", rest: Str? = value
+  while rest is some(text) {
+    (word, after) = css_syntax.cut_outside(text, " ")
+    if is_safe(word) {
+      words.add(if words.is_empty() { word } else { " {word}" })
+    }
+
+    rest = after
+  }
+
+  words
+}
+
+// These two only explain a removal, so a disguise can at worst get a vaguer reason.
+fn reason_against_property(name: Str, value: Str) -> Reason {
+  match name {
+    "behavior" | "-moz-binding" => :could_run
+    "position" | "z-index" | "top" | "right" | "bottom" | "left" | "inset" | "transform" =>
+      :could_cover
+    else => if reason_against_value(value) is some(:could_load) {
+      :could_load
+    } else {
+      :not_allowed
+    }
+  }
+}
+
+fn reason_against_value(value: Str) -> Reason? {
+  lower = value.lower_ascii()
+  if lower.contains("expression(") or lower.contains("javascript:") { return :could_run }
+  if lower.contains("url(") or lower.contains("image-set(") { return :could_load }
+
+  is_negative =
+    lower.words().any(word => word.size > 1 and word[0] == '-' and word[1] is '0'..='9' | '.')
+  if is_negative { :could_cover } else { none }
+}

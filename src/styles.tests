@@ -1,0 +1,45 @@
+import ./policy { Allowlist, Policy }
+import ./trying { kept }
+
+// Shows the declarations that are kept, and then the reasons for the others.
+fn parsed(style: Str) -> Text {
+  var report = Report()
+  declarations = parse(style, Policy(Allowlist.everything()).properties, edit report)
+  shown = declarations.map(each => "{each.property.written}={each.value}")
+  (shown + report.removals().map(each => copy each.reason.name)).join("; ")
+}
+
+test parsed {
+  " COLOR : Red ;; margin:0\nauto ! Important" => "color=Red; margin=0 auto"
+  "color:/* ; */RGBA(0, 0, 0, .5)"             => "color=RGBA(0, 0, 0, .5)"
+  "font:12px/1.5 '맑은 고딕',-apple-system"    => "font=12px/1.5 '맑은 고딕',-apple-system"
+  "background:#123 url(a;b c.png) top"         => "background=#123 top; could_load"
+  "background:url(a)"                          => "could_load"
+  "background-image:url(a);mso-hide:all"       => "could_load; not_allowed"
+  "position:fixed;margin:0 -.5em;color:red"    => "color=red; could_cover; could_cover"
+  "width:expr/**/ession(a())"                  => "could_run"
+  `background:u\72l(a)`                        => "bad_value"
+  `posi\74ion:fixed`                           => "not_allowed"
+  "margin-top:calc(0px - 9em)"                 => "bad_value"
+  "color:var(--page)"                          => "bad_value"
+  "width:ｅxpression（a）"                     => "bad_value"
+  "font-family:'a;color:red"                   => "bad_value"
+  "font-family:'a;b';color:red"                => "color=red; bad_value"
+  "color:rgb(0,0,0"                            => "bad_value"
+  "color"                                      => "bad_value"
+}
+
+test "a style is written anew" {
+  expect kept(`<p style='font-family: "A B"; top: 0'><p style="top:0">`)
+    == `<p style="font-family:&quot;A B&quot;;"></p><p></p>`
+}
+
+test "a property can be left off the allowlist" {
+  allowlist = Allowlist { ..Allowlist.everything(), properties: ["color"] }
+  expect kept("<p style='margin:0;color:red'>", allowlist) == `<p style="color:red;"></p>`
+}
+
+test "a body keeps its colors" {
+  expect kept("<body style=margin:0 bgcolor=#000 text='white;position:fixed'>a")
+    == `<div style="background-color:#000;color:white;margin:0;">a</div>`
+}
