@@ -3,6 +3,7 @@
 
 import ./src/browser
 import ./src/cleaner { Cleaned, Limits, TooLarge }
+import ./src/images { Answer, Image }
 import ./src/policy { Allowlist, BadAllowlist, Policy }
 import ./src/report { Kind, Reason }
 
@@ -13,10 +14,15 @@ export fn default_limits() -> Limits { Limits {} }
 
 pub type Refusal = bad_allowlist(Text) | too_large(Text)
 
-// Cleans a message's body, which is in UTF-8.
-export fn clean(body: [u8], allowlist: Allowlist, limits: Limits) -> Cleaned fails Refusal {
+// Cleans a message's body, which is in UTF-8. `ask` is called for each image, in order.
+export fn clean(
+  body: [u8],
+  allowlist: Allowlist,
+  limits: Limits,
+  ask: fn(Image) -> Answer,
+) -> Cleaned fails Refusal {
   policy = Policy(allowlist) catch e { fail :bad_allowlist("{e}") }
-  cleaner.clean(body, policy, limits) catch e { fail :too_large("{e}") }
+  cleaner.clean(body, policy, limits, ask) catch e { fail :too_large("{e}") }
 }
 
 export fn kind_name(kind: Kind) -> Text { kind.name }

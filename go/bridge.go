@@ -5,12 +5,15 @@ package mailclean
 // #cgo LDFLAGS: ${SRCDIR}/lib/libmailclean.a
 // #include <stdlib.h>
 // #include "lib/mailclean.h"
+//
+// mailclean_Answer mailcleanAsk(void *context, mailclean_Image *image);
 import "C"
 
 import (
 	_ "embed"
 	"fmt"
 	"runtime"
+	"runtime/cgo"
 	"unsafe"
 )
 
@@ -107,7 +110,7 @@ func defaultLimits() Limits {
 
 	var limits C.mailclean_Limits
 	mustReturn(C.mailclean_try_default_limits(c.heap, &limits))
-	return Limits{MaxBytes: int(limits.max_bytes), MaxTags: int(limits.max_tags)}
+	return Limits{MaxBytes: int(limits.max_bytes), MaxTags: int(limits.max_tags), MaxImages: int(limits.max_images)}
 }
 
 func clean(body string, options Options) (Result, error) {
@@ -123,12 +126,22 @@ func clean(body string, options Options) (Result, error) {
 		schemes:    c.lendTexts(options.Allowlist.Schemes),
 	}
 	limits := C.mailclean_Limits{
-		max_bytes: C.int64_t(options.Limits.MaxBytes),
-		max_tags:  C.int64_t(options.Limits.MaxTags),
+		max_bytes:  C.int64_t(options.Limits.MaxBytes),
+		max_tags:   C.int64_t(options.Limits.MaxTags),
+		max_images: C.int64_t(options.Limits.MaxImages),
 	}
 
+	asker := &asker{call: c, answer: options.Image}
+	handle := cgo.NewHandle(asker)
+	defer handle.Delete()
+
 	var outcome C.mailclean_CleanedOrRefusal
-	if C.mailclean_try_clean(c.heap, bytes, &allowlist, &limits, &outcome) != C.mailclean_RETURNED {
+	ask := C.mailclean_clean_ask(C.mailcleanAsk)
+	status := C.mailclean_try_clean(c.heap, bytes, &allowlist, &limits, ask, unsafe.Pointer(&handle), &outcome)
+	if asker.panicked != nil {
+		panic(asker.panicked)
+	}
+	if status != C.mailclean_RETURNED {
 		return Result{}, stopped()
 	}
 	if outcome.kind == C.mailclean_CleanedOrRefusal_failed {

@@ -20,14 +20,46 @@ type Allowlist struct {
 
 // Limits bound the work that one message can cause. Zero means none allowed, not no limit.
 type Limits struct {
-	MaxBytes int // A longer body is refused with ErrTooLarge.
-	MaxTags  int // So is one with more start tags, end tags and comments.
+	MaxBytes  int // A longer body is refused with ErrTooLarge.
+	MaxTags   int // So is one with more start tags, end tags and comments.
+	MaxImages int // Later images are replaced by their descriptions, with no call.
 }
+
+// An Image is what the sender wrote for an <img>. None of it can be trusted.
+type Image struct {
+	Address       string // It begins with "https://", "http://", "cid:", or "data:image/" and a bitmap's type.
+	Alt           string
+	Width, Height int // The number that each attribute begins with, or -1 if it has none.
+}
+
+// An Answer says what to show for an Image. The zero Answer shows its Alt, as in "[Our logo]".
+type Answer struct {
+	kind answerKind
+	text string
+}
+
+type answerKind int
+
+const (
+	description answerKind = iota
+	approved
+	placeholder
+)
+
+// Approve loads the image from address, which has to begin with "/" or as an Image's Address does.
+// Any other address is reported as "bad_approval", and the image's Alt is shown.
+func Approve(address string) Answer { return Answer{approved, address} }
+
+// Placeholder shows plain text instead of the image, or nothing if text is empty.
+func Placeholder(text string) Answer { return Answer{placeholder, text} }
 
 // Options say how to clean a message. Start from DefaultOptions.
 type Options struct {
 	Allowlist Allowlist
 	Limits    Limits
+	// Image is called for each image in turn, on the goroutine that called Clean, which passes on
+	// any panic. If it's nil, no image is loaded.
+	Image func(Image) Answer
 }
 
 // A Result is a cleaned message.
@@ -61,7 +93,7 @@ var (
 // DefaultAllowlist returns a new copy of the widest allowlist.
 func DefaultAllowlist() Allowlist { return defaultAllowlist() }
 
-// DefaultOptions returns the default allowlist and limits.
+// DefaultOptions returns the default allowlist and limits, with no image approved.
 func DefaultOptions() Options {
 	return Options{Allowlist: DefaultAllowlist(), Limits: defaultLimits()}
 }
@@ -77,7 +109,7 @@ func Clean(body string, options Options) (Result, error) {
 
 // check finds the values that the library's types can't hold.
 func (options Options) check() error {
-	for _, limit := range []int{options.Limits.MaxBytes, options.Limits.MaxTags} {
+	for _, limit := range []int{options.Limits.MaxBytes, options.Limits.MaxTags, options.Limits.MaxImages} {
 		if limit < 0 || int64(limit) > 1<<56 {
 			return fmt.Errorf("a limit has to be from 0 to 2^56, not %d", limit)
 		}

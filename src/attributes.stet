@@ -1,12 +1,13 @@
 // The attributes that an element keeps.
 
+import ./images { Source }
 import ./links { Link }
 import ./report { Reason }
 import ./styles { Declaration }
 import ./vocabulary { Attribute }
 
 // Each attribute that can do harm has a type that only its own check makes.
-pub type Kept = harmless(Harmless) | href(Link) | style(List<Declaration>)
+pub type Kept = harmless(Harmless) | href(Link) | src(Source) | style(List<Declaration>)
 
 // An attribute that can't load or run anything, whatever its value.
 pub type Harmless { pub readonly attribute: Attribute, pub readonly value: Text }

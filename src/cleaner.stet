@@ -3,6 +3,7 @@
 import html/appearance
 import ./attributes { Kept }
 import ./builder { Builder }
+import ./images { Answer, Image }
 import ./links
 import ./policy { Policy }
 import ./report { Reason, Removal, Report }
@@ -13,8 +14,9 @@ import ./vocabulary { Element }
 
 pub data Cleaned { html: Text, removals: List<Removal> }
 
-// A message is refused if it has more bytes than this, or more start and end tags.
-pub data Limits { max_bytes: Size = 25 << 20, max_tags: Size = 1_000_000 }
+// A message is refused if it has too many bytes, or too many tags and comments. Images past their
+// limit are replaced without asking the service.
+pub data Limits { max_bytes: Size = 25 << 20, max_tags: Size = 1_000_000, max_images: Size = 2000 }
 
 pub type TooLarge = bytes(Int) | tags(Int)
 
@@ -27,9 +29,16 @@ TooLarge is Shown {
   }
 }
 
-type Cleaner { policy: read Policy, limits: Limits, builder: Builder, report: Report }
+type Cleaner {
+  policy: read Policy,
+  limits: Limits,
+  builder: Builder,
+  report: Report,
+  image_count: Int = 0,
+}
 
-pub fn clean(body: [u8], policy: Policy, limits: Limits) -> Cleaned fails TooLarge {
+pub fn clean(body: [u8], policy: Policy, limits: Limits, ask: fn(Image) -> Answer) -> Cleaned
+    fails TooLarge {
   claim if body.size > limits.max_bytes { fails }
 
   if body.size > limits.max_bytes { fail :bytes(limits.max_bytes) }
@@ -41,24 +50,24 @@ pub fn clean(body: [u8], policy: Policy, limits: Limits) -> Cleaned fails TooLar
   }
 
   if body.utf8() is some(message) {
-    cleaner.read(message)
+    cleaner.read(message, ask)
   } else {
     cleaner.report.add(:characters, "invalid UTF-8", :malformed)
-    cleaner.read(body.utf8_lossy())
+    cleaner.read(body.utf8_lossy(), ask)
   }
 
   Cleaner { builder, report, .. } = take cleaner
   Cleaned { html: tree.write(builder.finish()), removals: report.removals() }
 }
 
-fn Cleaner.read(edit self, message: Str) {
+fn Cleaner.read(edit self, message: Str, ask: fn(Image) -> Answer) {
   var reader = Reader(message.trim_prefix("\u{feff}")), tags = 0
   while reader.next() is some(token) {
     if token is not :text(_) { tags += 1 }
     if tags > @limits.max_tags { fail TooLarge.tags(@limits.max_tags) }
 
     match take token {
-      :start(tag) => @start(tag)
+      :start(tag) => if tag.name == "img" { @add_image(tag, ask) } else { @start(tag) }
       :end(name) => @end(name)
       :text(text) => @builder.add_text(@printable(text))
       :comment => @report.add(:comment, "", :not_shown)
@@ -78,6 +87,29 @@ fn Cleaner.start(edit self, take tag: Tag) {
 
   if element is :body { move_colors_to_style(edit tag) }
   @builder.start(element, @keep_attributes(element, tag))
+}
+
+fn Cleaner.add_image(edit self, take tag: Tag, ask: fn(Image) -> Answer) {
+  image = images.describe(tag)
+  @image_count += 1
+  outcome = if not @policy.elements.has("img") or not @policy.attributes.has("src") {
+    image.refuse(:not_allowed)
+  } else if @image_count > @limits.max_images {
+    image.refuse(:over_limit)
+  } else {
+    images.resolve(image, ask)
+  }
+
+  match take outcome {
+    :shown(source) => {
+      tag.attributes.retain(((name, _)) => name != "src")
+      @builder.start(:img, [Kept.src(source)] + @keep_attributes(:img, tag))
+    }
+    :replaced(words, reason) => {
+      @report.add(:image, image.address, reason)
+      @builder.add_text(@printable(words))
+    }
+  }
 }
 
 // A body is written as a div, on which a browser ignores `bgcolor` and `text`.

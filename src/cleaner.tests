@@ -27,13 +27,14 @@ test "control characters are removed" {
 
 test "a message may reach its limits, but not pass them" {
   policy = Policy(Allowlist.everything())
-  expect clean("<b>a</b>", policy, Limits { max_bytes: 8, max_tags: 2 }) succeeds
-  expect clean("<b>a</b>", policy, Limits { max_bytes: 7 }) fails :bytes(7)
-  expect clean("<b>a</b>", policy, Limits { max_tags: 1 }) fails :tags(1)
+  expect clean("<b>a</b>", policy, Limits { max_bytes: 8, max_tags: 2 }, _ => :description) succeeds
+  expect clean("<b>a</b>", policy, Limits { max_bytes: 7 }, _ => :description) fails :bytes(7)
+  expect clean("<b>a</b>", policy, Limits { max_tags: 1 }, _ => :description) fails :tags(1)
 }
 
 test "bytes that aren't UTF-8 are replaced" {
-  cleaned = clean(['a', 0xc0, '<', 'b', '>'], Policy(Allowlist.everything()), Limits {})
+  cleaned =
+    clean(['a', 0xc0, '<', 'b', '>'], Policy(Allowlist.everything()), Limits {}, _ => :description)
   expect cleaned.html.contains("a\u{fffd}<b></b>")
   expect cleaned.removals.map(removal => removal.name) == ["invalid UTF-8"]
 }

@@ -56,6 +56,7 @@ fn write_kept(edit out: Text, kept: Kept) {
       // The page that's opened can't replace the mail page, reach into it or learn its address.
       out.add(` target="_blank" rel="noopener noreferrer"`)
     }
+    :src(source) => write_attribute(edit out, :src, source.address)
     :style(declarations) => {
       var style = ""
       for each in declarations { style.add("{each.property.written}:{each.value};") }

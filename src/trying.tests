@@ -4,8 +4,9 @@ import ./cleaner { Cleaned, Limits }
 import ./policy { Allowlist, Policy }
 import ./tree { frame_end, frame_start }
 
+// Every image that the service is asked about is approved as /proxy.
 pub fn cleaned(message: Str, allowlist: Allowlist = Allowlist.everything()) -> Cleaned {
-  cleaner.clean(message, Policy(allowlist), Limits {})
+  cleaner.clean(message, Policy(allowlist), Limits {}, _ => :approved("/proxy"))
 }
 
 // Returns what's inside the frame.
