@@ -9,6 +9,16 @@ import ./vocabulary { Attribute }
 // Each attribute that can do harm has a type that only its own check makes.
 pub type Kept = harmless(Harmless) | href(Link) | src(Source) | style(List<Declaration>)
 
+// Returns about how many bytes this takes to write.
+pub fn Kept.rough_size(self) -> Int {
+  match self {
+    :harmless(harmless) => 16 + harmless.value.size
+    :href(link) => 48 + link.address.size
+    :src(source) => 8 + source.address.size
+    :style(declarations) => 8 + declarations.sum(each => 16 + each.value.size)
+  }
+}
+
 // An attribute that can't load or run anything, whatever its value.
 pub type Harmless { pub readonly attribute: Attribute, pub readonly value: Text }
   claim @attribute is not :href | :src | :style

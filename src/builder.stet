@@ -2,8 +2,9 @@
 // dropped or put in another order.
 
 import ./attributes { Kept }
+import ./carried { Carried }
 import ./nesting { Context }
-import ./report { Reason }
+import ./report { Reason, Report }
 import ./tree { Node }
 import ./vocabulary { Element, Role }
 
@@ -14,7 +15,7 @@ type Open {
   inside: Context,
   children: List<Node> = [],
   is_implied: Bool = false,  // It had no start tag, and a repair opened it.
-  is_ended: Bool = false,    // Its end tag came early, so it closes once its last child does.
+  is_ended: Bool = false,    // Its end tag has come, so it closes once its last child does.
   shown_before: Int = 0,
 }
 
@@ -31,6 +32,7 @@ type Line = empty | begun | ended
 pub type Builder {
   stack: List<Open>,  // It begins with the frame.
   may_use_br: Bool,
+  carried: Carried = Carried(),
   skipped: Map<Element, Int> = Map(),  // The end tags to come of elements that were too deep.
   line: Line = :empty,
   shown: Int = 0,  // This counts the runs of words, images and rules so far.
@@ -45,6 +47,7 @@ pub fn Builder.add_text(edit self, take text: Text) {
     if @context().is_between_cells() or text.is_empty() { return }
   } else {
     @make_room(:phrase)
+    @reopen_carried()
     @continue_line()
     @shown += 1
   }
@@ -80,6 +83,10 @@ pub fn Builder.start(edit self, element: Element, take attributes: List<Kept>) {
   }
 
   @make_room(element.role)
+  if element is :a { _ = @carried.end(:a) }
+
+  // Nothing is carried into a cell, so it has to be around the table.
+  if element.role.is_inline() or element is :table { @reopen_carried() }
   if element is :img { @continue_line() }
   if element is :br | :hr { @line = :empty }
   if element is :img | :hr { @shown += 1 }
@@ -98,24 +105,27 @@ pub fn Builder.end(edit self, element: Element) -> Reason? {
     return none
   }
 
+  if @carried.end(element) { return none }
+
   position = @find_open(element) else {
     if not element.role.is_inline() { @end_line() }
     return :malformed
   }
 
+  @stack[position].is_ended = true
+
   // Closing <b> in `<b><p>one</b> two` would split the paragraph. A link can't wait like that, or
   // it would take in words that aren't its own.
   holds_block = @stack[position + 1..].any(open => not open.element.role.is_inline())
-  if holds_block and element.role is :phrase | :format {
-    @stack[position].is_ended = true
-  } else {
+  if not (holds_block and element.role is :phrase | :format) {
     while @stack.size > position { @close() }
   }
 
   none
 }
 
-pub fn Builder.finish(take self) -> List<Node> {
+pub fn Builder.finish(take self, edit report: Report) -> List<Node> {
+  if @carried.has_run_out { report.add(:element, "", :over_limit) }
   while @stack.size > 1 { @close() }
   replace(edit @stack[0].children, [])
 }
@@ -139,8 +149,17 @@ fn Builder.open(
   is_implied: Bool = false,
 ) {
   if not element.role.is_inline() { @line = :empty }
+  if element.role.is_table_part() { @carried.clear() }
   inside = @context().inside(element.role)
   @stack.push(Open { element, attributes, inside, is_implied, shown_before: @shown })
+}
+
+fn Builder.reopen_carried(edit self) {
+  while @carried.take_outermost() is some(format) {
+    if format.element is :a or @stack.size < max_phrase_depth {
+      @open(format.element, format.attributes)
+    }
+  }
 }
 
 // Opens and closes elements until one with this role can go next.
@@ -166,6 +185,11 @@ fn Builder.close(edit self) {
     closed = @stack.pop() else panic("the frame is always open")
     if not closed.element.role.is_inline() { @line = :empty }
     if @stack.size < max_phrase_depth and not @skipped.is_empty() { @skipped.clear() }
+
+    if closed.element.role.is_table_part() { @carried.clear() }
+    if closed.element.role is :format | :link and not closed.is_ended {
+      @carried.add(closed.element, closed.attributes)
+    }
 
     // A cell that was opened for a stray tag would push its row's real cells aside.
     is_empty = if closed.element is :td {

@@ -56,8 +56,8 @@ pub fn clean(body: [u8], policy: Policy, limits: Limits, ask: fn(Image) -> Answe
     cleaner.read(body.utf8_lossy(), ask)
   }
 
-  Cleaner { builder, report, .. } = take cleaner
-  Cleaned { html: tree.write(builder.finish()), removals: report.removals() }
+  nodes = (take cleaner.builder).finish(edit cleaner.report)
+  Cleaned { html: tree.write(nodes), removals: cleaner.report.removals() }
 }
 
 fn Cleaner.read(edit self, message: Str, ask: fn(Image) -> Answer) {

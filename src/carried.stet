@@ -1,0 +1,45 @@
+// Formatting and links that were closed before their end tags. As in a browser, they carry on
+// around the next words, so the link in `<p><a href=…><div>Buy</div></a>` isn't lost.
+
+import ./attributes { Kept }
+import ./vocabulary { Element }
+
+pub data Format { element: Element, attributes: List<Kept> }
+
+// Without these, one long tag and many short paragraphs would make the output quadratic in size.
+// Only a link may use the second half of the bytes.
+const max_formats = 8
+const max_copied_bytes = 2 << 20
+
+pub type Carried {
+  formats: List<Format> = [],  // The innermost is first.
+  bytes_left: Size = max_copied_bytes,
+  pub readonly has_run_out: Bool = false,
+}
+
+pub fn Carried.new() -> Carried { Carried {} }
+
+pub fn Carried.add(edit self, element: Element, attributes: [Kept]) {
+  is_link = element is :a
+  if @formats.size >= max_formats and not is_link { return }
+
+  size = 2 * element.tag.size + "<></>".size + attributes.sum(kept => kept.rough_size())
+  if size > @bytes_left - (if is_link { 0 } else { max_copied_bytes / 2 }) {
+    @has_run_out = true
+    return
+  }
+
+  @bytes_left -= size
+  @formats.push(Format { element, attributes: copy attributes })
+}
+
+// Ends the innermost of this element, and returns whether there was one.
+pub fn Carried.end(edit self, element: Element) -> Bool {
+  position = @formats.find_where(format => format.element == element) else return false
+  _ = @formats.remove(position)
+  true
+}
+
+pub fn Carried.clear(edit self) { @formats.clear() }
+
+pub fn Carried.take_outermost(edit self) -> Format? { @formats.pop() }
