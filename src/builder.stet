@@ -3,6 +3,7 @@
 
 import ./attributes { Kept }
 import ./carried { Carried }
+import ./hidden
 import ./nesting { Context }
 import ./report { Reason, Report }
 import ./tree { Node }
@@ -33,6 +34,7 @@ pub type Builder {
   stack: List<Open>,  // It begins with the frame.
   may_use_br: Bool,
   carried: Carried = Carried(),
+  unclosed: Set<Element> = Set(),      // One of each of these was closed without its end tag.
   skipped: Map<Element, Int> = Map(),  // The end tags to come of elements that were too deep.
   line: Line = :empty,
   shown: Int = 0,  // This counts the runs of words, images and rules so far.
@@ -127,7 +129,9 @@ pub fn Builder.end(edit self, element: Element) -> Reason? {
 pub fn Builder.finish(take self, edit report: Report) -> List<Node> {
   if @carried.has_run_out { report.add(:element, "", :over_limit) }
   while @stack.size > 1 { @close() }
-  replace(edit @stack[0].children, [])
+  var nodes = replace(edit @stack[0].children, [])
+  hidden.show_suspects(edit nodes, @unclosed, edit report)
+  nodes
 }
 
 fn Builder.context(self) -> Context { @stack[@stack.size - 1].inside }
@@ -187,8 +191,9 @@ fn Builder.close(edit self) {
     if @stack.size < max_phrase_depth and not @skipped.is_empty() { @skipped.clear() }
 
     if closed.element.role.is_table_part() { @carried.clear() }
-    if closed.element.role is :format | :link and not closed.is_ended {
-      @carried.add(closed.element, closed.attributes)
+    if not closed.is_ended and not closed.is_implied {
+      @unclosed.add(closed.element)
+      if closed.element.role is :format | :link { @carried.add(closed.element, closed.attributes) }
     }
 
     // A cell that was opened for a stray tag would push its row's real cells aside.
