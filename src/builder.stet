@@ -136,7 +136,14 @@ pub fn Builder.finish(take self, edit report: Report) -> List<Node> {
 
 fn Builder.context(self) -> Context { @stack[@stack.size - 1].inside }
 
-fn Builder.append(edit self, take node: Node) { @stack[@stack.size - 1].children.push(node) }
+fn Builder.append(edit self, take node: Node) {
+  edit children = @stack[@stack.size - 1].children
+  if node is :text(more) and edit children.last() is some(:text(text)) {
+    text.add(more)
+  } else {
+    children.push(node)
+  }
+}
 
 fn Builder.continue_line(edit self) {
   if @line is :ended {
@@ -186,7 +193,7 @@ fn Builder.make_room(edit self, role: Role) {
 fn Builder.close(edit self) {
   loop {
     if @stack.size == 1 { panic("the frame can't be closed") }
-    closed = @stack.pop() else panic("the frame is always open")
+    var closed = @stack.pop() else panic("the frame is always open")
     if not closed.element.role.is_inline() { @line = :empty }
     if @stack.size < max_phrase_depth and not @skipped.is_empty() { @skipped.clear() }
 
@@ -204,6 +211,8 @@ fn Builder.close(edit self) {
     }
 
     if not (closed.is_implied and is_empty) {
+      // Most have one child, and spare room would be most of the tree.
+      closed.children.shrink_to_fit()
       @append(:element(closed.element, closed.attributes, closed.children))
     }
 

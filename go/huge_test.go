@@ -1,0 +1,93 @@
+package mailclean
+
+import (
+	"errors"
+	"strconv"
+	"strings"
+	"testing"
+	"time"
+)
+
+// fill returns start, then unit as often as the default limits allow, and then end.
+func fill(start, unit, end string) string {
+	limits := DefaultOptions().Limits
+	count := (limits.MaxBytes - len(start) - len(end)) / len(unit)
+	if tags := strings.Count(unit, "<"); tags > 0 {
+		count = min(count, (limits.MaxTags-strings.Count(start+end, "<"))/tags)
+	}
+	return start + strings.Repeat(unit, count) + end
+}
+
+func manyAttributes() string {
+	var tag strings.Builder
+	tag.WriteString("<p")
+	for n := int64(0); tag.Len() < DefaultOptions().Limits.MaxBytes-10; n++ {
+		tag.WriteString(" " + strconv.FormatInt(n, 36))
+	}
+	return tag.String() + ">"
+}
+
+// Each message is as large as the limits allow, and is aimed at a step that could be quadratic.
+// Such a step would take hours, so the deadline can leave room for a slow and busy machine.
+func TestHugeMessagesDontStall(t *testing.T) {
+	deep := strings.Repeat("<div>", 300) + strings.Repeat("<table><td>", 100)
+	for name, message := range map[string]func() string{
+		"newsletters":        func() string { return fill("", sample(t, "newsletter.html"), "") },
+		"nested blocks":      func() string { return fill("", "<div>a", "") },
+		"nested tables":      func() string { return fill("", "<table>a", "") },
+		"stray cells":        func() string { return fill("", "<td>a</table>", "") },
+		"stray end tags":     func() string { return fill(strings.Repeat("<div>", 300), "</b>", "") },
+		"deep links":         func() string { return fill(deep, "<a href=//a>a", "") },
+		"carried formats":    func() string { return fill("<p><b><i><u><a title="+strings.Repeat("'", 999)+"a'>", "<p>a", "") },
+		"unclosed code":      func() string { return fill("", "<style><title><script><iframe>", "") },
+		"code with spaces":   func() string { return fill("", "<style\f><title\r><script\t><iframe/>", "") },
+		"bare addresses":     func() string { return strings.Repeat("<a@>", 25<<20/4) },
+		"unclosed comments":  func() string { return fill("", "<!-- a >", "") },
+		"unclosed quotes":    func() string { return fill("", `<a b=">" `, "") },
+		"images":             func() string { return fill("", "<img src=cid:1 alt=a>", "") },
+		"ampersands":         func() string { return fill("", "&", "") },
+		"quotes":             func() string { return fill("", `"`, "") },
+		"invalid bytes":      func() string { return fill("", "\xff\x00", "") },
+		"attributes":         manyAttributes,
+		"repeated attribute": func() string { return fill("<p", " a", ">") },
+		"declarations":       func() string { return fill(`<p style="`, "font:a;", `">`) },
+		"bad declarations":   func() string { return fill(`<p style="`, "a;", `">`) },
+		"brackets":           func() string { return fill(`<p style="background:`, "( ", `">`) },
+		"long link":          func() string { return fill(`<a href="https://`, " \t", `a">`) },
+	} {
+		t.Run(name, func(t *testing.T) {
+			body := message()
+			start := time.Now()
+			result := mustClean(t, body, answering(approveAll))
+			took := time.Since(start)
+			t.Logf("%d bytes became %d in %v", len(body), len(result.HTML), took)
+			if took > 30*time.Second || len(result.HTML) > 8*DefaultOptions().Limits.MaxBytes || len(result.Removals) > 300 {
+				t.Error("that's too slow or too large")
+			}
+		})
+	}
+}
+
+func TestMessagesPastTheDefaultLimitsAreRefused(t *testing.T) {
+	for _, body := range []string{strings.Repeat("a", 25<<20+1), strings.Repeat("<b>", 1_000_001)} {
+		if _, err := Clean(body, DefaultOptions()); !errors.Is(err, ErrTooLarge) {
+			t.Errorf("%.10s… gave %v", body, err)
+		}
+	}
+}
+
+func TestDeepestOutputIsSafe(t *testing.T) {
+	for _, unit := range []string{"<div><b>a", "<table>a<a href=//a><i>", "<li><ul><dd><td>a"} {
+		if _, seen := cleanAndAudit(t, strings.Repeat(unit, 5000)); seen.text != strings.Repeat("a", 5000) {
+			t.Errorf("%s lost words", unit)
+		}
+	}
+}
+
+func BenchmarkNewsletter(b *testing.B) {
+	body, options := strings.Repeat(sample(b, "newsletter.html"), 50), answering(approveAll)
+	b.SetBytes(int64(len(body)))
+	for range b.N {
+		mustClean(b, body, options)
+	}
+}
