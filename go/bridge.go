@@ -24,8 +24,9 @@ var _ string
 
 // A call holds the memory of one use of the library. Nothing is shared between calls.
 type call struct {
-	heap   *C.mailclean_Heap // It owns all that the library returns.
-	pinner runtime.Pinner    // It holds the Go memory that the library is lent.
+	heap     *C.mailclean_Heap // It owns all that the library returns.
+	pinner   runtime.Pinner    // It holds the Go memory that the library is lent.
+	isAsking bool              // The library is waiting for the service's callback.
 }
 
 func beginCall() *call {
@@ -41,7 +42,12 @@ func (c *call) end() {
 	C.mailclean_free_heap(c.heap)
 	C.free(unsafe.Pointer(c.heap))
 	c.pinner.Unpin()
-	runtime.UnlockOSThread()
+
+	// If the callback ran runtime.Goexit, the thread may still have the library's state for this
+	// call. Left locked, it ends with the goroutine.
+	if !c.isAsking {
+		runtime.UnlockOSThread()
+	}
 }
 
 func stopped() error {

@@ -29,12 +29,14 @@ func (a *asker) ask(image Image) Answer {
 //export mailcleanAsk
 func mailcleanAsk(context unsafe.Pointer, image *C.mailclean_Image) C.mailclean_Answer {
 	a := (*cgo.Handle)(context).Value().(*asker)
+	a.call.isAsking = true
 	answer := a.ask(Image{
 		Address: goText(image.address),
 		Alt:     goText(image.alt),
 		Width:   goSize(image.width),
 		Height:  goSize(image.height),
 	})
+	a.call.isAsking = false
 
 	var result C.mailclean_Answer
 	text := (*C.mailclean_Text)(unsafe.Pointer(&result.anon0))

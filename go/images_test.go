@@ -55,6 +55,18 @@ func TestPanicInCallbackReachesTheCaller(t *testing.T) {
 	}))
 }
 
+func TestGoexitInCallbackHarmsNoOtherCall(t *testing.T) {
+	for range 50 {
+		done := make(chan struct{})
+		go func() {
+			defer close(done)
+			Clean("<img src=cid:1>", answering(func(Image) Answer { runtime.Goexit(); return Answer{} }))
+		}()
+		<-done
+		cleanAndAudit(t, "<img src=cid:1>")
+	}
+}
+
 // Each callback also cleans a message of its own, and now and then collects garbage.
 func TestConcurrentCallsGetTheirOwnAnswers(t *testing.T) {
 	var group sync.WaitGroup

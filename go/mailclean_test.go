@@ -56,3 +56,11 @@ func TestRefusals(t *testing.T) {
 		}
 	}
 }
+
+// This goes round Clean's own check, since no message is known to stop the library.
+func TestAStopEndsOnlyItsCall(t *testing.T) {
+	if result, err := clean("a", Options{Limits: Limits{MaxBytes: -1}}); !errors.Is(err, ErrStopped) || result.HTML != "" {
+		t.Errorf("got %q and %v", result.HTML, err)
+	}
+	mustClean(t, "a", DefaultOptions())
+}
