@@ -40,6 +40,16 @@ pub type Policy {
 }
 
 pub fn Policy.new(allowlist: Allowlist) -> Policy fails BadAllowlist {
+  // A policy permits nothing that its allowlist doesn't name, but for the tbody of a table.
+  claim if succeeds {
+    (every _, element in result.elements {
+      allowlist.elements.has(element.name) or element is :tbody
+    })
+      and (every _, attribute in result.attributes { allowlist.attributes.has(attribute.written) })
+      and (every _, property in result.properties { allowlist.properties.has(property.written) })
+      and (every _, scheme in result.schemes { allowlist.schemes.has(scheme.name) })
+  }
+
   var elements = select(allowlist.elements, Element.all, element => element.name)
 
   // A browser puts a table's rows in a tbody whether or not one is written.
