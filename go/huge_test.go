@@ -21,7 +21,8 @@ func fill(start, unit, end string) string {
 func manyAttributes() string {
 	var tag strings.Builder
 	tag.WriteString("<p")
-	for n := int64(0); tag.Len() < DefaultOptions().Limits.MaxBytes-10; n++ {
+	maxBytes := DefaultOptions().Limits.MaxBytes
+	for n := int64(0); tag.Len() < maxBytes-10; n++ {
 		tag.WriteString(" " + strconv.FormatInt(n, 36))
 	}
 	return tag.String() + ">"
