@@ -14,3 +14,34 @@
 4. An honest message keeps its words, safe links and tables, even if its tags were never closed.
 5. No message stalls the service, however huge or deeply nested it is.
 6. Only what the allowlist permits comes out, and the report says what didn't, and why.
+
+## Other rules
+What's removed:
+- An element that isn't allowed leaves its words. If it was a block or a cell, they get their own line.
+- Scripts, style sheets, titles, frames, templates and comments go with their contents.
+- Forms lose their controls. What's in a `textarea`, `xmp` or `plaintext` is cleaned as markup.
+- `id`, `name` and `class` are removed, so links to a place in the message are too.
+- A relative link loses its address and keeps its words. One that begins with `//` becomes https.
+- Every link opens in a new tab, with no referrer, whatever the allowlist says.
+- A style loses `!important`. A declaration goes if it has a negative number, an escape, or a
+  function that isn't a color's. A `background` keeps its color when it loses its image.
+- The service isn't asked about an image whose address is relative, a file, a script or an SVG in a
+  `data:` address. Its description is shown in brackets, as for any image that's refused.
+- Control characters are removed, and bytes that aren't UTF-8 become U+FFFD.
+- The report names 200 different removals. It counts any others without their names.
+
+Repairs:
+- An element with no end tag ends with its parent, or at a start tag that it can't hold. A stray end tag closes nothing.
+- A title, style sheet, script or frame with no end tag ends at the next tag. A comment that never
+  ends is read as markup. If a quote runs to the end of the message, its tag ends at its first `>`.
+- `<ann@example.com>` and `<https://example.com>` are text.
+- A stray item gets a list, a stray cell gets a table, and words between cells get a cell.
+- Formatting and links carry on into the next block, but not out of a cell. That's limited to eight
+  formats at a time and 2 MiB of copied tags, after which the words are plain.
+- `<body>` is written as a `<div>` that has its colors.
+- If any element lacks its end tag, no element of that name may hide its contents by `display:none`
+  or a tiny font. So a sloppy newsletter may show its preview line.
+
+Allowlists:
+- `table`, `tr` and `td` are allowed together, and bring `tbody`. Any other part of a table needs
+  them, `col` needs `colgroup`, `li` needs `ul`, and `dd` and `dt` need `dl`.

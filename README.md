@@ -1,4 +1,91 @@
 # mailclean
 
 Rebuilds untrusted HTML email as safe, well-formed markup, and reports what it removed and why.
-It's a Stet library for a webmail service that's written in Go.
+It's a Stet library, with a Go package in go/ for the webmail service to call.
+
+## Build it and try it
+You need Stet, Go 1.22 or later, and a C compiler for cgo.
+
+```sh
+stet release mailclean.stet --lib c -o go/lib
+cd go
+go run ./cmd/mailclean -proxy '/proxy?url=' < testdata/newsletter.html
+go test ./...
+```
+
+To use it from your service's module, run `go mod edit -require mailclean@v0.0.0 -replace mailclean=DIR`,
+where DIR is this project's go/ folder, and import `"mailclean"`.
+
+```go
+options := mailclean.DefaultOptions()
+options.Image = func(image mailclean.Image) mailclean.Answer {
+	if image.Width == 1 && image.Height == 1 {
+		return mailclean.Placeholder("")
+	}
+	return mailclean.Approve("/proxy?url=" + url.QueryEscape(image.Address))
+}
+
+result, err := mailclean.Clean(`<p onclick="steal()">Hi <img src="http://a.example/b">`, options)
+if err != nil {
+	log.Fatal(err)
+}
+fmt.Println(result.HTML)
+for _, removal := range result.Removals {
+	fmt.Println(removal.Kind, removal.Name, removal.Count, removal.Why)
+}
+```
+```text
+<div style="overflow:auto"><p>Hi <img src="/proxy?url=http%3A%2F%2Fa.example%2Fb"/></p></div>
+attribute onclick 1 it could run a script
+```
+
+Any number of goroutines may call `Clean` at once. The service has three duties:
+- Put `result.HTML` inside a `<div>` of a UTF-8 page, unchanged. Its outer div is the *frame*, which
+  keeps the message from drawing over the page. The page's own styles mustn't position what's in it.
+- Approve only addresses that it's willing to load. With no `options.Image`, nothing is loaded.
+- Escape a removal's `Name` before showing it, since the sender wrote it.
+
+## What it keeps
+The default allowlist is all of [src/vocabulary.stet](src/vocabulary.stet): text, lists, tables,
+images, links, and inline styles for color, type, spacing and borders. You can take names out of
+`options.Allowlist`. Adding one is an error, so no allowlist makes the output unsafe.
+[NOTES.md](NOTES.md) has the rules for repairs.
+
+| Limit | Default | Past it |
+|-|-|-|
+| `MaxBytes` | 25 MiB | `ErrTooLarge` |
+| `MaxTags` | 1,000,000 | `ErrTooLarge` |
+| `MaxImages` | 2,000 | Later images show their descriptions, with no callback |
+| Depth (fixed) | 160 for phrases, 256 for blocks, 384 for tables | It's flattened, and keeps its words, links and tables |
+
+On one core, a 100 KB newsletter takes about 1.4 ms. The worst messages that we could make within
+those limits took about 2 seconds and 600 MB, so lower the limits if many may be cleaned at once.
+
+## What's proved, and what isn't
+**Proved, for every input:**
+- An address that passes the link check begins with an allowed scheme, which is never `javascript`,
+  `vbscript` or `data`, and it's never relative to the mail page.
+- An image's address is accepted only if it's exactly what the callback approved. Deciding on an
+  image calls back at most once. Which addresses the callback is asked about is only tested.
+- A style value that's kept has no escape, comment, second declaration or negative number, and no
+  bracket opens in it but after `rgb`, `rgba`, `hsl` or `hsla`.
+- The vocabulary has no event handler, and none of the dangerous elements, attributes and
+  properties that its claims list, such as `script`, `srcset` and `position`.
+- Escaped text has no `<`, `>` or `"`.
+- Wherever the nesting rules let an element go, a browser leaves it there. The browser is our own
+  model of the HTML standard, in [src/browser.stet](src/browser.stet).
+- A checked allowlist permits only the names that it was given, and `tbody`.
+
+**Checked on every call:** the writer tests each element against the nesting rules, and indexes and
+sums are guarded. A failure gives `ErrStopped` and no HTML, and harms no other call.
+
+**Only tested:**
+- That those parts add up to safe output. Go's XML parser and separate rules audit the output for
+  hostile messages, and for 20,000 splices of them.
+- That honest messages keep their words, links and tables, on samples that lose half their end tags
+  and on generated tag soup.
+- That only what's allowed comes out, and that the report is right.
+- The limits, the running time, and the Go package, including calls at the same time.
+
+**Not tested:** the output hasn't been shown in a real browser. That the frame clips a message rests
+on what CSS says of `overflow`.
