@@ -1,0 +1,139 @@
+// Says how a browser draws each word of well-formed markup. It shares nothing with the cleaner, and
+// looks outward from each word, where the cleaner works inward. It only knows what the tests write.
+
+import colors { Color }
+import html { Tag }
+
+// The colors are as they reach the eye, and are none if they're the reader's system's to choose.
+pub data Word { text: Text, color: Color?, behind: Color?, is_hidden: Bool }
+
+pub fn words_in(markup: Str) -> List<Word> {
+  var open = List<Tag>(), words = List<Word>()
+  for token in html.tokens(markup) {
+    match token {
+      :start(tag) => if not html.is_void(tag.name) { open.push(tag) }
+      :end(_) => _ = open.pop()
+      :text(text) => if not text.is_blank() {
+        behind = behind_of(open, is_in_block: false)
+        is_hidden = open.any(tag => display_of(tag) == "none") or is_tiny(open)
+        words.push(Word {
+          text: text.trim(),
+          color: mix(color_of(open), behind),
+          behind,
+          is_hidden,
+        })
+      }
+      :comment(_) => {}
+    }
+  }
+
+  words
+}
+
+pub fn word(markup: Str, text: Str) -> Word {
+  words_in(markup).first_where(each => each.text == text) else panic("the word is missing")
+}
+
+// Returns the words' colors, as in "#ffffff on #000000".
+pub fn Word.colors(self) -> Text {
+  [@color, @behind].map(each => if each is some(color) { "{color}" } else { "?" }).join(" on ")
+}
+
+pub fn Word.contrast(self) -> F64? {
+  a = luminance(try @color)
+  b = luminance(try @behind)
+  (max(a, b) + 0.05) / (min(a, b) + 0.05)
+}
+
+pub fn Word.is_readable(self) -> Bool { @contrast() is some(ratio) and ratio >= 4.5 }
+
+pub fn Word.has_vanished(self) -> Bool {
+  not @is_hidden and @contrast() is some(ratio) and ratio < 1.5
+}
+
+fn luminance(color: Color) -> F64 {
+  0.2126 * linear(color.red()) + 0.7152 * linear(color.green()) + 0.0722 * linear(color.blue())
+}
+
+fn linear(channel: u8) -> F64 {
+  share = F64(channel) / 255.0
+  if share <= 0.04045 { share / 12.92 } else { ((share + 0.055) / 1.055).pow(2.4) }
+}
+
+fn mix(top: Color?, bottom: Color?) -> Color? {
+  over = try top
+  if over.alpha() == 255 { return over }
+
+  under = try bottom
+  share = F64(over.alpha()) / 255.0
+  [red, green, blue] = [
+    (over.red(), under.red()),
+    (over.green(), under.green()),
+    (over.blue(), under.blue()),
+  ].map(((a, b)) => u8((F64(a) * share + F64(b) * (1.0 - share)).round().to_int_clamped(0, 255)))
+    else panic("a color has three channels")
+  colors.rgb(red, green, blue)
+}
+
+// Returns the last value of any of these properties, leaving out the one mistake that tests make.
+fn style_of(tag: Tag, properties: Str) -> Text? {
+  var found: Text? = none
+  for declaration in (tag.get("style") else "").split(';') {
+    (name, value) = declaration.cut(':')
+    if properties.words().has(name) and value is some(text) and text != "null" { found = text }
+  }
+
+  found
+}
+
+fn attribute_color(value: Str) -> Color? { colors.parse(value) else colors.parse("#{value}") }
+
+fn color_of(open: [Tag]) -> Color? {
+  tag = open.last() else return colors.parse("black")
+  if style_of(tag, "color") is some(value) {
+    return if value == "inherit" { color_of(open[..open.size - 1]) } else { colors.parse(value) }
+  }
+
+  if tag.name == "font" and tag.get("color") is some(value) { return attribute_color(value) }
+  if tag.name == "a" and tag.get("href") is not none { return colors.parse("#0000ee") }
+  if tag.name == "mark" { return colors.parse("black") }
+  color_of(open[..open.size - 1])
+}
+
+// `is_in_block` says that the words are in a block, which splits any inline element around it.
+fn behind_of(open: [Tag], is_in_block: Bool) -> Color? {
+  tag = open.last() else return colors.parse("white")
+  display = display_of(tag)
+  outer = open[..open.size - if tag.name == "caption" { 2 } else { 1 }]
+  if display == "contents" or (display == "inline" and is_in_block) {
+    return behind_of(outer, is_in_block)
+  }
+
+  mix(background_of(open), behind_of(outer, is_in_block: display == "block"))
+}
+
+fn background_of(open: [Tag]) -> Color? {
+  tag = open[open.size - 1]
+  if style_of(tag, "background background-color") is some(value) {
+    color = value.replace("no-repeat", "").trim()
+    if color == "currentcolor" { return color_of(open) }
+    return colors.parse(if color.is_empty() { "transparent" } else { color })
+  }
+
+  if tag.name is "table" | "tbody" | "tr" | "td" and tag.get("bgcolor") is some(value) {
+    return attribute_color(value)
+  }
+
+  colors.parse(if tag.name == "mark" { "yellow" } else { "transparent" })
+}
+
+fn display_of(tag: Tag) -> Text {
+  if style_of(tag, "display") is some(display) { return display }
+  if tag.name is "a" | "b" | "font" | "mark" | "span" { "inline" } else { "block" }
+}
+
+fn is_tiny(open: [Tag]) -> Bool {
+  tag = open.last() else return false
+  if style_of(tag, "font-size") is some(size) { return size is "0" | "1px" }
+  not (tag.name == "font" and tag.get("size") is not none) and is_tiny(open[..open.size - 1])
+}

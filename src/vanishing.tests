@@ -1,0 +1,80 @@
+// Tries the whole cleaner on words that are in nearly the color of what's behind them.
+
+import ./drawing { word }
+import ./policy { Allowlist }
+import ./trying { kept, removed }
+
+// Whether the words come out readable, with one repair in the report.
+fn is_repaired(message: Str, text: Str, allowlist: Allowlist = Allowlist.everything()) -> Bool {
+  word(kept(message, allowlist), text).is_readable()
+    and removed(message, allowlist).count("unreadable") == 1
+}
+
+// Returns the default allowlist, less these attributes and properties.
+fn without(attributes: Str, properties: Str) -> Allowlist {
+  var allowlist = Allowlist.everything()
+  allowlist.attributes.retain(name => not attributes.words().has(name))
+  allowlist.properties.retain(name => not properties.words().has(name))
+  allowlist
+}
+
+test "a button that loses its gradient can be read" {
+  message = `<a href="https://a.example/reset" `
+    + `style="background:linear-gradient(135deg,#667eea,#764ba2);color:#fff">Reset password</a>`
+  expect is_repaired(message, "Reset password")
+  expect kept(message).starts_with(`<a href="https://a.example/reset" `)
+  expect kept(message).ends_with(">Reset password</a>")
+  expect removed(message).starts_with("1 style background: bad_value")
+}
+
+test "a headline that loses its picture can be read" {
+  message = `<body bgcolor="#f4f4f4"><table><tr><td background="https://a.example/hero.jpg">`
+    + `<h1 style="color:white">Winter sale</h1></td></tr></table></body>`
+  expect is_repaired(message, "Winter sale")
+  expect kept(message).contains("<td><h1 ") and kept(message).contains(">Winter sale</h1></td>")
+}
+
+test "a button that loses its style sheet can be read" {
+  message = `<style>.button{background:#06c}</style>`
+    + `<a class="button" href="https://a.example/pay"><font color="#FFFFFF">Pay now</font></a>`
+  expect is_repaired(message, "Pay now")
+  expect kept(message).starts_with(`<a href="https://a.example/pay" `)
+  expect kept(message).ends_with(">Pay now</font></a>")
+}
+
+test "words that inherit a repaired color keep the one that they had" {
+  message = `<div style="background:url(https://a.example/sky.jpg);color:rgb(255,255,255)">`
+    + `Hello<p style="background:#000">there</p></div>`
+  expect is_repaired(message, "Hello")
+  expect word(kept(message), "there").colors() == "#ffffff on #000000"
+}
+
+test "words that lose their color to a missing end tag can be read" {
+  message = `<table><tr><td style="font-size:0;background:#000;color:#fff">`
+    + `<div style="font-size:16px">Sold out</div><td>Back soon</table>`
+  expect word(kept(message), "Sold out").is_readable()
+  expect word(kept(message), "Back soon").colors() == "#000000 on #ffffff"
+}
+
+test "only a contrast below 1.5 is repaired" {
+  message = `<div style="background:#24452b url(https://a.example/b.jpg);color:#fff">Hi</div>`
+    + `<p style="color:#ccc">Small print</p><p style="color:#ddd">Fainter</p>`
+  expect is_repaired(message, "Fainter")
+  expect kept(message).starts_with(
+    `<div style="background:#24452b;color:#fff;">Hi</div><p style="color:#ccc;">Small print</p>`
+  )
+}
+
+test "a hidden preview stays as it is" {
+  message = `<div style="display:none;color:#fff">Preview</div>`
+    + `<div style="font-size:1px;color:#fff">Preview</div><p>Hi</p>`
+  expect kept(message) == message.replace("#fff", "#fff;")
+  expect removed(message) == ""
+}
+
+test "words that lose their color to the allowlist can be read" {
+  message = `<div style="background:#000;color:#fff">Hi</div>`
+  allowlist = without(attributes: "color", properties: "color")
+  expect is_repaired(message, "Hi", allowlist)
+  expect not kept(message, allowlist).replace("background-color:", "").contains("color")
+}
