@@ -1,0 +1,166 @@
+// Tries the whole cleaner on messages with colors anywhere, under allowlists that leave more or
+// fewer ways to change one.
+
+import html
+import random { Rng }
+import ./drawing { words_in }
+import ./policy { Allowlist }
+import ./trying { cleaned, kept }
+
+// Many of these are near each other, or near the page's own colors.
+const palette: List<Text> = [
+  "#fff", "white", "#ddd", "#ccc", "#000", "#222", "#777", "#00f", "#06c", "yellow", "navy",
+]
+
+const style_palette: List<Text> = palette + [
+  "rgb(250,250,250)", "hsl(240,100%,45%)", "rgba(0,0,0,.9)", "rgba(0,0,0,.1)", "#ffffff80",
+  "transparent", "windowtext", "null",
+]
+
+const displays: List<Text> = ["none", "block", "inline", "inline-block", "contents"]
+const font_sizes: List<Text> = ["0", "1px", "16px"]
+const phrases: List<Text> = ["span", "font", "b", "a", "mark"]
+
+// Writes a well-formed message, and beside it what's left once the removals alone have been made.
+type Sender { rng: Rng, allowlist: Allowlist, sent: Text = "", left: Text = "", count: Int = 0 }
+
+fn compose(seed: Int) -> Sender {
+  var rng = random.new(seed), allowlist = Allowlist.everything()
+  allowlist.elements.retain(name => name is not "span" | "font" or rng.below(2) == 0)
+  allowlist.attributes.retain(name => name is not "style" | "color" | "bgcolor" or rng.below(4) > 0)
+  allowlist.properties.retain(name => {
+    name is not "color" | "background" | "background-color" or rng.below(2) == 0
+  })
+
+  var sender = Sender { rng, allowlist }
+  sender.add_contents(depth: 0, is_in_link: false)
+  sender
+}
+
+fn Sender.pick(edit self, choices: [Text]) -> Text { choices[@rng.below(choices.size)] }
+
+fn Sender.add(edit self, markup: Str) {
+  @sent.add(markup)
+  @left.add(markup)
+}
+
+fn Sender.add_contents(edit self, depth: Int, is_in_link: Bool) {
+  for _ in 0..=@rng.below(3) {
+    match if depth > 3 { 0 } else { @rng.below(7) } {
+      0 | 1 => {
+        @count += 1
+        @add(if @rng.below(5) == 0 { "\u{a0}" } else { "w{@count}" })
+      }
+      2 | 3 => @add_element("div", depth, is_in_link)
+      4 | 5 => {
+        name = @pick(phrases)
+        if @allowlist.elements.has(name) and not (name == "a" and is_in_link) {
+          @add_element(name, depth, is_in_link or name == "a")
+        }
+      }
+      else => {
+        @start("table")
+        if @rng.below(3) == 0 { @add_element("caption", depth, is_in_link) }
+        @start("tbody")
+        @start("tr")
+        for _ in 0..=@rng.below(2) { @add_element("td", depth, is_in_link) }
+        @add("</tr></tbody></table>")
+      }
+    }
+  }
+}
+
+fn Sender.add_element(edit self, name: Str, depth: Int, is_in_link: Bool) {
+  @start(name)
+  @add_contents(depth + 1, is_in_link)
+  @add("</{name}>")
+}
+
+fn Sender.start(edit self, name: Str) {
+  @add("<{name}")
+  if name == "a" {
+    @add(` href="https://a"`)
+    @left.add(` target="_blank" rel="noopener noreferrer"`)
+  }
+
+  // A browser ignores these two on most elements.
+  for attribute in ["color", "bgcolor"] {
+    if @rng.below(3) > 0 { continue }
+    color = if @rng.below(5) == 0 { "000000" } else { @pick(palette) }
+    @sent.add(" {attribute}=\"{color}\"")
+    if @allowlist.attributes.has(attribute) { @left.add(" {attribute}=\"{color}\"") }
+  }
+
+  var sent = "", left = ""
+  for _ in 0..@rng.below(4) {
+    (property, value) = @declaration(name)
+    sent.add("{property}:{value};")
+    rest = value.replace("url(a) ", "")
+    if @allowlist.properties.has(property) { left.add("{property}:{rest};") }
+  }
+
+  if not sent.is_empty() { @sent.add(" style=\"{sent}\"") }
+  if not left.is_empty() and @allowlist.attributes.has("style") { @left.add(" style=\"{left}\"") }
+  @add(">")
+}
+
+fn Sender.declaration(edit self, element: Str) -> (Text, Text) {
+  match @rng.below(16) {
+    0..=2 => ("background-color", @pick(style_palette))
+    3 => ("background", "url(a) {@pick(style_palette)}")
+    4 => ("background", "url(a) no-repeat")
+    5 => ("background", "currentcolor")
+    6 => ("background-image", "url(b)")
+    7 => ("font-size", @pick(font_sizes))
+    8 | 9 if element is not "table" | "caption" | "tbody" | "tr" => ("display", @pick(displays))
+    10 => ("color", "inherit")
+    else => ("color", @pick(style_palette))
+  }
+}
+
+// With only `bgcolor` to write, a cell's words all have to share one background.
+fn can_color_one_word(allowlist: Allowlist) -> Bool {
+  (allowlist.elements.has("font") and allowlist.attributes.has("color"))
+    or (allowlist.attributes.has("style")
+      and allowlist.properties.any(name => name is "color" | "background" | "background-color"))
+}
+
+fn is_permitted(tag: html.Tag, allowlist: Allowlist) -> Bool {
+  declarations = (tag.get("style") else "").split(';').filter(each => not each.is_empty())
+  allowlist.elements.has(tag.name)
+    and tag.attributes.all(
+      ((name, _)) => allowlist.attributes.has(name) or name is "target" | "rel"
+    )
+    and declarations.all(each => allowlist.properties.has(each.cut(':').0))
+}
+
+test "words that would vanish are repaired and reported, and the rest keep their colors" (
+  seed: Int,
+) {
+  Sender { sent, left, allowlist, .. } = compose(seed +% each(0..10))
+  markup = kept(sent, allowlist)
+  before = words_in(left)
+  after = words_in(markup)
+  expect after.map(word => word.text) == before.map(word => word.text)
+  for at, word in before {
+    expect after[at].is_hidden == word.is_hidden
+    if word.has_vanished() {
+      expect after[at].is_readable()
+    } else if not word.is_hidden and after[at] != word {
+      expect not can_color_one_word(allowlist)
+      expect after[at].color == word.color and after[at].is_readable()
+    }
+  }
+
+  repairs = cleaned(sent, allowlist).removals.filter(each => each.reason.name == "unreadable")
+  expect repairs.sum(each => each.count) == before.count(word => word.has_vanished())
+  expect markup == left or not repairs.is_empty()
+  expect html.tokens(markup).all(token => token is not :start(tag) or is_permitted(tag, allowlist))
+}
+
+test "no word vanishes when end tags are missing" (seed: Int) {
+  Sender { sent, allowlist, .. } = compose(seed +% each(0..10))
+  var rng = random.new(seed)
+  damaged = sent.split('<').filter(part => not part.starts_with("/") or rng.below(2) == 0).join("<")
+  expect words_in(kept(damaged, allowlist)).filter(word => word.has_vanished()) == []
+}
