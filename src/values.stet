@@ -1,0 +1,180 @@
+// Reads colors and font sizes as a browser does. Each reader returns none for a value that a
+// browser ignores, which leaves whatever applied before it.
+
+import colors { Color }
+import html/css_syntax
+
+pub const transparent = colors.rgb(0, 0, 0).with_alpha(0)
+
+// What a color or a background is set to. `current` is the color of the element's words.
+pub type Paint = fixed(Color) | current | inherited | unknown
+
+pub fn text_color(value: Str) -> Paint? {
+  if value.equals_no_case_ascii("initial") { return :fixed(colors.rgb(0, 0, 0)) }
+  if value.equals_no_case_ascii("unset") { :inherited } else { paint(value) }
+}
+
+pub fn background_color(value: Str) -> Paint? {
+  if value.equals_no_case_ascii("initial") or value.equals_no_case_ascii("unset") {
+    return :fixed(transparent)
+  }
+
+  paint(value)
+}
+
+fn paint(value: Str) -> Paint? {
+  if colors.parse(value) is some(color) {
+    return if mixes_up_percents(value) { none } else { :fixed(color) }
+  }
+
+  name = value.lower_ascii()
+  if name == "currentcolor" { return :current }
+  if name == "inherit" { return :inherited }
+  if name.has('(') or name.starts_with("-") or is_up_to_the_browser(name) { :unknown } else { none }
+}
+
+// `colors.parse` accepts hsl(0,0,0) and rgb(0,0%,0), and a browser doesn't.
+fn mixes_up_percents(color: Str) -> Bool {
+  if not color.has(',') { return false }
+
+  [first, second, third, ..] = color.split(',').map(part => part.has('%')) else return false
+  if color[0] is 'h' | 'H' { not (second and third) } else { first != second or second != third }
+}
+
+fn is_up_to_the_browser(name: Str) -> Bool {
+  name is "revert" | "revert-layer" | "accentcolor" | "accentcolortext" | "activeborder"
+    | "activecaption" | "activetext" | "appworkspace" | "background" | "buttonborder" | "buttonface"
+    | "buttonhighlight" | "buttonshadow" | "buttontext" | "canvas" | "canvastext" | "captiontext"
+    | "field" | "fieldtext" | "graytext" | "highlight" | "highlighttext" | "inactiveborder"
+    | "inactivecaption" | "inactivecaptiontext" | "infobackground" | "infotext" | "linktext"
+    | "mark" | "marktext" | "menu" | "menutext" | "scrollbar" | "selecteditem" | "selecteditemtext"
+    | "threeddarkshadow" | "threedface" | "threedhighlight" | "threedlightshadow" | "threedshadow"
+    | "visitedtext" | "window" | "windowframe" | "windowtext"
+}
+
+// Reads the color in a `background`. One that names no color clears the one that was there.
+pub fn background(value: Str) -> Paint? {
+  var found: Paint? = none, previous: Part = :comma, rest = value.trim()
+  while not rest.is_empty() {
+    size = max(1, css_syntax.find_outside(rest, between_parts))
+    word = rest[..size]
+    rest = rest[size..].trim_start()
+
+    part = part_of(word)
+    match part {
+      :color if found is none => found = try background_color(word)
+      :comma if found is none and previous is not :comma => {}
+      :slash if previous is :position => {}
+      :size if previous is :slash => {}
+      :position | :keyword => {}
+      else => return none
+    }
+
+    previous = part
+  }
+
+  if previous is :comma | :slash { none } else { found else :fixed(transparent) }
+}
+
+const between_parts = ascii_set(" ,/")
+
+type Part = color | position | size | keyword | comma | slash
+
+fn part_of(word: Str) -> Part {
+  if word.starts_with("#") { return :color }
+
+  match word.lower_ascii() {
+    "," => :comma
+    "/" => :slash
+    "left" | "right" | "top" | "bottom" | "center" => :position
+    "cover" | "contain" => :size
+    "auto" | "none" | "repeat" | "repeat-x" | "repeat-y" | "no-repeat" | "space" | "round"
+      | "scroll" | "fixed" | "local" | "border-box" | "padding-box" | "content-box" => :keyword
+    else => if length(word) is not none { :position } else { :color }
+  }
+}
+
+// Reads a `color` or `bgcolor` attribute, by the HTML standard's rules for a legacy color. They
+// make some color of almost anything, so "ffffff" is white, though "fff" is nearly black.
+pub fn attribute_color(written: Str) -> Paint? {
+  value = written.trim()
+  if written.is_empty() or value.equals_no_case_ascii("transparent") { return none }
+  if (value.size == "#rgb".size or not value.starts_with("#"))
+      and colors.parse(value) is some(color) {
+    return :fixed(color)
+  }
+
+  digits = value.first_bytes(128).trim_prefix("#").bytes.map(c => Int(c.to_digit(16) else 0))
+  width = max(1, digits.size.ceil_div(3))
+  padded = digits + List.filled(3 * width - digits.size, 0)
+
+  // Each channel keeps its last eight digits, less the zeros that all three begin with, and then
+  // two.
+  var start = max(0, width - 8)
+  while width - start > 2 and [0, 1, 2].all(channel => padded[channel * width + start] == 0) {
+    start += 1
+  }
+
+  channels = [0, 1, 2].map(channel => {
+    at = channel * width + start
+    u8(if width == 1 { padded[at] } else { 16 * padded[at] + padded[at + 1] })
+  })
+
+  :fixed(colors.rgb(channels[0], channels[1], channels[2]))
+}
+
+// A length in pixels, or as a multiple of the font around it.
+pub type Length = pixels(F64) | times(F64)
+
+// This also stands for the other named sizes, since it only matters that none of them is tiny.
+pub const normal_font_pixels = 16.0
+
+pub fn font_size(value: Str) -> Length? {
+  if length(value) is some(size) { return size }
+
+  match value.lower_ascii() {
+    "inherit" | "unset" | "revert" => :times(1.0)
+    "smaller" => :times(1.0 / 1.2)
+    "larger" => :times(1.2)
+    "initial" | "xx-small" | "x-small" | "small" | "medium" | "large" | "x-large" | "xx-large"
+      | "xxx-large" => :pixels(normal_font_pixels)
+    else => none
+  }
+}
+
+// Reads the size in a `font`, where it has to come before a family.
+pub fn font(value: Str) -> Length? {
+  var rest = value
+  while rest.find(' ') is some(space) {
+    if font_size(rest[..space].cut('/').0) is some(size) { return size }
+    rest = rest[space + 1..]
+  }
+
+  match value.lower_ascii() {
+    "inherit" | "unset" | "revert" => :times(1.0)
+    "initial" | "caption" | "icon" | "menu" | "message-box" | "small-caption" | "status-bar" =>
+      :pixels(normal_font_pixels)
+    else => none
+  }
+}
+
+const in_numbers = ascii_set("0123456789.+")
+
+fn length(value: Str) -> Length? {
+  end = value.skip(0, in_numbers)
+  number = try value[..end].to_float()
+  match value[end..].lower_ascii() {
+    "" if number == 0.0 => :pixels(0.0)
+    "px" => :pixels(number)
+    "pt" => :pixels(number * 96.0 / 72.0)
+    "in" => :pixels(number * 96.0)
+    "cm" => :pixels(number * 96.0 / 2.54)
+    "mm" => :pixels(number * 96.0 / 25.4)
+    "rem" | "pc" => :pixels(number * normal_font_pixels)
+    "vw" | "vh" | "vmin" | "vmax" => :pixels(number * 10.0)  // This supposes a window of 1,000.
+    "em" => :times(number)
+    "ex" | "ch" => :times(number / 2.0)
+    "%" => :times(number / 100.0)
+    else => none
+  }
+}
