@@ -1,0 +1,180 @@
+// Works out the colors that a browser draws the cleaned tree in, one element at a time.
+
+import colors { Color }
+import html/appearance
+import ./attributes { Harmless, Kept }
+import ./contrast { black, over, white }
+import ./styles { Declaration }
+import ./tree { Node }
+import ./values { Length, Paint, normal_font_pixels, transparent }
+import ./vocabulary { Element }
+
+const link_blue = colors.rgb(0, 0, 0xee)
+const mark_yellow = colors.rgb(0xff, 0xff, 0)
+const max_tiny_font_pixels = 2.0
+
+// An element with `contents` has no background. An `inline` one has none behind a block inside it.
+// Any other box, such as a cell or an inline block, is `solid`.
+pub type Display = hidden | contents | inline | block | solid
+
+// What one element says of its own look, by its name, its attributes and its style.
+pub data Style {
+  element: Element,
+  color: Paint = :inherited,
+  background: Paint = :fixed(transparent),
+  font_size: Length = :times(1.0),
+  display: Display,
+  has_set_display: Bool = false,
+  is_floating: Bool = false,
+  makes_children_blocks: Bool = false,
+  has_colored_column: Bool = false,
+}
+
+pub fn Style.new(element: Element, attributes: [Kept], children: [Node]) -> Style {
+  role = element.role
+  var style = Style {
+    element,
+    display: if role.is_inline() {
+      :inline
+    } else if role.is_table_part() {
+      :solid
+    } else {
+      :block
+    },
+    has_colored_column: role is :table | :column_group and children.any(is_colored_column),
+  }
+
+  if element is :mark {
+    style.color = :fixed(black)
+    style.background = :fixed(mark_yellow)
+  }
+
+  for attribute in attributes {
+    if attribute is :href(_) { style.color = :fixed(link_blue) }
+    if attribute is :harmless(harmless) { style.read_attribute(harmless) }
+  }
+
+  // A style overrides the other attributes, even those that come after it.
+  for attribute in attributes {
+    :style(declarations) = attribute else continue
+    for declaration in declarations { style.read_declaration(declaration) }
+  }
+
+  style
+}
+
+fn is_colored_column(node: Node) -> Bool {
+  :element(element, attributes, children) = node else return false
+  if element is not :colgroup | :col { return false }
+
+  style = Style(element, attributes, children)
+  style.has_colored_column or style.background != :fixed(transparent)
+}
+
+fn Style.read_attribute(edit self, harmless: Harmless) {
+  value = harmless.value
+  match harmless.attribute {
+    :color if @element is :font => @color = values.attribute_color(value) else @color
+    :size if @element is :font and appearance.parse_integer(value) is not none =>
+      @font_size = :pixels(normal_font_pixels)
+    :bgcolor if @element.role is :table | :column_group | :column | :row_group | :row | :cell =>
+      @background = values.attribute_color(value) else @background
+    else => {}
+  }
+}
+
+fn Style.read_declaration(edit self, declaration: Declaration) {
+  value = declaration.value
+  match declaration.property {
+    :color => @color = values.text_color(value) else @color
+    :background_color => @background = values.background_color(value) else @background
+    :background => @background = values.background(value) else @background
+    :font_size => @font_size = values.font_size(value) else @font_size
+    :font => @font_size = values.font(value) else @font_size
+    :float => @is_floating = value.lower_ascii() is "left" | "right"
+    :display => {
+      name = value.lower_ascii()
+      @display = display_named(name)
+      @has_set_display = true
+      @makes_children_blocks = ["flex", "grid", "box"].any(ending => name.ends_with(ending))
+    }
+    else => {}
+  }
+}
+
+table display_named(name: Str) -> Display {
+  "none"     => :hidden
+  "contents" => :contents
+  "inline"   => :inline
+  "block" or "list-item" or "flow-root" or "table" or "flex" or "grid" => :block
+  else       => :solid
+}
+
+// How words are drawn directly inside an element. A color is none if it can't be worked out, and
+// one that's behind something is opaque. The defaults are the mail page's.
+pub data Look {
+  color: Color? = black,
+  behind: Color? = white,
+  behind_blocks: Color? = white,
+  behind_caption: Color? = white,
+  background: Paint = :fixed(transparent),
+  font_pixels: F64 = normal_font_pixels,
+  makes_children_blocks: Bool = false,
+}
+
+// Whether words here are meant to be seen, and are in nearly the color that's behind them.
+pub fn Look.is_unreadable(self) -> Bool {
+  if @font_pixels <= max_tiny_font_pixels { return false }
+
+  behind = @behind else return false
+  over(@color, behind) is some(color) and contrast.is_too_low(color, behind)
+}
+
+// Returns the look inside a child.
+pub fn Look.inside(self, child: Style) -> Look {
+  color = match child.color {
+    :fixed(own) => own
+    :current | :inherited => @color
+    :unknown => none
+  }
+
+  font_pixels = match child.font_size {
+    :pixels(pixels) => pixels
+    :times(factor) => factor * @font_pixels
+  }
+
+  background = if child.background is :inherited { @background } else { child.background }
+  if child.display is :contents { return Look { ..self, color, background, font_pixels } }
+
+  is_block = child.display is :block or child.is_floating or @makes_children_blocks
+  under = if child.element is :caption {
+    if child.has_set_display { agreed(@behind_caption, @behind) } else { @behind_caption }
+  } else if is_block {
+    @behind_blocks
+  } else {
+    @behind
+  }
+
+  fill = match background {
+    :fixed(own) => own
+    :current => color
+    :inherited | :unknown => none
+  }
+
+  // Which cells are in which column isn't worked out.
+  behind = if child.has_colored_column { none } else { over(fill, under) }
+  Look {
+    color,
+    behind,
+    behind_blocks: if child.display is :inline and not is_block { @behind_blocks } else { behind },
+    behind_caption: if child.has_set_display { agreed(under, behind) } else { under },
+    background,
+    font_pixels,
+    makes_children_blocks: child.makes_children_blocks,
+  }
+}
+
+// A caption is drawn outside its table's background, unless a `display` on one of them moves it in.
+fn agreed(outside: Color?, inside: Color?) -> Color? {
+  if outside == inside { outside } else { none }
+}
