@@ -4,6 +4,7 @@ import html/appearance
 import ./attributes { Kept }
 import ./builder { Builder }
 import ./images { Answer, Image }
+import ./legibility
 import ./links
 import ./policy { Policy }
 import ./report { Reason, Removal, Report }
@@ -56,7 +57,8 @@ pub fn clean(body: [u8], policy: Policy, limits: Limits, ask: fn(Image) -> Answe
     cleaner.read(body.utf8_lossy(), ask)
   }
 
-  nodes = (take cleaner.builder).finish(edit cleaner.report)
+  var nodes = (take cleaner.builder).finish(edit cleaner.report)
+  legibility.repair(edit nodes, policy, edit cleaner.report)
   Cleaned { html: tree.write(nodes), removals: cleaner.report.removals() }
 }
 

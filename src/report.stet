@@ -12,6 +12,7 @@ pub table Reason | explanation: Str {
   not_shown      | "it isn't part of what a reader sees"
   malformed      | "it was malformed or out of place"
   could_hide     | "it could hide the words after an unclosed tag"
+  unreadable     | "the words couldn't have been read against the color behind them"
   over_limit     | "the message reached a limit"
   declined       | "the service chose a placeholder"
   bad_approval   | "the service approved an address that isn't an image's"

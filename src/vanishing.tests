@@ -78,3 +78,29 @@ test "words that lose their color to the allowlist can be read" {
   expect is_repaired(message, "Hi", allowlist)
   expect not kept(message, allowlist).replace("background-color:", "").contains("color")
 }
+
+test "a link is blue unless it says otherwise" {
+  expect is_repaired("<p style=background:#00f;color:#fff>a <a href=https://a>b</a>", "b")
+  expect removed("<p style=color:#fff><a href=https://a>b</a>") == ""
+}
+
+test "spaces aren't words" {
+  expect removed("<p style=color:#fff> &nbsp;&zwnj;&#847;&shy;&#8199;\n</p>") == ""
+}
+
+test "a refused image's description is words" {
+  expect is_repaired("<p style=color:#fff><img src=logo.png alt=Logo></p>", "[Logo]")
+}
+
+test "a repair doesn't bring out hidden words" {
+  markup = kept("<p style=color:#fff>a<b style=font-size:1px>b</b><i style=display:none>c</i></p>")
+  expect word(markup, "b").colors() == "#ffffff on #ffffff"
+  expect markup.contains(`<i style="display:none;">c</i>`)
+}
+
+test "words that may be on a column's color are left alone" {
+  column = each("<col bgcolor=#000>", "<colgroup style=background:#000>")
+  expect removed("<table>{column}<td style=color:#fff>a") == ""
+  expect is_repaired("<table>{column}<td style=color:#fff bgcolor=#fff>a", "a")
+  expect is_repaired("<table><col width=9><td style=color:#fff>a", "a")
+}
