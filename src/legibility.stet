@@ -1,47 +1,119 @@
 // Recolors the words that would be drawn in nearly the color behind them.
 //
 // It goes by the finished tree, so it doesn't matter which removal or repair took a color away. A
-// new color is inherited by other words too, so two looks are passed down the tree: the one that
-// there `was` before any recoloring, and the one that there is `now`. Words that could be read get
-// the first one back.
+// new color reaches other words too, so two looks are passed down the tree: the one that there
+// `was` before any recoloring, and the one that there is `now`. Words that could be read get the
+// first one back.
 
 import colors { Color }
 import unicode
-import ./attributes { Kept }
-import ./contrast { opposite }
+import ./attributes { Kept, check_harmless }
+import ./contrast { opposite, white }
 import ./look { Look, Style }
 import ./policy { Policy }
-import ./report { Report }
+import ./report { Kind, Report }
 import ./styles
 import ./tree { Node }
-import ./vocabulary { Property }
+import ./vocabulary { Attribute, Property }
 
-pub fn repair(edit nodes: [Node], policy: Policy, edit report: Report) {
-  if not policy.attributes.has("style") or not policy.properties.has("color") { return }
-  repair_inside(edit nodes, Look {}, Look {}, edit report)
+// The ways to make words readable, best first, and what the report calls each. The last two are
+// only used where words can't be given a color, so there they're all black or a link's blue.
+table Brush  | kind: Kind | changed: Str {
+  color      | :style     | "color"
+  font       | :attribute | "color"
+  background | :style     | "background"
+  bgcolor    | :attribute | "bgcolor"
 }
 
-fn repair_inside(edit nodes: [Node], was: Look, now: Look, edit report: Report) {
+fn Brush.is_allowed(self, policy: Policy) -> Bool {
+  match self {
+    :color => policy.attributes.has("style") and policy.properties.has("color")
+    :font => policy.elements.has("font") and policy.attributes.has("color")
+    :background => policy.attributes.has("style") and background_property(policy) is not none
+    :bgcolor => policy.attributes.has("bgcolor")
+  }
+}
+
+fn background_property(policy: Policy) -> Property? {
+  policy.properties.get("background-color") else policy.properties.get("background")
+}
+
+// Whether this brush recolors the element itself, for the sake of the words in it.
+fn Brush.paints(self, style: Style) -> Bool {
+  match self {
+    :color | :background => true
+    :font => false
+    :bgcolor => style.element.role is :cell
+  }
+}
+
+type Painter { brush: Brush, background_property: Property? }
+
+pub fn repair(edit nodes: [Node], policy: Policy, edit report: Report) {
+  // With no brush, the sender had no way to set a color either.
+  brush = Brush.all.first_where(each => each.is_allowed(policy)) else return
+  painter = Painter { brush, background_property: background_property(policy) }
+  painter.repair(edit nodes, Look {}, Look {}, edit report)
+}
+
+fn Painter.repair(self, edit nodes: [Node], was: Look, now: Look, edit report: Report) {
   for edit node in nodes {
-    if node is :text(text) and has_words(text) and was.is_unreadable() {
-      report.add(:style, "color", :unreadable)
-    }
-
-    :element(element, attributes, children) = edit node else continue
-    var style = Style(element, attributes, children)
-    if style.display is :hidden { continue }
-
-    original = was.inside(style)
-    if children.any(child => child is :text(text) and has_words(text)) {
-      wanted = if original.is_unreadable() { original.behind.map(opposite) } else { original.color }
-      if wanted is some(color) and now.inside(style).color != color {
-        set_style(edit attributes, :color, color)
+    match edit node {
+      :text(text) => if has_words(text) and was.is_unreadable() {
+        report.add(@brush.kind, @brush.changed, :unreadable)
+        if @brush is :font and was.behind is some(behind) {
+          node = :element(:font, [color_attribute(:color, opposite(behind))], [:text(text)])
+        }
+      }
+      :element(element, attributes, children) => {
         style = Style(element, attributes, children)
+        if style.display is :hidden { continue }
+
+        original = was.inside(style)
+        var current = now.inside(style)
+        if @brush.paints(style) and @wanted_look(children, original) is some(wanted) {
+          if wanted.color is some(color) and current.color != color {
+            set_style(edit attributes, :color, color)
+            current = now.inside(Style(element, attributes, children))
+          }
+
+          // A background that's `currentcolor` has just changed along with the words.
+          if wanted.behind is some(color) and current.behind != color {
+            @set_background(edit attributes, style, color)
+            current = now.inside(Style(element, attributes, children))
+          }
+        }
+
+        @repair(edit children, original, current, edit report)
       }
     }
-
-    repair_inside(edit children, original, now.inside(style), edit report)
   }
+}
+
+// Returns the look that an element's words should have, or none if it has no words of its own.
+fn Painter.wanted_look(self, children: [Node], was: Look) -> Look? {
+  if @brush is :bgcolor {
+    return if has_unreadable_words(children, was) { Look { ..was, behind: white } } else { was }
+  }
+
+  if not children.any(child => child is :text(text) and has_words(text)) { return none }
+  if not was.is_unreadable() { return was }
+  if @brush is :color {
+    Look { ..was, color: was.behind.map(opposite) }
+  } else {
+    Look { ..was, behind: white }
+  }
+}
+
+// Whether a cell has any words that can't be read, leaving out the cells inside it.
+fn has_unreadable_words(nodes: [Node], look: Look) -> Bool {
+  nodes.any(node => match node {
+    :text(text) => has_words(text) and look.is_unreadable()
+    :element(element, attributes, children) => element.role is not :cell and {
+      style = Style(element, attributes, children)
+      style.display is not :hidden and has_unreadable_words(children, look.inside(style))
+    }
+  })
 }
 
 // Newsletters pad their previews with characters that draw nothing.
@@ -49,13 +121,42 @@ fn has_words(text: Str) -> Bool {
   text.chars.any(c => not c.is_space() and not unicode.is_default_ignorable(c))
 }
 
+fn Painter.set_background(self, edit attributes: List<Kept>, style: Style, color: Color) {
+  // These would keep the background from being behind all the words that it's for.
+  if style.display is :contents or (style.display is :inline and @brush is :bgcolor) {
+    remove_style(edit attributes, :display)
+  }
+
+  if @brush is :bgcolor {
+    attributes.retain(kept => kept is not :harmless(other) or other.attribute is not :bgcolor)
+    attributes.push(color_attribute(:bgcolor, color))
+  } else {
+    remove_style(edit attributes, :background)
+    property = @background_property else panic("only a style can make a background change")
+    set_style(edit attributes, property, color)
+  }
+}
+
 fn set_style(edit attributes: List<Kept>, property: Property, color: Color) {
+  remove_style(edit attributes, property)
   declaration = styles.check(property, "{color}") else panic("a color in hex is safe")
   for edit attribute in attributes {
-    :style(declarations) = edit attribute else continue
-    declarations.retain(other => other.property != property)
-    return declarations.push(declaration)
+    if edit attribute is :style(declarations) { return declarations.push(declaration) }
   }
 
   attributes.push(:style([declaration]))
+}
+
+fn remove_style(edit attributes: List<Kept>, property: Property) {
+  for edit attribute in attributes {
+    if edit attribute is :style(declarations) {
+      declarations.retain(each => each.property != property)
+    }
+  }
+
+  attributes.retain(attribute => attribute is not :style([]))
+}
+
+fn color_attribute(attribute: Attribute, color: Color) -> Kept {
+  :harmless(check_harmless(attribute, "{color}") else panic("a color in hex is harmless"))
 }

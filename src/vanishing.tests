@@ -1,6 +1,6 @@
 // Tries the whole cleaner on words that are in nearly the color of what's behind them.
 
-import ./drawing { word }
+import ./drawing { word, words_in }
 import ./policy { Allowlist }
 import ./trying { kept, removed }
 
@@ -103,4 +103,30 @@ test "words that may be on a column's color are left alone" {
   expect removed("<table>{column}<td style=color:#fff>a") == ""
   expect is_repaired("<table>{column}<td style=color:#fff bgcolor=#fff>a", "a")
   expect is_repaired("<table><col width=9><td style=color:#fff>a", "a")
+}
+
+test "a repair uses the best way that the allowlist leaves" {
+  message = "<table><td bgcolor=#000>a</table>"
+  cell = each(
+    (Allowlist.everything(), `<td bgcolor="#000" style="color:#ffffff;">a</td>`),
+    (without("style", ""), `<td bgcolor="#000"><font color="#ffffff">a</font></td>`),
+    (without("color", "color"), `<td bgcolor="#000" style="background-color:#ffffff;">a</td>`),
+    (
+      without("color", "color background-color"),
+      `<td bgcolor="#000" style="background:#ffffff;">a</td>`,
+    ),
+    (without("color style", ""), `<td bgcolor="#ffffff">a</td>`),
+  )
+  expect kept(message, cell.0).contains(cell.1) and is_repaired(message, "a", cell.0)
+}
+
+test "with only bgcolor, a cell turns white and the other cells keep their colors" {
+  message = "<table bgcolor=#00f><td><p>a <a href=https://a>b</a></p><table><td>c</table><td>d"
+  expect words_in(kept(message, without("color style", ""))).map(each => each.colors())
+    == ["#000000 on #ffffff", "#0000ee on #ffffff", "#000000 on #0000ff", "#000000 on #0000ff"]
+}
+
+test "a background doesn't follow its words to their new color" {
+  expect word(kept("<p style=color:navy;background:currentcolor>a"), "a").colors()
+    == "#ffffff on #000080"
 }
