@@ -9,7 +9,7 @@ import colors { Color }
 import unicode
 import ./attributes { Kept, check_harmless }
 import ./contrast { opposite, white }
-import ./look { Look, Style }
+import ./look { Display, Look, Style }
 import ./policy { Policy }
 import ./report { Kind, Report }
 import ./styles
@@ -38,15 +38,6 @@ fn background_property(policy: Policy) -> Property? {
   policy.properties.get("background-color") else policy.properties.get("background")
 }
 
-// Whether this brush recolors the element itself, for the sake of the words in it.
-fn Brush.paints(self, style: Style) -> Bool {
-  match self {
-    :color | :background => true
-    :font => false
-    :bgcolor => style.element.role is :cell
-  }
-}
-
 type Painter { brush: Brush, background_property: Property? }
 
 pub fn repair(edit nodes: [Node], policy: Policy, edit report: Report) {
@@ -57,9 +48,10 @@ pub fn repair(edit nodes: [Node], policy: Policy, edit report: Report) {
 }
 
 fn Painter.repair(self, edit nodes: [Node], was: Look, now: Look, edit report: Report) {
+  is_unreadable = was.is_unreadable()
   for edit node in nodes {
     match edit node {
-      :text(text) => if has_words(text) and was.is_unreadable() {
+      :text(text) => if is_unreadable and has_words(text) {
         report.add(@brush.kind, @brush.changed, :unreadable)
         if @brush is :font and was.behind is some(behind) {
           node = :element(:font, [color_attribute(:color, opposite(behind))], [:text(text)])
@@ -71,38 +63,81 @@ fn Painter.repair(self, edit nodes: [Node], was: Look, now: Look, edit report: R
 
         original = was.inside(style)
         var current = now.inside(style)
-        if @brush.paints(style) and @wanted_look(children, original) is some(wanted) {
-          if wanted.color is some(color) and current.color != color {
-            set_style(edit attributes, :color, color)
-            current = now.inside(Style(element, attributes, children))
-          }
-
-          // A background that's `currentcolor` has just changed along with the words.
-          if wanted.behind is some(color) and current.behind != color {
-            @set_background(edit attributes, style, color)
-            current = now.inside(Style(element, attributes, children))
-          }
+        is_changed = match @brush {
+          :color | :background =>
+            @recolor(edit attributes, children, style.display, original, current)
+          :font => false
+          :bgcolor => element.role is :cell
+            and recolor_cell(edit attributes, children, style.display, original, current)
         }
 
+        if is_changed { current = now.inside(Style(element, attributes, children)) }
         @repair(edit children, original, current, edit report)
       }
     }
   }
 }
 
-// Returns the look that an element's words should have, or none if it has no words of its own.
-fn Painter.wanted_look(self, children: [Node], was: Look) -> Look? {
-  if @brush is :bgcolor {
-    return if has_unreadable_words(children, was) { Look { ..was, behind: white } } else { was }
+// Gives an element the colors that the words directly in it need. Returns whether it changed.
+fn Painter.recolor(
+  self,
+  edit attributes: List<Kept>,
+  children: [Node],
+  display: Display,
+  was: Look,
+  now: Look,
+) -> Bool {
+  holds_words = children.any(child => child is :text(text) and has_words(text))
+  is_unreadable = holds_words and was.is_unreadable()
+  if not is_unreadable and now.color == was.color and now.behind == was.behind { return false }
+
+  // A background that's `currentcolor` follows the element's color, even with no words to show it.
+  if not holds_words and was.background is not :current { return false }
+
+  wanted_color = if is_unreadable and @brush is :color {
+    was.behind.map(opposite)
+  } else {
+    was.color
   }
 
-  if not children.any(child => child is :text(text) and has_words(text)) { return none }
-  if not was.is_unreadable() { return was }
-  if @brush is :color {
-    Look { ..was, color: was.behind.map(opposite) }
-  } else {
-    Look { ..was, behind: white }
+  if wanted_color is some(color) and now.color != color {
+    set_style(edit attributes, :color, color)
   }
+
+  wanted_behind = if is_unreadable and @brush is :background { white } else { was.behind }
+  if wanted_behind is some(color) and (now.behind != color or now.background is :current) {
+    if display is :contents { remove_style(edit attributes, :display) }
+    remove_style(edit attributes, :background)
+    property = @background_property else panic("only a style can make a background change")
+    set_style(edit attributes, property, color)
+  }
+
+  true
+}
+
+// Gives a cell the background that all its words need. Returns whether it changed.
+fn recolor_cell(
+  edit attributes: List<Kept>,
+  children: [Node],
+  display: Display,
+  was: Look,
+  now: Look,
+) -> Bool {
+  color = if has_unreadable_words(children, was) {
+    white
+  } else if was.behind == was.behind_blocks and was.behind is some(original) {
+    original
+  } else {
+    return false
+  }
+
+  if now.behind == color and now.behind_blocks == color { return false }
+
+  // Such a cell wouldn't have its background behind all its words.
+  if display is :inline | :contents { remove_style(edit attributes, :display) }
+  attributes.retain(kept => kept is not :harmless(other) or other.attribute is not :bgcolor)
+  attributes.push(color_attribute(:bgcolor, color))
+  true
 }
 
 // Whether a cell has any words that can't be read, leaving out the cells inside it.
@@ -119,22 +154,6 @@ fn has_unreadable_words(nodes: [Node], look: Look) -> Bool {
 // Newsletters pad their previews with characters that draw nothing.
 fn has_words(text: Str) -> Bool {
   text.chars.any(c => not c.is_space() and not unicode.is_default_ignorable(c))
-}
-
-fn Painter.set_background(self, edit attributes: List<Kept>, style: Style, color: Color) {
-  // These would keep the background from being behind all the words that it's for.
-  if style.display is :contents or (style.display is :inline and @brush is :bgcolor) {
-    remove_style(edit attributes, :display)
-  }
-
-  if @brush is :bgcolor {
-    attributes.retain(kept => kept is not :harmless(other) or other.attribute is not :bgcolor)
-    attributes.push(color_attribute(:bgcolor, color))
-  } else {
-    remove_style(edit attributes, :background)
-    property = @background_property else panic("only a style can make a background change")
-    set_style(edit attributes, property, color)
-  }
 }
 
 fn set_style(edit attributes: List<Kept>, property: Property, color: Color) {

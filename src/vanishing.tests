@@ -129,4 +129,20 @@ test "with only bgcolor, a cell turns white and the other cells keep their color
 test "a background doesn't follow its words to their new color" {
   expect word(kept("<p style=color:navy;background:currentcolor>a"), "a").colors()
     == "#ffffff on #000080"
+
+  message =
+    "<div style=color:#0001>a<div style=background:window><p style=background:currentcolor><b>b"
+  expect word(kept(message), "b").colors() == "? on ?"
+}
+
+test "with only bgcolor, a block in an inline cell is readable too" {
+  allowlist = without("color", "color background background-color")
+  expect is_repaired(
+    "<table bgcolor=#000><td bgcolor=#fff style=display:inline><p>a",
+    "a",
+    allowlist,
+  )
+
+  inner = "<table><td bgcolor=#000>a<table bgcolor=#fff><td bgcolor=#000 style=display:inline><p>b"
+  expect word(kept(inner, allowlist), "b").is_readable()
 }
