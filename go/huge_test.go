@@ -2,6 +2,8 @@ package mailclean
 
 import (
 	"errors"
+	"fmt"
+	"slices"
 	"strconv"
 	"strings"
 	"testing"
@@ -26,6 +28,15 @@ func manyAttributes() string {
 		tag.WriteString(" " + strconv.FormatInt(n, 36))
 	}
 	return tag.String() + ">"
+}
+
+// manyColors returns as many faint words as the limits allow, each in a color of its own.
+func manyColors() string {
+	var message strings.Builder
+	for n := range DefaultOptions().Limits.MaxTags {
+		fmt.Fprintf(&message, "<p style=color:#f%xf%xf%x%02x>a", n%16, n>>4%16, n>>8%16, n>>12)
+	}
+	return message.String()
 }
 
 // Each message is as large as the limits allow, and is aimed at a step that could be quadratic.
@@ -55,17 +66,47 @@ func TestHugeMessagesDontStall(t *testing.T) {
 		"bad declarations":   func() string { return fill(`<p style="`, "a;", `">`) },
 		"brackets":           func() string { return fill(`<p style="background:`, "( ", `">`) },
 		"long link":          func() string { return fill(`<a href="https://`, " \t", `a">`) },
+		"many colors":        manyColors,
+		"deep faint words":   func() string { return fill(deep+"<p style=color:#fff>", "a<br>", "") },
+		"inherited colors":   func() string { return fill("<p style=color:#fff>a", "<b style=background:#000>a</b>", "") },
+		"color declarations": func() string { return fill(`<p style="`, "color:snow;", `background:currentcolor">a`) },
+		"long color":         func() string { return fill(`<p style="color:rgb(`, "1,", `1)">a`) },
+		"long bgcolor":       func() string { return fill("<td bgcolor=", "0", ">a") },
+		"long background":    func() string { return fill(`<p style="background:`, "0 ", `#000">a`) },
+		"long font":          func() string { return fill(`<p style="color:#fff;font:`, "1 ", `a">a`) },
+		"columns":            func() string { return fill("<table>", "<col bgcolor=transparent>", "<td>a") },
 	} {
 		t.Run(name, func(t *testing.T) {
-			body := message()
-			start := time.Now()
-			result := mustClean(t, body, answering(approveAll))
-			took := time.Since(start)
-			t.Logf("%d bytes became %d in %v", len(body), len(result.HTML), took)
-			if took > 30*time.Second || len(result.HTML) > 8*DefaultOptions().Limits.MaxBytes || len(result.Removals) > 300 {
-				t.Error("that's too slow or too large")
-			}
+			cleanInTime(t, message(), answering(approveAll))
 		})
+	}
+}
+
+func cleanInTime(t *testing.T, body string, options Options) Result {
+	t.Helper()
+	start := time.Now()
+	result := mustClean(t, body, options)
+	took := time.Since(start)
+	t.Logf("%d bytes became %d in %v", len(body), len(result.HTML), took)
+	if took > 30*time.Second || len(result.HTML) > 8*DefaultOptions().Limits.MaxBytes || len(result.Removals) > 300 {
+		t.Error("that's too slow or too large")
+	}
+	return result
+}
+
+// Each of these allowlists leaves a different way to make words readable.
+func TestRepairsDontStallWithNarrowerAllowlists(t *testing.T) {
+	body := fill(strings.Repeat("<table><td bgcolor=#000>", 60), "a<br>", "")
+	for _, names := range [][]string{{"style"}, {"color"}, {"style", "color"}} {
+		options := DefaultOptions()
+		isLeftOut := func(name string) bool { return slices.Contains(names, name) }
+		options.Allowlist.Attributes = slices.DeleteFunc(options.Allowlist.Attributes, isLeftOut)
+		options.Allowlist.Properties = slices.DeleteFunc(options.Allowlist.Properties, isLeftOut)
+
+		removals := cleanInTime(t, body, options).Removals
+		if len(removals) != 1 || removals[0].Reason != "unreadable" || removals[0].Count != strings.Count(body, "a<br>") {
+			t.Errorf("without %v, the report is %v", names, removals)
+		}
 	}
 }
 
