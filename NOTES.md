@@ -1,19 +1,19 @@
 # Notes
 
 ## Open questions
-- The spec says that a huge message mustn't stall the service, but not what its reader gets. Here a
-  message that's too large is refused whole, and not cut short, so the service has to offer it some
-  other way. One that's only too deep is flattened and still shown.
-- "For each image" is taken to mean each `<img>`. Background images are removed and reported, and
-  the service isn't asked about them.
+- Should an element keep its `color` when a missing end tag stops it from hiding its contents? It
+  loses it, and its words are recolored only if that leaves a contrast below 1.5. So white words in
+  an unclosed `font-size:0` cell come out white on #000, but black on #333, which is 1.66.
 
 ## Rules that must always hold
 1. Opening a message, or clicking in it, never runs the sender's script.
 2. Opening a message loads nothing but the addresses that the service approved.
 3. A message stays in its own box: it can't cover the mail page's controls or close the page's tags.
 4. An honest message keeps its words, safe links and tables, even if its tags were never closed.
-5. No message stalls the service, however huge or deeply nested it is.
-6. Only what the allowlist permits comes out, and the report says what didn't, and why.
+5. No message stalls the service, however huge or deeply nested it is, or however many colors it has.
+6. Only what the allowlist permits comes out, and the report says what didn't, and why. That
+   holds after words are recolored too.
+7. No words that a reader is meant to see come out in nearly the color of what's behind them.
 
 ## Other rules
 What's removed:
@@ -25,6 +25,7 @@ What's removed:
 - Every link opens in a new tab, with no referrer, whatever the allowlist says.
 - A style loses `!important`. A declaration goes if it has a negative number, an escape, or a
   function that isn't a color's. A `background` keeps its color when it loses its image.
+- The service is asked only about `<img>`. Pictures behind words and gradients are removed.
 - The service isn't asked about an image whose address is relative, a file, a script or an SVG in a
   `data:` address. Its description is shown in brackets, as for any image that's refused.
 - Control characters are removed, and bytes that aren't UTF-8 become U+FFFD.
@@ -41,6 +42,12 @@ Repairs:
 - `<body>` is written as a `<div>` that has its colors.
 - If any element lacks its end tag, no element of that name may hide its contents by `display:none`
   or a tiny font. So a sloppy newsletter may show its preview line.
+
+Recoloring, for which README.md has the rule:
+- It uses the first of these that's allowed, and the report gives its kind and name: the `color`
+  style, a `<font>` with the `color` attribute, a white `background` style, or a white `bgcolor`.
+- Words that would inherit the change get their old color or background written out.
+- An element that's given a background loses a `display` that would keep it from behind its words.
 
 Allowlists:
 - `table`, `tr` and `td` are allowed together, and bring `tbody`. Any other part of a table needs

@@ -39,9 +39,10 @@ for _, removal := range result.Removals {
 attribute onclick 1 it could run a script
 ```
 
-Any number of goroutines may call `Clean` at once. The service has three duties:
+Any number of goroutines may call `Clean` at once. The service has four duties:
 - Put `result.HTML` inside a `<div>` of a UTF-8 page, unchanged. Its outer div is the *frame*, which
   keeps the message from drawing over the page. The page's own styles mustn't position what's in it.
+- Show it on the page that's assumed [below](#words-that-would-vanish).
 - Approve only addresses that it's willing to load. With no `options.Image`, nothing is loaded.
 - Escape a removal's `Name` before showing it, since the sender wrote it.
 
@@ -58,8 +59,36 @@ images, links, and inline styles for color, type, spacing and borders. You can t
 | `MaxImages` | 2,000 | Later images show their descriptions, with no callback |
 | Depth (fixed) | 160 for phrases, 256 for blocks, 384 for tables | It's flattened, and keeps its words, links and tables |
 
-On one core, a 100 KB newsletter takes about 1.4 ms. The worst messages that we could make within
-those limits took about 2 seconds and 600 MB, so lower the limits if many may be cleaned at once.
+On one core, a 100 KB newsletter takes about 1.5 ms. The worst messages that we could make within
+those limits took about 2 seconds and 700 MB, so lower the limits if many may be cleaned at once.
+
+## Words that would vanish
+Pictures behind words, gradients and style sheets are removed, which can leave white words on white.
+So each word's color is compared with the nearest background color behind it, as a browser would
+draw the cleaned message. **If their WCAG 2 contrast ratio is below 1.5, it's raised to at least
+4.5,** even if the sender meant it. The words become black or white, or if the allowlist has no way
+to color words, they get a white background. The report counts each such run of words, with the
+reason `unreadable`. All other words keep their colors, and the colors behind them.
+
+**The page** is taken to be white, with black 16px words and #0000ee links, in standards mode
+(`<!DOCTYPE html>`). On another page, such as a dark theme's, give the message's box those colors.
+
+Colors come from `color`, `background` and `background-color` styles, `<font color>`, a table's
+`bgcolor`, links and `<mark>`. Hex, `rgb()`, `hsl()`, the standard names and transparency are
+understood, and a value that a browser ignores is ignored.
+
+The rule has limits:
+- A contrast from 1.5 to 4.5 is left as it is, though it may be hard to read.
+- Words under `display:none`, or in a font of 2px or less, stay hidden. Spaces, and characters that
+  draw nothing, aren't words.
+- Words are left alone where a color can't be worked out. That's so for a system color such as
+  `windowtext`, and in a table that has a colored `<col>` or `<colgroup>`, unless the row or cell
+  has its own background.
+- Layout isn't worked out, so words that overflow or float out of a box are taken to be on its
+  background. But as in a browser, a caption isn't on its table's background, and a block isn't on
+  that of an inline element around it.
+- List markers, borders, and the `alt` of an approved image that fails to load aren't checked.
+- If `bgcolor` is the only color that's allowed, the whole cell turns white, behind its other words too.
 
 ## What's proved, and what isn't
 **Proved, for every input:**
@@ -75,6 +104,8 @@ those limits took about 2 seconds and 600 MB, so lower the limits if many may be
 - Wherever the nesting rules let an element go, a browser leaves it there. The browser is our own
   model of the HTML standard, in [src/browser.stet](src/browser.stet).
 - A checked allowlist permits only the names that it was given, and `tbody`.
+- The black or white that's chosen for words has a contrast of at least 4.5 with any opaque
+  background. The formula for contrast, and finding the words and their background, are only tested.
 
 **Checked on every call:** the writer tests each element against the nesting rules, and indexes and
 sums are guarded. A failure gives `ErrStopped` and no HTML, and harms no other call.
@@ -84,6 +115,8 @@ sums are guarded. A failure gives `ErrStopped` and no HTML, and harms no other c
   hostile messages, and for 20,000 splices of them.
 - That honest messages keep their words, links and tables, on samples that lose half their end tags
   and on generated tag soup.
+- That no words vanish and the others keep their colors, on generated messages and allowlists. They're
+  read back by our own model of how a browser draws, in [src/drawing.tests](src/drawing.tests).
 - That only what's allowed comes out, and that the report is right.
 - The limits, the running time, and the Go package, including calls at the same time.
 

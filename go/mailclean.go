@@ -70,7 +70,8 @@ type Result struct {
 	Removals []Removal `json:"removals"`
 }
 
-// A Removal counts the times that one thing was removed for one reason.
+// A Removal counts the times that one thing was removed for one reason. If the reason is "unreadable",
+// it counts the runs of words whose color or background was replaced.
 type Removal struct {
 	// Kind is "element", "attribute", "style", "link", "image", "comment" or "characters".
 	Kind string `json:"kind"`
