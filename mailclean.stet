@@ -4,6 +4,7 @@
 import ./src/browser
 import ./src/cleaner { Cleaned, Limits, TooLarge }
 import ./src/images { Answer, Image }
+import ./src/inert
 import ./src/policy { Allowlist, BadAllowlist, Policy }
 import ./src/report { Kind, Reason }
 

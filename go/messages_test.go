@@ -80,3 +80,21 @@ func isSubsequence(part, whole string) bool {
 	}
 	return part == ""
 }
+
+// The hostile messages hold only the bad names that we thought of. This puts each name that can be
+// allowed before the audit, so a new one fails until the audit has been told that it's safe.
+func TestEveryAllowedNameIsSafe(t *testing.T) {
+	list := DefaultAllowlist()
+	var attributes, style strings.Builder
+	for _, name := range list.Attributes {
+		attributes.WriteString(" " + name + "=1")
+	}
+	for _, name := range list.Properties {
+		style.WriteString(name + ":inherit;")
+	}
+	for _, element := range list.Elements {
+		for _, scheme := range list.Schemes {
+			cleanAndAudit(t, "<"+element+" src=cid:1 href="+scheme+"://a style="+style.String()+attributes.String()+">a")
+		}
+	}
+}

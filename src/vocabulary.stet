@@ -1,5 +1,5 @@
 // Everything that the cleaner is able to write. An allowlist picks from these tables and can't add
-// to them, so no allowlist can make the output unsafe.
+// to them, so no allowlist can make the output unsafe. A new name has to be judged in inert.stet.
 
 // How an element nests.
 pub type Role =
