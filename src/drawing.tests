@@ -120,16 +120,18 @@ fn background_of(open: [Tag]) -> Color? {
     return colors.parse(if color.is_empty() { "transparent" } else { color })
   }
 
-  if tag.name is "table" | "tbody" | "tr" | "td" and tag.get("bgcolor") is some(value) {
-    return attribute_color(value)
-  }
+  takes_bgcolor = tag.name is "table" | "thead" | "tbody" | "tfoot" | "tr" | "td" | "th"
+  if takes_bgcolor and tag.get("bgcolor") is some(value) { return attribute_color(value) }
 
   colors.parse(if tag.name == "mark" { "yellow" } else { "transparent" })
 }
 
 fn display_of(tag: Tag) -> Text {
   if style_of(tag, "display") is some(display) { return display }
-  if tag.name is "a" | "b" | "font" | "mark" | "span" { "inline" } else { "block" }
+  is_inline = tag.name is "a" | "abbr" | "b" | "bdi" | "big" | "cite" | "code" | "del" | "dfn"
+    | "em" | "font" | "i" | "ins" | "kbd" | "mark" | "q" | "s" | "samp" | "small" | "span"
+    | "strike" | "strong" | "sub" | "sup" | "time" | "tt" | "u"
+  if is_inline { "inline" } else { "block" }
 }
 
 fn is_tiny(open: [Tag]) -> Bool {

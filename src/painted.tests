@@ -6,6 +6,7 @@ import random { Rng }
 import ./drawing { words_in }
 import ./policy { Allowlist }
 import ./trying { cleaned, kept }
+import ./vocabulary { Element }
 
 // Many of these are near each other, or near the page's own colors.
 const palette: List<Text> = [
@@ -19,7 +20,28 @@ const style_palette: List<Text> = palette + [
 
 const displays: List<Text> = ["none", "block", "inline", "inline-block", "contents"]
 const font_sizes: List<Text> = ["0", "1px", "16px"]
-const phrases: List<Text> = ["span", "font", "b", "a", "mark"]
+
+// Half of the phrases and blocks are these few, and the rest are any that the vocabulary has.
+const common_phrases: List<Text> = ["span", "font", "b", "a", "mark"]
+
+const phrases: List<Text> = Element.all
+  .filter(element => element.role is :phrase | :format | :link)
+  .map(element => copy element.name)
+
+const blocks: List<Text> = Element.all
+  .filter(element => element.role is :block | :paragraph | :heading | :list | :glossary)
+  .map(element => copy element.name)
+
+// What's around a place in the message. A paragraph or a heading holds only phrases.
+data Place { depth: Int = 0, is_in_link: Bool = false, is_in_line: Bool = false }
+
+fn Place.inside(self, name: Str) -> Place {
+  Place {
+    depth: @depth + if name is "ul" | "ol" | "dl" { 0 } else { 1 },
+    is_in_link: @is_in_link or name == "a",
+    is_in_line: @is_in_line or name is "p" | "h1" | "h2" | "h3" | "h4" | "h5" | "h6",
+  }
+}
 
 // Writes a well-formed message, and beside it what's left once the removals alone have been made.
 type Sender { rng: Rng, allowlist: Allowlist, sent: Text = "", left: Text = "", count: Int = 0 }
@@ -33,7 +55,7 @@ fn compose(seed: Int) -> Sender {
   })
 
   var sender = Sender { rng, allowlist }
-  sender.add_contents(depth: 0, is_in_link: false)
+  sender.add_contents(Place {})
   sender
 }
 
@@ -44,36 +66,49 @@ fn Sender.add(edit self, markup: Str) {
   @left.add(markup)
 }
 
-fn Sender.add_contents(edit self, depth: Int, is_in_link: Bool) {
+fn Sender.add_contents(edit self, place: Place) {
   for _ in 0..=@rng.below(3) {
-    match if depth > 3 { 0 } else { @rng.below(7) } {
+    match if place.depth > 3 {
+      0
+    } else {
+      @rng.below(if place.is_in_line { 4 } else { 7 })
+    } {
       0 | 1 => {
         @count += 1
         @add(if @rng.below(5) == 0 { "\u{a0}" } else { "w{@count}" })
       }
-      2 | 3 => @add_element("div", depth, is_in_link)
-      4 | 5 => {
-        name = @pick(phrases)
-        if @allowlist.elements.has(name) and not (name == "a" and is_in_link) {
-          @add_element(name, depth, is_in_link or name == "a")
+      2 | 3 => {
+        name = if @rng.below(2) == 0 { @pick(common_phrases) } else { @pick(phrases) }
+        if @allowlist.elements.has(name) and not (name == "a" and place.is_in_link) {
+          @add_element(name, place)
         }
       }
-      else => {
-        @start("table")
-        if @rng.below(3) == 0 { @add_element("caption", depth, is_in_link) }
-        @start("tbody")
-        @start("tr")
-        for _ in 0..=@rng.below(2) { @add_element("td", depth, is_in_link) }
-        @add("</tr></tbody></table>")
-      }
+      4 => @add_element("div", place)
+      5 => @add_element(@pick(blocks), place)
+      else => @add_table(place)
     }
   }
 }
 
-fn Sender.add_element(edit self, name: Str, depth: Int, is_in_link: Bool) {
+fn Sender.add_element(edit self, name: Str, place: Place) {
   @start(name)
-  @add_contents(depth + 1, is_in_link)
+  match name {
+    "ul" | "ol" => @add_element("li", place.inside(name))
+    "dl" => @add_element(@pick(["dt", "dd"]), place.inside(name))
+    else => @add_contents(place.inside(name))
+  }
+
   @add("</{name}>")
+}
+
+fn Sender.add_table(edit self, place: Place) {
+  @start("table")
+  if @rng.below(3) == 0 { @add_element("caption", place) }
+  group = @pick(["thead", "tbody", "tfoot"])
+  @start(group)
+  @start("tr")
+  for _ in 0..=@rng.below(2) { @add_element(@pick(["td", "th"]), place) }
+  @add("</tr></{group}></table>")
 }
 
 fn Sender.start(edit self, name: Str) {
@@ -112,7 +147,8 @@ fn Sender.declaration(edit self, element: Str) -> (Text, Text) {
     5 => ("background", "currentcolor")
     6 => ("background-image", "url(b)")
     7 => ("font-size", @pick(font_sizes))
-    8 | 9 if element is not "table" | "caption" | "tbody" | "tr" => ("display", @pick(displays))
+    8 | 9 if element is not "table" | "caption" | "thead" | "tbody" | "tfoot" | "tr" =>
+      ("display", @pick(displays))
     10 => ("color", "inherit")
     else => ("color", @pick(style_palette))
   }
@@ -163,4 +199,16 @@ test "no word vanishes when end tags are missing" (seed: Int) {
   var rng = random.new(seed)
   damaged = sent.split('<').filter(part => not part.starts_with("/") or rng.below(2) == 0).join("<")
   expect words_in(kept(damaged, allowlist)).filter(word => word.has_vanished()) == []
+}
+
+// Columns and the body have rules of their own, which vanishing.tests and styles.tests try.
+test "the messages have every element that can hold words" {
+  var missing =
+    Element.all.filter(each => not each.role.is_void() and each is not :colgroup | :body)
+  for seed in 0..100 {
+    sent = compose(seed).sent
+    missing.retain(element => not sent.contains("</{element.name}>"))
+  }
+
+  expect missing == []
 }

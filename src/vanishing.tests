@@ -146,3 +146,11 @@ test "with only bgcolor, a block in an inline cell is readable too" {
   inner = "<table><td bgcolor=#000>a<table bgcolor=#fff><td bgcolor=#000 style=display:inline><p>b"
   expect word(kept(inner, allowlist), "b").is_readable()
 }
+
+test "white words are left alone on each part of a table that can be dark" {
+  (group, cell) = (each("thead", "tbody", "tfoot"), each("td", "th"))
+  dark = each("table", group, "tr", cell)
+  message =
+    "<table><{group}><tr><{cell} style=color:#fff>a".replace("<{dark}", "<{dark} bgcolor=#222")
+  expect word(kept(message), "a").colors() == "#ffffff on #222222" and removed(message) == ""
+}
