@@ -15,7 +15,7 @@ pub fn words_in(markup: Str) -> List<Word> {
       :end(_) => _ = open.pop()
       :text(text) => if not text.is_blank() {
         behind = behind_of(open, is_in_block: false)
-        is_hidden = open.any(tag => display_of(tag) == "none") or is_tiny(open)
+        is_hidden = open.any(tag => display_of(tag) == "none") or font_pixels(open) <= 2.0
         words.push(Word {
           text: text.trim(),
           color: mix(color_of(open), behind),
@@ -134,8 +134,24 @@ fn display_of(tag: Tag) -> Text {
   if is_inline { "inline" } else { "block" }
 }
 
-fn is_tiny(open: [Tag]) -> Bool {
-  tag = open.last() else return false
-  if style_of(tag, "font-size") is some(size) { return size is "0" | "1px" }
-  not (tag.name == "font" and tag.get("size") is not none) and is_tiny(open[..open.size - 1])
+fn font_pixels(open: [Tag]) -> F64 {
+  tag = open.last() else return 16.0
+  outer = font_pixels(open[..open.size - 1])
+  value = style_of(tag, "font font-size") else {
+    return if tag.name == "font" and tag.get("size") is not none { 16.0 } else { outer }
+  }
+
+  size = value.trim_prefix("bold ").cut(' ').0.cut('/').0
+  for (unit, pixels) in [
+    ("px", 1.0),
+    ("pt", 4.0 / 3.0),
+    ("rem", 16.0),
+    ("em", outer),
+    ("%", outer / 100.0),
+    ("", 0.0),
+  ] {
+    if size.strip_suffix(unit)?.to_float() is some(number) { return number * pixels }
+  }
+
+  panic("the tests don't write such a size")
 }

@@ -1,3 +1,4 @@
+import ./drawing { word }
 import ./trying { kept, removed }
 
 test "a well-formed message may hide its preview" {
@@ -13,4 +14,27 @@ test "an unclosed preview doesn't hide the message" {
 test "nor does one that took another's end tag" {
   expect kept("<div style=color:red><div style=font-size:0>a<p>b</p></div>")
     == `<div style="color:red;"><div>a<p>b</p></div></div>`
+}
+
+test "an unclosed font of 2px or less hides nothing, however it's written" {
+  size =
+    each("0", "0px", "0PT", "0em", "0%", "0.0rem", ".5px", "1px", "1.5pt", "2px", ".1em", "12%")
+  style = each("font-size:{size}", "font:{size}/0 a", "font:bold {size} Arial")
+  expect kept("<div style='{style}'>a<p>b</p>") == "<div>a<p>b</p></div>"
+  expect removed("<div style='{style}'>a<p>b</p>") == "1 style {style.cut(':').0}: could_hide"
+}
+
+test "a font that isn't tiny where it stands is kept" {
+  message = each(
+    "<div style=font-size:2.1px>a",
+    "<div style=font-size:1>a",
+    "<center style=font-size:90px><div style=font-size:.1em>a</center>",
+    "<center style=font-size:0><div style=font-size:100%;color:red>a</center>",
+  )
+  expect removed(message) == ""
+  expect kept("<p style='display:none;font:9px a'>b") == `<p style="font:9px a;">b</p>`
+}
+
+test "unclosed small print doesn't shrink to nothing" {
+  expect not word(kept("<span style=font-size:80%>a".repeat(20) + "<br>b"), "b").is_hidden
 }

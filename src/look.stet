@@ -11,7 +11,7 @@ import ./vocabulary { Element }
 
 const link_blue = colors.rgb(0, 0, 0xee)
 const mark_yellow = colors.rgb(0xff, 0xff, 0)
-const max_tiny_font_pixels = 2.0
+pub const max_tiny_font_pixels = 2.0
 
 // An element with `contents` has no background. An `inline` one has none behind a block inside it.
 // Any other box, such as a cell or an inline block, is `solid`.
@@ -22,7 +22,7 @@ pub data Style {
   element: Element,
   color: Paint = :inherited,
   background: Paint = :fixed(transparent),
-  font_size: Length = :times(1.0),
+  font_size: Length,
   display: Display,
   has_set_display: Bool = false,
   is_floating: Bool = false,
@@ -34,6 +34,7 @@ pub fn Style.new(element: Element, attributes: [Kept], children: [Node]) -> Styl
   role = element.role
   var style = Style {
     element,
+    font_size: own_font_size(element, attributes) else :times(1.0),
     display: if role.is_inline() {
       :inline
     } else if role.is_table_part() {
@@ -63,6 +64,31 @@ pub fn Style.new(element: Element, attributes: [Kept], children: [Node]) -> Styl
   style
 }
 
+// Returns none if the element leaves the size of the font as it is.
+pub fn own_font_size(element: Element, attributes: [Kept]) -> Length? {
+  var size: Length? = none
+  for attribute in attributes {
+    match attribute {
+      :style(declarations) => for each in declarations { size = declared_font_size(each) else size }
+      :harmless(harmless) if element is :font and harmless.attribute is :size => if size is none
+          and appearance.parse_integer(harmless.value) is not none {
+        size = :pixels(normal_font_pixels)
+      }
+      else => {}
+    }
+  }
+
+  size
+}
+
+pub fn declared_font_size(declaration: Declaration) -> Length? {
+  match declaration.property {
+    :font_size => values.font_size(declaration.value)
+    :font => values.font(declaration.value)
+    else => none
+  }
+}
+
 fn is_colored_column(node: Node) -> Bool {
   :element(element, attributes, children) = node else return false
   if element is not :colgroup | :col { return false }
@@ -75,8 +101,6 @@ fn Style.read_attribute(edit self, harmless: Harmless) {
   value = harmless.value
   match harmless.attribute {
     :color if @element is :font => @color = values.attribute_color(value) else @color
-    :size if @element is :font and appearance.parse_integer(value) is not none =>
-      @font_size = :pixels(normal_font_pixels)
     :bgcolor if @element.role is :table | :column_group | :column | :row_group | :row | :cell =>
       @background = values.attribute_color(value) else @background
     else => {}
@@ -89,8 +113,6 @@ fn Style.read_declaration(edit self, declaration: Declaration) {
     :color => @color = values.text_color(value) else @color
     :background_color => @background = values.background_color(value) else @background
     :background => @background = values.background(value) else @background
-    :font_size => @font_size = values.font_size(value) else @font_size
-    :font => @font_size = values.font(value) else @font_size
     :float => @is_floating = value.lower_ascii() is "left" | "right"
     :display => {
       name = value.lower_ascii()
@@ -138,11 +160,7 @@ pub fn Look.inside(self, child: Style) -> Look {
     :unknown => none
   }
 
-  font_pixels = match child.font_size {
-    :pixels(pixels) => pixels
-    :times(factor) => factor * @font_pixels
-  }
-
+  font_pixels = child.font_size.in_pixels(@font_pixels)
   background = if child.background is :inherited { @background } else { child.background }
   if child.display is :contents { return Look { ..self, color, background, font_pixels } }
 

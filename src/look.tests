@@ -74,4 +74,6 @@ test is_unreadable_in {
   "<p style=color:#fff;font-size:1px><b style=font-size:16em>" => true
   "<p style=color:#fff;font-size:0><b style='font:9pt a'>"     => true
   "<p style=color:#fff;font-size:0><font size=2>"              => true
+  "<p style=color:#fff><font size=2 style=font-size:0>"        => false
+  "<p style=color:#fff><font style=font-size:0 size=2>"        => false
 }

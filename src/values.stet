@@ -126,6 +126,13 @@ pub fn attribute_color(written: Str) -> Paint? {
 // A length in pixels, or as a multiple of the font around it.
 pub type Length = pixels(F64) | times(F64)
 
+pub fn Length.in_pixels(self, outer_pixels: F64) -> F64 {
+  match self {
+    :pixels(pixels) => pixels
+    :times(factor) => factor * outer_pixels
+  }
+}
+
 // This also stands for the other named sizes, since it only matters that none of them is tiny.
 pub const normal_font_pixels = 16.0
 
