@@ -41,7 +41,8 @@ Repairs:
   formats at a time and 2 MiB of copied tags, after which the words are plain.
 - `<body>` is written as a `<div>` that has its colors.
 - If any element lacks its end tag, no element of that name may hide its contents by `display:none`
-  or a tiny font. So a sloppy newsletter may show its preview line.
+  or a tiny font. So a sloppy newsletter may show its preview line. An end tag doesn't count if it's
+  another kind of cell's or heading's, or if it's a phrase's and a block inside is still open.
 
 Recoloring, for which README.md has the rule:
 - It uses the first of these that's allowed, and the report gives its kind and name: the `color`

@@ -34,7 +34,7 @@ pub type Builder {
   stack: List<Open>,  // It begins with the frame.
   may_use_br: Bool,
   carried: Carried = Carried(),
-  unclosed: Set<Element> = Set(),      // One of each of these was closed without its end tag.
+  unclosed: Set<Element> = Set(),      // One of each of these wasn't closed by its own end tag.
   skipped: Map<Element, Int> = Map(),  // The end tags to come of elements that were too deep.
   line: Line = :empty,
   shown: Int = 0,  // This counts the runs of words, images and rules so far.
@@ -119,7 +119,13 @@ pub fn Builder.end(edit self, element: Element) -> Reason? {
   // Closing <b> in `<b><p>one</b> two` would split the paragraph. A link can't wait like that, or
   // it would take in words that aren't its own.
   holds_block = @stack[position + 1..].any(open => not open.element.role.is_inline())
-  if not (holds_block and element.role is :phrase | :format) {
+  must_wait = holds_block and element.role is :phrase | :format
+
+  // Either way, it may hold words that come after its own end.
+  ended = @stack[position].element
+  if must_wait or ended != element { @unclosed.add(ended) }
+
+  if not must_wait {
     while @stack.size > position { @close() }
   }
 

@@ -38,3 +38,12 @@ test "a font that isn't tiny where it stands is kept" {
 test "unclosed small print doesn't shrink to nothing" {
   expect not word(kept("<span style=font-size:80%>a".repeat(20) + "<br>b"), "b").is_hidden
 }
+
+test "a preview doesn't hide the message while it waits for an unclosed block" {
+  expect kept("<span style=display:none><div>a</span>b") == "<span><div>ab</div></span>"
+}
+
+test "nor once it has taken the end tag of another kind of cell or heading" {
+  expect not word(kept("<table><td><table><th style=display:none>a<br>b</td>"), "b").is_hidden
+  expect not word(kept("<h1><b><h2 style=display:none>a<br>b</h1>"), "b").is_hidden
+}
