@@ -43,6 +43,8 @@ Repairs:
 - If any element lacks its end tag, no element of that name may hide its contents by `display:none`
   or a tiny font. So a sloppy newsletter may show its preview line. An end tag doesn't count if it's
   another kind of cell's or heading's, or if it's a phrase's and a block inside is still open.
+- If any end tag is missing, a tiny font that's set back somewhere inside, as it is around columns,
+  is removed if any words are left in it.
 
 Recoloring, for which README.md has the rule:
 - It uses the first of these that's allowed, and the report gives its kind and name: the `color`

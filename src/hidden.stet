@@ -3,8 +3,12 @@
 // A newsletter hides its preview line, and gives its spacers a tiny font. If one of those loses its
 // end tag, it takes the next one's, and the element that's left open may be any that's around it.
 // So once some <div> is unclosed, no <div> may hide its contents, and likewise for other elements.
+//
+// A tiny font also closes the gaps between columns, and is set back inside each. A repair can end a
+// column early, so if words are left in such a font, the font goes too.
 
-import ./look { declared_font_size, max_tiny_font_pixels, own_font_size }
+import ./attributes { Kept }
+import ./look { declared_font_size, has_words, max_tiny_font_pixels, own_font_size }
 import ./report { Report }
 import ./styles { Declaration }
 import ./tree { Node }
@@ -13,44 +17,74 @@ import ./vocabulary { Element }
 
 pub fn show_suspects(edit nodes: [Node], unclosed: Set<Element>, edit report: Report) {
   if not unclosed.is_empty() {
-    show_in(edit nodes, normal_font_pixels, unclosed, edit report)
+    _ = show_in(edit nodes, normal_font_pixels, unclosed, edit report)
   }
 }
+
+// What some nodes do with the font around them.
+data Contents { has_tiny_words: Bool = false, sets_font_back: Bool = false }
 
 // `outer_pixels` is the size of the font around the nodes.
-fn show_in(edit nodes: [Node], outer_pixels: F64, unclosed: Set<Element>, edit report: Report) {
+fn show_in(
+  edit nodes: [Node],
+  outer_pixels: F64,
+  unclosed: Set<Element>,
+  edit report: Report,
+) -> Contents {
+  var contents = Contents {}
+  is_in_tiny_font = outer_pixels <= max_tiny_font_pixels
   for edit node in nodes {
-    :element(element, attributes, children) = edit node else continue
-    if unclosed.has(element) {
-      for edit attribute in attributes {
-        if edit attribute is :style(declarations) {
-          show(edit declarations, outer_pixels, edit report)
+    match edit node {
+      :text(text) => if is_in_tiny_font and has_words(text) { contents.has_tiny_words = true }
+      :element(element, attributes, children) => {
+        if unclosed.has(element) and declares(attributes, each => hides(each, outer_pixels)) {
+          remove(edit attributes, edit report, each => helps_to_hide(each, outer_pixels))
         }
+
+        var size = own_font_size(element, attributes)
+        pixels = size?.in_pixels(outer_pixels) else outer_pixels
+        inside = show_in(edit children, pixels, unclosed, edit report)
+        if inside.sets_font_back or (is_in_tiny_font and pixels > max_tiny_font_pixels) {
+          contents.sets_font_back = true
+        }
+
+        if not inside.has_tiny_words or declares(attributes, is_display_none) { continue }
+        if inside.sets_font_back {
+          remove(edit attributes, edit report, each => makes_font_tiny(each, outer_pixels))
+          size = own_font_size(element, attributes)
+        }
+
+        if is_in_tiny_font and size is not some(:pixels(_)) { contents.has_tiny_words = true }
       }
-
-      attributes.retain(attribute => attribute is not :style([]))
     }
-
-    pixels = own_font_size(element, attributes)?.in_pixels(outer_pixels) else outer_pixels
-    show_in(edit children, pixels, unclosed, edit report)
   }
+
+  contents
 }
 
-fn show(edit declarations: List<Declaration>, outer_pixels: F64, edit report: Report) {
-  if not declarations.any(declaration => hides(declaration, outer_pixels)) { return }
+fn declares(attributes: [Kept], is_wanted: fn(Declaration) -> Bool) -> Bool {
+  attributes.any(kept => kept is :style(declarations) and declarations.any(is_wanted))
+}
 
-  for declaration in declarations {
-    if helps_to_hide(declaration, outer_pixels) {
-      report.add(:style, declaration.property.written, :could_hide)
+fn remove(edit attributes: List<Kept>, edit report: Report, must_go: fn(Declaration) -> Bool) {
+  for edit attribute in attributes {
+    :style(declarations) = edit attribute else continue
+    for each in declarations {
+      if must_go(each) { report.add(:style, each.property.written, :could_hide) }
     }
+
+    declarations.retain(each => not must_go(each))
   }
 
-  declarations.retain(declaration => not helps_to_hide(declaration, outer_pixels))
+  attributes.retain(attribute => attribute is not :style([]))
+}
+
+fn is_display_none(declaration: Declaration) -> Bool {
+  declaration.property is :display and declaration.value.equals_no_case_ascii("none")
 }
 
 fn hides(declaration: Declaration, outer_pixels: F64) -> Bool {
-  (declaration.property is :display and declaration.value.equals_no_case_ascii("none"))
-    or makes_font_tiny(declaration, outer_pixels)
+  is_display_none(declaration) or makes_font_tiny(declaration, outer_pixels)
 }
 
 fn makes_font_tiny(declaration: Declaration, outer_pixels: F64) -> Bool {

@@ -47,3 +47,16 @@ test "nor once it has taken the end tag of another kind of cell or heading" {
   expect not word(kept("<table><td><table><th style=display:none>a<br>b</td>"), "b").is_hidden
   expect not word(kept("<h1><b><h2 style=display:none>a<br>b</h1>"), "b").is_hidden
 }
+
+test "words aren't left in the tiny font between columns" {
+  message =
+    "<center style=font-size:0;color:red><a>a<div style=font-size:16px><a>b</a></div></center>"
+  expect kept(message)
+    == `<center style="color:red;"><a>a<div style="font-size:16px;"></div></a><a>b</a></center>`
+  expect removed(message).ends_with("1 style font-size: could_hide")
+}
+
+test "that font is kept if it holds only spaces and previews" {
+  preview = each("&nbsp;", "<i style=display:none>a</i>", "<i style=font-size:1px>a</i>")
+  expect removed("<center style=font-size:0>{preview}<p style=font-size:16px>b</center>") == ""
+}

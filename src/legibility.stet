@@ -6,10 +6,9 @@
 // first one back.
 
 import colors { Color }
-import unicode
 import ./attributes { Kept, check_harmless }
 import ./contrast { opposite, white }
-import ./look { Display, Look, Style }
+import ./look { Display, Look, Style, has_words }
 import ./policy { Policy }
 import ./report { Kind, Report }
 import ./styles
@@ -149,11 +148,6 @@ fn has_unreadable_words(nodes: [Node], look: Look) -> Bool {
       style.display is not :hidden and has_unreadable_words(children, look.inside(style))
     }
   })
-}
-
-// Newsletters pad their previews with characters that draw nothing.
-fn has_words(text: Str) -> Bool {
-  text.chars.any(c => not c.is_space() and not unicode.is_default_ignorable(c))
 }
 
 fn set_style(edit attributes: List<Kept>, property: Property, color: Color) {

@@ -1,6 +1,7 @@
 // Works out the colors that a browser draws the cleaned tree in, one element at a time.
 
 import colors { Color }
+import unicode
 import html/appearance
 import ./attributes { Harmless, Kept }
 import ./contrast { black, over, white }
@@ -142,6 +143,11 @@ pub data Look {
   background: Paint = :fixed(transparent),
   font_pixels: F64 = normal_font_pixels,
   makes_children_blocks: Bool = false,
+}
+
+// Newsletters pad their previews with characters that draw nothing.
+pub fn has_words(text: Str) -> Bool {
+  text.chars.any(c => not c.is_space() and not unicode.is_default_ignorable(c))
 }
 
 // Whether words here are meant to be seen, and are in nearly the color that's behind them.
