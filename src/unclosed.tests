@@ -1,0 +1,144 @@
+// Tries the whole cleaner on honest messages that hide a few words, and then lose some end tags.
+
+import html
+import random { Rng }
+import ./drawing { words_in }
+import ./trying { kept }
+
+const ways_to_hide: List<Text> = [
+  "display:none",
+  "font-size:0",
+  "font-size:0px",
+  "font-size:0pt",
+  "font-size:0em",
+  "font-size:0%",
+  "font-size:0.5px",
+  "font-size:1px",
+  "font-size:1.5pt",
+  "font-size:2px",
+  "font-size:.1rem",
+  "font-size:.01em",
+  "font:0/0 a",
+  "font:bold 1px Arial",
+]
+
+const phrases: List<Text> = ["span", "b", "font", "a"]
+const blocks: List<Text> = ["div", "center", "p", "h1", "h2", "ul", "table"]
+
+// Each word is numbered, and each link and cell begins with a word that has its number.
+type Writer { rng: Rng, message: Text = "", count: Int = 0 }
+
+fn compose(seed: Int) -> Text {
+  var writer = Writer { rng: random.new(seed) }
+  writer.add_contents([])
+  writer.message
+}
+
+fn Writer.pick(edit self, choices: [Text]) -> Text { choices[@rng.below(choices.size)] }
+
+fn Writer.add_word(edit self) {
+  @message.add("w{@count} ")
+  @count += 1
+}
+
+fn Writer.add_contents(edit self, open: [Text]) {
+  is_in_line = open.any(name => name is "p" | "h1" | "h2")
+  for _ in 0..=@rng.below(3) {
+    name = if is_in_line or @rng.below(2) == 0 { @pick(phrases) } else { @pick(blocks) }
+    if open.size > 5 or @rng.below(3) == 0 or (name == "a" and open.has("a")) {
+      @add_word()
+    } else {
+      @add_element(name, open)
+    }
+  }
+}
+
+fn Writer.add_element(edit self, name: Str, open: [Text]) {
+  @message.add("<{name} title={@count}")
+  if name == "a" { @message.add(" href=https://a/{@count}") }
+
+  // Newsletters close the gaps between columns with a tiny font, and set it back inside them.
+  match @rng.below(8) {
+    0 => @message.add(" style='{@pick(ways_to_hide)}'")
+    1 => @message.add(" style=font-size:16px")
+    else => {}
+  }
+
+  @message.add(">")
+  inside = open + [copy name]
+  match name {
+    "ul" => for _ in 0..=@rng.below(2) { @add_element("li", inside) }
+    "table" => for _ in 0..=@rng.below(2) { @add_element("tr", inside) }
+    "tr" => for _ in 0..=@rng.below(2) { @add_element(@pick(["td", "th"]), inside) }
+    else => {
+      if name is "a" | "td" | "th" { @add_word() }
+      @add_contents(inside)
+    }
+  }
+
+  @message.add("</{name}>")
+}
+
+// Takes out from an eighth to all of the end tags.
+fn damage(message: Str, seed: Int) -> Text {
+  var rng = random.new(seed), damaged = ""
+  eighths = 1 + rng.below(8)
+  for at, part in message.split_text("</").list() {
+    damaged.add(
+      if at == 0 {
+        copy part
+      } else if rng.below(8) < eighths {
+        copy part.cut('>').1 else ""
+      } else {
+        "</{part}"
+      }
+    )
+  }
+
+  damaged
+}
+
+// Returns each word that's in an element with one of these names, after the innermost one's title.
+fn words_inside(markup: Str, names: Str) -> List<Text> {
+  var titles = List<Text>(), words = List<Text>()
+  for token in html.tokens(markup) {
+    match token {
+      :start(tag) if names.words().has(tag.name) => titles.push(tag.get("title") else "")
+      :end(name) if names.words().has(name) => _ = titles.pop()
+      :text(text) => if titles.last() is some(title) {
+        words.append(text.words().map(word => "{title} {word}"))
+      }
+      else => {}
+    }
+  }
+
+  words
+}
+
+fn shown_words(markup: Str) -> List<Text> {
+  words_in(markup)
+    .filter(run => not run.is_hidden)
+    .flat_map(run => { run.text.words().map(word => copy word) })
+}
+
+test "a message with all its end tags hides just what it meant to" (seed: Int) {
+  message = compose(seed +% each(0..10))
+  expect shown_words(kept(message)) == shown_words(message)
+}
+
+test "a missing end tag hides no word" (seed: Int) {
+  message = compose(seed +% each(0..10))
+  shown = shown_words(kept(damage(message, seed)))
+  expect shown_words(message).filter(word => not shown.has(word)) == []
+}
+
+test "a missing end tag takes no word out of its link, and loses no cell" (seed: Int) {
+  message = compose(seed +% each(0..10))
+  markup = kept(damage(message, seed))
+  in_links = words_inside(markup, "a")
+  expect words_inside(message, "a").filter(word => not in_links.has(word)) == []
+
+  in_cells = words_inside(markup, "td th")
+  first_words = words_inside(message, "td th").filter(word => word.ends_with(" w{word.cut(' ').0}"))
+  expect first_words.filter(word => not in_cells.has(word)) == []
+}
