@@ -2,6 +2,8 @@
 
 import ./attributes { Kept }
 import ./nesting { Context }
+import ./spelling { css, kept_spelling, node_tokens, pair, spelled, token_spelling, tokens_of }
+import ./styles { Declaration }
 import ./vocabulary { Attribute, Element }
 
 pub type Node = text(Text) | element(Element, List<Kept>, List<Node>)
@@ -13,6 +15,8 @@ pub const frame_end = "</div>"
 
 // Returns the nodes, in their frame, as HTML that's also well-formed XML.
 pub fn write(nodes: [Node]) -> Text {
+  claim result == `<div style="overflow:auto">` + spelled(tokens_of(nodes)) + "</div>"
+
   var out = ""
   out.add(frame_start)
   write_nodes(edit out, nodes, Context {})
@@ -21,33 +25,47 @@ pub fn write(nodes: [Node]) -> Text {
 }
 
 fn write_nodes(edit out: Text, nodes: [Node], context: Context) {
-  for node in nodes {
-    match node {
-      :text(text) => {
-        if context.is_between_cells() { panic("text was left between a table's cells") }
-        write_escaped(edit out, text)
-      }
-      :element(element, attributes, children) => {
-        // Nothing is written that a browser would move, even if a repair has gone wrong.
-        if context.repair_for(element.role) is not none {
-          panic("an element was left out of place")
-        }
+  claim out == old out + spelled(tokens_of(nodes))
 
-        out.add("<{element.tag}")
-        for attribute in attributes { write_kept(edit out, attribute) }
-        if element.role.is_void() {
-          out.add("/>")
-        } else {
-          out.push('>')
-          write_nodes(edit out, children, context.inside(element.role))
-          out.add("</{element.tag}>")
-        }
+  for at, node in nodes {
+    invariant out == old out + spelled(tokens_of(nodes[..at]))
+
+    write_node(edit out, node, context)
+  }
+}
+
+fn write_node(edit out: Text, node: Node, context: Context) {
+  claim out == old out + spelled(node_tokens(node))
+
+  match node {
+    :text(text) => {
+      if context.is_between_cells() { panic("text was left between a table's cells") }
+      write_escaped(edit out, text)
+    }
+    :element(element, attributes, children) => {
+      // Nothing is written that a browser would move, even if a repair has gone wrong.
+      if context.repair_for(element.role) is not none { panic("an element was left out of place") }
+
+      write_start_tag(edit out, element, attributes)
+      if not element.role.is_void() {
+        write_nodes(edit out, children, context.inside(element.role))
+        out.add("</{element.tag}>")
       }
     }
   }
 }
 
+fn write_start_tag(edit out: Text, element: Element, attributes: [Kept]) {
+  claim out == old out + token_spelling(:start(element, attributes))
+
+  out.add("<{element.tag}")
+  for attribute in attributes { write_kept(edit out, attribute) }
+  out.add(if element.role.is_void() { "/>" } else { ">" })
+}
+
 fn write_kept(edit out: Text, kept: Kept) {
+  claim out == old out + kept_spelling(kept)
+
   match kept {
     :harmless(harmless) => write_attribute(edit out, harmless.attribute, harmless.value)
     :href(link) => {
@@ -57,15 +75,21 @@ fn write_kept(edit out: Text, kept: Kept) {
       out.add(` target="_blank" rel="noopener noreferrer"`)
     }
     :src(source) => write_attribute(edit out, :src, source.address)
-    :style(declarations) => {
-      var style = ""
-      for each in declarations { style.add("{each.property.written}:{each.value};") }
-      write_attribute(edit out, :style, style)
-    }
+    :style(declarations) => write_attribute(edit out, :style, style_text(declarations))
   }
 }
 
+fn style_text(declarations: [Declaration]) -> Text {
+  claim result == css(declarations)
+
+  var style = ""
+  for each in declarations { style.add("{each.property.written}:{each.value};") }
+  style
+}
+
 fn write_attribute(edit out: Text, attribute: Attribute, value: Str) {
+  claim out == old out + pair(attribute.written, value)
+
   out.add(" {attribute.written}=\"")
   write_escaped(edit out, value)
   out.push('"')
@@ -74,6 +98,7 @@ fn write_attribute(edit out: Text, attribute: Attribute, value: Str) {
 fn write_escaped(edit out: Text, text: Str) {
   // Text can't open a tag, or end the attribute that it's in.
   claim out.starts_with(old out)
+  claim out == old out + text.bytes.html_escaped()
   claim every at in (old out).size..out.size { out[at] is not '<' | '>' | '"' }
 
   out.add_html_escaped(text)
