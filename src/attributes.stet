@@ -3,6 +3,7 @@
 import ./images { Source }
 import ./links { Link }
 import ./report { Reason }
+import ./spelling { css_size, kept_spelling }
 import ./styles { Declaration }
 import ./vocabulary { Attribute }
 
@@ -11,6 +12,13 @@ pub type Kept = harmless(Harmless) | href(Link) | src(Source) | style(List<Decla
 
 // Returns about how many bytes this takes to write.
 pub fn Kept.rough_size(self) -> Int {
+  // Escapes and long names make it an underestimate, but nothing that's written goes uncounted.
+  claim kept_spelling(self).size <= 12 * result
+
+  if self is :style(declarations) {
+    proof css_size(declarations)
+  }
+
   match self {
     :harmless(harmless) => 16 + harmless.value.size
     :href(link) => 48 + link.address.size

@@ -2,6 +2,7 @@
 // around the next words, so the link in `<p><a href=…><div>Buy</div></a>` isn't lost.
 
 import ./attributes { Kept }
+import ./spelling { kept_spelling, token_spelling }
 import ./vocabulary { Element }
 
 pub data Format { element: Element, attributes: List<Kept> }
@@ -16,14 +17,32 @@ pub type Carried {
   bytes_left: Size = max_copied_bytes,
   pub readonly has_run_out: Bool = false,
 }
+  claim every method { @allowance() <= (old self).allowance() }
 
-pub fn Carried.new() -> Carried { Carried {} }
+// The most bytes that the copies still to come can add to the output. It starts at a fixed size,
+// never grows, and pays for each copy in full.
+spec fn Carried.allowance(self) -> Int {
+  12 * @bytes_left + @formats.sum(format => written_size(format))
+}
+
+spec fn written_size(format: Format) -> Int {
+  token_spelling(:start(format.element, format.attributes)).size
+    + token_spelling(:end(format.element)).size
+}
+
+pub fn Carried.new() -> Carried {
+  claim result.allowance() == 24 << 20
+
+  Carried {}
+}
 
 pub fn Carried.add(edit self, element: Element, attributes: [Kept]) {
   is_link = element is :a
   if @formats.size >= max_formats and not is_link { return }
 
   size = 2 * element.tag.size + "<></>".size + attributes.sum(kept => kept.rough_size())
+  prove attributes.flat_map(kept => kept_spelling(kept)).size
+    <= 12 * attributes.sum(kept => kept.rough_size())
   if size > @bytes_left - (if is_link { 0 } else { max_copied_bytes / 2 }) {
     @has_run_out = true
     return
@@ -42,4 +61,10 @@ pub fn Carried.end(edit self, element: Element) -> Bool {
 
 pub fn Carried.clear(edit self) { @formats.clear() }
 
-pub fn Carried.take_outermost(edit self) -> Format? { @formats.pop() }
+pub fn Carried.take_outermost(edit self) -> Format? {
+  claim if result is some(format) {
+    @allowance() == (old self).allowance() - written_size(format)
+  }
+
+  @formats.pop()
+}

@@ -28,3 +28,28 @@ test "a long tag isn't copied without end" {
   expect html.size < 2_300_000 and html.count("a<") == 1000
   expect removed(message) == "1 element : over_limit"
 }
+
+test "nor is a long address, style or format" {
+  long = "x".repeat(100_000)
+  tag = each(
+    "a href=//{long}",
+    "a style=font:{long}",
+    "b style={"font:a;".repeat(5000)}",
+    "font face={long}",
+  )
+  message = "<p><{tag}>" + "<p>a".repeat(1000)
+  html = kept(message)
+  expect html.size < 2_300_000 and html.count("a<") == 1000
+  expect removed(message) == "1 element : over_limit"
+}
+
+test "formats that use up their bytes leave some for a link" {
+  message =
+    "<p><b title={"x".repeat(1000)}>" + "<p>a".repeat(3000) + "<p><a title={"y".repeat(2000)}>b<p>c"
+  expect kept(message).ends_with(`y">c</a></p>`)
+}
+
+test "eight formats are carried at a time, and a link besides" {
+  expect kept("<p><a>" + "<b>".repeat(9) + "<p>a")
+    .ends_with("<p><a>{"<b>".repeat(8)}a{"</b>".repeat(8)}</a></p>")
+}

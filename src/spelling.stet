@@ -46,8 +46,18 @@ pub spec fn kept_spelling(kept: Kept) -> [u8] {
   }
 }
 
-pub spec fn pair(name: [u8], value: [u8]) -> [u8] { " " + name + `="` + value.html_escaped() + `"` }
+pub spec fn pair(name: [u8], value: [u8]) -> [u8] {
+  claim result.size <= name.size + 4 + 6 * value.size by { escaped_size(value) }
+
+  " " + name + `="` + value.html_escaped() + `"`
+}
 
 pub spec fn css(declarations: [Declaration]) -> [u8] {
   declarations.flat_map(each => each.property.written.bytes + ":" + each.value.bytes + ";")
+}
+
+proof fn escaped_size(text: [u8]) { claim text.html_escaped().size <= 6 * text.size }
+
+pub proof fn css_size(declarations: [Declaration]) {
+  claim css(declarations).size <= 2 * declarations.sum(each => 16 + each.value.size)
 }
