@@ -1,7 +1,6 @@
 // Rebuilds untrusted HTML email as safe, well-formed markup, and reports what it removed and why.
 // Go calls these functions through the package in go/.
 
-import ./src/browser
 import ./src/cleaner { Cleaned, Limits, TooLarge }
 import ./src/images { Answer, Image }
 import ./src/inert

@@ -1,12 +1,21 @@
 // The tree of what's kept from a message, and how it's written. All output comes from here.
 
 import ./attributes { Kept }
+import ./browser { a_nested_tree_is_built, builds_as_written }
 import ./nesting { Context }
 import ./spelling { css, kept_spelling, node_tokens, pair, spelled, token_spelling, tokens_of }
 import ./styles { Declaration }
 import ./vocabulary { Attribute, Element }
 
 pub type Node = text(Text) | element(Element, List<Kept>, List<Node>)
+
+// Whether the node and all that's in it are where the nesting rules let them go.
+pub spec fn is_nested(node: Node, context: Context) -> Bool {
+  :element(element, _, children) = node else return not context.is_between_cells()
+  context.repair_for(element.role) is none
+    and (element.role.is_void()
+      or every child in children { is_nested(child, context.inside(element.role)) })
+}
 
 // A box that scrolls clips all that's inside it, however wide or tall, and holds its floats. Don't
 // add `position` or `contain`, which would lift the message over a toolbar that it scrolls under.
@@ -16,16 +25,19 @@ pub const frame_end = "</div>"
 // Returns the nodes, in their frame, as HTML that's also well-formed XML.
 pub fn write(nodes: [Node]) -> Text {
   claim result == `<div style="overflow:auto">` + spelled(tokens_of(nodes)) + "</div>"
+  claim builds_as_written(tokens_of(nodes))
 
   var out = ""
   out.add(frame_start)
   write_nodes(edit out, nodes, Context {})
+  proof a_nested_tree_is_built(nodes)
   out.add(frame_end)
   out
 }
 
 fn write_nodes(edit out: Text, nodes: [Node], context: Context) {
   claim out == old out + spelled(tokens_of(nodes))
+  claim every node in nodes { is_nested(node, context) }
 
   for at, node in nodes {
     invariant out == old out + spelled(tokens_of(nodes[..at]))
@@ -36,6 +48,7 @@ fn write_nodes(edit out: Text, nodes: [Node], context: Context) {
 
 fn write_node(edit out: Text, node: Node, context: Context) {
   claim out == old out + spelled(node_tokens(node))
+  claim is_nested(node, context)
 
   match node {
     :text(text) => {
