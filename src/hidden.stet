@@ -9,6 +9,8 @@
 
 import ./attributes { Kept }
 import ./look { declared_font_size, has_words, max_tiny_font_pixels, own_font_size }
+import ./permits { permits_nodes, stays_permitted }
+import ./policy { Policy }
 import ./report { Report }
 import ./styles { Declaration }
 import ./tree { Node }
@@ -16,6 +18,10 @@ import ./values { normal_font_pixels }
 import ./vocabulary { Element }
 
 pub fn show_suspects(edit nodes: [Node], unclosed: Set<Element>, edit report: Report) {
+  claim every policy: Policy {
+    if permits_nodes(policy, old nodes) { permits_nodes(policy, nodes) }
+  }
+
   if not unclosed.is_empty() {
     _ = show_in(edit nodes, normal_font_pixels, unclosed, edit report)
   }
@@ -31,6 +37,10 @@ fn show_in(
   unclosed: Set<Element>,
   edit report: Report,
 ) -> Contents {
+  claim every policy: Policy {
+    if permits_nodes(policy, old nodes) { permits_nodes(policy, nodes) }
+  }
+
   var contents = Contents {}
   is_in_tiny_font = outer_pixels <= max_tiny_font_pixels
   for edit node in nodes {
@@ -67,6 +77,8 @@ fn declares(attributes: [Kept], is_wanted: fn(Declaration) -> Bool) -> Bool {
 }
 
 fn remove(edit attributes: List<Kept>, edit report: Report, must_go: fn(Declaration) -> Bool) {
+  claim every policy: Policy { stays_permitted(policy, old attributes, attributes) }
+
   for edit attribute in attributes {
     :style(declarations) = edit attribute else continue
     for each in declarations {

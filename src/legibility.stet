@@ -9,7 +9,8 @@ import colors { Color }
 import ./attributes { Kept, check_harmless }
 import ./contrast { opposite, white }
 import ./look { Display, Look, Style, has_words }
-import ./policy { Policy }
+import ./permits { permits_nodes, stays_permitted }
+import ./policy { Policy, attributes_are_found, elements_are_found }
 import ./report { Kind, Report }
 import ./styles
 import ./tree { Node }
@@ -39,14 +40,35 @@ fn background_property(policy: Policy) -> Property? {
 
 type Painter { brush: Brush, background_property: Property? }
 
+// Whether all that the painter may write is allowed.
+spec fn Painter.obeys(self, policy: Policy) -> Bool {
+  (@background_property is not some(property) or policy.has_property(property)) and match @brush {
+    :color => policy.has_attribute(:style) and policy.has_property(:color)
+    :font => policy.has_element(:font) and policy.has_attribute(:color)
+    :background => policy.has_attribute(:style)
+    :bgcolor => policy.has_attribute(:bgcolor)
+  }
+}
+
 pub fn repair(edit nodes: [Node], policy: Policy, edit report: Report) {
+  claim if permits_nodes(policy, old nodes) { permits_nodes(policy, nodes) }
+
   // With no brush, the sender had no way to set a color either.
   brush = Brush.all.first_where(each => each.is_allowed(policy)) else return
   painter = Painter { brush, background_property: background_property(policy) }
+  prove painter.obeys(policy) by {
+    elements_are_found(policy)
+    attributes_are_found(policy)
+  }
+
   painter.repair(edit nodes, Look {}, Look {}, edit report)
 }
 
 fn Painter.repair(self, edit nodes: [Node], was: Look, now: Look, edit report: Report) {
+  claim every policy: Policy {
+    if @obeys(policy) and permits_nodes(policy, old nodes) { permits_nodes(policy, nodes) }
+  }
+
   is_unreadable = was.is_unreadable()
   for edit node in nodes {
     match edit node {
@@ -86,6 +108,12 @@ fn Painter.recolor(
   was: Look,
   now: Look,
 ) -> Bool {
+  claim every policy: Policy {
+    if @obeys(policy) and @brush is :color | :background {
+      stays_permitted(policy, old attributes, attributes)
+    }
+  }
+
   holds_words = children.any(child => child is :text(text) and has_words(text))
   is_unreadable = holds_words and was.is_unreadable()
   if not is_unreadable and now.color == was.color and now.behind == was.behind { return false }
@@ -93,13 +121,8 @@ fn Painter.recolor(
   // A background that's `currentcolor` follows the element's color, even with no words to show it.
   if not holds_words and was.background is not :current { return false }
 
-  wanted_color = if is_unreadable and @brush is :color {
-    was.behind.map(opposite)
-  } else {
-    was.color
-  }
-
-  if wanted_color is some(color) and now.color != color {
+  wanted_color = if is_unreadable { was.behind.map(opposite) } else { was.color }
+  if @brush is :color and wanted_color is some(color) and now.color != color {
     set_style(edit attributes, :color, color)
   }
 
@@ -122,6 +145,10 @@ fn recolor_cell(
   was: Look,
   now: Look,
 ) -> Bool {
+  claim every policy: Policy {
+    if policy.has_attribute(:bgcolor) { stays_permitted(policy, old attributes, attributes) }
+  }
+
   color = if has_unreadable_words(children, was) {
     white
   } else if was.behind == was.behind_blocks and was.behind is some(original) {
@@ -151,6 +178,12 @@ fn has_unreadable_words(nodes: [Node], look: Look) -> Bool {
 }
 
 fn set_style(edit attributes: List<Kept>, property: Property, color: Color) {
+  claim every policy: Policy {
+    if policy.has_attribute(:style) and policy.has_property(property) {
+      stays_permitted(policy, old attributes, attributes)
+    }
+  }
+
   remove_style(edit attributes, property)
   declaration = styles.check(property, "{color}") else panic("a color in hex is safe")
   for edit attribute in attributes {
@@ -161,6 +194,8 @@ fn set_style(edit attributes: List<Kept>, property: Property, color: Color) {
 }
 
 fn remove_style(edit attributes: List<Kept>, property: Property) {
+  claim every policy: Policy { stays_permitted(policy, old attributes, attributes) }
+
   for edit attribute in attributes {
     if edit attribute is :style(declarations) {
       declarations.retain(each => each.property != property)

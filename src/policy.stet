@@ -1,6 +1,6 @@
 // What the service permits.
 
-import ./vocabulary { Attribute, Element, Property, Scheme }
+import ./vocabulary { Attribute, Element, Property, Role, Scheme }
 
 // Names are in lower case, as in "td", "colspan", "font-size" and "https".
 pub data Allowlist {
@@ -38,6 +38,71 @@ pub type Policy {
   pub readonly properties: Map<Text, Property>,
   pub readonly schemes: Map<Text, Scheme>,
 }
+  claim every name, element in @elements { name == element.name }
+  claim every name, attribute in @attributes { name == attribute.written }
+  claim every name, property in @properties { name == property.written }
+
+  // A repair never needs an element that isn't allowed.
+  claim every _, element in @elements {
+    every other in companions(element) { @elements.has(other.name) }
+  }
+  claim if @elements.has("table") { @elements.has("tbody") }
+
+pub spec fn Policy.has_element(self, element: Element) -> Bool {
+  any _, each in @elements { each == element }
+}
+
+pub spec fn Policy.has_attribute(self, attribute: Attribute) -> Bool {
+  any _, each in @attributes { each == attribute }
+}
+
+pub spec fn Policy.has_property(self, property: Property) -> Bool {
+  any _, each in @properties { each == property }
+}
+
+pub spec fn Policy.has_tables(self) -> Bool {
+  @has_element(:table) and @has_element(:tbody) and @has_element(:tr) and @has_element(:td)
+}
+
+// Whether it has the elements that a repair may open for one with this role.
+pub spec fn Policy.has_room_for(self, role: Role) -> Bool {
+  (if role is :table or role.is_table_part() { @has_tables() } else { true })
+    and (role is not :column or @has_element(:colgroup))
+    and (role is not :item or @has_element(:ul))
+    and (role is not :entry or @has_element(:dl))
+}
+
+pub proof fn repairs_are_allowed(policy: Policy, element: Element) {
+  require policy.has_element(element)
+  claim policy.has_room_for(element.role)
+
+  prove every other in companions(element) { policy.elements.has(other.name) }
+
+  elements_are_found(policy)
+}
+
+// These are the elements that the code asks for by name.
+pub proof fn elements_are_found(policy: Policy) {
+  claim if policy.elements.has("table") { policy.has_element(:table) }
+  claim if policy.elements.has("tbody") { policy.has_element(:tbody) }
+  claim if policy.elements.has("tr") { policy.has_element(:tr) }
+  claim if policy.elements.has("td") { policy.has_element(:td) }
+  claim if policy.elements.has("colgroup") { policy.has_element(:colgroup) }
+  claim if policy.elements.has("ul") { policy.has_element(:ul) }
+  claim if policy.elements.has("dl") { policy.has_element(:dl) }
+  claim if policy.elements.has("br") { policy.has_element(:br) }
+  claim if policy.elements.has("font") { policy.has_element(:font) }
+  claim if policy.elements.has("img") { policy.has_element(:img) }
+}
+
+// So are these attributes and properties.
+pub proof fn attributes_are_found(policy: Policy) {
+  claim if policy.attributes.has("style") { policy.has_attribute(:style) }
+  claim if policy.attributes.has("color") { policy.has_attribute(:color) }
+  claim if policy.attributes.has("bgcolor") { policy.has_attribute(:bgcolor) }
+  claim if policy.attributes.has("src") { policy.has_attribute(:src) }
+  claim if policy.properties.has("color") { policy.has_property(:color) }
+}
 
 pub fn Policy.new(allowlist: Allowlist) -> Policy fails BadAllowlist {
   // A policy permits nothing that its allowlist doesn't name, but for the tbody of a table.
@@ -56,8 +121,8 @@ pub fn Policy.new(allowlist: Allowlist) -> Policy fails BadAllowlist {
   if elements.has("table") { elements["tbody"] = :tbody }
 
   for name, element in elements {
-    if companions(element).words().first_where(other => not elements.has(other)) is some(missing) {
-      fail :incomplete(name, needs: missing)
+    if companions(element).first_where(other => not elements.has(other.name)) is some(missing) {
+      fail :incomplete(name, needs: missing.name)
     }
   }
 
@@ -70,6 +135,10 @@ pub fn Policy.new(allowlist: Allowlist) -> Policy fails BadAllowlist {
 }
 
 fn select<T: Plain>(names: [Text], known: [T], name_of: fn(T) -> Str) -> Map<Text, T> {
+  claim if succeeds {
+    every name, each in result { name == name_of(each) and names.has(name) }
+  }
+
   var selected = Map<Text, T>()
   for name in names {
     selected[name] =
@@ -79,13 +148,13 @@ fn select<T: Plain>(names: [Text], known: [T], name_of: fn(T) -> Str) -> Map<Tex
   selected
 }
 
-// Returns the names of the elements that a repair may have to put around or inside this one.
-fn companions(element: Element) -> Str {
+// Returns the elements that a repair may have to put around or inside this one.
+fn companions(element: Element) -> List<Element> {
   match element.role {
-    :table | :caption | :column_group | :row_group | :row | :cell => "table tr td"
-    :column => "table colgroup"
-    :item => "ul"
-    :entry => "dl"
-    else => ""
+    :table | :caption | :column_group | :row_group | :row | :cell => [:table, :tr, :td]
+    :column => [:table, :colgroup]
+    :item => [:ul]
+    :entry => [:dl]
+    else => []
   }
 }
