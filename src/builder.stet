@@ -5,6 +5,8 @@ import ./attributes { Kept }
 import ./carried { Carried }
 import ./hidden
 import ./nesting { Context }
+import ./permits { permits_attributes, permits_node, permits_nodes }
+import ./policy { Policy, elements_are_found, repairs_are_allowed }
 import ./report { Reason, Report }
 import ./tree { Node }
 import ./vocabulary { Element, Role }
@@ -20,6 +22,12 @@ type Open {
   shown_before: Int = 0,
 }
 
+spec fn Open.obeys(self, policy: Policy) -> Bool {
+  permits_attributes(policy, @element, @attributes)
+    and permits_nodes(policy, @children)
+    and (policy.has_tables() or not @inside.is_between_cells())
+}
+
 // How deep each kind of element may be. Those that matter least give way first, so that a thousand
 // unclosed <font> tags don't cost a message its paragraphs, or as many <div> tags its tables. The
 // deepest leaves room for the mail page, since browsers flatten whatever is over 512 deep.
@@ -32,16 +40,20 @@ type Line = empty | begun | ended
 
 pub type Builder {
   stack: List<Open>,  // It begins with the frame.
-  may_use_br: Bool,
+  pub readonly policy: read Policy,
   carried: Carried = Carried(),
   unclosed: Set<Element> = Set(),      // One of each of these wasn't closed by its own end tag.
   skipped: Map<Element, Int> = Map(),  // The end tags to come of elements that were too deep.
   line: Line = :empty,
   shown: Int = 0,  // This counts the runs of words, images and rules so far.
 } where stack.size >= 1
+  // It holds nothing that the policy doesn't permit, but for the frame.
+  claim every open in @stack { open.obeys(@policy) }
+  claim every position in 1..@stack.size { @policy.has_element(@stack[position].element) }
+  claim @carried.obeys(@policy)
 
-pub fn Builder.new(may_use_br: Bool) -> Builder {
-  Builder { stack: [Open { element: :div, inside: Context {} }], may_use_br }
+pub fn Builder.new(policy: Policy) -> Builder {
+  Builder { stack: [Open { element: :div, inside: Context {} }], policy }
 }
 
 pub fn Builder.add_text(edit self, take text: Text) {
@@ -79,6 +91,10 @@ pub fn Builder.skips(edit self, element: Element) -> Bool {
 }
 
 pub fn Builder.start(edit self, element: Element, take attributes: List<Kept>) {
+  proved require @policy.has_element(element) and permits_attributes(@policy, element, attributes)
+
+  proof repairs_are_allowed(@policy, element)
+
   // A table that's too deep to go inside another goes after it.
   if element is :table and @stack.size >= max_table_depth and @find_open(:table) is some(position) {
     while @stack.size > position { @close() }
@@ -133,6 +149,8 @@ pub fn Builder.end(edit self, element: Element) -> Reason? {
 }
 
 pub fn Builder.finish(take self, edit report: Report) -> List<Node> {
+  claim permits_nodes((old self).policy, result)
+
   if @carried.has_run_out { report.add(:element, "", :over_limit) }
   while @stack.size > 1 { @close() }
   var nodes = replace(edit @stack[0].children, [])
@@ -143,6 +161,8 @@ pub fn Builder.finish(take self, edit report: Report) -> List<Node> {
 fn Builder.context(self) -> Context { @stack[@stack.size - 1].inside }
 
 fn Builder.append(edit self, take node: Node) {
+  proved require permits_node(@policy, node)
+
   edit children = @stack[@stack.size - 1].children
   if node is :text(more) and edit children.last() is some(:text(text)) {
     text.add(more)
@@ -153,7 +173,8 @@ fn Builder.append(edit self, take node: Node) {
 
 fn Builder.continue_line(edit self) {
   if @line is :ended {
-    @append(if @may_use_br { :element(:br, [], []) } else { :text("\n") })
+    proof elements_are_found(@policy)
+    @append(if @policy.elements.has("br") { :element(:br, [], []) } else { :text("\n") })
   }
 
   @line = :begun
@@ -165,6 +186,9 @@ fn Builder.open(
   take attributes: List<Kept>,
   is_implied: Bool = false,
 ) {
+  proved require @policy.has_element(element) and permits_attributes(@policy, element, attributes)
+
+  proof repairs_are_allowed(@policy, element)
   if not element.role.is_inline() { @line = :empty }
   if element.role.is_table_part() { @carried.clear() }
   inside = @context().inside(element.role)
@@ -181,6 +205,7 @@ fn Builder.reopen_carried(edit self) {
 
 // Opens and closes elements until one with this role can go next.
 fn Builder.make_room(edit self, role: Role) {
+  proved require @policy.has_room_for(role)
   claim @context().repair_for(role) is none
 
   // A list that was opened for stray items ends with them.

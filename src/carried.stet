@@ -2,6 +2,8 @@
 // around the next words, so the link in `<p><a href=…><div>Buy</div></a>` isn't lost.
 
 import ./attributes { Kept }
+import ./permits { permits_attributes }
+import ./policy { Policy }
 import ./spelling { kept_spelling, token_spelling }
 import ./vocabulary { Element }
 
@@ -28,6 +30,16 @@ spec fn Carried.allowance(self) -> Int {
 spec fn written_size(format: Format) -> Int {
   token_spelling(:start(format.element, format.attributes)).size
     + token_spelling(:end(format.element)).size
+}
+
+pub spec fn Format.obeys(self, policy: Policy) -> Bool {
+  @element.role is :format | :link
+    and policy.has_element(@element)
+    and permits_attributes(policy, @element, @attributes)
+}
+
+pub spec fn Carried.obeys(self, policy: Policy) -> Bool {
+  every format in @formats { format.obeys(policy) }
 }
 
 pub fn Carried.new() -> Carried {

@@ -6,7 +6,8 @@ import ./builder { Builder }
 import ./images { Answer, Image }
 import ./legibility
 import ./links
-import ./policy { Policy }
+import ./permits { permits_attribute, permits_attributes, permits_nodes }
+import ./policy { Policy, attributes_are_found, elements_are_found }
 import ./report { Reason, Removal, Report }
 import ./styles
 import ./tokens { Reader, Tag }
@@ -37,18 +38,14 @@ type Cleaner {
   report: Report,
   image_count: Int = 0,
 }
+  claim identical(@builder.policy, @policy)
 
 pub fn clean(body: [u8], policy: Policy, limits: Limits, ask: fn(Image) -> Answer) -> Cleaned
     fails TooLarge {
   claim if body.size > limits.max_bytes { fails }
 
   if body.size > limits.max_bytes { fail :bytes(limits.max_bytes) }
-  var cleaner = Cleaner {
-    policy,
-    limits,
-    builder: Builder(may_use_br: policy.elements.has("br")),
-    report: Report(),
-  }
+  var cleaner = Cleaner { policy, limits, builder: Builder(policy), report: Report() }
 
   if body.utf8() is some(message) {
     cleaner.read(message, ask)
@@ -59,6 +56,7 @@ pub fn clean(body: [u8], policy: Policy, limits: Limits, ask: fn(Image) -> Answe
 
   var nodes = (take cleaner.builder).finish(edit cleaner.report)
   legibility.repair(edit nodes, policy, edit cleaner.report)
+  prove permits_nodes(policy, nodes)
   Cleaned { html: tree.write(nodes), removals: cleaner.report.removals() }
 }
 
@@ -104,6 +102,8 @@ fn Cleaner.add_image(edit self, take tag: Tag, ask: fn(Image) -> Answer) {
 
   match take outcome {
     :shown(source) => {
+      proof elements_are_found(@policy)
+      proof attributes_are_found(@policy)
       tag.attributes.retain(((name, _)) => name != "src")
       @builder.start(:img, [Kept.src(source)] + @keep_attributes(:img, tag))
     }
@@ -127,6 +127,8 @@ fn move_colors_to_style(edit body: Tag) {
 }
 
 fn Cleaner.keep_attributes(edit self, element: Element, tag: Tag) -> List<Kept> {
+  claim permits_attributes(@policy, element, result)
+
   var all_kept = List<Kept>()
   for (name, value) in tag.attributes {
     if @keep_attribute(element, name, value) is some(kept) { all_kept.push(kept) }
@@ -136,6 +138,8 @@ fn Cleaner.keep_attributes(edit self, element: Element, tag: Tag) -> List<Kept> 
 }
 
 fn Cleaner.keep_attribute(edit self, element: Element, name: Str, written: Str) -> Kept? {
+  claim if result is some(kept) { permits_attribute(@policy, element, kept) }
+
   value = @printable(written)
   match @policy.attributes.get(name) {
     some(:href) if element is :a => {

@@ -34,6 +34,10 @@ pub proof fn no_value_does_harm(declaration: Declaration, at: Size) {
 
 // Returns the declarations of `style` that are allowed and safe, and reports the others.
 pub fn parse(style: Str, allowed: Map<Text, Property>, edit report: Report) -> List<Declaration> {
+  claim every kept in result {
+    any _, property in allowed { property == kept.property }
+  }
+
   plain = css_syntax.strip_comments(style).replace("\t", " ").replace("\n", " ").replace("\r", " ")
   var declarations = List<Declaration>(), rest: Str? = plain[..]
   while rest is some(text) {
