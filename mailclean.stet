@@ -3,9 +3,9 @@
 
 import ./src/cleaner { Cleaned, Limits, TooLarge }
 import ./src/images { Answer, Image }
-import ./src/inert
 import ./src/policy { Allowlist, BadAllowlist, Policy }
 import ./src/report { Kind, Reason }
+import ./src/safety { is_safe, permitted_html_is_safe }
 
 // Returns the widest allowlist. A caller may leave names out, but can't add any.
 export fn default_allowlist() -> Allowlist { Allowlist.everything() }
@@ -21,8 +21,12 @@ export fn clean(
   limits: Limits,
   ask: fn(Image) -> Answer,
 ) -> Cleaned fails Refusal {
+  claim if succeeds { is_safe(result.html, allowlist) }
+
   policy = Policy(allowlist) catch e { fail :bad_allowlist("{e}") }
-  cleaner.clean(body, policy, limits, ask) catch e { fail :too_large("{e}") }
+  cleaned = cleaner.clean(body, policy, limits, ask) catch e { fail :too_large("{e}") }
+  proof permitted_html_is_safe(cleaned.html, policy, allowlist)
+  cleaned
 }
 
 export fn kind_name(kind: Kind) -> Text { kind.name }

@@ -6,9 +6,10 @@ import ./builder { Builder }
 import ./images { Answer, Image }
 import ./legibility
 import ./links
-import ./permits { permits_attribute, permits_attributes, permits_nodes }
+import ./permits { permits_attribute, permits_attributes }
 import ./policy { Policy, attributes_are_found, elements_are_found }
 import ./report { Reason, Removal, Report }
+import ./safety { is_permitted }
 import ./styles
 import ./tokens { Reader, Tag }
 import ./tree
@@ -43,6 +44,7 @@ type Cleaner {
 pub fn clean(body: [u8], policy: Policy, limits: Limits, ask: fn(Image) -> Answer) -> Cleaned
     fails TooLarge {
   claim if body.size > limits.max_bytes { fails }
+  claim if succeeds { is_permitted(result.html, policy) }
 
   if body.size > limits.max_bytes { fail :bytes(limits.max_bytes) }
   var cleaner = Cleaner { policy, limits, builder: Builder(policy), report: Report() }
@@ -56,7 +58,6 @@ pub fn clean(body: [u8], policy: Policy, limits: Limits, ask: fn(Image) -> Answe
 
   var nodes = (take cleaner.builder).finish(edit cleaner.report)
   legibility.repair(edit nodes, policy, edit cleaner.report)
-  prove permits_nodes(policy, nodes)
   Cleaned { html: tree.write(nodes), removals: cleaner.report.removals() }
 }
 

@@ -104,16 +104,16 @@ pub proof fn attributes_are_found(policy: Policy) {
   claim if policy.properties.has("color") { policy.has_property(:color) }
 }
 
+// Whether it permits nothing that the allowlist doesn't name, but for the tbody of a table.
+pub spec fn Policy.is_within(self, allowlist: Allowlist) -> Bool {
+  (every _, element in @elements { allowlist.elements.has(element.name) or element is :tbody })
+    and (every _, attribute in @attributes { allowlist.attributes.has(attribute.written) })
+    and (every _, property in @properties { allowlist.properties.has(property.written) })
+    and (every _, scheme in @schemes { allowlist.schemes.has(scheme.name) })
+}
+
 pub fn Policy.new(allowlist: Allowlist) -> Policy fails BadAllowlist {
-  // A policy permits nothing that its allowlist doesn't name, but for the tbody of a table.
-  claim if succeeds {
-    (every _, element in result.elements {
-      allowlist.elements.has(element.name) or element is :tbody
-    })
-      and (every _, attribute in result.attributes { allowlist.attributes.has(attribute.written) })
-      and (every _, property in result.properties { allowlist.properties.has(property.written) })
-      and (every _, scheme in result.schemes { allowlist.schemes.has(scheme.name) })
-  }
+  claim if succeeds { result.is_within(allowlist) }
 
   var elements = select(allowlist.elements, Element.all, element => element.name)
 
