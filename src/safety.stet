@@ -3,6 +3,7 @@
 import ./attributes { Kept }
 import ./browser { builds_as_written }
 import ./inert { is_inert_attribute, is_inert_element, is_inert_property, is_inert_scheme }
+import ./lexer { tags_in, tags_of, tokens_are_read_back }
 import ./permits { permits_node, permits_nodes }
 import ./policy { Allowlist, Policy }
 import ./spelling { Token, node_tokens, spelled, tokens_of }
@@ -10,10 +11,11 @@ import ./tree { Node }
 import ./vocabulary { Element, Scheme }
 
 // Whether the HTML is the frame around some tags and text, with nothing else, such that a browser
-// builds them as they stand and each tag is both harmless and allowed.
+// finds just those tags and builds them as they stand, and each tag is both harmless and allowed.
 pub spec fn is_safe(html: [u8], allowlist: Allowlist) -> Bool {
   any nodes: List<Node> {
     is_written_from(html, nodes)
+      and tags_in(spelled(tokens_of(nodes))) == some(tags_of(tokens_of(nodes)))
       and every token in tokens_of(nodes) { is_safe_token(token, allowlist) }
   }
 }
@@ -72,6 +74,12 @@ pub spec fn is_permitted(html: [u8], policy: Policy) -> Bool {
 pub proof fn permitted_html_is_safe(html: [u8], policy: Policy, allowlist: Allowlist) {
   require policy.is_within(allowlist), is_permitted(html, policy)
   claim is_safe(html, allowlist)
+
+  prove every nodes: List<Node> {
+    tags_in(spelled(tokens_of(nodes))) == some(tags_of(tokens_of(nodes)))
+  } by {
+    tokens_are_read_back(tokens_of(nodes))
+  }
 
   prove every nodes: List<Node> {
     if permits_nodes(policy, nodes) {
