@@ -1,6 +1,7 @@
 // Asks the service what to show for an image.
 
 import html/appearance
+import ./inert { is_inert_source }
 import ./links
 import ./report { Reason }
 import ./tokens { Tag }
@@ -61,6 +62,8 @@ const image_prefixes: List<Text> = [
 ]
 
 fn is_image_address(address: Str) -> Bool {
+  claim result == (is_inert_source(address) and not address.starts_with("/"))
+
   image_prefixes.any(prefix => address.starts_with(prefix))
 }
 

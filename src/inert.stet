@@ -15,6 +15,7 @@ claim every attribute: Attribute {
 
 // None of these runs a script, takes input or changes how the text after its start tag is read.
 pub spec fn is_inert_element(tag: Str) -> Bool {
+  opaque
   marks_words = tag is "abbr" | "b" | "bdi" | "big" | "cite" | "code" | "del" | "dfn" | "em"
     | "font" | "i" | "ins" | "kbd" | "mark" | "q" | "s" | "samp" | "small" | "span" | "strike"
     | "strong" | "sub" | "sup" | "time" | "tt" | "u"
@@ -32,6 +33,7 @@ pub spec fn is_inert_element(tag: Str) -> Bool {
 // Whatever its value, none of these holds an address or a script, takes the focus or input, or
 // gives the mail page's own code a name to find it by.
 pub spec fn is_inert_attribute(name: Str) -> Bool {
+  opaque
   describes = name is "alt" | "dir" | "lang" | "scope" | "title"
   sets_type_or_color = name is "bgcolor" | "color" | "face" | "size"
   numbers_a_list = name is "reversed" | "start" | "type" | "value"
@@ -44,6 +46,7 @@ pub spec fn is_inert_attribute(name: Str) -> Bool {
 // None of these positions a box or gives it a layer of its own, as `rotate` and `opacity` do. The
 // few that could name an image need url() for it, which no value that's kept has.
 pub spec fn is_inert_property(name: Str) -> Bool {
+  opaque
   colors = name is "background" | "background-color" | "color"
   sets_type = name is "direction" | "font" | "font-family" | "font-size" | "font-style"
     | "font-variant" | "font-weight" | "letter-spacing" | "line-height" | "overflow-wrap"
@@ -70,4 +73,19 @@ pub spec fn is_inert_scheme(prefix: Str) -> Bool {
   names_a_host = prefix is "http://" | "https://" | "ftp://" | "webcal://"
   starts_a_message_or_call = prefix is "mailto:" | "sms:" | "tel:"
   names_a_host or starts_a_message_or_call
+}
+
+// An image on the web, in the message or on the service's own site, or a bitmap, which unlike an
+// SVG can't hold a script.
+pub spec fn is_inert_source(address: Str) -> Bool {
+  is_fetched = address.starts_with("https://")
+    or address.starts_with("http://")
+    or address.starts_with("cid:")
+    or address.starts_with("/")
+  is_bitmap = address.starts_with("data:image/png;")
+    or address.starts_with("data:image/gif;")
+    or address.starts_with("data:image/jpeg;")
+    or address.starts_with("data:image/jpg;")
+    or address.starts_with("data:image/webp;")
+  is_fetched or is_bitmap
 }

@@ -2,13 +2,15 @@
 
 import ./attributes { Kept }
 import ./browser { builds_as_written }
-import ./inert { is_inert_attribute, is_inert_element, is_inert_property, is_inert_scheme }
+import ./inert {
+  is_inert_attribute, is_inert_element, is_inert_property, is_inert_scheme, is_inert_source,
+}
 import ./lexer { tags_in, tags_of, tokens_are_read_back }
-import ./permits { permits_node, permits_nodes }
+import ./permits { permits_attribute, permits_node, permits_nodes }
 import ./policy { Allowlist, Policy }
 import ./spelling { Token, node_tokens, spelled, tokens_of }
 import ./tree { Node }
-import ./vocabulary { Element, Scheme }
+import ./vocabulary { Element, Property, Scheme }
 
 // Whether the HTML is the frame around some tags and text, with nothing else, such that a browser
 // finds just those tags and builds them as they stand, and each tag is both harmless and allowed.
@@ -32,7 +34,7 @@ spec fn is_safe_token(token: Token, allowlist: Allowlist) -> Bool {
     and every kept in attributes { is_safe_attribute(element, kept, allowlist) }
 }
 
-// The types of an image's source and of a declaration have the claims about their values.
+// `images.resolve` claims that a source was approved, and styles.stet that a value does no harm.
 spec fn is_safe_attribute(element: Element, kept: Kept, allowlist: Allowlist) -> Bool {
   match kept {
     :harmless(harmless) => is_inert_attribute(harmless.attribute.written)
@@ -42,11 +44,26 @@ spec fn is_safe_attribute(element: Element, kept: Kept, allowlist: Allowlist) ->
         and is_inert_scheme(scheme.prefix)
         and allowlist.schemes.has(scheme.name)
     }
-    :src(_) => element is :img and allowlist.attributes.has("src")
+    :src(source) =>
+      element is :img and is_inert_source(source.address) and allowlist.attributes.has("src")
     :style(declarations) => allowlist.attributes.has("style") and every each in declarations {
       is_inert_property(each.property.written) and allowlist.properties.has(each.property.written)
     }
   }
+}
+
+proof fn a_permitted_attribute_is_safe(
+  element: Element,
+  kept: Kept,
+  policy: Policy,
+  allowlist: Allowlist,
+) {
+  require policy.is_within(allowlist), permits_attribute(policy, element, kept)
+  claim is_safe_attribute(element, kept, allowlist) by { cases kept }
+
+  // Taking the long lists apart from the rest keeps the search short.
+  if kept is :harmless(harmless) { prove is_inert_attribute(harmless.attribute.written) }
+  prove every property: Property { is_inert_property(property.written) }
 }
 
 proof fn a_permitted_node_is_safe(node: Node, policy: Policy, allowlist: Allowlist) {
@@ -54,7 +71,10 @@ proof fn a_permitted_node_is_safe(node: Node, policy: Policy, allowlist: Allowli
   claim every token in node_tokens(node) { is_safe_token(token, allowlist) }
 
   if node is :element(element, attributes, children) {
-    prove every kept in attributes { is_safe_attribute(element, kept, allowlist) }
+    prove every kept in attributes { is_safe_attribute(element, kept, allowlist) } by {
+      a_permitted_attribute_is_safe(element, kept, policy, allowlist)
+    }
+
     prove is_safe_token(:start(element, attributes), allowlist)
     prove every child in children {
       every token in node_tokens(child) { is_safe_token(token, allowlist) }
