@@ -29,6 +29,7 @@ What's removed:
 - The service isn't asked about an image whose address is relative, a file, a script or an SVG in a
   `data:` address. Its description is shown in brackets, as for any image that's refused.
 - Control characters are removed, and bytes that aren't UTF-8 become U+FFFD.
+- An element or image that's removed is reported once, with nothing for its attributes or end tag.
 - The report names 200 different removals. It counts any others without their names.
 
 Repairs:

@@ -57,3 +57,21 @@ test "tables that are too deep go side by side" {
   expect html.count("<table><tbody><tr><td>a") == 1000
   expect html.ends_with("<td>a" + "</td></tr></tbody></table>".repeat(96))
 }
+
+test "an image or a rule between cells gets a cell too" {
+  expect kept("<table><img src=cid:1>").contains(`<td><img src="/proxy"/></td>`)
+  expect kept("<table><hr>").contains("<td><hr/></td>")
+}
+
+test "an item's end tag doesn't reach out of an inner list" {
+  expect kept("<ul><li><ol></li><li>a") == "<ul><li><ol><li>a</li></ol></li></ul>"
+  expect kept("<dl><dd><dl></dd><dd>a") == "<dl><dd><dl><dd>a</dd></dl></dd></dl>"
+}
+
+test "a link is carried on where a format would be too deep" {
+  expect kept("<div>".repeat(200) + "<p><a href=//a><div>b").contains(`noreferrer">b</a>`)
+}
+
+test "once a deep part has closed, its missing end tags aren't waited for" {
+  expect kept("<p>" + "<span>".repeat(200) + "</p><span>a</span>b").ends_with("<span>a</span>b")
+}

@@ -38,3 +38,21 @@ test "bytes that aren't UTF-8 are replaced" {
   expect cleaned.html.contains("a\u{fffd}<b></b>")
   expect cleaned.removals.map(removal => removal.name) == ["invalid UTF-8"]
 }
+
+test "comments, code and broken tags count toward the limit on tags" {
+  message = each("<!---->", "<style></style>", "</>").repeat(3)
+  expect clean(
+    message,
+    Policy(Allowlist.everything()),
+    Limits { max_tags: 2 },
+    _ => :description,
+  ) fails :tags(2)
+}
+
+test "a broken tag is reported, and a byte order mark is just dropped" {
+  expect kept("\u{feff}a</>b") == "ab" and removed("\u{feff}a</>b") == "1 element : malformed"
+}
+
+test "an image's description loses its control characters" {
+  expect kept("<img alt=a&#1;b>") == "[ab]"
+}

@@ -60,3 +60,14 @@ test "that font is kept if it holds only spaces and previews" {
   preview = each("&nbsp;", "<i style=display:none>a</i>", "<i style=font-size:1px>a</i>")
   expect removed("<center style=font-size:0>{preview}<p style=font-size:16px>b</center>") == ""
 }
+
+test "a preview that's shown loses whatever would squash it" {
+  expect kept("<p style=display:none;font-size:9px;line-height:0;height:0;width:0;max-width:0>a")
+    == "<p>a</p>"
+}
+
+test "words are brought out of every tiny font that's set back around them" {
+  column = "<a>a<div style=font-size:16px><a>b</a></div>"
+  message = "<center style=font-size:0><section style=font-size:0>{column}</section></center>"
+  expect not word(kept(message), "b").is_hidden
+}

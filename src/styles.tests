@@ -26,6 +26,7 @@ test parsed {
   "font-family:'a;color:red"                   => "bad_value"
   "font-family:'a;b';color:red"                => "color=red; bad_value"
   "color:rgb(0,0,0"                            => "bad_value"
+  `font-family:'a"b"`                          => "bad_value"
   "color"                                      => "bad_value"
 }
 
