@@ -76,8 +76,6 @@ pub proof fn repairs_are_allowed(policy: Policy, element: Element) {
   require policy.has_element(element)
   claim policy.has_room_for(element.role)
 
-  prove every other in companions(element) { policy.elements.has(other.name) }
-
   elements_are_found(policy)
 }
 

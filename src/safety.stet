@@ -59,7 +59,7 @@ proof fn a_permitted_attribute_is_safe(
   allowlist: Allowlist,
 ) {
   require policy.is_within(allowlist), permits_attribute(policy, element, kept)
-  claim is_safe_attribute(element, kept, allowlist) by { cases kept }
+  claim is_safe_attribute(element, kept, allowlist)
 
   // Taking the long lists apart from the rest keeps the search short.
   if kept is :harmless(harmless) { prove is_inert_attribute(harmless.attribute.written) }

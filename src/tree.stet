@@ -39,11 +39,7 @@ fn write_nodes(edit out: Text, nodes: [Node], context: Context) {
   claim out == old out + spelled(tokens_of(nodes))
   claim every node in nodes { is_nested(node, context) }
 
-  for at, node in nodes {
-    invariant out == old out + spelled(tokens_of(nodes[..at]))
-
-    write_node(edit out, node, context)
-  }
+  for node in nodes { write_node(edit out, node, context) }
 }
 
 fn write_node(edit out: Text, node: Node, context: Context) {

@@ -63,9 +63,6 @@ proof fn a_format_may_be_forgotten(open: [Element], active: [Entry], at: Int) {
     a_format_may_be_forgotten(outer, active, at)
   } else if at < active.size - 1 {
     a_format_may_be_forgotten(outer, active[..active.size - 1], at)
-    prove active.without(at) == active[..active.size - 1].without(at) + [active[active.size - 1]]
-  } else {
-    prove active.without(at) == active[..active.size - 1]
   }
 }
 
@@ -98,22 +95,11 @@ proof fn a_start_tag_opens(parser: Parser, element: Element, attributes: List<Ke
     attributes,
     depth: parser.open.size,
   })
-
-  prove (parser.open + [element])[..parser.open.size] == parser.open
 }
 
 proof fn an_end_tag_closes(parser: Parser, open: [Element], element: Element) {
   require parser.is_in(open + [element])
   claim parser.end(element).is_in(open)
-
-  prove (open + [element])[..open.size] == open
-
-  if parser.active.last() is some(entry) and entry.depth == open.size {
-    prove parser.active.without(parser.active.size - 1) == parser.active[..parser.active.size - 1]
-    prove is_in_step(open, parser.active[..parser.active.size - 1])
-  } else {
-    prove is_in_step(open, parser.active)
-  }
 }
 
 proof fn reading_goes_on(parser: Parser, first: [Token], second: [Token]) {
@@ -124,19 +110,14 @@ proof fn a_node_is_built(parser: Parser, node: Node) {
   require parser.is_in(parser.open), is_nested(node, context_of(parser.open))
   claim parser.read_all(node_tokens(node)).is_in(parser.open)
 
-  context_describes(parser.open)
   if node is :element(element, attributes, children) {
     a_start_tag_opens(parser, element, attributes)
     start = [Token.start(element, attributes)]
     inside = parser.start(element, attributes)
-    prove parser.read_all(start) == inside
     if not has_no_end_tag(element) {
-      prove context_of(inside.open) == context_of(parser.open).inside(element.role)
       nodes_are_built(inside, children, children.size)
-      prove children[..children.size] == children
       reading_goes_on(parser, start, tokens_of(children))
       an_end_tag_closes(inside.read_all(tokens_of(children)), parser.open, element)
-      prove node_tokens(node) == start + tokens_of(children) + [Token.end(element)]
     }
   }
 }
@@ -151,7 +132,6 @@ proof fn nodes_are_built(parser: Parser, nodes: [Node], count: Int) {
     nodes_are_built(parser, nodes, count - 1)
     a_node_is_built(parser.read_all(before), nodes[count - 1])
     reading_goes_on(parser, before, node_tokens(nodes[count - 1]))
-    prove tokens_of(nodes[..count]) == before + node_tokens(nodes[count - 1])
   }
 }
 
@@ -160,7 +140,6 @@ pub proof fn a_nested_tree_is_built(nodes: [Node]) {
   claim builds_as_written(tokens_of(nodes))
 
   nodes_are_built(Parser { open: [], active: [], has_strayed: false }, nodes, nodes.size)
-  prove nodes[..nodes.size] == nodes
 }
 
 // The model isn't one that accepts anything.

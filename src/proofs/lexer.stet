@@ -5,7 +5,7 @@ part of lexer
 
 import ../attributes { Kept }
 import ../spelling { Token, css, has_no_end_tag, kept_spelling, pair, spelled, token_spelling }
-import ../vocabulary { Attribute, Element }
+import ../vocabulary { Element }
 
 // Returns the tags that the tokens are meant to be read as.
 pub spec fn tags_of(tokens: [Token]) -> [Tag] { tokens.flat_map(token => token_tags(token)) }
@@ -42,7 +42,6 @@ spec fn is_name(name: [u8]) -> Bool {
 }
 
 proof fn a_tag_is_a_name(element: Element) { claim is_name(element.tag) }
-proof fn an_attribute_is_a_name(attribute: Attribute) { claim is_name(attribute.written) }
 
 spec fn Lexer.is_in_tag(self) -> Bool { @state is :tag_name | :after_value }
 
@@ -82,15 +81,11 @@ proof fn a_pair_is_read(lexer: Lexer, name: [u8], value: [u8]) {
   require lexer.is_in_tag(), is_name(name), every c in value { c != '"' }
   claim lexer.read_all(quoted(name, value)) == lexer.with_attributes([Pair { name, value }])
 
-  prove lexer.read_all(" ") == lexer.to(:before_name)
-
   a_name_is_read(lexer.to(:before_name), name)
   reading_goes_on(lexer, " ", name)
   prove lexer.with_pair(:name, name, []).read_all(`="`) == lexer.with_pair(:value, name, [])
-  reading_goes_on(lexer, " " + name, `="`)
   a_value_is_read(lexer.with_pair(:value, name, []), value)
   reading_goes_on(lexer, " " + name + `="`, value)
-  reading_goes_on(lexer, " " + name + `="` + value, `"`)
 }
 
 proof fn an_escaped_pair_is_read(lexer: Lexer, name: [u8], value: [u8]) {
@@ -106,10 +101,8 @@ proof fn an_attribute_is_read(lexer: Lexer, kept: Kept) {
   claim lexer.read_all(kept_spelling(kept)) == lexer.with_attributes(kept_pairs(kept))
 
   match kept {
-    :harmless(harmless) => {
-      an_attribute_is_a_name(harmless.attribute)
+    :harmless(harmless) =>
       an_escaped_pair_is_read(lexer, harmless.attribute.written, harmless.value)
-    }
     :href(link) => {
       href = pair("href", link.address)
       target = quoted("target", "_blank")
@@ -137,7 +130,6 @@ proof fn attributes_are_read(lexer: Lexer, attributes: [Kept]) {
     attributes_are_read(lexer, earlier)
     an_attribute_is_read(lexer.read_all(before), last)
     reading_goes_on(lexer, before, kept_spelling(last))
-    prove attributes.flat_map(kept => kept_spelling(kept)) == before + kept_spelling(last)
     prove pairs_of(attributes) == pairs_of(earlier) + kept_pairs(last)
   }
 }
@@ -160,7 +152,6 @@ proof fn a_tag_is_ended(lexer: Lexer, before: [u8]) {
   claim lexer.read_all(before + ">") == between(inside.tags + [inside.tag])
   claim lexer.read_all(before + "/>") == between(inside.tags + [inside.tag])
 
-  reading_goes_on(lexer, before, ">")
   reading_goes_on(lexer, before, "/>")
 }
 
@@ -179,7 +170,6 @@ proof fn a_token_is_read(tags: List<Tag>, token: Token) {
       a_tag_is_ended(lexer, head + rest)
     }
     :end(element) => {
-      a_tag_is_a_name(element)
       a_tag_is_begun(tags, true, element.tag)
       a_tag_is_ended(lexer, "</" + element.tag.bytes)
     }
