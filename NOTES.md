@@ -4,6 +4,10 @@
 - Should an element keep its `color` when a missing end tag stops it from hiding its contents? It
   loses it, and its words are recolored only if that leaves a contrast below 1.5. So white words in
   an unclosed `font-size:0` cell come out white on #000, but black on #333, which is 1.66.
+- Should words be brought out of a tiny font when what set it back was removed? They aren't, so
+  `<div style="font-size:0"><main style="font-size:16px">Hi</main></div>` shows nothing, since `main`
+  isn't allowed. The same goes for a size that came from a style sheet. Rule 4 suggests that they
+  should be, but README.md says that words in a tiny font stay hidden, as a preview line has to.
 
 ## Rules that must always hold
 1. Opening a message, or clicking in it, never runs the sender's script.
@@ -42,8 +46,8 @@ Repairs:
   formats at a time and 2 MiB of copied tags, after which the words are plain.
 - `<body>` is written as a `<div>` that has its colors.
 - If any element lacks its end tag, no element of that name may hide its contents by `display:none`
-  or a tiny font. So a sloppy newsletter may show its preview line. An end tag doesn't count if it's
-  another kind of cell's or heading's, or if it's a phrase's and a block inside is still open.
+  or a font of 2px or less. So a sloppy newsletter may show its preview line. An end tag doesn't count
+  if it's another kind of cell's or heading's, or if it's a phrase's and a block inside is still open.
 - If any end tag is missing, a tiny font that's set back somewhere inside, as it is around columns,
   is removed if any words are left in it.
 

@@ -91,34 +91,50 @@ The rule has limits:
 - If `bgcolor` is the only color that's allowed, the whole cell turns white, behind its other words too.
 
 ## What's proved, and what isn't
-**Proved, for every input:**
-- An address that passes the link check begins with an allowed scheme, which is never `javascript`,
-  `vbscript` or `data`, and it's never relative to the mail page.
+**Proved of the HTML that the library's `clean` returns,** for every message and allowlist
+([src/safety.stet](src/safety.stet)):
+- It's the frame around some tags and escaped text, and nothing else. A browser finds just those
+  tags and attributes, so no text or value can break out of its place.
+- A browser builds the tags as they stand. It moves and reopens nothing, each end tag closes its own
+  element, and none closes the frame. This rests on the check of nesting that's made on every call.
+- Every element, attribute, style property and link scheme is on the caller's allowlist, even after
+  repairs and recoloring. The exceptions are the frame, `tbody`, and a link's `target` and `rel`.
+- Each of them is also on the lists of harmless names in [src/inert.stet](src/inert.stet).
+- Only an `<a>` has an `href`. It begins with an allowed scheme, so it's never a script or relative
+  to the mail page, and it opens in a new tab with no referrer.
+- Only an `<img>` has a `src`, which is a web address, a path, a `cid:` or a bitmap's `data:`.
+- A style value has no escape, comment, second declaration or negative number, and no bracket opens
+  in it but after `rgb`, `rgba`, `hsl` or `hsla`.
+
+That proof says what can't come out. A cleaner that dropped or refused everything would pass it, so
+what does come out is only tested. The browser is our own model of the HTML standard, in
+[src/lexer.stet](src/lexer.stet) and [src/browser.stet](src/browser.stet). It supposes that the page
+has no paragraph, link or format open around the frame, and it has no limit on depth and no CSS. That
+the listed names are harmless is our reading of the standards. The proofs stop at the Go package.
+
+**Proved of single steps:**
 - An image's address is accepted only if it's exactly what the callback approved. Deciding on an
-  image calls back at most once. Which addresses the callback is asked about is only tested.
-- A style value that's kept has no escape, comment, second declaration or negative number, and no
-  bracket opens in it but after `rgb`, `rgba`, `hsl` or `hsla`.
-- The vocabulary has no event handler, and none of the dangerous elements, attributes and
-  properties that its claims list, such as `script`, `srcset` and `position`.
-- Escaped text has no `<`, `>` or `"`.
-- Wherever the nesting rules let an element go, a browser leaves it there. The browser is our own
-  model of the HTML standard, in [src/browser.stet](src/browser.stet).
-- A checked allowlist permits only the names that it was given, and `tbody`.
+  image calls back once if it has an image's address, and otherwise never. That each `<img>` gets its
+  own answer, in order and up to the limit, is only tested.
+- The copies of formats and links that are handed on to later blocks take at most 24 MiB to write,
+  not counting recoloring. That each is opened only once is only tested.
+- A body with more than `MaxBytes` is refused.
 - The black or white that's chosen for words has a contrast of at least 4.5 with any opaque
   background. The formula for contrast, and finding the words and their background, are only tested.
 
-**Checked on every call:** the writer tests each element against the nesting rules, and indexes and
-sums are guarded. A failure gives `ErrStopped` and no HTML, and harms no other call.
+**Checked on every call:** the writer tests each element and text against the nesting rules, and
+indexes and sums are guarded. A failure gives `ErrStopped` and no HTML, and harms no other call.
 
 **Only tested:**
-- That those parts add up to safe output. Go's XML parser and separate rules audit the output for
-  hostile messages, and for 20,000 splices of them.
-- That honest messages keep their words, links and tables, on samples that lose half their end tags
-  and on generated tag soup.
+- That honest messages keep their words, links and tables, and that a missing end tag hides no
+  words, on samples and generated messages that lose their end tags, and on generated tag soup.
+- That what's allowed is kept, and that the report has all the rest, with the right reasons, counts
+  and order. Generated messages are compared exactly, with all four parts of the allowlist narrowed.
 - That no words vanish and the others keep their colors, on generated messages and allowlists. They're
   read back by our own model of how a browser draws, in [src/drawing.tests](src/drawing.tests).
-- That only what's allowed comes out, and that the report is right.
-- The limits, the running time, and the Go package, including calls at the same time.
+- That the output is well-formed XML, and still safe when it reaches Go. Go's XML parser and separate
+  rules audit it for every name that can be allowed, for hostile messages, and for 20,000 splices.
+- The other limits, the running time, and the Go package, including calls at the same time.
 
 **Not tested:** the output hasn't been shown in a real browser. That the frame clips a message rests
 on what CSS says of `overflow`.
