@@ -141,6 +141,8 @@ fn font_pixels(open: [Tag]) -> F64 {
     return if tag.name == "font" and tag.get("size") is not none { 16.0 } else { outer }
   }
 
+  if value == "initial" { return 16.0 }
+
   size = value.trim_prefix("bold ").cut(' ').0.cut('/').0
   for (unit, pixels) in [
     ("px", 1.0),
