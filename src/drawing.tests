@@ -30,6 +30,12 @@ pub fn words_in(markup: Str) -> List<Word> {
   words
 }
 
+pub fn shown_words(markup: Str) -> List<Text> {
+  words_in(markup)
+    .filter(run => not run.is_hidden)
+    .flat_map(run => { run.text.words().map(word => copy word) })
+}
+
 pub fn word(markup: Str, text: Str) -> Word {
   words_in(markup).first_where(each => each.text == text) else panic("the word is missing")
 }

@@ -1,6 +1,8 @@
 // Tries the whole cleaner on words that are in a tiny font once what set it back has been removed.
 
-import ./drawing { word }
+import random { Rng }
+import ./drawing { shown_words, word }
+import ./policy { Allowlist }
 import ./trying { kept }
 
 test "a link that's only a refused image can be seen" {
@@ -27,4 +29,73 @@ test "so can one that's too deep" {
     + "</b>".repeat(200)
     + "</div>"
   expect not word(kept(message), "Hi").is_hidden
+}
+
+const names: List<Text> = ["div", "center", "span", "font", "main", "button", "label"]
+
+// `meant` is the same message with each size written plainly, and each image as its description.
+type Sender { rng: Rng, has_sheet: Bool, sent: Text = "", meant: Text = "", count: Int = 0 }
+
+fn compose(seed: Int) -> Sender {
+  var rng = random.new(seed)
+  has_sheet = rng.below(2) == 0
+  var sender = Sender { rng, has_sheet }
+  if has_sheet {
+    sender.sent.add("<style>.a,#a,center\{font-size:16px}</style>")
+  }
+
+  sender.add_contents(depth: 0)
+  sender
+}
+
+fn Sender.add(edit self, sent: Str, meant: Str) {
+  @sent.add(sent)
+  @meant.add(meant)
+}
+
+fn Sender.add_contents(edit self, depth: Int) {
+  for _ in 0..=@rng.below(3) {
+    @count += 1
+    match @rng.below(if depth > 4 { 4 } else { 9 }) {
+      0 | 1 => @add(" w{@count} ", " w{@count} ")
+      2 => @add(" <img src=a alt=w{@count}> ", "<i style=font-size:16px>[w{@count}]</i>")
+      3 => @add("<p class=a style=font-size:1px> preview </p>", "")
+      else => @add_element(depth)
+    }
+  }
+}
+
+fn Sender.add_element(edit self, depth: Int) {
+  name = names[@rng.below(names.size)]
+  by_sheet = if @has_sheet { "16px" } else { "100%" }
+  by_name = if name == "center" { by_sheet } else { "100%" }
+  (attribute, size) = match @rng.below(12) {
+    0..=2 => ("style=font-size:0", "0")
+    3 => ("style='font:1px a'", "1px")
+    4 => ("style=font-size:16px", "16px")
+    5 => ("style='font-size:0; FONT: bold 16px a'", "16px")
+    6 => ("style='font-size:calc(1rem + 0px) !important'", "16px")
+    7 => ("style=font-size:100%", "100%")
+    8 => (if @rng.below(2) == 0 { "class=a" } else { "id=a" }, by_sheet)
+    9 => ("size=3", if name == "font" { "16px" } else { by_name })
+    else => ("", by_name)
+  }
+
+  @add("<{name} {attribute}>", "<{name} style=font-size:{size}>")
+  @add_contents(depth + 1)
+  @add("</{name}>", "</{name}>")
+}
+
+test "whatever is removed, the words that were meant to be seen are, and previews aren't" (
+  seed: Int,
+) {
+  Sender { sent, meant, .. } = compose(seed +% each(0..10))
+  var rng = random.new(seed), allowlist = Allowlist.everything()
+  allowlist.elements.retain(name => not names.has(name) or rng.below(3) > 0)
+  allowlist.attributes.retain(name => name != "size" or rng.below(2) > 0)
+  allowlist.properties.retain(name => name is not "font" | "font-size" or rng.below(4) > 0)
+
+  shown = shown_words(kept(sent, allowlist))
+  expect shown_words(meant).filter(each => not shown.has(each)) == []
+  if allowlist.properties.has("font-size") { expect not shown.has("preview") }
 }

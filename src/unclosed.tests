@@ -2,7 +2,7 @@
 
 import html
 import random { Rng }
-import ./drawing { words_in }
+import ./drawing { shown_words }
 import ./trying { kept }
 
 const ways_to_hide: List<Text> = [
@@ -113,12 +113,6 @@ fn words_inside(markup: Str, names: Str) -> List<Text> {
   }
 
   words
-}
-
-fn shown_words(markup: Str) -> List<Text> {
-  words_in(markup)
-    .filter(run => not run.is_hidden)
-    .flat_map(run => { run.text.words().map(word => copy word) })
 }
 
 test "a message with all its end tags hides just what it meant to" (seed: Int) {
