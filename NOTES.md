@@ -4,10 +4,6 @@
 - Should an element keep its `color` when a missing end tag stops it from hiding its contents? It
   loses it, and its words are recolored only if that leaves a contrast below 1.5. So white words in
   an unclosed `font-size:0` cell come out white on #000, but black on #333, which is 1.66.
-- Should words be brought out of a tiny font when what set it back was removed? They aren't, so
-  `<div style="font-size:0"><main style="font-size:16px">Hi</main></div>` shows nothing, since `main`
-  isn't allowed. The same goes for a size that came from a style sheet. Rule 4 suggests that they
-  should be, but README.md says that words in a tiny font stay hidden, as a preview line has to.
 
 ## Rules that must always hold
 1. Opening a message, or clicking in it, never runs the sender's script.
@@ -50,6 +46,12 @@ Repairs:
   if it's another kind of cell's or heading's, or if it's a phrase's and a block inside is still open.
 - If any end tag is missing, a tiny font that's set back somewhere inside, as it is around columns,
   is removed if any words are left in it.
+
+Tiny fonts, of 2px or less:
+- Words aren't left in one if they stand for an image, or if what gave them a size was removed. Their
+  element gets `font-size:initial` and `line-height:normal`, and the report's reason is `too_small`.
+- Style sheets aren't read. After one, any block, link, or element with a `class` or `id` is taken to
+  have had a size, unless its own style gives one. So a preview may show if it has one of those inside.
 
 Recoloring, for which README.md has the rule:
 - It uses the first of these that's allowed, and the report gives its kind and name: the `color`

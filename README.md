@@ -79,8 +79,8 @@ understood, and a value that a browser ignores is ignored.
 
 The rule has limits:
 - A contrast from 1.5 to 4.5 is left as it is, though it may be hard to read.
-- Words under `display:none`, or in a font of 2px or less, stay hidden. Spaces, and characters that
-  draw nothing, aren't words.
+- Words that the sender put under `display:none`, or in a font of 2px or less, stay hidden. Spaces,
+  and characters that draw nothing, aren't words.
 - Words are left alone where a color can't be worked out. That's so for a system color such as
   `windowtext`, and in a table that has a colored `<col>` or `<colgroup>`, unless the row or cell
   has its own background.
@@ -128,6 +128,7 @@ indexes and sums are guarded. A failure gives `ErrStopped` and no HTML, and harm
 **Only tested:**
 - That honest messages keep their words, links and tables, and that a missing end tag hides no
   words, on samples and generated messages that lose their end tags, and on generated tag soup.
+- That no removal leaves words in a tiny font, on generated messages and allowlists.
 - That what's allowed is kept, and that the report has all the rest, with the right reasons, counts
   and order. Generated messages are compared exactly, with all four parts of the allowlist narrowed.
 - That no words vanish and the others keep their colors, on generated messages and allowlists. They're

@@ -54,6 +54,7 @@ func TestHugeMessagesDontStall(t *testing.T) {
 		"carried address":    func() string { return fill("<p><a href=//"+strings.Repeat("'", 99_999)+">", "<p>a", "") },
 		"carried style":      func() string { return fill("<p><b style="+strings.Repeat("font:a;", 9999)+">", "<p>a", "") },
 		"deep tiny words":    func() string { return fill("<center style=font-size:0>"+deep, "<b style=font-size:9px></b>a", "</table></center>") },
+		"lost sizes":         func() string { return fill("<style></style><center style=font-size:0>", "<p>a", "</center>") },
 		"unclosed code":      func() string { return fill("", "<style><title><script><iframe>", "") },
 		"code with spaces":   func() string { return fill("", "<style\f><title\r><script\t><iframe/>", "") },
 		"bare addresses":     func() string { return strings.Repeat("<a@>", 25<<20/4) },

@@ -2,10 +2,12 @@
 
 import ./images { Source }
 import ./links { Link }
+import ./permits { stays_permitted }
+import ./policy { Policy }
 import ./report { Reason }
 import ./spelling { css_size, kept_spelling }
 import ./styles { Declaration }
-import ./vocabulary { Attribute }
+import ./vocabulary { Attribute, Property }
 
 // Each attribute that can do harm has a type that only its own check makes.
 pub type Kept = harmless(Harmless) | href(Link) | src(Source) | style(List<Declaration>)
@@ -52,4 +54,32 @@ pub fn reason_against(name: Str) -> Reason {
     "id" | "name" | "class" | "popover" => :could_cover
     else => :not_allowed
   }
+}
+
+pub fn set_style(edit attributes: List<Kept>, property: Property, value: Str) {
+  claim every policy: Policy {
+    if policy.has_attribute(:style) and policy.has_property(property) {
+      stays_permitted(policy, old attributes, attributes)
+    }
+  }
+
+  remove_style(edit attributes, property)
+  declaration = styles.check(property, value) else panic("a repair writes only safe values")
+  for edit attribute in attributes {
+    if edit attribute is :style(declarations) { return declarations.push(declaration) }
+  }
+
+  attributes.push(:style([declaration]))
+}
+
+pub fn remove_style(edit attributes: List<Kept>, property: Property) {
+  claim every policy: Policy { stays_permitted(policy, old attributes, attributes) }
+
+  for edit attribute in attributes {
+    if edit attribute is :style(declarations) {
+      declarations.retain(each => each.property != property)
+    }
+  }
+
+  attributes.retain(attribute => attribute is not :style([]))
 }

@@ -4,11 +4,13 @@
 import ./attributes { Kept }
 import ./carried { Carried }
 import ./hidden
+import ./look { max_tiny_font_pixels, own_font_size }
 import ./nesting { Context }
 import ./permits { permits_attributes, permits_node, permits_nodes }
 import ./policy { Policy, elements_are_found, repairs_are_allowed }
 import ./report { Reason, Report }
 import ./tree { Node }
+import ./values { normal_font_pixels }
 import ./vocabulary { Element, Role }
 
 // An element that's still open.
@@ -20,6 +22,7 @@ type Open {
   is_implied: Bool = false,  // It had no start tag, and a repair opened it.
   is_ended: Bool = false,    // Its end tag has come, so it closes once its last child does.
   shown_before: Int = 0,
+  font_pixels: F64 = normal_font_pixels,  // This is the size that the sender meant.
 }
 
 spec fn Open.obeys(self, policy: Policy) -> Bool {
@@ -56,7 +59,8 @@ pub fn Builder.new(policy: Policy) -> Builder {
   Builder { stack: [Open { element: :div, inside: Context {} }], policy }
 }
 
-pub fn Builder.add_text(edit self, take text: Text) {
+// Words that stand for an image are meant to show in any font, as the image would have.
+pub fn Builder.add_text(edit self, take text: Text, is_for_image: Bool = false) {
   if text.is_blank() {
     if @context().is_between_cells() or text.is_empty() { return }
   } else {
@@ -66,7 +70,16 @@ pub fn Builder.add_text(edit self, take text: Text) {
     @shown += 1
   }
 
-  @append(:text(text))
+  @append(:text(text, is_for_image or not @is_in_tiny_font()))
+}
+
+pub fn Builder.is_in_tiny_font(self) -> Bool {
+  @stack[@stack.size - 1].font_pixels <= max_tiny_font_pixels
+}
+
+// Notes that something that was removed gave a normal font to the rest of the innermost element.
+pub fn Builder.note_normal_font(edit self) {
+  @stack[@stack.size - 1].font_pixels = normal_font_pixels
 }
 
 // Keeps the next words apart from the last, in place of a tag that would have.
@@ -164,8 +177,9 @@ fn Builder.append(edit self, take node: Node) {
   proved require permits_node(@policy, node)
 
   edit children = @stack[@stack.size - 1].children
-  if node is :text(more) and edit children.last() is some(:text(text)) {
+  if node is :text(more, shows_more) and edit children.last() is some(:text(text, shows)) {
     text.add(more)
+    shows = shows or shows_more
   } else {
     children.push(node)
   }
@@ -174,7 +188,7 @@ fn Builder.append(edit self, take node: Node) {
 fn Builder.continue_line(edit self) {
   if @line is :ended {
     proof elements_are_found(@policy)
-    @append(if @policy.elements.has("br") { :element(:br, [], []) } else { :text("\n") })
+    @append(if @policy.elements.has("br") { :element(:br, [], []) } else { :text("\n", false) })
   }
 
   @line = :begun
@@ -192,7 +206,9 @@ fn Builder.open(
   if not element.role.is_inline() { @line = :empty }
   if element.role.is_table_part() { @carried.clear() }
   inside = @context().inside(element.role)
-  @stack.push(Open { element, attributes, inside, is_implied, shown_before: @shown })
+  outer_pixels = @stack[@stack.size - 1].font_pixels
+  font_pixels = own_font_size(element, attributes)?.in_pixels(outer_pixels) else outer_pixels
+  @stack.push(Open { element, attributes, inside, is_implied, shown_before: @shown, font_pixels })
 }
 
 fn Builder.reopen_carried(edit self) {

@@ -1,5 +1,6 @@
 // Goes through a message's tokens, and passes each to the builder or to the report.
 
+import html
 import html/appearance
 import ./attributes { Kept }
 import ./builder { Builder }
@@ -10,6 +11,7 @@ import ./permits { permits_attribute, permits_attributes }
 import ./policy { Policy, attributes_are_found, elements_are_found }
 import ./report { Reason, Removal, Report }
 import ./safety { is_permitted }
+import ./sizes
 import ./styles
 import ./tokens { Reader, Tag }
 import ./tree
@@ -38,6 +40,7 @@ type Cleaner {
   builder: Builder,
   report: Report,
   image_count: Int = 0,
+  has_style_sheet: Bool = false,
 }
   claim identical(@builder.policy, @policy)
 
@@ -57,6 +60,7 @@ pub fn clean(body: [u8], policy: Policy, limits: Limits, ask: fn(Image) -> Answe
   }
 
   var nodes = (take cleaner.builder).finish(edit cleaner.report)
+  sizes.restore(edit nodes, policy, edit cleaner.report)
   legibility.repair(edit nodes, policy, edit cleaner.report)
   Cleaned { html: tree.write(nodes), removals: cleaner.report.removals() }
 }
@@ -68,17 +72,25 @@ fn Cleaner.read(edit self, message: Str, ask: fn(Image) -> Answer) {
     if tags > @limits.max_tags { fail TooLarge.tags(@limits.max_tags) }
 
     match take token {
-      :start(tag) => if tag.name == "img" { @add_image(tag, ask) } else { @start(tag) }
+      :start(tag) => if tag.name == "img" {
+        @add_image(tag, ask)
+      } else {
+        @start(tag)
+        @note_font(tag)
+      }
       :end(name) => @end(name)
       :text(text) => @builder.add_text(@printable(text))
       :comment => @report.add(:comment, "", :not_shown)
-      :code(name) => @report.add(:element, name, reason_against_element(name))
+      :code(name) => {
+        if name == "style" { @has_style_sheet = true }
+        @report.add(:element, name, reason_against_element(name))
+      }
       :broken_tag => @report.add(:element, "", :malformed)
     }
   }
 }
 
-fn Cleaner.start(edit self, take tag: Tag) {
+fn Cleaner.start(edit self, tag: Tag) {
   element = @policy.elements.get(tag.name) else {
     @report.add(:element, tag.name, reason_against_element(tag.name))
     return @skip_tag(tag.name)
@@ -86,8 +98,21 @@ fn Cleaner.start(edit self, take tag: Tag) {
 
   if @builder.skips(element) { return @report.add(:element, tag.name, :over_limit) }
 
-  if element is :body { move_colors_to_style(edit tag) }
-  @builder.start(element, @keep_attributes(element, tag))
+  kept = if element is :body {
+    @keep_attributes(element, with_colors_in_style(tag))
+  } else {
+    @keep_attributes(element, tag)
+  }
+
+  @builder.start(element, kept)
+}
+
+fn Cleaner.note_font(edit self, tag: Tag) {
+  if @builder.is_in_tiny_font()
+      and not html.is_void(tag.name)
+      and sizes.may_set_font_back(tag, @has_style_sheet) {
+    @builder.note_normal_font()
+  }
 }
 
 fn Cleaner.add_image(edit self, take tag: Tag, ask: fn(Image) -> Answer) {
@@ -110,21 +135,22 @@ fn Cleaner.add_image(edit self, take tag: Tag, ask: fn(Image) -> Answer) {
     }
     :replaced(words, reason) => {
       @report.add(:image, image.address, reason)
-      @builder.add_text(@printable(words))
+      @builder.add_text(@printable(words), is_for_image: true)
     }
   }
 }
 
 // A body is written as a div, on which a browser ignores `bgcolor` and `text`.
-fn move_colors_to_style(edit body: Tag) {
+fn with_colors_in_style(take body: Tag) -> Tag {
   var style = ""
   if body.get("bgcolor") is some(color) { style.add("background-color:{color};") }
   if body.get("text") is some(color) { style.add("color:{color};") }
-  if style.is_empty() { return }
+  if style.is_empty() { return body }
 
   style.add(body.get("style") else "")
   body.attributes.retain(((name, _)) => name is not "bgcolor" | "text" | "style")
   body.attributes.push(("style", style))
+  body
 }
 
 fn Cleaner.keep_attributes(edit self, element: Element, tag: Tag) -> List<Kept> {

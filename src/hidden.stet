@@ -45,7 +45,7 @@ fn show_in(
   is_in_tiny_font = outer_pixels <= max_tiny_font_pixels
   for edit node in nodes {
     match edit node {
-      :text(text) => if is_in_tiny_font and has_words(text) { contents.has_tiny_words = true }
+      :text(text, _) => if is_in_tiny_font and has_words(text) { contents.has_tiny_words = true }
       :element(element, attributes, children) => {
         if unclosed.has(element) and declares(attributes, each => hides(each, outer_pixels)) {
           remove(edit attributes, edit report, each => helps_to_hide(each, outer_pixels))

@@ -6,13 +6,12 @@
 // first one back.
 
 import colors { Color }
-import ./attributes { Kept, check_harmless }
+import ./attributes { Kept, check_harmless, remove_style, set_style }
 import ./contrast { opposite, white }
 import ./look { Display, Look, Style, has_words }
 import ./permits { permits_nodes, stays_permitted }
 import ./policy { Policy, attributes_are_found, elements_are_found }
 import ./report { Kind, Report }
-import ./styles
 import ./tree { Node }
 import ./vocabulary { Attribute, Property }
 
@@ -72,10 +71,11 @@ fn Painter.repair(self, edit nodes: [Node], was: Look, now: Look, edit report: R
   is_unreadable = was.is_unreadable()
   for edit node in nodes {
     match edit node {
-      :text(text) => if is_unreadable and has_words(text) {
+      :text(text, is_meant_to_show) => if is_unreadable and has_words(text) {
         report.add(@brush.kind, @brush.changed, :unreadable)
         if @brush is :font and was.behind is some(behind) {
-          node = :element(:font, [color_attribute(:color, opposite(behind))], [:text(text)])
+          words = Node.text(text, is_meant_to_show)
+          node = :element(:font, [color_attribute(:color, opposite(behind))], [words])
         }
       }
       :element(element, attributes, children) => {
@@ -114,7 +114,7 @@ fn Painter.recolor(
     }
   }
 
-  holds_words = children.any(child => child is :text(text) and has_words(text))
+  holds_words = children.any(child => child is :text(text, _) and has_words(text))
   is_unreadable = holds_words and was.is_unreadable()
   if not is_unreadable and now.color == was.color and now.behind == was.behind { return false }
 
@@ -123,7 +123,7 @@ fn Painter.recolor(
 
   wanted_color = if is_unreadable { was.behind.map(opposite) } else { was.color }
   if @brush is :color and wanted_color is some(color) and now.color != color {
-    set_style(edit attributes, :color, color)
+    set_style(edit attributes, :color, "{color}")
   }
 
   wanted_behind = if is_unreadable and @brush is :background { white } else { was.behind }
@@ -131,7 +131,7 @@ fn Painter.recolor(
     if display is :contents { remove_style(edit attributes, :display) }
     remove_style(edit attributes, :background)
     property = @background_property else panic("only a style can make a background change")
-    set_style(edit attributes, property, color)
+    set_style(edit attributes, property, "{color}")
   }
 
   true
@@ -169,40 +169,12 @@ fn recolor_cell(
 // Whether a cell has any words that can't be read, leaving out the cells inside it.
 fn has_unreadable_words(nodes: [Node], look: Look) -> Bool {
   nodes.any(node => match node {
-    :text(text) => has_words(text) and look.is_unreadable()
+    :text(text, _) => has_words(text) and look.is_unreadable()
     :element(element, attributes, children) => element.role is not :cell and {
       style = Style(element, attributes, children)
       style.display is not :hidden and has_unreadable_words(children, look.inside(style))
     }
   })
-}
-
-fn set_style(edit attributes: List<Kept>, property: Property, color: Color) {
-  claim every policy: Policy {
-    if policy.has_attribute(:style) and policy.has_property(property) {
-      stays_permitted(policy, old attributes, attributes)
-    }
-  }
-
-  remove_style(edit attributes, property)
-  declaration = styles.check(property, "{color}") else panic("a color in hex is safe")
-  for edit attribute in attributes {
-    if edit attribute is :style(declarations) { return declarations.push(declaration) }
-  }
-
-  attributes.push(:style([declaration]))
-}
-
-fn remove_style(edit attributes: List<Kept>, property: Property) {
-  claim every policy: Policy { stays_permitted(policy, old attributes, attributes) }
-
-  for edit attribute in attributes {
-    if edit attribute is :style(declarations) {
-      declarations.retain(each => each.property != property)
-    }
-  }
-
-  attributes.retain(attribute => attribute is not :style([]))
 }
 
 fn color_attribute(attribute: Attribute, color: Color) -> Kept {

@@ -11,7 +11,7 @@ pub spec fn tokens_of(nodes: [Node]) -> [Token] { nodes.flat_map(node => node_to
 
 pub spec fn node_tokens(node: Node) -> [Token] {
   match node {
-    :text(text) => [:text(text)]
+    :text(text, _) => [:text(text)]
     :element(element, attributes, children) => if has_no_end_tag(element) {
       [:start(element, attributes)]
     } else {

@@ -77,7 +77,7 @@ fn parse_declaration(
   if property is :background { check(property, safe_words(value)) } else { none }
 }
 
-fn without_priority(value: Str) -> Str {
+pub fn without_priority(value: Str) -> Str {
   (before, after) = value.cut_last('!')
   if (after else "").trim().equals_no_case_ascii("important") {
     before.trim()

@@ -3,7 +3,7 @@
 import random { Rng }
 import ./drawing { shown_words, word }
 import ./policy { Allowlist }
-import ./trying { kept }
+import ./trying { kept, removed }
 
 test "a link that's only a refused image can be seen" {
   message = `<table><tr><td style="font-size:0;line-height:0"><a href="https://a.example/pay">`
@@ -29,6 +29,29 @@ test "so can one that's too deep" {
     + "</b>".repeat(200)
     + "</div>"
   expect not word(kept(message), "Hi").is_hidden
+}
+
+test "only the element around the words is changed, and the report says so" {
+  message = "<div style=font-size:0><p style=font-size:0;color:red><img alt=A></p></div>"
+  expect kept(message)
+    == `<div style="font-size:0;">`
+      + `<p style="color:red;font-size:initial;line-height:normal;">[A]</p></div>`
+  expect removed(message) == "1 image : bad_value, 1 style font-size: too_small"
+}
+
+test "words that get their size back get a color too" {
+  expect word(kept("<p style=font-size:0;color:#fff><img alt=A></p>"), "[A]").is_readable()
+}
+
+test "a preview is left alone, whatever is removed from it" {
+  preview = each(
+    "<div style=font-size:1px><span>a</span><br class=b>c</div>",
+    "<div style='font-size:calc(9px);font-size:1px'>a</div>",
+    "<div style=font-size:1px><main style=font-size:100%>a</main></div>",
+    "<div style=display:none;font-size:1px><p>a<img alt=b></p></div>",
+    "<div style=font-size:1px><p>&nbsp;</p></div>",
+  )
+  expect not removed("<style></style>{preview}").contains("too_small")
 }
 
 const names: List<Text> = ["div", "center", "span", "font", "main", "button", "label"]

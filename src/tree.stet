@@ -7,7 +7,8 @@ import ./spelling { css, kept_spelling, node_tokens, pair, spelled, token_spelli
 import ./styles { Declaration }
 import ./vocabulary { Attribute, Element }
 
-pub type Node = text(Text) | element(Element, List<Kept>, List<Node>)
+// Text is meant to show unless its sender put it in a tiny font.
+pub type Node = text(Text, is_meant_to_show: Bool) | element(Element, List<Kept>, List<Node>)
 
 // Whether the node and all that's in it are where the nesting rules let them go.
 pub spec fn is_nested(node: Node, context: Context) -> Bool {
@@ -47,7 +48,7 @@ fn write_node(edit out: Text, node: Node, context: Context) {
   claim is_nested(node, context)
 
   match node {
-    :text(text) => {
+    :text(text, _) => {
       if context.is_between_cells() { panic("text was left between a table's cells") }
       write_escaped(edit out, text)
     }

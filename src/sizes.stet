@@ -1,0 +1,95 @@
+// Gives a size to words that were meant to be seen, and have been left in a tiny font.
+//
+// A newsletter closes the gaps around its images and columns with a tiny font, and sets it back for
+// the words inside. What set it back may be removed, and an image may become words. So the builder
+// marks the words that were meant to be seen, and a preview, which wasn't, stays hidden.
+
+import html/appearance
+import html/css_syntax
+import ./attributes { Kept, set_style }
+import ./look { Style, has_words, max_tiny_font_pixels }
+import ./permits { permits_nodes, stays_permitted }
+import ./policy { Policy, attributes_are_found }
+import ./report { Report }
+import ./styles
+import ./tokens { Tag }
+import ./tree { Node }
+import ./values { normal_font_pixels }
+
+// Whether a tag, as it was sent, may give its words a size that can be seen in any font. A size
+// that can't be worked out is taken to. Style sheets aren't read, so one is taken to size any block
+// or link, and whatever has a name for it to go by.
+pub fn may_set_font_back(tag: Tag, has_style_sheet: Bool) -> Bool {
+  style = css_syntax.strip_comments(tag.get("style") else "")
+  var answer: Bool? = none, rest: Str? = style[..]
+  while rest is some(text) {
+    (declaration, after) = css_syntax.cut_outside(text, ";")
+    answer = sets_font_back(declaration) else answer
+    rest = after
+  }
+
+  may_be_selected = tag.name == "a"
+    or appearance.separates_words(tag.name)
+    or tag.attributes.any(((name, _)) => name is "class" | "id")
+  answer
+    else ((tag.name == "font" and tag.get("size") is not none)
+      or (has_style_sheet and may_be_selected))
+}
+
+// Returns none if the declaration isn't about the font's size.
+fn sets_font_back(declaration: Str) -> Bool? {
+  (name, written) = declaration.cut(':')
+  value = styles.without_priority(try written)
+  size = match name.trim().lower_ascii() {
+    "font-size" => values.font_size(value)
+    "font" => values.font(value)
+    else => return none
+  }
+
+  size is not some(known) or known.in_pixels(0.0) > max_tiny_font_pixels
+}
+
+pub fn restore(edit nodes: [Node], policy: Policy, edit report: Report) {
+  claim if permits_nodes(policy, old nodes) { permits_nodes(policy, nodes) }
+
+  restore_in(edit nodes, normal_font_pixels, policy, edit report)
+}
+
+fn restore_in(edit nodes: [Node], outer_pixels: F64, policy: Policy, edit report: Report) {
+  claim if permits_nodes(policy, old nodes) { permits_nodes(policy, nodes) }
+
+  for edit node in nodes {
+    :element(element, attributes, children) = edit node else continue
+    style = Style(element, attributes, children)
+    if style.display is :hidden { continue }
+
+    var pixels = style.font_size.in_pixels(outer_pixels)
+    if pixels <= max_tiny_font_pixels and children.any(has_words_to_show) {
+      set_font_back(edit attributes, policy, edit report)
+      pixels = normal_font_pixels
+    }
+
+    restore_in(edit children, pixels, policy, edit report)
+  }
+}
+
+fn has_words_to_show(node: Node) -> Bool {
+  node is :text(text, is_meant_to_show) and is_meant_to_show and has_words(text)
+}
+
+fn set_font_back(edit attributes: List<Kept>, policy: Policy, edit report: Report) {
+  claim stays_permitted(policy, old attributes, attributes)
+
+  if not policy.attributes.has("style") { panic("only a style can make a font tiny") }
+  proof attributes_are_found(policy)
+  property = policy.properties.get("font-size")
+    else policy.properties.get("font")
+    else panic("only these can make a font tiny")
+  set_style(edit attributes, property, "initial")
+  report.add(:style, property.written, :too_small)
+
+  // The lines of a tiny font usually have no height either.
+  if policy.properties.get("line-height") is some(spacing) {
+    set_style(edit attributes, spacing, "normal")
+  }
+}
