@@ -71,3 +71,9 @@ test "words are brought out of every tiny font that's set back around them" {
   message = "<center style=font-size:0><section style=font-size:0>{column}</section></center>"
   expect not word(kept(message), "b").is_hidden
 }
+
+test "a dark cell keeps its light words when another has no end tag" {
+  message = `<table><tr><td style="font-size:0;background:#333;color:#fff">`
+    + `<div style="font-size:16px">Sold out</div></td><td>Back soon</table>`
+  expect word(kept(message), "Sold out").colors() == "#ffffff on #333333"
+}
