@@ -2,7 +2,7 @@
 
 import html
 import random { Rng }
-import ./drawing { shown_words }
+import ./drawing { shown_words, word }
 import ./trying { kept }
 
 const ways_to_hide: List<Text> = [
@@ -135,4 +135,27 @@ test "a missing end tag takes no word out of its link, and loses no cell" (seed:
   in_cells = words_inside(markup, "td th")
   first_words = words_inside(message, "td th").filter(word => word.ends_with(" w{word.cut(' ').0}"))
   expect first_words.filter(word => not in_cells.has(word)) == []
+}
+
+const shades: List<Text> = ["#000", "#333", "#777", "#999", "#ccc", "#fff", "navy", "orange"]
+
+fn contrast_of(text: Str, message: Str) -> F64 {
+  word(kept(message), text).contrast() else panic("the colors are all known")
+}
+
+test "a missing end tag makes no word in or after a hiding element harder to read" {
+  (outer, behind, color) = (each(shades), each(shades), each(shades))
+  start = each(
+    "<div style='font-size:0;color:{color}'><p style=font-size:16px>a</p>",
+    "<div style='font:0/0 a;color:{color};background:{outer}'><p style=font-size:16px>a</p>",
+    "<div style='display:none;color:{color}'>preview",
+    "<div style='font-size:1px;color:{color}'>preview",
+  )
+  (box, rest) = ("<center style='color:{outer};background:{behind}'>", "<p>b</p></center>")
+  text = if start.ends_with("preview") { "b" } else { "a" }
+
+  // Words that would vanish are recolored, so only the sender's own contrast is asked for.
+  whole = "{box}{start}</div>{rest}"
+  meant = word(whole, text).contrast() else panic("the colors are all known")
+  expect contrast_of(text, box + start + rest) >= meant
 }
