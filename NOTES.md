@@ -1,9 +1,6 @@
 # Notes
 
 ## Open questions
-- Should an element keep its `color` when a missing end tag stops it from hiding its contents? It
-  loses it, and its words are recolored only if that leaves a contrast below 1.5. So white words in
-  an unclosed `font-size:0` cell come out white on #000, but black on #333, which is 1.66.
 
 ## Rules that must always hold
 1. Opening a message, or clicking in it, never runs the sender's script.
@@ -44,6 +41,8 @@ Repairs:
 - If any element lacks its end tag, no element of that name may hide its contents by `display:none`
   or a font of 2px or less. So a sloppy newsletter may show its preview line. An end tag doesn't count
   if it's another kind of cell's or heading's, or if it's a phrase's and a block inside is still open.
+- An element that's stopped from hiding also loses its size, and its `color` unless that reads better
+  on its own background than the color that it would inherit.
 - If any end tag is missing, a tiny font that's set back somewhere inside, as it is around columns,
   is removed if any words are left in it.
 

@@ -5,6 +5,11 @@ import colors { Color }
 pub const black = colors.rgb(0, 0, 0)
 pub const white = colors.rgb(255, 255, 255)
 
+// Returns the contrast ratio of two opaque colors.
+pub fn between(a: Color, b: Color) -> F64 {
+  F64(max(brightness(a), brightness(b))) / F64(min(brightness(a), brightness(b)))
+}
+
 // Whether two opaque colors have a contrast ratio below 1.5.
 pub fn is_too_low(a: Color, b: Color) -> Bool { is_below(a, b, tenths: 15) }
 

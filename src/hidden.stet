@@ -7,14 +7,13 @@
 // A tiny font also closes the gaps between columns, and is set back inside each. A repair can end a
 // column early, so if words are left in such a font, the font goes too.
 
-import ./attributes { Kept }
-import ./look { declared_font_size, has_words, max_tiny_font_pixels, own_font_size }
+import ./attributes { Kept, remove_style }
+import ./look { Look, Style, declared_font_size, has_words, max_tiny_font_pixels, own_font_size }
 import ./permits { permits_nodes, stays_permitted }
 import ./policy { Policy }
 import ./report { Report }
 import ./styles { Declaration }
 import ./tree { Node }
-import ./values { normal_font_pixels }
 import ./vocabulary { Element }
 
 pub fn show_suspects(edit nodes: [Node], unclosed: Set<Element>, edit report: Report) {
@@ -22,18 +21,16 @@ pub fn show_suspects(edit nodes: [Node], unclosed: Set<Element>, edit report: Re
     if permits_nodes(policy, old nodes) { permits_nodes(policy, nodes) }
   }
 
-  if not unclosed.is_empty() {
-    _ = show_in(edit nodes, normal_font_pixels, unclosed, edit report)
-  }
+  if not unclosed.is_empty() { _ = show_in(edit nodes, Look {}, unclosed, edit report) }
 }
 
 // What some nodes do with the font around them.
 data Contents { has_tiny_words: Bool = false, sets_font_back: Bool = false }
 
-// `outer_pixels` is the size of the font around the nodes.
+// `outer` is the look around the nodes.
 fn show_in(
   edit nodes: [Node],
-  outer_pixels: F64,
+  outer: Look,
   unclosed: Set<Element>,
   edit report: Report,
 ) -> Contents {
@@ -42,29 +39,33 @@ fn show_in(
   }
 
   var contents = Contents {}
+  outer_pixels = outer.font_pixels
   is_in_tiny_font = outer_pixels <= max_tiny_font_pixels
   for edit node in nodes {
     match edit node {
       :text(text, _) => if is_in_tiny_font and has_words(text) { contents.has_tiny_words = true }
       :element(element, attributes, children) => {
         if unclosed.has(element) and declares(attributes, each => hides(each, outer_pixels)) {
-          remove(edit attributes, edit report, each => helps_to_hide(each, outer_pixels))
+          loses_color = reads_as_well_without_color(element, attributes, children, outer)
+          remove(edit attributes, edit report, each => {
+            helps_to_hide(each, outer_pixels) or (loses_color and each.property is :color)
+          })
         }
 
-        var size = own_font_size(element, attributes)
-        pixels = size?.in_pixels(outer_pixels) else outer_pixels
-        inside = show_in(edit children, pixels, unclosed, edit report)
-        if inside.sets_font_back or (is_in_tiny_font and pixels > max_tiny_font_pixels) {
+        look = outer.inside(Style(element, attributes, children))
+        inside = show_in(edit children, look, unclosed, edit report)
+        if inside.sets_font_back or (is_in_tiny_font and look.font_pixels > max_tiny_font_pixels) {
           contents.sets_font_back = true
         }
 
         if not inside.has_tiny_words or declares(attributes, is_display_none) { continue }
         if inside.sets_font_back {
           remove(edit attributes, edit report, each => makes_font_tiny(each, outer_pixels))
-          size = own_font_size(element, attributes)
         }
 
-        if is_in_tiny_font and size is not some(:pixels(_)) { contents.has_tiny_words = true }
+        if is_in_tiny_font and own_font_size(element, attributes) is not some(:pixels(_)) {
+          contents.has_tiny_words = true
+        }
       }
     }
   }
@@ -108,6 +109,18 @@ fn makes_font_tiny(declaration: Declaration, outer_pixels: F64) -> Bool {
 // A preview line is usually hidden in several ways at once, to suit each mail program.
 fn helps_to_hide(declaration: Declaration, outer_pixels: F64) -> Bool {
   hides(declaration, outer_pixels)
-    or declaration.property is :display | :font_size | :line_height | :color | :height | :width
-      | :max_width
+    or declaration.property is :display | :font_size | :line_height | :height | :width | :max_width
+}
+
+// A preview's color is there to hide it, but a dark cell's is what lets its words be read.
+fn reads_as_well_without_color(
+  element: Element,
+  attributes: [Kept],
+  children: [Node],
+  outer: Look,
+) -> Bool {
+  var others = copy attributes
+  remove_style(edit others, :color)
+  own = outer.inside(Style(element, attributes, children)).contrast() else return false
+  outer.inside(Style(element, others, children)).contrast() is some(other) and other >= own
 }
