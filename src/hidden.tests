@@ -77,3 +77,9 @@ test "a dark cell keeps its light words when another has no end tag" {
     + `<div style="font-size:16px">Sold out</div></td><td>Back soon</table>`
   expect word(kept(message), "Sold out").colors() == "#ffffff on #333333"
 }
+
+test "an unclosed box for a picture doesn't draw the message's lines on top of each other" {
+  message = "<div style=line-height:0;width:600px><img src=cid:1><p>a<br>b</p>"
+  expect kept(message) == `<div style="width:600px;"><img src="/proxy"/><p>a<br/>b</p></div>`
+  expect removed(message) == "1 style line-height: could_hide"
+}
