@@ -15,7 +15,9 @@ pub fn words_in(markup: Str) -> List<Word> {
       :end(_) => _ = open.pop()
       :text(text) => if not text.is_blank() {
         behind = behind_of(open, is_in_block: false)
-        is_hidden = open.any(tag => display_of(tag) == "none") or font_pixels(open) <= 2.0
+        is_hidden = open.any(tag => display_of(tag) == "none")
+          or font_pixels(open) <= 2.0
+          or has_flat_lines(open)
         words.push(Word {
           text: text.trim(),
           color: mix(color_of(open), behind),
@@ -162,4 +164,11 @@ fn font_pixels(open: [Tag]) -> F64 {
   }
 
   panic("the tests don't write such a size")
+}
+
+// Lines that are 2px apart or less are drawn on top of each other.
+fn has_flat_lines(open: [Tag]) -> Bool {
+  tag = open.last() else return false
+  value = style_of(tag, "font line-height") else return has_flat_lines(open[..open.size - 1])
+  value is "0" | "1px" | ".1" | "0%" or value.contains("/0 ")
 }

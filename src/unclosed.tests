@@ -20,6 +20,11 @@ const ways_to_hide: List<Text> = [
   "font-size:.01em",
   "font:0/0 a",
   "font:bold 1px Arial",
+  "line-height:0",
+  "line-height:1px",
+  "line-height:.1",
+  "line-height:0%",
+  "font:16px/0 a",
 ]
 
 const phrases: List<Text> = ["span", "b", "font", "a"]
@@ -60,7 +65,7 @@ fn Writer.add_element(edit self, name: Str, open: [Text]) {
   // Newsletters close the gaps between columns with a tiny font, and set it back inside them.
   match @rng.below(8) {
     0 => @message.add(" style='{@pick(ways_to_hide)}'")
-    1 => @message.add(" style=font-size:16px")
+    1 => @message.add(" style='{@pick(["font-size:16px", "font:16px a"])}'")
     else => {}
   }
 
