@@ -44,7 +44,7 @@ Repairs:
 - An element that's stopped from hiding also loses its size, and its `color` unless that reads better
   on its own background than the color that it would inherit.
 - If any end tag is missing, a tiny font that's set back somewhere inside, as it is around columns,
-  is removed if any words are left in it.
+  is removed if any words are left in it. So is any line height of 2px or less that words are drawn at.
 
 Tiny fonts, of 2px or less:
 - Words aren't left in one if they stand for an image, or if what gave them a size was removed. Their

@@ -5,7 +5,8 @@
 // So once some <div> is unclosed, no <div> may hide its contents, and likewise for other elements.
 //
 // A tiny font also closes the gaps between columns, and is set back inside each. A repair can end a
-// column early, so if words are left in such a font, the font goes too.
+// column early, so if words are left in such a font, the font goes too. So does a line
+// height that would draw them on top of each other.
 
 import ./attributes { Kept, remove_style }
 import ./look { Look, Style, declared_font_size, has_words, max_tiny_font_pixels, own_font_size }
@@ -14,6 +15,7 @@ import ./policy { Policy }
 import ./report { Report }
 import ./styles { Declaration }
 import ./tree { Node }
+import ./values { Length, normal_font_pixels }
 import ./vocabulary { Element }
 
 pub fn show_suspects(edit nodes: [Node], unclosed: Set<Element>, edit report: Report) {
@@ -21,7 +23,10 @@ pub fn show_suspects(edit nodes: [Node], unclosed: Set<Element>, edit report: Re
     if permits_nodes(policy, old nodes) { permits_nodes(policy, nodes) }
   }
 
-  if not unclosed.is_empty() { _ = show_in(edit nodes, Look {}, unclosed, edit report) }
+  if unclosed.is_empty() { return }
+
+  _ = show_in(edit nodes, Look {}, unclosed, edit report)
+  _ = spread_lines(edit nodes, normal_font_pixels, edit report)
 }
 
 // What some nodes do with the font around them.
@@ -71,6 +76,49 @@ fn show_in(
   }
 
   contents
+}
+
+// Removes each tiny line height that words are drawn at. Returns whether any words are left with
+// the line height that's around the nodes.
+fn spread_lines(edit nodes: [Node], outer_pixels: F64, edit report: Report) -> Bool {
+  claim every policy: Policy {
+    if permits_nodes(policy, old nodes) { permits_nodes(policy, nodes) }
+  }
+
+  var is_inherited = false
+  for edit node in nodes {
+    match edit node {
+      :text(text, _) => if outer_pixels > max_tiny_font_pixels and has_words(text) {
+        is_inherited = true
+      }
+      :element(element, attributes, children) => {
+        if declares(attributes, is_display_none) { continue }
+
+        pixels = own_font_size(element, attributes)?.in_pixels(outer_pixels) else outer_pixels
+        if not spread_lines(edit children, pixels, edit report) { continue }
+
+        remove(edit attributes, edit report, flattens_lines)
+        if not declares(attributes, each => declared_line_height(each) is not none) {
+          is_inherited = true
+        }
+      }
+    }
+  }
+
+  is_inherited
+}
+
+fn flattens_lines(declaration: Declaration) -> Bool {
+  declared_line_height(declaration) is some(height)
+    and height.in_pixels(normal_font_pixels) <= max_tiny_font_pixels
+}
+
+fn declared_line_height(declaration: Declaration) -> Length? {
+  match declaration.property {
+    :line_height => values.line_height(declaration.value)
+    :font => values.font_line_height(declaration.value)
+    else => none
+  }
 }
 
 fn declares(attributes: [Kept], is_wanted: fn(Declaration) -> Bool) -> Bool {

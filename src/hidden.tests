@@ -83,3 +83,14 @@ test "an unclosed box for a picture doesn't draw the message's lines on top of e
   expect kept(message) == `<div style="width:600px;"><img src="/proxy"/><p>a<br/>b</p></div>`
   expect removed(message) == "1 style line-height: could_hide"
 }
+
+test "a tiny line height is kept if no words are drawn at it" {
+  contents = each(
+    "<img src=cid:1>&nbsp;",
+    "<p style=line-height:20px>a</p>",
+    "<p style='font:16px a'>a</p>",
+    "<p style=font-size:1px>a</p>",
+    "<p style=display:none>a</p>",
+  )
+  expect removed("<div style=line-height:0>{contents}") == ""
+}

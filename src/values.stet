@@ -165,6 +165,18 @@ pub fn font(value: Str) -> Length? {
   }
 }
 
+// Returns none for one that's inherited, too.
+pub fn line_height(value: Str) -> Length? {
+  if value.to_float() is some(factor) { return :times(factor) }
+  if value.lower_ascii() is "normal" | "initial" { :times(1.2) } else { length(value) }
+}
+
+// Reads the line height in a `font`, which sets it back to normal if it names none.
+pub fn font_line_height(value: Str) -> Length? {
+  if font(value) is none or value.lower_ascii() is "inherit" | "unset" | "revert" { return none }
+  line_height(value.cut('/').1?.words().first() else "normal")
+}
+
 const in_numbers = ascii_set("0123456789.+")
 
 fn length(value: Str) -> Length? {
