@@ -56,3 +56,8 @@ test "a broken tag is reported, and a byte order mark is just dropped" {
 test "an image's description loses its control characters" {
   expect kept("<img alt=a&#1;b>") == "[ab]"
 }
+
+test "a frame with no end tag doesn't take the words after it" {
+  expect kept("<p><iframe src=https://a.example/video>Doors open at six.</p>")
+    == "<p>Doors open at six.</p>"
+}
