@@ -61,3 +61,12 @@ test "a frame with no end tag doesn't take the words after it" {
   expect kept("<p><iframe src=https://a.example/video>Doors open at six.</p>")
     == "<p>Doors open at six.</p>"
 }
+
+test "an unclosed element that can't be holding code or a title leaves what follows as it was" {
+  start = each(
+    "<{each("iframe", "noembed", "noframes", "template")}{each("", " a=b")}>",
+    "<{each("iframe", "title", "style", "script")}{each("/", " a='b' /")}>",
+  )
+  rest = each("a", "a<b>c</b>", "a &amp; b<!-- c -->d", "a<title>b</title>c")
+  expect kept(start + rest) == kept(rest)
+}
