@@ -31,8 +31,9 @@ What's removed:
 
 Repairs:
 - An element with no end tag ends with its parent, or at a start tag that it can't hold. A stray end tag closes nothing.
-- A title, style sheet, script or frame with no end tag ends at the next tag. A comment that never
-  ends is read as markup. If a quote runs to the end of the message, its tag ends at its first `>`.
+- A title, style sheet or script with no end tag ends at the next tag, or at once if it's written as
+  `<title/>`. A frame or template with no end tag is empty. A comment that never ends is read as
+  markup. If a quote runs to the end of the message, its tag ends at its first `>`.
 - `<ann@example.com>` and `<https://example.com>` are text.
 - A stray item gets a list, a stray cell gets a table, and words between cells get a cell.
 - Formatting and links carry on into the next block, but not out of a cell. That's limited to eight

@@ -103,7 +103,8 @@ fn Reader.read_tag(edit self, is_start: Bool) -> Token {
   if not is_start { return :end(name) }
 
   if holds_code(name) {
-    @at = code_end(@source, @at, name)
+    has_own_text = name is "script" | "style" | "title" and not tag.is_self_closing
+    @at = code_end(@source, @at, name, has_own_text)
     return :code(name)
   }
 
@@ -125,8 +126,9 @@ fn holds_code(name: Str) -> Bool {
 }
 
 // Returns where the element `name` ends, given that its contents begin at `start`. It's unclosed if
-// the next tag with its name isn't an end tag, and then it ends at the first tag of any kind.
-fn code_end(source: [u8], start: Size, name: Str) -> Size {
+// the next tag with its name isn't an end tag, and then it's empty, unless it has text of its own,
+// which ends at the first tag of any kind.
+fn code_end(source: [u8], start: Size, name: Str, has_own_text: Bool) -> Size {
   require start <= source.size
   claim start <= result <= source.size
 
@@ -142,7 +144,7 @@ fn code_end(source: [u8], start: Size, name: Str) -> Size {
     at += 1
   }
 
-  first_tag
+  if has_own_text { first_tag } else { start }
 }
 
 fn begins_with_name(source: [u8], name: Str) -> Bool {
