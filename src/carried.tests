@@ -53,3 +53,8 @@ test "eight formats are carried at a time, and a link besides" {
   expect kept("<p><a>" + "<b>".repeat(9) + "<p>a")
     .ends_with("<p><a>{"<b>".repeat(8)}a{"</b>".repeat(8)}</a></p>")
 }
+
+test "unclosed small print doesn't shrink the rest of a message more than in a browser" {
+  expect kept("<p><small>a</p>".repeat(12) + "<p>b")
+    .ends_with("<p><small><small><small>b</small></small></small></p>")
+}
