@@ -1,4 +1,5 @@
 import ./trying { kept, removed }
+import ./vocabulary { Element }
 
 test "formatting carries on until its end tag" {
   expect kept("<b><i>a</b>b</i>c") == "<b><i>a</i></b><i>b</i>c"
@@ -57,4 +58,13 @@ test "eight formats are carried at a time, and a link besides" {
 test "unclosed small print doesn't shrink the rest of a message more than in a browser" {
   expect kept("<p><small>a</p>".repeat(12) + "<p>b")
     .ends_with("<p><small><small><small>b</small></small></small></p>")
+}
+
+// This is the "Noah's Ark" clause of the HTML standard.
+test "of the formats that are alike, three are carried, and they leave room for another" {
+  name = each(Element.all.filter(element => element.role is :format)).name
+  (attribute, count) = (each("", " style=font-size:80%", " size=2 face=a"), each(1..12))
+  message = "<p><{name} title=other>" + "<{name}{attribute}>a</p><p>".repeat(count) + "b"
+  last = kept(message).split_text("<p>").last() else panic("there's a paragraph")
+  expect last.count("</{name}>") == 1 + min(count, 3) and last.contains("other")
 }
