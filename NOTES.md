@@ -37,7 +37,7 @@ Repairs:
 - `<ann@example.com>` and `<https://example.com>` are text.
 - A stray item gets a list, a stray cell gets a table, and words between cells get a cell.
 - Formatting and links carry on into the next block, but not out of a cell. That's limited to eight
-  formats at a time and 2 MiB of copied tags, after which the words are plain.
+  formats at a time, three that are alike, and 2 MiB of copied tags, after which the words are plain.
 - `<body>` is written as a `<div>` that has its colors.
 - If any element lacks its end tag, no element of that name may hide its contents by `display:none`
   or a font of 2px or less. So a sloppy newsletter may show its preview line. An end tag doesn't count

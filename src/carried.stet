@@ -14,6 +14,9 @@ pub data Format { element: Element, attributes: List<Kept> }
 const max_formats = 8
 const max_copied_bytes = 2 << 20
 
+// A browser carries no more than this of one format, so unclosed small print stops shrinking.
+const max_alike = 3
+
 pub type Carried {
   formats: List<Format> = [],  // The innermost is first.
   bytes_left: Size = max_copied_bytes,
@@ -51,6 +54,9 @@ pub fn Carried.new() -> Carried {
 pub fn Carried.add(edit self, element: Element, attributes: [Kept]) {
   is_link = element is :a
   if @formats.size >= max_formats and not is_link { return }
+
+  alike = @formats.count(format => format.element == element and format.attributes == attributes)
+  if alike >= max_alike { return }
 
   size = 2 * element.tag.size + "<></>".size + attributes.sum(kept => kept.rough_size())
   prove attributes.flat_map(kept => kept_spelling(kept)).size

@@ -51,8 +51,8 @@ test "formats that use up their bytes leave some for a link" {
 }
 
 test "eight formats are carried at a time, and a link besides" {
-  expect kept("<p><a>" + "<b>".repeat(9) + "<p>a")
-    .ends_with("<p><a>{"<b>".repeat(8)}a{"</b>".repeat(8)}</a></p>")
+  expect kept("<p><a>" + "<b><i><u>".repeat(3) + "<p>a")
+    .ends_with("<p><a><i><u>{"<b><i><u>".repeat(2)}a{"</u></i></b>".repeat(2)}</u></i></a></p>")
 }
 
 test "unclosed small print doesn't shrink the rest of a message more than in a browser" {
