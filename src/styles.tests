@@ -44,3 +44,8 @@ test "a body keeps its colors" {
   expect kept("<body style=margin:0 bgcolor=#000 text='white;position:fixed'>a")
     == `<div style="background-color:#000;color:white;margin:0;">a</div>`
 }
+
+test "words that an important declaration shows aren't hidden by a later one" {
+  expect kept("<p style='display:block !important;display:none'>a</p>")
+    == `<p style="display:none;display:block;">a</p>`
+}
