@@ -49,3 +49,13 @@ test "words that an important declaration shows aren't hidden by a later one" {
   expect kept("<p style='display:block !important;display:none'>a</p>")
     == `<p style="display:none;display:block;">a</p>`
 }
+
+test "the declaration that won still wins" (priorities: List<Bool>) {
+  var style = "", winner = 0
+  for at, is_important in [false] + priorities {
+    style.add("width:{at}px{if is_important { "!important" } else { "" }};")
+    if is_important or not priorities.has(true) { winner = at }
+  }
+
+  expect parsed(style).ends_with("width={winner}px")
+}

@@ -97,7 +97,7 @@ fn Sender.add_element(edit self, depth: Int) {
     3 => ("style='font:1px a'", "1px")
     4 => ("style=font-size:16px", "16px")
     5 => ("style='font-size:0; FONT: bold 16px a'", "16px")
-    6 => ("style='font-size:calc(1rem + 0px) !important'", "16px")
+    6 => ("style='font-size:calc(1rem + 0px) !important; font-size:0'", "16px")
     7 => ("style=font-size:100%", "100%")
     8 => (if @rng.below(2) == 0 { "class=a" } else { "id=a" }, by_sheet)
     9 => ("size=3", if name == "font" { "16px" } else { by_name })
