@@ -20,8 +20,8 @@ What's removed:
 - `id`, `name` and `class` are removed, so links to a place in the message are too.
 - A relative link loses its address and keeps its words. One that begins with `//` becomes https.
 - Every link opens in a new tab, with no referrer, whatever the allowlist says.
-- A style loses `!important`. A declaration goes if it has a negative number, an escape, or a
-  function that isn't a color's. A `background` keeps its color when it loses its image.
+- A declaration loses `!important`, and is written last instead. It goes if it has a negative number,
+  an escape, or a function that isn't a color's. A `background` keeps its color without its image.
 - The service is asked only about `<img>`. Pictures behind words and gradients are removed.
 - The service isn't asked about an image whose address is relative, a file, a script or an SVG in a
   `data:` address. Its description is shown in brackets, as for any image that's refused.

@@ -21,19 +21,21 @@ import ./values { normal_font_pixels }
 // or link, and whatever has a name for it to go by.
 pub fn may_set_font_back(tag: Tag, has_style_sheet: Bool) -> Bool {
   style = css_syntax.strip_comments(tag.get("style") else "")
-  var answer: Bool? = none, rest: Str? = style[..]
+  var answer: Bool? = none, important: Bool? = none, rest: Str? = style[..]
   while rest is some(text) {
     (declaration, after) = css_syntax.cut_outside(text, ";")
-    answer = sets_font_back(declaration) else answer
+    if sets_font_back(declaration) is some(is_set_back) {
+      if styles.is_important(declaration) { important = is_set_back } else { answer = is_set_back }
+    }
+
     rest = after
   }
 
-  may_be_selected = tag.name == "a"
-    or appearance.separates_words(tag.name)
-    or tag.attributes.any(((name, _)) => name is "class" | "id")
-  answer
-    else ((tag.name == "font" and tag.get("size") is not none)
-      or (has_style_sheet and may_be_selected))
+  if (important else answer) is some(by_style) { return by_style }
+  if tag.name == "font" and tag.get("size") is not none { return true }
+
+  has_name = tag.attributes.any(((name, _)) => name is "class" | "id")
+  has_style_sheet and (has_name or tag.name == "a" or appearance.separates_words(tag.name))
 }
 
 // Returns none if the declaration isn't about the font's size.

@@ -32,24 +32,25 @@ pub proof fn no_value_does_harm(declaration: Declaration, at: Size) {
   }
 }
 
-// Returns the declarations of `style` that are allowed and safe, and reports the others.
+// Returns the declarations of `style` that are allowed and safe, and reports the others. Those that
+// were important come last, so that they still win over the rest.
 pub fn parse(style: Str, allowed: Map<Text, Property>, edit report: Report) -> List<Declaration> {
   claim every kept in result {
     any _, property in allowed { property == kept.property }
   }
 
   plain = css_syntax.strip_comments(style).replace("\t", " ").replace("\n", " ").replace("\r", " ")
-  var declarations = List<Declaration>(), rest: Str? = plain[..]
+  var declarations = List<Declaration>(), important = List<Declaration>(), rest: Str? = plain[..]
   while rest is some(text) {
     (source, after) = css_syntax.cut_outside(text, ";")
     if not source.is_blank() and parse_declaration(source, allowed, edit report) is some(kept) {
-      declarations.push(kept)
+      if is_important(source) { important.push(kept) } else { declarations.push(kept) }
     }
 
     rest = after
   }
 
-  declarations
+  declarations + important
 }
 
 fn parse_declaration(
@@ -77,13 +78,12 @@ fn parse_declaration(
   if property is :background { check(property, safe_words(value)) } else { none }
 }
 
+pub fn is_important(declaration: Str) -> Bool {
+  declaration.cut_last('!').1 is some(mark) and mark.trim().equals_no_case_ascii("important")
+}
+
 pub fn without_priority(value: Str) -> Str {
-  (before, after) = value.cut_last('!')
-  if (after else "").trim().equals_no_case_ascii("important") {
-    before.trim()
-  } else {
-    value.trim()
-  }
+  if is_important(value) { value.cut_last('!').0.trim() } else { value.trim() }
 }
 
 pub fn check(property: Property, value: Str) -> Declaration? {
