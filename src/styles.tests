@@ -1,3 +1,4 @@
+import ./drawing { word }
 import ./policy { Allowlist, Policy }
 import ./trying { kept }
 
@@ -58,4 +59,8 @@ test "the declaration that won still wins" (priorities: List<Bool>) {
   }
 
   expect parsed(style).ends_with("width={winner}px")
+}
+
+test "a body keeps colors that are written with no #" {
+  expect word(kept("<body bgcolor=000033 text=ffffcc>a"), "a").colors() == "#ffffcc on #000033"
 }
