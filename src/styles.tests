@@ -1,3 +1,4 @@
+import colors
 import ./drawing { word }
 import ./policy { Allowlist, Policy }
 import ./trying { kept }
@@ -63,4 +64,13 @@ test "the declaration that won still wins" (priorities: List<Bool>) {
 
 test "a body keeps colors that are written with no #" {
   expect word(kept("<body bgcolor=000033 text=ffffcc>a"), "a").colors() == "#ffffcc on #000033"
+}
+
+test "whatever a body's color is written as, it adds a plain color and no more" (junk: Text) {
+  value = each(junk, "'", "/*", "red;display:none", "fff", "#12345")
+  attribute = each("bgcolor", "text")
+  markup = kept("<body {attribute}=\"{value.replace("\"", "")}\" style=margin:0>")
+  added = markup.strip_prefix(`<div style="`)?.strip_suffix(`margin:0;"></div>`)
+  expect added is some(style)
+    and (style.is_empty() or colors.parse(style.trim_suffix(";").cut(':').1 else "") is not none)
 }
