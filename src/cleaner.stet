@@ -15,6 +15,7 @@ import ./sizes
 import ./styles
 import ./tokens { Reader, Tag }
 import ./tree
+import ./values
 import ./vocabulary { Element }
 
 pub data Cleaned { html: Text, removals: List<Removal> }
@@ -143,13 +144,15 @@ fn Cleaner.add_image(edit self, take tag: Tag, ask: fn(Image) -> Answer) {
 // A body is written as a div, on which a browser ignores `bgcolor` and `text`.
 fn with_colors_in_style(take body: Tag) -> Tag {
   var style = ""
-  if body.get("bgcolor") is some(color) { style.add("background-color:{color};") }
-  if body.get("text") is some(color) { style.add("color:{color};") }
-  if style.is_empty() { return body }
+  for (attribute, property) in [("bgcolor", "background-color"), ("text", "color")] {
+    if values.attribute_color(body.get(attribute) else "") is some(:fixed(color)) {
+      style.add("{property}:{color};")
+    }
+  }
 
   style.add(body.get("style") else "")
   body.attributes.retain(((name, _)) => name is not "bgcolor" | "text" | "style")
-  body.attributes.push(("style", style))
+  if not style.is_empty() { body.attributes.push(("style", style)) }
   body
 }
 

@@ -43,8 +43,8 @@ test "a property can be left off the allowlist" {
 }
 
 test "a body keeps its colors" {
-  expect kept("<body style=margin:0 bgcolor=#000 text='white;position:fixed'>a")
-    == `<div style="background-color:#000;color:white;margin:0;">a</div>`
+  expect kept("<body style=margin:0 bgcolor=#000 text=white>a")
+    == `<div style="background-color:#000000;color:#ffffff;margin:0;">a</div>`
 }
 
 test "words that an important declaration shows aren't hidden by a later one" {
@@ -67,7 +67,7 @@ test "a body keeps colors that are written with no #" {
 }
 
 test "whatever a body's color is written as, it adds a plain color and no more" (junk: Text) {
-  value = each(junk, "'", "/*", "red;display:none", "fff", "#12345")
+  value = each(junk, "'", "/*", "red;display:none", "white;position:fixed", "fff", "#12345")
   attribute = each("bgcolor", "text")
   markup = kept("<body {attribute}=\"{value.replace("\"", "")}\" style=margin:0>")
   added = markup.strip_prefix(`<div style="`)?.strip_suffix(`margin:0;"></div>`)
