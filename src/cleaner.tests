@@ -70,3 +70,9 @@ test "an unclosed element that can't be holding code or a title leaves what foll
   rest = each("a", "a<b>c</b>", "a &amp; b<!-- c -->d", "a<title>b</title>c")
   expect kept(start + rest) == kept(rest)
 }
+
+test "a line's end comes out as a browser reads it, whichever kind it is" {
+  message = "<pre title='a\nb'>\nc\nd</pre>"
+  expect kept(message.replace("\n", each("\r\n", "\r"))) == kept(message)
+  expect kept("a&#13;b") == "a&#13;b"
+}
