@@ -25,7 +25,7 @@ What's removed:
 - The service is asked only about `<img>`. Pictures behind words and gradients are removed.
 - The service isn't asked about an image whose address is relative, a file, a script or an SVG in a
   `data:` address. Its description is shown in brackets, as for any image that's refused.
-- Control characters are removed, and bytes that aren't UTF-8 become U+FFFD.
+- Characters that XML forbids are removed, bytes that aren't UTF-8 become U+FFFD, and lines end in LF.
 - An element or image that's removed is reported once, with nothing for its attributes or end tag.
 - The report names 200 different removals. It counts any others without their names.
 

@@ -2,6 +2,7 @@
 
 import html
 import html/appearance
+import html/scan
 import ./attributes { Kept }
 import ./builder { Builder }
 import ./images { Answer, Image }
@@ -67,7 +68,9 @@ pub fn clean(body: [u8], policy: Policy, limits: Limits, ask: fn(Image) -> Answe
 }
 
 fn Cleaner.read(edit self, message: Str, ask: fn(Image) -> Answer) {
-  var reader = Reader(message.trim_prefix("\u{feff}")), tags = 0
+  // A NUL stays, to be reported with the other control characters.
+  source = scan.normalize_text(message.trim_prefix("\u{feff}"), nul: "\u{0}")
+  var reader = Reader(source), tags = 0
   while reader.next() is some(token) {
     if token is not :text(_) { tags += 1 }
     if tags > @limits.max_tags { fail TooLarge.tags(@limits.max_tags) }
