@@ -47,3 +47,8 @@ test "an image that's off the allowlist leaves its description" {
   expect kept("<img src=cid:1 alt=A>", allowlist) == "[A]"
   expect removed("<img src=cid:1 alt=A>", allowlist) == "1 image cid:1: not_allowed"
 }
+
+test "an approval that XML couldn't hold is refused" {
+  image = Image { address: "data:image/png;\u{ffff}", alt: "", width: none, height: none }
+  expect resolve(image, asked => :approved(asked.address)) is :replaced("", :bad_approval)
+}
