@@ -76,3 +76,19 @@ test "a line's end comes out as a browser reads it, whichever kind it is" {
   expect kept(message.replace("\n", each("\r\n", "\r"))) == kept(message)
   expect kept("a&#13;b") == "a&#13;b"
 }
+
+test "no character that XML forbids comes out, from anywhere" (text: Text) {
+  odd = each(text, "\u{0}", "\u{b}", "\u{c}", "\u{fffe}", "\u{ffff}", "&#1;", "&#xfffe;")
+  message =
+    "{odd}<a href='//{odd}' title='{odd}' style='font:{odd}'><img src='cid:{odd}' alt='{odd}'>"
+  answer = each(0..3)
+  cleaned = clean(message, Policy(Allowlist.everything()), Limits {}, image => match answer {
+    0 => :approved(image.address)
+    1 => :placeholder(image.address)
+    else => :description
+  })
+
+  expect cleaned.html.chars.all(c => {
+    c is '\t' | '\n' | '\r' | ' '..='\u{fffd}' | '\u{10000}'..='\u{10ffff}'
+  })
+}
