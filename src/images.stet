@@ -68,7 +68,10 @@ fn is_image_address(address: Str) -> Bool {
 }
 
 // The service may also name a path on its own site. A browser would leave out a control character,
-// and so load another address than the one that was approved.
+// and so load another address than the one that was approved, and XML forbids the last two.
 fn is_loadable(address: Str) -> Bool {
-  (is_image_address(address) or address.starts_with("/")) and address.bytes.all(c => c >= ' ')
+  (is_image_address(address) or address.starts_with("/"))
+    and address.bytes.all(c => c >= ' ')
+    and not address.contains("\u{fffe}")
+    and not address.contains("\u{ffff}")
 }
