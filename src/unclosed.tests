@@ -153,10 +153,13 @@ test "a missing end tag makes no word in or after a hiding element harder to rea
   start = each(
     "<div style='font-size:0;color:{color}'><p style=font-size:16px>a</p>",
     "<div style='font:0/0 a;color:{color};background:{outer}'><p style=font-size:16px>a</p>",
+    "<div style='font-size:0;color:{color}'><p style=font-size:16px;background:{each(shades)}>a</p>",
     "<div style='display:none;color:{color}'>preview",
     "<div style='font-size:1px;color:{color}'>preview",
   )
-  (box, rest) = ("<center style='color:{outer};background:{behind}'>", "<p>b</p></center>")
+  box = "<center style='color:{outer};background:{behind}'>"
+  rest = each("<p>b</p>", "<div style=background:#333><p style=background:#ccc>b</p></div>")
+    + "</center>"
   text = if start.ends_with("preview") { "b" } else { "a" }
 
   // Words that would vanish are recolored, so only the sender's own contrast is asked for.
