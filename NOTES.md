@@ -42,8 +42,8 @@ Repairs:
 - If any element lacks its end tag, no element of that name may hide its contents by `display:none`
   or a font of 2px or less. So a sloppy newsletter may show its preview line. An end tag doesn't count
   if it's another kind of cell's or heading's, or if it's a phrase's and a block inside is still open.
-- An element that's stopped from hiding also loses its size, and its `color` unless that reads better
-  on its own background than the color that it would inherit.
+- An element that's stopped from hiding also loses its size. Its words get its `color` or the one from
+  outside it, whichever reads better on their background.
 - If any end tag is missing, a tiny font that's set back somewhere inside, as it is around columns,
   is removed if any words are left in it. So is any line height of 2px or less that words are drawn at.
 

@@ -167,7 +167,7 @@ pub fn Builder.finish(take self, edit report: Report) -> List<Node> {
   if @carried.has_run_out { report.add(:element, "", :over_limit) }
   while @stack.size > 1 { @close() }
   var nodes = replace(edit @stack[0].children, [])
-  hidden.show_suspects(edit nodes, @unclosed, edit report)
+  hidden.show_suspects(edit nodes, @unclosed, @policy, edit report)
   nodes
 }
 

@@ -5,9 +5,10 @@ import colors { Color }
 pub const black = colors.rgb(0, 0, 0)
 pub const white = colors.rgb(255, 255, 255)
 
-// Returns the contrast ratio of two opaque colors.
-pub fn between(a: Color, b: Color) -> F64 {
-  F64(max(brightness(a), brightness(b))) / F64(min(brightness(a), brightness(b)))
+// Returns the contrast ratio of words on an opaque color, if both colors are known.
+pub fn of_words(color: Color?, behind: Color?) -> F64? {
+  (a, b) = (brightness(try over(color, behind)), brightness(try behind))
+  F64(max(a, b)) / F64(min(a, b))
 }
 
 // Whether two opaque colors have a contrast ratio below 1.5.

@@ -5,43 +5,50 @@
 // So once some <div> is unclosed, no <div> may hide its contents, and likewise for other elements.
 //
 // A tiny font also closes the gaps between columns, and is set back inside each. A repair can end a
-// column early, so if words are left in such a font, the font goes too. So does a line
-// height that would draw them on top of each other.
+// column early, so if words are left in such a font, the font goes too. So does a line height that
+// would draw them on top of each other.
 
-import ./attributes { Kept, remove_style }
+import colors { Color }
+import ./attributes { Kept, remove_style, set_style }
+import ./contrast
 import ./look { Look, Style, declared_font_size, has_words, max_tiny_font_pixels, own_font_size }
 import ./permits { permits_nodes, stays_permitted }
-import ./policy { Policy }
+import ./policy { Policy, attributes_are_found }
 import ./report { Report }
 import ./styles { Declaration }
 import ./tree { Node }
 import ./values { Length, normal_font_pixels }
 import ./vocabulary { Element }
 
-pub fn show_suspects(edit nodes: [Node], unclosed: Set<Element>, edit report: Report) {
-  claim every policy: Policy {
-    if permits_nodes(policy, old nodes) { permits_nodes(policy, nodes) }
-  }
+pub fn show_suspects(
+  edit nodes: [Node],
+  unclosed: Set<Element>,
+  policy: Policy,
+  edit report: Report,
+) {
+  claim if permits_nodes(policy, old nodes) { permits_nodes(policy, nodes) }
 
   if unclosed.is_empty() { return }
 
-  _ = show_in(edit nodes, Look {}, unclosed, edit report)
+  _ = show_in(edit nodes, Look {}, none, unclosed, policy, edit report)
   _ = spread_lines(edit nodes, normal_font_pixels, edit report)
 }
 
 // What some nodes do with the font around them.
 data Contents { has_tiny_words: Bool = false, sets_font_back: Bool = false }
 
-// `outer` is the look around the nodes.
+// `outer` is the look around the nodes. A preview's color is there to hide it, and a dark cell's is
+// what lets its words be read, so what's under a suspect gets its color or the one from outside it,
+// whichever reads better. `outer_spare` is the one of those that isn't in use.
 fn show_in(
   edit nodes: [Node],
   outer: Look,
+  outer_spare: Color?,
   unclosed: Set<Element>,
+  policy: Policy,
   edit report: Report,
 ) -> Contents {
-  claim every policy: Policy {
-    if permits_nodes(policy, old nodes) { permits_nodes(policy, nodes) }
-  }
+  claim if permits_nodes(policy, old nodes) { permits_nodes(policy, nodes) }
 
   var contents = Contents {}
   outer_pixels = outer.font_pixels
@@ -50,15 +57,29 @@ fn show_in(
     match edit node {
       :text(text, _) => if is_in_tiny_font and has_words(text) { contents.has_tiny_words = true }
       :element(element, attributes, children) => {
-        if unclosed.has(element) and declares(attributes, each => hides(each, outer_pixels)) {
-          loses_color = reads_as_well_without_color(element, attributes, children, outer)
-          remove(edit attributes, edit report, each => {
-            helps_to_hide(each, outer_pixels) or (loses_color and each.property is :color)
-          })
+        is_suspect =
+          unclosed.has(element) and declares(attributes, each => hides(each, outer_pixels))
+        if is_suspect {
+          remove(edit attributes, edit report, each => helps_to_hide(each, outer_pixels))
         }
 
-        look = outer.inside(Style(element, attributes, children))
-        inside = show_in(edit children, look, unclosed, edit report)
+        style = Style(element, attributes, children)
+        var look = outer.inside(style), spare = outer_spare
+        if style.color is not :inherited { spare = none }
+        if is_suspect and declares(attributes, is_color) {
+          var others = copy attributes
+          remove_style(edit others, :color)
+          spare = outer.inside(Style(element, others, children)).color
+          if reads_better(spare, look.color, look.behind) {
+            remove(edit attributes, edit report, is_color)
+            swap(edit look.color, edit spare)
+          }
+        } else if spare is some(color) and reads_better(color, look.color, look.behind) {
+          set_color(edit attributes, color, policy, edit report)
+          swap(edit look.color, edit spare)
+        }
+
+        inside = show_in(edit children, look, spare, unclosed, policy, edit report)
         if inside.sets_font_back or (is_in_tiny_font and look.font_pixels > max_tiny_font_pixels) {
           contents.sets_font_back = true
         }
@@ -160,15 +181,23 @@ fn helps_to_hide(declaration: Declaration, outer_pixels: F64) -> Bool {
     or declaration.property is :display | :font_size | :line_height | :height | :width | :max_width
 }
 
-// A preview's color is there to hide it, but a dark cell's is what lets its words be read.
-fn reads_as_well_without_color(
-  element: Element,
-  attributes: [Kept],
-  children: [Node],
-  outer: Look,
-) -> Bool {
-  var others = copy attributes
-  remove_style(edit others, :color)
-  own = outer.inside(Style(element, attributes, children)).contrast() else return false
-  outer.inside(Style(element, others, children)).contrast() is some(other) and other >= own
+fn is_color(declaration: Declaration) -> Bool { declaration.property is :color }
+
+// Returns false if any of the colors isn't known.
+fn reads_better(color: Color?, other: Color?, behind: Color?) -> Bool {
+  contrast.of_words(color, behind) is some(ratio)
+    and contrast.of_words(other, behind) is some(other_ratio)
+    and ratio > other_ratio
+}
+
+fn set_color(edit attributes: List<Kept>, color: Color, policy: Policy, edit report: Report) {
+  claim stays_permitted(policy, old attributes, attributes)
+
+  if not (policy.attributes.has("style") and policy.properties.has("color")) {
+    panic("there's a spare color only where a style set one")
+  }
+
+  proof attributes_are_found(policy)
+  set_style(edit attributes, :color, "{color}")
+  report.add(:style, "color", :could_hide)
 }

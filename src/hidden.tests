@@ -94,3 +94,9 @@ test "a tiny line height is kept if no words are drawn at it" {
   )
   expect removed("<div style=line-height:0>{contents}") == ""
 }
+
+test "light words get their color back on a dark box further in, and the report says so" {
+  message = "<div style=font-size:0;color:#fff><p style=background:#333>a</p>"
+  expect kept(message) == `<div><p style="background:#333;color:#ffffff;">a</p></div>`
+  expect removed(message) == "1 style font-size: could_hide, 2 style color: could_hide"
+}

@@ -158,8 +158,6 @@ pub fn Look.is_unreadable(self) -> Bool {
   over(@color, behind) is some(color) and contrast.is_too_low(color, behind)
 }
 
-pub fn Look.contrast(self) -> F64? { contrast.between(try over(@color, @behind), try @behind) }
-
 // Returns the look inside a child.
 pub fn Look.inside(self, child: Style) -> Look {
   color = match child.color {
