@@ -1,6 +1,20 @@
 # Notes
 
 ## Open questions
+Each of these has been tried, and can leave honest words unreadable. A browser does the same with the
+first three.
+- Should a quote or comment that's never closed give up its words when a later one closes it? It
+  doesn't, so `<p style="color:red>Hello</p><p style="color:blue">` loses "Hello". Guessing where it
+  ended would break the values and comments that really hold markup.
+- Should unclosed `<small>`, `<sub>` and `<sup>` in one block stop shrinking its words? They don't, and
+  a dozen leave about 2px.
+- Should a table set a tiny font back, as it does in a message with no doctype? It doesn't, as on the
+  page that README.md assumes, so `<div style="font-size:0"><table><td>Hi</td></table></div>` is blank.
+- Should the limits on recoloring in README.md be narrowed? White words stay on white anywhere in a
+  table with a colored `<col>`, `windowtext` stays on black, and white words whose picture had a
+  fallback of #ccc stay at a contrast of 1.6.
+- Should `overflow:hidden` be allowed? It isn't, so a preview that's hidden only by that and `height:0`
+  is drawn over the message's first line.
 
 ## Rules that must always hold
 1. Opening a message, or clicking in it, never runs the sender's script.

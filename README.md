@@ -40,8 +40,9 @@ attribute onclick 1 it could run a script
 ```
 
 Any number of goroutines may call `Clean` at once. The service has four duties:
-- Put `result.HTML` inside a `<div>` of a UTF-8 page, unchanged. Its outer div is the *frame*, which
-  keeps the message from drawing over the page. The page's own styles mustn't position what's in it.
+- Put `result.HTML` inside a `<div>` of a UTF-8 page, unchanged, and not inside a link or a format such
+  as `<b>`. Its outer div is the *frame*, which keeps the message from drawing over the page. The
+  page's own styles mustn't position what's in it.
 - Show it on the page that's assumed [below](#words-that-would-vanish).
 - Approve only addresses that it's willing to load. With no `options.Image`, nothing is loaded.
 - Escape a removal's `Name` before showing it, since the sender wrote it.
@@ -59,8 +60,8 @@ images, links, and inline styles for color, type, spacing and borders. You can t
 | `MaxImages` | 2,000 | Later images show their descriptions, with no callback |
 | Depth (fixed) | 160 for phrases, 256 for blocks, 384 for tables | It's flattened, and keeps its words, links and tables |
 
-On one core, a 100 KB newsletter takes about 1.5 ms. The worst messages that we could make within
-those limits took about 2 seconds and 700 MB, so lower the limits if many may be cleaned at once.
+On one core, a 100 KB newsletter takes 2 to 3 ms. The worst messages that we could make within
+those limits took about 3 seconds and 750 MB, so lower the limits if many may be cleaned at once.
 
 ## Words that would vanish
 Pictures behind words, gradients and style sheets are removed, which can leave white words on white.
@@ -98,13 +99,14 @@ The rule has limits:
 - A browser builds the tags as they stand. It moves and reopens nothing, each end tag closes its own
   element, and none closes the frame. This rests on the check of nesting that's made on every call.
 - Every element, attribute, style property and link scheme is on the caller's allowlist, even after
-  repairs and recoloring. The exceptions are the frame, `tbody`, and a link's `target` and `rel`.
+  repairs and recoloring. The exceptions are the frame, `tbody`, a link's `target` and `rel`, and an
+  allowed `body`, which is written as a `div` even if `div` isn't allowed.
 - Each of them is also on the lists of harmless names in [src/inert.stet](src/inert.stet).
 - Only an `<a>` has an `href`. It begins with an allowed scheme, so it's never a script or relative
   to the mail page, and it opens in a new tab with no referrer.
 - Only an `<img>` has a `src`, which is a web address, a path, a `cid:` or a bitmap's `data:`.
-- A style value has no escape, comment, second declaration or negative number, and no bracket opens
-  in it but after `rgb`, `rgba`, `hsl` or `hsla`.
+- A style value has no escape, comment, second declaration or negative number, and has `(` only after
+  `rgb`, `rgba`, `hsl` or `hsla`. That its quotes are closed is only tested.
 
 That proof says what can't come out. A cleaner that dropped or refused everything would pass it, so
 what does come out is only tested. The browser is our own model of the HTML standard, in
@@ -117,7 +119,7 @@ the listed names are harmless is our reading of the standards. The proofs stop a
   image calls back once if it has an image's address, and otherwise never. That each `<img>` gets its
   own answer, in order and up to the limit, is only tested.
 - The copies of formats and links that are handed on to later blocks take at most 24 MiB to write,
-  not counting recoloring. That each is opened only once is only tested.
+  before any colors or sizes are added. That each is opened only once is only tested.
 - A body with more than `MaxBytes` is refused.
 - The black or white that's chosen for words has a contrast of at least 4.5 with any opaque
   background. The formula for contrast, and finding the words and their background, are only tested.
@@ -128,7 +130,8 @@ indexes and sums are guarded. A failure gives `ErrStopped` and no HTML, and harm
 **Only tested:**
 - That honest messages keep their words, links and tables, and that a missing end tag hides no
   words, on samples and generated messages that lose their end tags, and on generated tag soup.
-- That no removal leaves words in a tiny font, on generated messages and allowlists.
+- That no removal leaves words in a tiny font, on generated messages and allowlists, and that stopping
+  an element from hiding its words doesn't lower their contrast, on mixes of eight colors.
 - That what's allowed is kept, and that the report has all the rest, with the right reasons, counts
   and order. Generated messages are compared exactly, with all four parts of the allowlist narrowed.
 - That no words vanish and the others keep their colors, on generated messages and allowlists. They're

@@ -64,7 +64,7 @@ type Options struct {
 
 // A Result is a cleaned message.
 type Result struct {
-	// HTML is a single div. Put it, unchanged, wherever a div may go in a UTF-8 page.
+	// HTML is a single div. Put it, unchanged, in a div of a UTF-8 page, outside any link or format.
 	HTML string `json:"html"`
 	// Removals are in the order that each first happened.
 	Removals []Removal `json:"removals"`
