@@ -9,7 +9,7 @@ import html/css_syntax
 import ./attributes { Kept, set_style }
 import ./look { Style, has_words, max_tiny_font_pixels }
 import ./permits { permits_nodes, stays_permitted }
-import ./policy { Policy, attributes_are_found }
+import ./policy { Policy }
 import ./report { Report }
 import ./styles
 import ./tokens { Tag }
@@ -83,7 +83,6 @@ fn set_font_back(edit attributes: List<Kept>, policy: Policy, edit report: Repor
   claim stays_permitted(policy, old attributes, attributes)
 
   if not policy.attributes.has("style") { panic("only a style can make a font tiny") }
-  proof attributes_are_found(policy)
   property = policy.properties.get("font-size")
     else policy.properties.get("font")
     else panic("only these can make a font tiny")

@@ -152,6 +152,7 @@ proof fn a_tag_is_ended(lexer: Lexer, before: [u8]) {
   claim lexer.read_all(before + ">") == between(inside.tags + [inside.tag])
   claim lexer.read_all(before + "/>") == between(inside.tags + [inside.tag])
 
+  // The ending is read from wherever the rest of the tag left the lexer.
   reading_goes_on(lexer, before, "/>")
 }
 
