@@ -54,6 +54,19 @@ test "a preview is left alone, whatever is removed from it" {
   expect not removed("<style></style>{preview}").contains("too_small")
 }
 
+test "a style sheet may have sized a link, a block or whatever has a name, and nothing else" {
+  (inside, may_be_sized) = each(
+    (`<a href="https://a.example/">Shop</a>`, true),
+    ("<p>Shop</p>", true),
+    (`<span class="pre">Shop</span>`, true),
+    ("<span id=pre>Shop</span>", true),
+    ("<span title=pre>Shop</span>", false),
+  )
+  message = `<div style="font-size:0">` + inside + "</div>"
+  expect word(kept(`<style>a{font-size:16px}</style>` + message), "Shop").is_hidden != may_be_sized
+  expect word(kept(message), "Shop").is_hidden
+}
+
 const names: List<Text> = ["div", "center", "span", "font", "main", "button", "label"]
 
 // `meant` is the same message with each size written plainly, and each image as its description.
