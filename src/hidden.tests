@@ -100,3 +100,14 @@ test "light words get their color back on a dark box further in, and the report 
   expect kept(message) == `<div><p style="background:#333;color:#ffffff;">a</p></div>`
   expect removed(message) == "1 style font-size: could_hide, 2 style color: could_hide"
 }
+
+test "words keep a readable color of their own inside an element that's stopped from hiding" {
+  sale = each(
+    `<p style="font-size:16px;color:#c00">Sale</p>`,
+    `<p style="font-size:16px;color:#c00"><b>Sale</b></p>`,
+    `<p style="font-size:16px"><font color="#c00">Sale</font></p>`,
+  )
+  message = `<div style="font-size:0;color:#333">` + sale
+  expect word(kept(message), "Sale").colors() == "#cc0000 on #ffffff"
+  expect not word(kept(message), "Sale").is_hidden
+}
