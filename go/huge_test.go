@@ -98,6 +98,32 @@ func cleanInTime(t *testing.T, body string, options Options) Result {
 	return result
 }
 
+// keepsPace reports whether body takes little longer to clean than as many bytes of "&notin", which
+// is the slowest text to read. A busy machine may slow either, so one good round in five is enough.
+func keepsPace(t *testing.T, body string) bool {
+	t.Helper()
+	timed := func(body string) time.Duration {
+		start := time.Now()
+		mustClean(t, body, DefaultOptions())
+		return time.Since(start)
+	}
+
+	yardstick := strings.Repeat("&notin", len(body)/len("&notin"))
+	for range 5 {
+		if timed(body) < timed(yardstick)*3/2 {
+			return true
+		}
+	}
+	return false
+}
+
+func TestLongFontKeepsPace(t *testing.T) {
+	body := `<div style="font-size:0"><p style="font:` + strings.Repeat("1 ", 13_000_000) + `;display:none;color:red">a`
+	if !keepsPace(t, body) {
+		t.Error("it's too slow")
+	}
+}
+
 // Each of these allowlists leaves a different way to make words readable.
 func TestRepairsDontStallWithNarrowerAllowlists(t *testing.T) {
 	body := fill(strings.Repeat("<table><td bgcolor=#000>", 60), "a<br>", "")
