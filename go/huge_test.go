@@ -124,6 +124,19 @@ func TestLongFontKeepsPace(t *testing.T) {
 	}
 }
 
+// Every repair looks at this element's style, so one that reads a value over again falls behind.
+func TestEveryPropertyKeepsPace(t *testing.T) {
+	for _, property := range DefaultAllowlist().Properties {
+		for _, unit := range []string{"0 ", "1 ", "0,", " ", "1 1 1 1 1 1 1;" + property + ":"} {
+			value := "top " + strings.Repeat(unit, 1<<17/len(unit)) + "0"
+			body := `<div style="font-size:0"><p style="` + property + ":" + value + `;display:none;color:#fff"><img alt=a>`
+			if !keepsPace(t, body) {
+				t.Errorf("%s is too slow with %q over and over", property, unit)
+			}
+		}
+	}
+}
+
 // Each of these allowlists leaves a different way to make words readable.
 func TestRepairsDontStallWithNarrowerAllowlists(t *testing.T) {
 	body := fill(strings.Repeat("<table><td bgcolor=#000>", 60), "a<br>", "")
