@@ -135,9 +135,9 @@ fn flattens_lines(declaration: Declaration) -> Bool {
 }
 
 fn declared_line_height(declaration: Declaration) -> Length? {
-  match declaration.property {
-    :line_height => values.line_height(declaration.value)
-    :font => values.font_line_height(declaration.value)
+  match declaration.meaning {
+    :line_height(height) => height
+    :font(_, height) => height
     else => none
   }
 }

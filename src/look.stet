@@ -83,11 +83,7 @@ pub fn own_font_size(element: Element, attributes: [Kept]) -> Length? {
 }
 
 pub fn declared_font_size(declaration: Declaration) -> Length? {
-  match declaration.property {
-    :font_size => values.font_size(declaration.value)
-    :font => values.font(declaration.value)
-    else => none
-  }
+  if declaration.meaning is :font(size, _) { size } else { none }
 }
 
 fn is_colored_column(node: Node) -> Bool {
@@ -111,9 +107,8 @@ fn Style.read_attribute(edit self, harmless: Harmless) {
 fn Style.read_declaration(edit self, declaration: Declaration) {
   value = declaration.value
   match declaration.property {
-    :color => @color = values.text_color(value) else @color
-    :background_color => @background = values.background_color(value) else @background
-    :background => @background = values.background(value) else @background
+    :color if declaration.meaning is :paint(paint) => @color = paint
+    :background | :background_color if declaration.meaning is :paint(paint) => @background = paint
     :float => @is_floating = value.lower_ascii() is "left" | "right"
     :display => {
       name = value.lower_ascii()

@@ -42,13 +42,13 @@ pub fn may_set_font_back(tag: Tag, has_style_sheet: Bool) -> Bool {
 fn sets_font_back(declaration: Str) -> Bool? {
   (name, written) = declaration.cut(':')
   value = styles.without_priority(try written)
-  size = match name.trim().lower_ascii() {
-    "font-size" => values.font_size(value)
-    "font" => values.font(value)
+  meaning = match name.trim().lower_ascii() {
+    "font-size" => values.meaning(:font_size, value)
+    "font" => values.meaning(:font, value)
     else => return none
   }
 
-  size is not some(known) or known.in_pixels(0.0) > max_tiny_font_pixels
+  meaning is not :font(size, _) or size.in_pixels(0.0) > max_tiny_font_pixels
 }
 
 pub fn restore(edit nodes: [Node], policy: Policy, edit report: Report) {

@@ -5,9 +5,14 @@
 
 import html/css_syntax
 import ./report { Reason, Report }
+import ./values { Meaning }
 import ./vocabulary { Property }
 
-pub type Declaration { pub readonly property: Property, pub readonly value: Text }
+pub type Declaration {
+  pub readonly property: Property,
+  pub readonly value: Text,
+  pub readonly meaning: Meaning,
+}
   claim every at in 0..@value.size { is_safe_at(@value, at) }
 
 // What a browser would need in order to do harm with a value.
@@ -91,7 +96,7 @@ pub fn check(property: Property, value: Str) -> Declaration? {
 
   if not is_safe(value) { return none }
   if not value.is_ascii() and property is not :font | :font_family { return none }
-  Declaration { property, value }
+  Declaration { property, value, meaning: values.meaning(property, value) }
 }
 
 fn is_safe(value: [u8]) -> Bool {

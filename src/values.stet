@@ -3,18 +3,41 @@
 
 import colors { Color }
 import html/css_syntax
+import ./vocabulary { Property }
 
 pub const transparent = colors.rgb(0, 0, 0).with_alpha(0)
 
 // What a color or a background is set to. `current` is the color of the element's words.
 pub type Paint = fixed(Color) | current | inherited | unknown
 
-pub fn text_color(value: Str) -> Paint? {
+// What a declaration says that a repair goes by. It's `unread` if there's nothing, or if a browser
+// ignores it.
+pub type Meaning =
+  | paint(Paint)
+  | font(size: Length, line_height: Length?)
+  | line_height(Length)
+  | unread
+
+// A value may be as long as the message, so don't call this in a repair: each declaration has its
+// meaning already.
+pub fn meaning(property: Property, value: Str) -> Meaning {
+  match property {
+    :color if text_color(value) is some(color) => :paint(color)
+    :background_color if background_color(value) is some(color) => :paint(color)
+    :background if background(value) is some(color) => :paint(color)
+    :font_size if font_size(value) is some(size) => :font(size, none)
+    :font if font(value) is some(size) => :font(size, font_line_height(value))
+    :line_height if line_height(value) is some(height) => :line_height(height)
+    else => :unread
+  }
+}
+
+fn text_color(value: Str) -> Paint? {
   if value.equals_no_case_ascii("initial") { return :fixed(colors.rgb(0, 0, 0)) }
   if value.equals_no_case_ascii("unset") { :inherited } else { paint(value) }
 }
 
-pub fn background_color(value: Str) -> Paint? {
+fn background_color(value: Str) -> Paint? {
   if value.equals_no_case_ascii("initial") or value.equals_no_case_ascii("unset") {
     return :fixed(transparent)
   }
@@ -53,7 +76,7 @@ fn is_up_to_the_browser(name: Str) -> Bool {
 }
 
 // Reads the color in a `background`. One that names no color clears the one that was there.
-pub fn background(value: Str) -> Paint? {
+fn background(value: Str) -> Paint? {
   var found: Paint? = none, previous: Part = :comma, rest = value.trim()
   while not rest.is_empty() {
     size = max(1, css_syntax.find_outside(rest, between_parts))
@@ -136,7 +159,7 @@ pub fn Length.in_pixels(self, outer_pixels: F64) -> F64 {
 // This also stands for the other named sizes, since it only matters that none of them is tiny.
 pub const normal_font_pixels = 16.0
 
-pub fn font_size(value: Str) -> Length? {
+fn font_size(value: Str) -> Length? {
   if length(value) is some(size) { return size }
 
   match value.lower_ascii() {
@@ -150,11 +173,11 @@ pub fn font_size(value: Str) -> Length? {
 }
 
 // Reads the size in a `font`, where it has to come before a family.
-pub fn font(value: Str) -> Length? {
+fn font(value: Str) -> Length? {
   var rest = value
   while rest.find(' ') is some(space) {
     if font_size(rest[..space].cut('/').0) is some(size) { return size }
-    rest = rest[space + 1..]
+    rest = rest[space..].trim_start()
   }
 
   match value.lower_ascii() {
@@ -166,14 +189,14 @@ pub fn font(value: Str) -> Length? {
 }
 
 // Returns none for one that's inherited, too.
-pub fn line_height(value: Str) -> Length? {
+fn line_height(value: Str) -> Length? {
   if value.to_float() is some(factor) { return :times(factor) }
   if value.lower_ascii() is "normal" | "initial" { :times(1.2) } else { length(value) }
 }
 
 // Reads the line height in a `font`, which sets it back to normal if it names none.
-pub fn font_line_height(value: Str) -> Length? {
-  if font(value) is none or value.lower_ascii() is "inherit" | "unset" | "revert" { return none }
+fn font_line_height(value: Str) -> Length? {
+  if value.lower_ascii() is "inherit" | "unset" | "revert" { return none }
   line_height(value.cut('/').1?.words().first() else "normal")
 }
 
