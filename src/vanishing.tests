@@ -154,3 +154,12 @@ test "white words are left alone on each part of a table that can be dark" {
     "<table><{group}><tr><{cell} style=color:#fff>a".replace("<{dark}", "<{dark} bgcolor=#222")
   expect word(kept(message), "a").colors() == "#ffffff on #222222" and removed(message) == ""
 }
+
+test "Outlook's color for words is black" {
+  message = `<div style="background:#000"><span style="color:windowtext">Total</span></div>`
+  expect is_repaired(message, "Total")
+  expect word(kept(message), "Total").colors() == "#ffffff on #000000"
+
+  expect kept(`<p style="color:windowtext">Hi</p>`) == `<p style="color:windowtext;">Hi</p>`
+  expect removed(`<p style="color:windowtext">Hi</p>`) == ""
+}
