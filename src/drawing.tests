@@ -94,12 +94,21 @@ fn style_of(tag: Tag, properties: Str) -> Text? {
   found
 }
 
+// The page is white with black words, which settles four of the system's colors.
+fn style_color(value: Str) -> Color? {
+  colors.parse(match value.lower_ascii() {
+    "windowtext" | "canvastext" => "black"
+    "window" | "canvas" => "white"
+    else => value
+  })
+}
+
 fn attribute_color(value: Str) -> Color? { colors.parse(value) else colors.parse("#{value}") }
 
 fn color_of(open: [Tag]) -> Color? {
   tag = open.last() else return colors.parse("black")
   if style_of(tag, "color") is some(value) {
-    return if value == "inherit" { color_of(open[..open.size - 1]) } else { colors.parse(value) }
+    return if value == "inherit" { color_of(open[..open.size - 1]) } else { style_color(value) }
   }
 
   if tag.name == "font" and tag.get("color") is some(value) { return attribute_color(value) }
@@ -125,7 +134,7 @@ fn background_of(open: [Tag]) -> Color? {
   if style_of(tag, "background background-color") is some(value) {
     color = value.replace("no-repeat", "").trim()
     if color == "currentcolor" { return color_of(open) }
-    return colors.parse(if color.is_empty() { "transparent" } else { color })
+    return style_color(if color.is_empty() { "transparent" } else { color })
   }
 
   takes_bgcolor = tag.name is "table" | "thead" | "tbody" | "tfoot" | "tr" | "td" | "th"

@@ -39,18 +39,18 @@ test color_in {
   "<p style=color:blue;color:red;color:#12>"      => "#ff0000"
   "<p style=color:red><mark>"                     => "#000000"
   "<p style=color:red><mark style=color:inherit>" => "#ff0000"
-  "<p style=color:windowtext><b>"                 => "?"
+  "<p style=color:graytext><b>"                   => "?"
 }
 
 test behind_in {
-  "<div bgcolor=red>"                                      => "#ffffff"
-  "<table bgcolor=red><tr><td><p>"                         => "#ff0000"
-  "<td bgcolor=red style=background:no-repeat>"            => "#ffffff"
-  "<p style=background:red><b style=background:#0000ff80>" => "#7f0080"
-  "<p style=background:#0008><b style=background:inherit>" => "#383838"
-  "<p style=background:currentcolor;color:red>"            => "#ff0000"
-  "<p style=background:window><b style=background:#0008>"  => "?"
-  "<p style=background:window><mark>"                      => "#ffff00"
+  "<div bgcolor=red>"                                         => "#ffffff"
+  "<table bgcolor=red><tr><td><p>"                            => "#ff0000"
+  "<td bgcolor=red style=background:no-repeat>"               => "#ffffff"
+  "<p style=background:red><b style=background:#0000ff80>"    => "#7f0080"
+  "<p style=background:#0008><b style=background:inherit>"    => "#383838"
+  "<p style=background:currentcolor;color:red>"               => "#ff0000"
+  "<p style=background:buttonface><b style=background:#0008>" => "?"
+  "<p style=background:buttonface><mark>"                     => "#ffff00"
 }
 
 test "a background is only behind what's drawn on it" {
@@ -66,7 +66,7 @@ test "a background is only behind what's drawn on it" {
 
 test is_unreadable_in {
   "<p style=color:transparent>"                                => true
-  "<p style=color:#fff;background:window>"                     => false
+  "<p style=color:#fff;background:buttonface>"                 => false
   "<p style=color:#fff;font-size:2px>"                         => false
   "<p style=color:#fff;font-size:3px>"                         => true
   "<p style=color:#fff;font-size:1>"                           => true

@@ -15,7 +15,7 @@ const palette: List<Text> = [
 
 const style_palette: List<Text> = palette + [
   "rgb(250,250,250)", "hsl(240,100%,45%)", "rgba(0,0,0,.9)", "rgba(0,0,0,.1)", "#ffffff80",
-  "transparent", "windowtext", "null",
+  "transparent", "windowtext", "CanvasText", "Window", "canvas", "buttonface", "null",
 ]
 
 const displays: List<Text> = ["none", "block", "inline", "inline-block", "contents"]

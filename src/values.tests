@@ -25,7 +25,11 @@ test in_color {
   "initial"             => "#000000"
   "unset"               => "inherited"
   "currentColor"        => "current"
-  "WindowText"          => "unknown"
+  "WindowText"          => "#000000"
+  "canvastext"          => "#000000"
+  "Window"              => "#ffffff"
+  "canvas"              => "#ffffff"
+  "WindowFrame"         => "unknown"
   "-webkit-link"        => "unknown"
   "rgb(from red r g b)" => "unknown"
   "ffffff"              => "ignored"
@@ -44,7 +48,8 @@ test in_background {
   "none"                              => "#00000000"
   "unset"                             => "#00000000"
   "inherit"                           => "inherited"
-  "window top"                        => "unknown"
+  "window top"                        => "#ffffff"
+  "buttonface top"                    => "unknown"
   "#123 #456"                         => "ignored"
   "#123 top, left"                    => "ignored"
   ", #123"                            => "ignored"

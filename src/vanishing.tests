@@ -131,7 +131,7 @@ test "a background doesn't follow its words to their new color" {
     == "#ffffff on #000080"
 
   message =
-    "<div style=color:#0001>a<div style=background:window><p style=background:currentcolor><b>b"
+    "<div style=color:#0001>a<div style=background:buttonface><p style=background:currentcolor><b>b"
   expect word(kept(message), "b").colors() == "? on ?"
 }
 
