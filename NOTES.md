@@ -11,7 +11,7 @@ first three.
 - Should a table set a tiny font back, as it does in a message with no doctype? It doesn't, as on the
   page that README.md assumes, so `<div style="font-size:0"><table><td>Hi</td></table></div>` is blank.
 - Should the limits on recoloring in README.md be narrowed? White words stay on white anywhere in a
-  table with a colored `<col>`, `windowtext` stays on black, and white words whose picture had a
+  table with a colored `<col>`, and white words whose picture had a
   fallback of #ccc stay at a contrast of 1.6.
 - Should `overflow:hidden` be allowed? It isn't, so a preview that's hidden only by that and `height:0`
   is drawn over the message's first line.

@@ -76,14 +76,15 @@ reason `unreadable`. All other words keep their colors, and the colors behind th
 
 Colors come from `color`, `background` and `background-color` styles, `<font color>`, a table's
 `bgcolor`, links and `<mark>`. Hex, `rgb()`, `hsl()`, the standard names and transparency are
-understood, and a value that a browser ignores is ignored.
+understood, and a value that a browser ignores is ignored. In a style, `windowtext` and `canvastext`
+count as black, and `window` and `canvas` as white.
 
 The rule has limits:
 - A contrast from 1.5 to 4.5 is left as it is, though it may be hard to read.
 - Words that the sender put under `display:none`, or in a font of 2px or less, stay hidden. Spaces,
   and characters that draw nothing, aren't words.
-- Words are left alone where a color can't be worked out. That's so for a system color such as
-  `windowtext`, and in a table that has a colored `<col>` or `<colgroup>`, unless the row or cell
+- Words are left alone where a color can't be worked out. That's so for any other system color, such as
+  `buttonface`, and in a table that has a colored `<col>` or `<colgroup>`, unless the row or cell
   has its own background.
 - Layout isn't worked out, so words that overflow or float out of a box are taken to be on its
   background. But as in a browser, a caption isn't on its table's background, and a block isn't on

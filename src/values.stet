@@ -3,6 +3,7 @@
 
 import colors { Color }
 import html/css_syntax
+import ./contrast { black, white }
 import ./vocabulary { Property }
 
 pub const transparent = colors.rgb(0, 0, 0).with_alpha(0)
@@ -33,7 +34,7 @@ pub fn meaning(property: Property, value: Str) -> Meaning {
 }
 
 fn text_color(value: Str) -> Paint? {
-  if value.equals_no_case_ascii("initial") { return :fixed(colors.rgb(0, 0, 0)) }
+  if value.equals_no_case_ascii("initial") { return :fixed(black) }
   if value.equals_no_case_ascii("unset") { :inherited } else { paint(value) }
 }
 
@@ -53,6 +54,8 @@ fn paint(value: Str) -> Paint? {
   name = value.lower_ascii()
   if name == "currentcolor" { return :current }
   if name == "inherit" { return :inherited }
+  if name is "windowtext" | "canvastext" { return :fixed(black) }
+  if name is "window" | "canvas" { return :fixed(white) }
   if name.has('(') or name.starts_with("-") or is_up_to_the_browser(name) { :unknown } else { none }
 }
 
@@ -67,12 +70,12 @@ fn mixes_up_percents(color: Str) -> Bool {
 fn is_up_to_the_browser(name: Str) -> Bool {
   name is "revert" | "revert-layer" | "accentcolor" | "accentcolortext" | "activeborder"
     | "activecaption" | "activetext" | "appworkspace" | "background" | "buttonborder" | "buttonface"
-    | "buttonhighlight" | "buttonshadow" | "buttontext" | "canvas" | "canvastext" | "captiontext"
-    | "field" | "fieldtext" | "graytext" | "highlight" | "highlighttext" | "inactiveborder"
-    | "inactivecaption" | "inactivecaptiontext" | "infobackground" | "infotext" | "linktext"
-    | "mark" | "marktext" | "menu" | "menutext" | "scrollbar" | "selecteditem" | "selecteditemtext"
-    | "threeddarkshadow" | "threedface" | "threedhighlight" | "threedlightshadow" | "threedshadow"
-    | "visitedtext" | "window" | "windowframe" | "windowtext"
+    | "buttonhighlight" | "buttonshadow" | "buttontext" | "captiontext" | "field" | "fieldtext"
+    | "graytext" | "highlight" | "highlighttext" | "inactiveborder" | "inactivecaption"
+    | "inactivecaptiontext" | "infobackground" | "infotext" | "linktext" | "mark" | "marktext"
+    | "menu" | "menutext" | "scrollbar" | "selecteditem" | "selecteditemtext" | "threeddarkshadow"
+    | "threedface" | "threedhighlight" | "threedlightshadow" | "threedshadow" | "visitedtext"
+    | "windowframe"
 }
 
 // Reads the color in a `background`. One that names no color clears the one that was there.
