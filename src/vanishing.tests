@@ -98,9 +98,23 @@ test "a repair doesn't bring out hidden words" {
   expect markup.contains(`<i style="display:none;">c</i>`)
 }
 
-test "words that may be on a column's color are left alone" {
-  column = each("<col bgcolor=#000>", "<colgroup style=background:#000>")
-  expect removed("<table>{column}<td style=color:#fff>a") == ""
+test "white words can be read beside a colored column" {
+  message = `<table><col bgcolor="#eeeeee"><col>`
+    + `<tr><td>Total</td><td style="color:#fff">$40</td></tr></table>`
+  expect kept(message).starts_with("<table><colgroup><col/><col/></colgroup>")
+  expect words_in(kept(message)).all(each => each.colors() == "#000000 on #ffffff")
+  expect removed(message) == "1 attribute bgcolor: could_hide, 1 style color: unreadable"
+}
+
+test "a column loses its background, so its table's words are checked like any others" {
+  (attribute, removal) = each(
+    ("bgcolor=#000", "1 attribute bgcolor: could_hide"),
+    ("style=background:#000", "1 style background: could_hide"),
+    ("style=background-color:#000", "1 style background-color: could_hide"),
+  )
+  column = "<{each("col", "colgroup")} {attribute}>"
+  expect removed("<table>{column}<td>a") == removal
+  expect is_repaired("<table>{column}<td style=color:#fff>a", "a")
   expect is_repaired("<table>{column}<td style=color:#fff bgcolor=#fff>a", "a")
   expect is_repaired("<table><col width=9><td style=color:#fff>a", "a")
 }
