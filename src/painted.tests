@@ -104,6 +104,12 @@ fn Sender.add_element(edit self, name: Str, place: Place) {
 fn Sender.add_table(edit self, place: Place) {
   @start("table")
   if @rng.below(3) == 0 { @add_element("caption", place) }
+  if @rng.below(3) == 0 {
+    @start("colgroup")
+    @start("col")
+    @add("</colgroup>")
+  }
+
   group = @pick(["thead", "tbody", "tfoot"])
   @start(group)
   @start("tr")
@@ -123,7 +129,9 @@ fn Sender.start(edit self, name: Str) {
     if @rng.below(3) > 0 { continue }
     color = if @rng.below(5) == 0 { "000000" } else { @pick(palette) }
     @sent.add(" {attribute}=\"{color}\"")
-    if @allowlist.attributes.has(attribute) { @left.add(" {attribute}=\"{color}\"") }
+    if @allowlist.attributes.has(attribute) and may_have(name, attribute) {
+      @left.add(" {attribute}=\"{color}\"")
+    }
   }
 
   var sent = "", left = ""
@@ -131,12 +139,19 @@ fn Sender.start(edit self, name: Str) {
     (property, value) = @declaration(name)
     sent.add("{property}:{value};")
     rest = value.replace("url(a) ", "")
-    if @allowlist.properties.has(property) { left.add("{property}:{rest};") }
+    if @allowlist.properties.has(property) and may_have(name, property) {
+      left.add("{property}:{rest};")
+    }
   }
 
   if not sent.is_empty() { @sent.add(" style=\"{sent}\"") }
   if not left.is_empty() and @allowlist.attributes.has("style") { @left.add(" style=\"{left}\"") }
-  @add(">")
+  @sent.add(">")
+  @left.add(if name == "col" { "/>" } else { ">" })
+}
+
+fn may_have(element: Str, name: Str) -> Bool {
+  element is not "col" | "colgroup" or name is not "bgcolor" | "background" | "background-color"
 }
 
 fn Sender.declaration(edit self, element: Str) -> (Text, Text) {
@@ -201,10 +216,9 @@ test "no word vanishes when end tags are missing" (seed: Int) {
   expect words_in(kept(damaged, allowlist)).filter(word => word.has_vanished()) == []
 }
 
-// Columns and the body have rules of their own, which vanishing.tests and styles.tests try.
+// The body has rules of its own, which styles.tests tries.
 test "the messages have every element that can hold words" {
-  var missing =
-    Element.all.filter(each => not each.role.is_void() and each is not :colgroup | :body)
+  var missing = Element.all.filter(each => not each.role.is_void() and each is not :body)
   for seed in 0..100 {
     sent = compose(seed).sent
     missing.retain(element => not sent.contains("</{element.name}>"))
