@@ -10,8 +10,7 @@ first three.
   a dozen leave about 2px.
 - Should a table set a tiny font back, as it does in a message with no doctype? It doesn't, as on the
   page that README.md assumes, so `<div style="font-size:0"><table><td>Hi</td></table></div>` is blank.
-- Should the limits on recoloring in README.md be narrowed? White words stay on white anywhere in a
-  table with a colored `<col>`, and white words whose picture had a
+- Should the limits on recoloring in README.md be narrowed? White words whose picture had a
   fallback of #ccc stay at a contrast of 1.6.
 - Should `overflow:hidden` be allowed? It isn't, so a preview that's hidden only by that and `height:0`
   is drawn over the message's first line.
@@ -36,6 +35,7 @@ What's removed:
 - Every link opens in a new tab, with no referrer, whatever the allowlist says.
 - A declaration loses `!important`, and is written last instead. It goes if it has a negative number,
   an escape, or a function that isn't a color's. A `background` keeps its color without its image.
+- A `<col>` or `<colgroup>` loses its background, as `could_hide`, so its table's words can be checked.
 - The service is asked only about `<img>`. Pictures behind words and gradients are removed.
 - The service isn't asked about an image whose address is relative, a file, a script or an SVG in a
   `data:` address. Its description is shown in brackets, as for any image that's refused.

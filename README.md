@@ -84,8 +84,7 @@ The rule has limits:
 - Words that the sender put under `display:none`, or in a font of 2px or less, stay hidden. Spaces,
   and characters that draw nothing, aren't words.
 - Words are left alone where a color can't be worked out. That's so for any other system color, such as
-  `buttonface`, and in a table that has a colored `<col>` or `<colgroup>`, unless the row or cell
-  has its own background.
+  `buttonface`.
 - Layout isn't worked out, so words that overflow or float out of a box are taken to be on its
   background. But as in a browser, a caption isn't on its table's background, and a block isn't on
   that of an inline element around it.

@@ -4,7 +4,7 @@ import ./images { Source }
 import ./links { Link }
 import ./permits { stays_permitted }
 import ./policy { Policy }
-import ./report { Reason }
+import ./report { Reason, Report }
 import ./spelling { css_size, kept_spelling }
 import ./styles { Declaration }
 import ./vocabulary { Attribute, Property }
@@ -79,6 +79,27 @@ pub fn remove_style(edit attributes: List<Kept>, property: Property) {
     if edit attribute is :style(declarations) {
       declarations.retain(each => each.property != property)
     }
+  }
+
+  attributes.retain(attribute => attribute is not :style([]))
+}
+
+// Removes some declarations, and reports each.
+pub fn remove_styles(
+  edit attributes: List<Kept>,
+  reason: Reason,
+  edit report: Report,
+  must_go: fn(Declaration) -> Bool,
+) {
+  claim every policy: Policy { stays_permitted(policy, old attributes, attributes) }
+
+  for edit attribute in attributes {
+    :style(declarations) = edit attribute else continue
+    for each in declarations {
+      if must_go(each) { report.add(:style, each.property.written, reason) }
+    }
+
+    declarations.retain(each => not must_go(each))
   }
 
   attributes.retain(attribute => attribute is not :style([]))

@@ -3,7 +3,7 @@
 import html
 import html/appearance
 import html/scan
-import ./attributes { Kept }
+import ./attributes { Kept, remove_styles }
 import ./builder { Builder }
 import ./images { Answer, Image }
 import ./legibility
@@ -167,6 +167,13 @@ fn Cleaner.keep_attributes(edit self, element: Element, tag: Tag) -> List<Kept> 
     if @keep_attribute(element, name, value) is some(kept) { all_kept.push(kept) }
   }
 
+  // Which cells are in which column isn't worked out, so words can't be checked against its color.
+  if element is :col | :colgroup {
+    remove_styles(edit all_kept, :could_hide, edit @report, each => {
+      each.property is :background | :background_color
+    })
+  }
+
   all_kept
 }
 
@@ -183,6 +190,7 @@ fn Cleaner.keep_attribute(edit self, element: Element, name: Str, written: Str) 
       declarations = styles.parse(value, @policy.properties, edit @report)
       if not declarations.is_empty() { return :style(declarations) }
     }
+    some(:bgcolor) if element is :col | :colgroup => @report.add(:attribute, name, :could_hide)
     none | some(:href | :src) => @report.add(:attribute, name, attributes.reason_against(name))
     some(attribute) => {
       if attributes.check_harmless(attribute, value) is some(harmless) {

@@ -9,7 +9,7 @@
 // would draw them on top of each other.
 
 import colors { Color }
-import ./attributes { Kept, remove_style, set_style }
+import ./attributes { Kept, remove_style, remove_styles, set_style }
 import ./contrast
 import ./look { Look, Style, declared_font_size, has_words, max_tiny_font_pixels, own_font_size }
 import ./permits { permits_nodes, stays_permitted }
@@ -63,13 +63,13 @@ fn show_in(
           remove(edit attributes, edit report, each => helps_to_hide(each, outer_pixels))
         }
 
-        style = Style(element, attributes, children)
+        style = Style(element, attributes)
         var look = outer.inside(style), spare = outer_spare
         if style.color is not :inherited { spare = none }
         if is_suspect and declares(attributes, is_color) {
           var others = copy attributes
           remove_style(edit others, :color)
-          spare = outer.inside(Style(element, others, children)).color
+          spare = outer.inside(Style(element, others)).color
           if reads_better(spare, look.color, look.behind) {
             remove(edit attributes, edit report, is_color)
             swap(edit look.color, edit spare)
@@ -149,16 +149,7 @@ fn declares(attributes: [Kept], is_wanted: fn(Declaration) -> Bool) -> Bool {
 fn remove(edit attributes: List<Kept>, edit report: Report, must_go: fn(Declaration) -> Bool) {
   claim every policy: Policy { stays_permitted(policy, old attributes, attributes) }
 
-  for edit attribute in attributes {
-    :style(declarations) = edit attribute else continue
-    for each in declarations {
-      if must_go(each) { report.add(:style, each.property.written, :could_hide) }
-    }
-
-    declarations.retain(each => not must_go(each))
-  }
-
-  attributes.retain(attribute => attribute is not :style([]))
+  remove_styles(edit attributes, :could_hide, edit report, must_go)
 }
 
 fn is_display_none(declaration: Declaration) -> Bool {

@@ -79,7 +79,7 @@ fn Painter.repair(self, edit nodes: [Node], was: Look, now: Look, edit report: R
         }
       }
       :element(element, attributes, children) => {
-        style = Style(element, attributes, children)
+        style = Style(element, attributes)
         if style.display is :hidden { continue }
 
         original = was.inside(style)
@@ -92,7 +92,7 @@ fn Painter.repair(self, edit nodes: [Node], was: Look, now: Look, edit report: R
             and recolor_cell(edit attributes, children, style.display, original, current)
         }
 
-        if is_changed { current = now.inside(Style(element, attributes, children)) }
+        if is_changed { current = now.inside(Style(element, attributes)) }
         @repair(edit children, original, current, edit report)
       }
     }
@@ -171,7 +171,7 @@ fn has_unreadable_words(nodes: [Node], look: Look) -> Bool {
   nodes.any(node => match node {
     :text(text, _) => has_words(text) and look.is_unreadable()
     :element(element, attributes, children) => element.role is not :cell and {
-      style = Style(element, attributes, children)
+      style = Style(element, attributes)
       style.display is not :hidden and has_unreadable_words(children, look.inside(style))
     }
   })

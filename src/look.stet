@@ -6,7 +6,6 @@ import html/appearance
 import ./attributes { Harmless, Kept }
 import ./contrast { black, over, white }
 import ./styles { Declaration }
-import ./tree { Node }
 import ./values { Length, Paint, normal_font_pixels, transparent }
 import ./vocabulary { Element }
 
@@ -28,10 +27,9 @@ pub data Style {
   has_set_display: Bool = false,
   is_floating: Bool = false,
   makes_children_blocks: Bool = false,
-  has_colored_column: Bool = false,
 }
 
-pub fn Style.new(element: Element, attributes: [Kept], children: [Node]) -> Style {
+pub fn Style.new(element: Element, attributes: [Kept]) -> Style {
   role = element.role
   var style = Style {
     element,
@@ -43,7 +41,6 @@ pub fn Style.new(element: Element, attributes: [Kept], children: [Node]) -> Styl
     } else {
       :block
     },
-    has_colored_column: role is :table | :column_group and children.any(is_colored_column),
   }
 
   if element is :mark {
@@ -86,19 +83,11 @@ pub fn declared_font_size(declaration: Declaration) -> Length? {
   if declaration.meaning is :font(size, _) { size } else { none }
 }
 
-fn is_colored_column(node: Node) -> Bool {
-  :element(element, attributes, children) = node else return false
-  if element is not :colgroup | :col { return false }
-
-  style = Style(element, attributes, children)
-  style.has_colored_column or style.background != :fixed(transparent)
-}
-
 fn Style.read_attribute(edit self, harmless: Harmless) {
   value = harmless.value
   match harmless.attribute {
     :color if @element is :font => @color = values.attribute_color(value) else @color
-    :bgcolor if @element.role is :table | :column_group | :column | :row_group | :row | :cell =>
+    :bgcolor if @element.role is :table | :row_group | :row | :cell =>
       @background = values.attribute_color(value) else @background
     else => {}
   }
@@ -180,8 +169,7 @@ pub fn Look.inside(self, child: Style) -> Look {
     :inherited | :unknown => none
   }
 
-  // Which cells are in which column isn't worked out.
-  behind = if child.has_colored_column { none } else { over(fill, under) }
+  behind = over(fill, under)
   Look {
     color,
     behind,

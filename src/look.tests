@@ -18,7 +18,7 @@ fn look_in(tags: Str) -> Look {
   for token in html.tokens(tags) {
     :start(tag) = token else continue
     kept = tag.attributes.map(((name, value)) => keep(name, value, policy))
-    look = look.inside(Style(policy.elements[tag.name], kept, []))
+    look = look.inside(Style(policy.elements[tag.name], kept))
   }
 
   look

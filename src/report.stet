@@ -11,7 +11,7 @@ pub table Reason | explanation: Str {
   bad_value      | "its value isn't one that's known to be safe"
   not_shown      | "it isn't part of what a reader sees"
   malformed      | "it was malformed or out of place"
-  could_hide     | "it could hide the words after an unclosed tag"
+  could_hide     | "it could hide words that were meant to be seen"
   unreadable     | "the words couldn't have been read against the color behind them"
   too_small      | "the words would have been left in a font too small to see"
   over_limit     | "the message reached a limit"

@@ -62,7 +62,7 @@ fn restore_in(edit nodes: [Node], outer_pixels: F64, policy: Policy, edit report
 
   for edit node in nodes {
     :element(element, attributes, children) = edit node else continue
-    style = Style(element, attributes, children)
+    style = Style(element, attributes)
     if style.display is :hidden { continue }
 
     var pixels = style.font_size.in_pixels(outer_pixels)
