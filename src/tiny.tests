@@ -1,8 +1,9 @@
 // Tries the whole cleaner on words that are in a tiny font once what set it back has been removed.
 
 import random { Rng }
+import ./cleaner { Limits }
 import ./drawing { shown_words, word }
-import ./policy { Allowlist }
+import ./policy { Allowlist, Policy }
 import ./trying { kept, removed }
 
 test "a link that's only a refused image can be seen" {
@@ -65,6 +66,17 @@ test "a style sheet may have sized a link, a block or whatever has a name, and n
   message = `<div style="font-size:0">` + inside + "</div>"
   expect word(kept(`<style>a{font-size:16px}</style>` + message), "Shop").is_hidden != may_be_sized
   expect word(kept(message), "Shop").is_hidden
+}
+
+test "a description isn't left in the flat line around its picture" {
+  message = `<div style="line-height:0"><img src="https://a.example/a.png" alt="Winter sale"></div>`
+    + "<p>Hello</p>"
+  refused = cleaner.clean(message, Policy(Allowlist.everything()), Limits {}, _ => :description)
+  expect shown_words(refused.html) == ["[Winter", "sale]", "Hello"]
+  expect refused.removals.map(each => "{each.name}: {each.reason.name}")
+    == ["https://a.example/a.png: declined", "line-height: too_small"]
+
+  expect kept(message).starts_with(`<div style="line-height:0;"><img `) and removed(message) == ""
 }
 
 const names: List<Text> = ["div", "center", "span", "font", "main", "button", "label"]
