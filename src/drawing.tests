@@ -15,9 +15,11 @@ pub fn words_in(markup: Str) -> List<Word> {
       :end(_) => _ = open.pop()
       :text(text) => if not text.is_blank() {
         behind = behind_of(open, is_in_block: false)
+
+        // Lines that are 2px apart or less are drawn on top of each other.
         is_hidden = open.any(tag => display_of(tag) == "none")
           or font_pixels(open) <= 2.0
-          or has_flat_lines(open)
+          or line_pixels(open, font_pixels(open)) <= 2.0
         words.push(Word {
           text: text.trim(),
           color: mix(color_of(open), behind),
@@ -160,24 +162,37 @@ fn font_pixels(open: [Tag]) -> F64 {
 
   if value == "initial" { return 16.0 }
 
-  size = value.trim_prefix("bold ").cut(' ').0.cut('/').0
+  if value == "inherit" {
+    outer
+  } else {
+    in_pixels(value.trim_prefix("bold ").cut(' ').0.cut('/').0, outer)
+  }
+}
+
+fn in_pixels(length: Str, em: F64) -> F64 {
   for (unit, pixels) in [
     ("px", 1.0),
     ("pt", 4.0 / 3.0),
     ("rem", 16.0),
-    ("em", outer),
-    ("%", outer / 100.0),
+    ("em", em),
+    ("%", em / 100.0),
     ("", 0.0),
   ] {
-    if size.strip_suffix(unit)?.to_float() is some(number) { return number * pixels }
+    if length.strip_suffix(unit)?.to_float() is some(number) { return number * pixels }
   }
 
   panic("the tests don't write such a size")
 }
 
-// Lines that are 2px apart or less are drawn on top of each other.
-fn has_flat_lines(open: [Tag]) -> Bool {
-  tag = open.last() else return false
-  value = style_of(tag, "font line-height") else return has_flat_lines(open[..open.size - 1])
-  value is "0" | "1px" | ".1" | "0%" or value.contains("/0 ")
+// Returns the height of a line of words in a font of `words_pixels`. A plain number goes by that
+// font, and a length by the font where it's written.
+fn line_pixels(open: [Tag], words_pixels: F64) -> F64 {
+  tag = open.last() else return 1.2 * words_pixels
+  value = style_of(tag, "font line-height") else "inherit"
+  if value == "inherit" { return line_pixels(open[..open.size - 1], words_pixels) }
+
+  height = if value.has(' ') { value.cut('/').1?.words().first() else "normal" } else { value }
+  if height is "normal" | "initial" { return 1.2 * words_pixels }
+  if height.to_float() is some(factor) { return factor * words_pixels }
+  in_pixels(height, font_pixels(open))
 }

@@ -79,6 +79,46 @@ test "a description isn't left in the flat line around its picture" {
   expect kept(message).starts_with(`<div style="line-height:0;"><img `) and removed(message) == ""
 }
 
+const type_styles: List<Text> = [
+  "color:red",
+  "line-height:0",
+  "line-height:2px",
+  "line-height:3px",
+  "line-height:.1",
+  "line-height:10%",
+  "line-height:1em",
+  "line-height:normal",
+  "line-height:20px;line-height:inherit",
+  "font-size:0",
+  "font-size:16px",
+  "font-size:40px",
+  "font:0/0 a",
+  "font:16px/0 a",
+  "font:16px a",
+  "font:16px a;font:inherit",
+]
+
+fn without(property: Str) -> Allowlist {
+  var allowlist = Allowlist.everything()
+  allowlist.properties.retain(name => name != property)
+  allowlist
+}
+
+test "an image's words can be read in any font and line, which change only if they have to" {
+  allowlist = without(each("", "line-height", "font-size", "font"))
+  for outer in type_styles {
+    for inner in type_styles {
+      message = "<div style='{outer}'><p style='{inner}'><b><img alt=A></b></p></div>"
+      expect shown_words(kept(message, allowlist)) == ["[A]"]
+
+      plain = message.replace("<img alt=A>", "A")
+      needs_change = word(kept(plain, allowlist), "A").is_hidden
+        or removed(plain, allowlist).contains("too_small")
+      expect removed(message, allowlist).contains("too_small") == needs_change
+    }
+  }
+}
+
 const names: List<Text> = ["div", "center", "span", "font", "main", "button", "label"]
 
 // `meant` is the same message with each size written plainly, and each image as its description.
