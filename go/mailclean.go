@@ -72,7 +72,7 @@ type Result struct {
 
 // A Removal counts the times that one thing was removed for one reason. If the reason is "unreadable",
 // it counts the runs of words whose color or background was replaced, and if it's "too_small", the
-// elements whose font was set back.
+// elements whose font or line height was set back.
 type Removal struct {
 	// Kind is "element", "attribute", "style", "link", "image", "comment" or "characters".
 	Kind string `json:"kind"`

@@ -9,7 +9,7 @@ import ./nesting { Context }
 import ./permits { permits_attributes, permits_node, permits_nodes }
 import ./policy { Policy, elements_are_found, repairs_are_allowed }
 import ./report { Reason, Report }
-import ./tree { Node }
+import ./tree { Node, Purpose }
 import ./values { normal_font_pixels }
 import ./vocabulary { Element, Role }
 
@@ -70,7 +70,15 @@ pub fn Builder.add_text(edit self, take text: Text, is_for_image: Bool = false) 
     @shown += 1
   }
 
-  @append(:text(text, is_for_image or not @is_in_tiny_font()))
+  purpose: Purpose = if is_for_image {
+    :image
+  } else if @is_in_tiny_font() {
+    :preview
+  } else {
+    :words
+  }
+
+  @append(:text(text, purpose))
 }
 
 pub fn Builder.is_in_tiny_font(self) -> Bool {
@@ -177,9 +185,9 @@ fn Builder.append(edit self, take node: Node) {
   proved require permits_node(@policy, node)
 
   edit children = @stack[@stack.size - 1].children
-  if node is :text(more, shows_more) and edit children.last() is some(:text(text, shows)) {
+  if node is :text(more, more_purpose) and edit children.last() is some(:text(text, purpose)) {
     text.add(more)
-    shows = shows or shows_more
+    if Int(more_purpose) > Int(purpose) { purpose = more_purpose }
   } else {
     children.push(node)
   }
@@ -188,7 +196,7 @@ fn Builder.append(edit self, take node: Node) {
 fn Builder.continue_line(edit self) {
   if @line is :ended {
     proof elements_are_found(@policy)
-    @append(if @policy.elements.has("br") { :element(:br, [], []) } else { :text("\n", false) })
+    @append(if @policy.elements.has("br") { :element(:br, [], []) } else { :text("\n", :preview) })
   }
 
   @line = :begun

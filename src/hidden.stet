@@ -11,13 +11,16 @@
 import colors { Color }
 import ./attributes { Kept, remove_style, remove_styles, set_style }
 import ./contrast
-import ./look { Look, Style, declared_font_size, has_words, max_tiny_font_pixels, own_font_size }
+import ./look {
+  Look, Style, declared_font_size, declared_line_height, has_words, max_tiny_font_pixels,
+  own_font_size, own_line_height,
+}
 import ./permits { permits_nodes, stays_permitted }
 import ./policy { Policy, attributes_are_found }
 import ./report { Report }
 import ./styles { Declaration }
 import ./tree { Node }
-import ./values { Length, normal_font_pixels }
+import ./values { normal_font_pixels, normal_lines }
 import ./vocabulary { Element }
 
 pub fn show_suspects(
@@ -119,9 +122,7 @@ fn spread_lines(edit nodes: [Node], outer_pixels: F64, edit report: Report) -> B
         if not spread_lines(edit children, pixels, edit report) { continue }
 
         remove(edit attributes, edit report, flattens_lines)
-        if not declares(attributes, each => declared_line_height(each) is not none) {
-          is_inherited = true
-        }
+        if own_line_height(attributes) is :inherited { is_inherited = true }
       }
     }
   }
@@ -131,15 +132,8 @@ fn spread_lines(edit nodes: [Node], outer_pixels: F64, edit report: Report) -> B
 
 fn flattens_lines(declaration: Declaration) -> Bool {
   declared_line_height(declaration) is some(height)
-    and height.in_pixels(normal_font_pixels) <= max_tiny_font_pixels
-}
-
-fn declared_line_height(declaration: Declaration) -> Length? {
-  match declaration.meaning {
-    :line_height(height) => height
-    :font(_, height) => height
-    else => none
-  }
+    and height.resolve(normal_font_pixels, normal_lines).in_pixels(normal_font_pixels)
+      <= max_tiny_font_pixels
 }
 
 fn declares(attributes: [Kept], is_wanted: fn(Declaration) -> Bool) -> Bool {

@@ -71,10 +71,10 @@ fn Painter.repair(self, edit nodes: [Node], was: Look, now: Look, edit report: R
   is_unreadable = was.is_unreadable()
   for edit node in nodes {
     match edit node {
-      :text(text, is_meant_to_show) => if is_unreadable and has_words(text) {
+      :text(text, purpose) => if is_unreadable and has_words(text) {
         report.add(@brush.kind, @brush.changed, :unreadable)
         if @brush is :font and was.behind is some(behind) {
-          words = Node.text(text, is_meant_to_show)
+          words = Node.text(text, purpose)
           node = :element(:font, [color_attribute(:color, opposite(behind))], [words])
         }
       }

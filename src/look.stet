@@ -6,7 +6,7 @@ import html/appearance
 import ./attributes { Harmless, Kept }
 import ./contrast { black, over, white }
 import ./styles { Declaration }
-import ./values { Length, Paint, normal_font_pixels, transparent }
+import ./values { Length, LineHeight, Paint, normal_font_pixels, transparent }
 import ./vocabulary { Element }
 
 const link_blue = colors.rgb(0, 0, 0xee)
@@ -81,6 +81,24 @@ pub fn own_font_size(element: Element, attributes: [Kept]) -> Length? {
 
 pub fn declared_font_size(declaration: Declaration) -> Length? {
   if declaration.meaning is :font(size, _) { size } else { none }
+}
+
+pub fn own_line_height(attributes: [Kept]) -> LineHeight {
+  var height: LineHeight = :inherited
+  for attribute in attributes {
+    :style(declarations) = attribute else continue
+    for each in declarations { height = declared_line_height(each) else height }
+  }
+
+  height
+}
+
+pub fn declared_line_height(declaration: Declaration) -> LineHeight? {
+  match declaration.meaning {
+    :line_height(height) => height
+    :font(_, height) => height
+    else => none
+  }
 }
 
 fn Style.read_attribute(edit self, harmless: Harmless) {

@@ -13,7 +13,7 @@ pub table Reason | explanation: Str {
   malformed      | "it was malformed or out of place"
   could_hide     | "it could hide words that were meant to be seen"
   unreadable     | "the words couldn't have been read against the color behind them"
-  too_small      | "the words would have been left in a font too small to see"
+  too_small      | "the words would have been left in a font or a line too small to read"
   over_limit     | "the message reached a limit"
   declined       | "the service chose a placeholder"
   bad_approval   | "the service approved an address that isn't an image's"

@@ -1,4 +1,4 @@
-// Gives a size to words that were meant to be seen, and have been left in a tiny font.
+// Gives a size to words that were meant to be seen, and were left in a tiny font or a flat line.
 //
 // A newsletter closes the gaps around its images and columns with a tiny font, and sets it back for
 // the words inside. What set it back may be removed, and an image may become words. So the builder
@@ -7,14 +7,15 @@
 import html/appearance
 import html/css_syntax
 import ./attributes { Kept, set_style }
-import ./look { Style, has_words, max_tiny_font_pixels }
+import ./look { Style, has_words, max_tiny_font_pixels, own_font_size, own_line_height }
 import ./permits { permits_nodes, stays_permitted }
 import ./policy { Policy }
 import ./report { Report }
 import ./styles
 import ./tokens { Tag }
 import ./tree { Node }
-import ./values { normal_font_pixels }
+import ./values { Length, normal_font_pixels, normal_lines }
+import ./vocabulary { Element }
 
 // Whether a tag, as it was sent, may give its words a size that can be seen in any font. A size
 // that can't be worked out is taken to. Style sheets aren't read, so one is taken to size any block
@@ -54,30 +55,48 @@ fn sets_font_back(declaration: Str) -> Bool? {
 pub fn restore(edit nodes: [Node], policy: Policy, edit report: Report) {
   claim if permits_nodes(policy, old nodes) { permits_nodes(policy, nodes) }
 
-  restore_in(edit nodes, normal_font_pixels, policy, edit report)
+  restore_in(edit nodes, Lines {}, policy, edit report)
 }
 
-fn restore_in(edit nodes: [Node], outer_pixels: F64, policy: Policy, edit report: Report) {
+// The lines that words are drawn in, directly inside an element.
+data Lines { font_pixels: F64 = normal_font_pixels, height: Length = normal_lines }
+
+fn Lines.inside(self, element: Element, attributes: [Kept]) -> Lines {
+  font_pixels = own_font_size(element, attributes)?.in_pixels(@font_pixels) else @font_pixels
+  Lines { font_pixels, height: own_line_height(attributes).resolve(font_pixels, @height) }
+}
+
+fn Lines.are_tiny(self) -> Bool { @font_pixels <= max_tiny_font_pixels }
+fn Lines.are_flat(self) -> Bool { @height.in_pixels(@font_pixels) <= max_tiny_font_pixels }
+
+fn restore_in(edit nodes: [Node], outer: Lines, policy: Policy, edit report: Report) {
   claim if permits_nodes(policy, old nodes) { permits_nodes(policy, nodes) }
 
   for edit node in nodes {
     :element(element, attributes, children) = edit node else continue
-    style = Style(element, attributes)
-    if style.display is :hidden { continue }
+    if Style(element, attributes).display is :hidden { continue }
 
-    var pixels = style.font_size.in_pixels(outer_pixels)
-    if pixels <= max_tiny_font_pixels and children.any(has_words_to_show) {
+    var lines = outer.inside(element, attributes)
+    needs_font = lines.are_tiny() and children.any(has_words_to_show)
+    if needs_font {
       set_font_back(edit attributes, policy, edit report)
-      pixels = normal_font_pixels
+      lines = outer.inside(element, attributes)
     }
 
-    restore_in(edit children, pixels, policy, edit report)
+    if lines.are_flat() and (needs_font or children.any(stands_for_image)) {
+      set_lines_back(edit attributes, policy, edit report)
+      lines = outer.inside(element, attributes)
+    }
+
+    restore_in(edit children, lines, policy, edit report)
   }
 }
 
 fn has_words_to_show(node: Node) -> Bool {
-  node is :text(text, is_meant_to_show) and is_meant_to_show and has_words(text)
+  node is :text(text, :words | :image) and has_words(text)
 }
+
+fn stands_for_image(node: Node) -> Bool { node is :text(text, :image) and has_words(text) }
 
 fn set_font_back(edit attributes: List<Kept>, policy: Policy, edit report: Report) {
   claim stays_permitted(policy, old attributes, attributes)
@@ -93,4 +112,15 @@ fn set_font_back(edit attributes: List<Kept>, policy: Policy, edit report: Repor
   if policy.properties.get("line-height") is some(spacing) {
     set_style(edit attributes, spacing, "normal")
   }
+}
+
+fn set_lines_back(edit attributes: List<Kept>, policy: Policy, edit report: Report) {
+  claim stays_permitted(policy, old attributes, attributes)
+
+  if not policy.attributes.has("style") { panic("only a style can make a line flat") }
+  property = policy.properties.get("line-height")
+    else policy.properties.get("font")
+    else panic("only these can make a line flat")
+  set_style(edit attributes, property, if property is :font { "initial" } else { "normal" })
+  report.add(:style, property.written, :too_small)
 }

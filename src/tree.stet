@@ -7,8 +7,11 @@ import ./spelling { css, kept_spelling, node_tokens, pair, spelled, token_spelli
 import ./styles { Declaration }
 import ./vocabulary { Attribute, Element }
 
-// Text is meant to show unless its sender put it in a tiny font.
-pub type Node = text(Text, is_meant_to_show: Bool) | element(Element, List<Kept>, List<Node>)
+// Text is a preview if its sender put it in a tiny font. Each of these has more right to be seen
+// than the one before.
+pub type Purpose = preview | words | image
+
+pub type Node = text(Text, Purpose) | element(Element, List<Kept>, List<Node>)
 
 // Whether the node and all that's in it are where the nesting rules let them go.
 pub spec fn is_nested(node: Node, context: Context) -> Bool {

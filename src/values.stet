@@ -15,8 +15,8 @@ pub type Paint = fixed(Color) | current | inherited | unknown
 // ignores it.
 pub type Meaning =
   | paint(Paint)
-  | font(size: Length, line_height: Length?)
-  | line_height(Length)
+  | font(size: Length, line_height: LineHeight?)
+  | line_height(LineHeight)
   | unread
 
 // A value may be as long as the message, so don't call this in a repair: each declaration has its
@@ -191,15 +191,33 @@ fn font(value: Str) -> Length? {
   }
 }
 
-// Returns none for one that's inherited, too.
-fn line_height(value: Str) -> Length? {
-  if value.to_float() is some(factor) { return :times(factor) }
-  if value.lower_ascii() is "normal" | "initial" { :times(1.2) } else { length(value) }
+// A factor goes by the font of the words, and a length by that of the element that it's on.
+pub type LineHeight = factor(F64) | length(Length) | inherited
+
+pub const normal_lines: Length = :times(1.2)
+
+// Returns the height that an element with this font hands down, given the one around it.
+pub fn LineHeight.resolve(self, font_pixels: F64, outer: Length) -> Length {
+  match self {
+    :factor(factor) => :times(factor)
+    :length(height) => :pixels(height.in_pixels(font_pixels))
+    :inherited => outer
+  }
+}
+
+fn line_height(value: Str) -> LineHeight? {
+  if value.to_float() is some(factor) { return :factor(factor) }
+
+  match value.lower_ascii() {
+    "normal" | "initial" => :factor(1.2)
+    "inherit" | "unset" | "revert" => :inherited
+    else => :length(try length(value))
+  }
 }
 
 // Reads the line height in a `font`, which sets it back to normal if it names none.
-fn font_line_height(value: Str) -> Length? {
-  if value.lower_ascii() is "inherit" | "unset" | "revert" { return none }
+fn font_line_height(value: Str) -> LineHeight? {
+  if value.lower_ascii() is "inherit" | "unset" | "revert" { return :inherited }
   line_height(value.cut('/').1?.words().first() else "normal")
 }
 
