@@ -119,6 +119,26 @@ test "an image's words can be read in any font and line, which change only if th
   }
 }
 
+test "a tiny font outside a table doesn't hide its words" {
+  message = `<div style="font-size:0;line-height:0"><table><tr><td>Hi</td></tr></table></div>`
+  expect kept(message).contains(`<td style="font-size:initial;line-height:normal;">Hi</td>`)
+  expect removed(message) == "1 style font-size: too_small"
+}
+
+test "nor does the flat line that comes with it, though one inside the table is kept" {
+  message = "<div style='font:0/0 a'><table><tr><td style=font-size:16px>Hi</td></tr></table></div>"
+  expect not word(kept(message), "Hi").is_hidden
+  expect removed(message) == "1 style line-height: too_small"
+  expect removed(message.replace("Hi", "<sup style=line-height:0>1</sup>")) == ""
+}
+
+test "a tiny font on a table, or inside it, does" {
+  message = `<div style="font-size:0"><table><tr><td>Preview</td></tr></table></div>`
+  name = each("table", "tr", "td")
+  preview = message.replace("<{name}>", "<{name} style=font-size:1px>")
+  expect shown_words(kept(preview)) == [] and removed(preview) == ""
+}
+
 const names: List<Text> = ["div", "center", "span", "font", "main", "button", "label"]
 
 // `meant` is the same message with each size written plainly, and each image as its description.
