@@ -7,37 +7,55 @@ import html { Tag }
 // The colors are as they reach the eye, and are none if they're the reader's system's to choose.
 pub data Word { text: Text, color: Color?, behind: Color?, is_hidden: Bool }
 
-pub fn words_in(markup: Str) -> List<Word> {
-  var open = List<Tag>(), words = List<Word>()
+// Returns each run of words, with the elements that are open around it.
+fn runs_in(markup: Str) -> List<(Text, List<Tag>)> {
+  var open = List<Tag>(), runs = List<(Text, List<Tag>)>()
   for token in html.tokens(markup) {
     match token {
       :start(tag) => if not html.is_void(tag.name) { open.push(tag) }
       :end(_) => _ = open.pop()
-      :text(text) => if not text.is_blank() {
-        behind = behind_of(open, is_in_block: false)
-
-        // Lines that are 2px apart or less are drawn on top of each other.
-        is_hidden = open.any(tag => display_of(tag) == "none")
-          or font_pixels(open) <= 2.0
-          or line_pixels(open, font_pixels(open)) <= 2.0
-        words.push(Word {
-          text: text.trim(),
-          color: mix(color_of(open), behind),
-          behind,
-          is_hidden,
-        })
-      }
+      :text(text) => if not text.is_blank() { runs.push((text.trim(), open)) }
       :comment(_) => {}
     }
+  }
+
+  runs
+}
+
+// Only the elements from `sized_from` on have a say in the size of the words.
+fn draw(text: Str, open: [Tag], sized_from: Size = 0) -> Word {
+  behind = behind_of(open, is_in_block: false)
+  is_hidden = open.any(tag => display_of(tag) == "none")
+    or font_pixels(open[sized_from..]) <= 2.0
+    or has_flat_lines(open[sized_from..])
+  Word { text, color: mix(color_of(open), behind), behind, is_hidden }
+}
+
+pub fn words_in(markup: Str) -> List<Word> {
+  runs_in(markup).map(((text, open)) => draw(text, open))
+}
+
+// Returns the words as their sender meant them, for whom a table starts afresh in a tiny font. It
+// leaves out those that such a table gives a flat line of its own, which may show or not.
+pub fn words_meant_in(markup: Str) -> List<Word> {
+  var words = List<Word>()
+  for (text, open) in runs_in(markup) {
+    var start = 0
+    for at, tag in open {
+      if tag.name == "table" and font_pixels(open[..at]) <= 2.0 { start = at }
+    }
+
+    is_unsure = start > 0 and font_pixels(open[start..]) > 2.0 and has_flat_lines(open[start..])
+    if not is_unsure { words.push(draw(text, open, sized_from: start)) }
   }
 
   words
 }
 
-pub fn shown_words(markup: Str) -> List<Text> {
-  words_in(markup)
-    .filter(run => not run.is_hidden)
-    .flat_map(run => { run.text.words().map(word => copy word) })
+pub fn shown_words(markup: Str) -> List<Text> { shown_among(words_in(markup)) }
+
+pub fn shown_among(runs: [Word]) -> List<Text> {
+  runs.filter(run => not run.is_hidden).flat_map(run => { run.text.words().map(word => copy word) })
 }
 
 pub fn word(markup: Str, text: Str) -> Word {
@@ -183,6 +201,9 @@ fn in_pixels(length: Str, em: F64) -> F64 {
 
   panic("the tests don't write such a size")
 }
+
+// Lines that are 2px apart or less are drawn on top of each other.
+fn has_flat_lines(open: [Tag]) -> Bool { line_pixels(open, font_pixels(open)) <= 2.0 }
 
 // Returns the height of a line of words in a font of `words_pixels`. A plain number goes by that
 // font, and a length by the font where it's written.

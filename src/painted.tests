@@ -3,7 +3,7 @@
 
 import html
 import random { Rng }
-import ./drawing { words_in }
+import ./drawing { words_in, words_meant_in }
 import ./policy { Allowlist }
 import ./trying { cleaned, kept }
 import ./vocabulary { Element }
@@ -190,7 +190,7 @@ test "words that would vanish are repaired and reported, and the rest keep their
 ) {
   Sender { sent, left, allowlist, .. } = compose(seed +% each(0..10))
   markup = kept(sent, allowlist)
-  before = words_in(left)
+  before = words_meant_in(left)
   after = words_in(markup)
   expect after.map(word => word.text) == before.map(word => word.text)
   for at, word in before {
@@ -205,7 +205,7 @@ test "words that would vanish are repaired and reported, and the rest keep their
 
   repairs = cleaned(sent, allowlist).removals.filter(each => each.reason.name == "unreadable")
   expect repairs.sum(each => each.count) == before.count(word => word.has_vanished())
-  expect markup == left or not repairs.is_empty()
+  expect markup == left or not repairs.is_empty() or before != words_in(left)
   expect html.tokens(markup).all(token => token is not :start(tag) or is_permitted(tag, allowlist))
 }
 

@@ -164,13 +164,26 @@ fn Sender.add(edit self, sent: Str, meant: Str) {
 fn Sender.add_contents(edit self, depth: Int) {
   for _ in 0..=@rng.below(3) {
     @count += 1
-    match @rng.below(if depth > 4 { 4 } else { 9 }) {
+    match @rng.below(if depth > 4 { 4 } else { 10 }) {
       0 | 1 => @add(" w{@count} ", " w{@count} ")
       2 => @add(" <img src=a alt=w{@count}> ", "<i style=font-size:16px>[w{@count}]</i>")
       3 => @add("<p class=a style=font-size:1px> preview </p>", "")
+      4 => @add_table(depth)
       else => @add_element(depth)
     }
   }
+}
+
+fn Sender.add_table(edit self, depth: Int) {
+  (attribute, size) = match @rng.below(4) {
+    0 => ("style=font-size:1px", "1px")
+    1 => ("style=font-size:100%", "16px")
+    else => ("", "16px")
+  }
+
+  @add("<table {attribute}><tr><td style=font-size:1em>", "<table style=font-size:{size}><tr><td>")
+  @add_contents(depth + 1)
+  @add("</td></tr></table>", "</td></tr></table>")
 }
 
 fn Sender.add_element(edit self, depth: Int) {
@@ -200,6 +213,10 @@ test "whatever is removed, the words that were meant to be seen are, and preview
   Sender { sent, meant, .. } = compose(seed +% each(0..10))
   var rng = random.new(seed), allowlist = Allowlist.everything()
   allowlist.elements.retain(name => not names.has(name) or rng.below(3) > 0)
+  if rng.below(4) == 0 {
+    allowlist.elements.retain(name => names.has(name) or name == "p")
+  }
+
   allowlist.attributes.retain(name => name != "size" or rng.below(2) > 0)
   allowlist.properties.retain(name => name is not "font" | "font-size" or rng.below(4) > 0)
 

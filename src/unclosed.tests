@@ -2,7 +2,7 @@
 
 import html
 import random { Rng }
-import ./drawing { shown_words, word }
+import ./drawing { shown_among, shown_words, word, words_meant_in }
 import ./trying { kept }
 
 const ways_to_hide: List<Text> = [
@@ -122,13 +122,15 @@ fn words_inside(markup: Str, names: Str) -> List<Text> {
 
 test "a message with all its end tags hides just what it meant to" (seed: Int) {
   message = compose(seed +% each(0..10))
-  expect shown_words(kept(message)) == shown_words(message)
+  meant = words_meant_in(message)
+  shown = shown_words(kept(message))
+  expect shown.filter(word => meant.any(run => run.text.words().has(word))) == shown_among(meant)
 }
 
 test "a missing end tag hides no word" (seed: Int) {
   message = compose(seed +% each(0..10))
   shown = shown_words(kept(damage(message, seed)))
-  expect shown_words(message).filter(word => not shown.has(word)) == []
+  expect shown_among(words_meant_in(message)).filter(word => not shown.has(word)) == []
 }
 
 test "a missing end tag takes no word out of its link, and loses no cell" (seed: Int) {
