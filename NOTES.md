@@ -8,8 +8,6 @@ first three.
   ended would break the values and comments that really hold markup.
 - Should unclosed `<small>`, `<sub>` and `<sup>` in one block stop shrinking its words? They don't, and
   a dozen leave about 2px.
-- Should a table set a tiny font back, as it does in a message with no doctype? It doesn't, as on the
-  page that README.md assumes, so `<div style="font-size:0"><table><td>Hi</td></table></div>` is blank.
 - Should the limits on recoloring in README.md be narrowed? White words whose picture had a
   fallback of #ccc stay at a contrast of 1.6.
 - Should `overflow:hidden` be allowed? It isn't, so a preview that's hidden only by that and `height:0`
@@ -66,6 +64,8 @@ Tiny fonts, of 2px or less:
   element gets `font-size:initial` and `line-height:normal`, and the report's reason is `too_small`.
 - Nor are an image's words left at a line height of 2px or less. Their element gets `line-height:normal`,
   as `too_small`. If that isn't allowed, it gets `font:initial`, and so does one whose font was set back.
+- One outside a table doesn't hide the words in it, whatever the doctype, and nor does a flat line that
+  comes with it. One on a table or inside it does, but not in another table further in.
 - Style sheets aren't read. After one, any block, link, or element with a `class` or `id` is taken to
   have had a size, unless its own style gives one. So a preview may show if it has one of those inside.
 

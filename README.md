@@ -83,6 +83,7 @@ The rule has limits:
 - A contrast from 1.5 to 4.5 is left as it is, though it may be hard to read.
 - Words that the sender put under `display:none`, or in a font of 2px or less, stay hidden. Spaces,
   and characters that draw nothing, aren't words.
+- A tiny font outside a table doesn't hide the words in it, so a preview in such a table shows.
 - Words are left alone where a color can't be worked out. That's so for any other system color, such as
   `buttonface`.
 - Layout isn't worked out, so words that overflow or float out of a box are taken to be on its

@@ -19,13 +19,15 @@ import ./vocabulary { Element }
 
 // Whether a tag, as it was sent, may give its words a size that can be seen in any font. A size
 // that can't be worked out is taken to. Style sheets aren't read, so one is taken to size any block
-// or link, and whatever has a name for it to go by.
+// or link, and whatever has a name for it to go by. A table starts from a normal font, as it does
+// in a message with no doctype.
 pub fn may_set_font_back(tag: Tag, has_style_sheet: Bool) -> Bool {
+  outer_pixels = if tag.name == "table" { normal_font_pixels } else { 0.0 }
   style = css_syntax.strip_comments(tag.get("style") else "")
   var answer: Bool? = none, important: Bool? = none, rest: Str? = style[..]
   while rest is some(text) {
     (declaration, after) = css_syntax.cut_outside(text, ";")
-    if sets_font_back(declaration) is some(is_set_back) {
+    if sets_font_back(declaration, outer_pixels) is some(is_set_back) {
       if styles.is_important(declaration) { important = is_set_back } else { answer = is_set_back }
     }
 
@@ -33,14 +35,14 @@ pub fn may_set_font_back(tag: Tag, has_style_sheet: Bool) -> Bool {
   }
 
   if (important else answer) is some(by_style) { return by_style }
-  if tag.name == "font" and tag.get("size") is not none { return true }
+  if tag.name == "table" or (tag.name == "font" and tag.get("size") is not none) { return true }
 
   has_name = tag.attributes.any(((name, _)) => name is "class" | "id")
   has_style_sheet and (has_name or tag.name == "a" or appearance.separates_words(tag.name))
 }
 
 // Returns none if the declaration isn't about the font's size.
-fn sets_font_back(declaration: Str) -> Bool? {
+fn sets_font_back(declaration: Str, outer_pixels: F64) -> Bool? {
   (name, written) = declaration.cut(':')
   value = styles.without_priority(try written)
   meaning = match name.trim().lower_ascii() {
@@ -49,7 +51,7 @@ fn sets_font_back(declaration: Str) -> Bool? {
     else => return none
   }
 
-  meaning is not :font(size, _) or size.in_pixels(0.0) > max_tiny_font_pixels
+  meaning is not :font(size, _) or size.in_pixels(outer_pixels) > max_tiny_font_pixels
 }
 
 pub fn restore(edit nodes: [Node], policy: Policy, edit report: Report) {
@@ -59,11 +61,21 @@ pub fn restore(edit nodes: [Node], policy: Policy, edit report: Report) {
 }
 
 // The lines that words are drawn in, directly inside an element.
-data Lines { font_pixels: F64 = normal_font_pixels, height: Length = normal_lines }
+data Lines {
+  font_pixels: F64 = normal_font_pixels,
+  height: Length = normal_lines,
+  has_stale_height: Bool = false,  // It came with a tiny font, from outside a table.
+}
 
 fn Lines.inside(self, element: Element, attributes: [Kept]) -> Lines {
   font_pixels = own_font_size(element, attributes)?.in_pixels(@font_pixels) else @font_pixels
-  Lines { font_pixels, height: own_line_height(attributes).resolve(font_pixels, @height) }
+  height = own_line_height(attributes)
+  Lines {
+    font_pixels,
+    height: height.resolve(font_pixels, @height),
+    has_stale_height: height is :inherited
+      and (@has_stale_height or (element is :table and @are_tiny())),
+  }
 }
 
 fn Lines.are_tiny(self) -> Bool { @font_pixels <= max_tiny_font_pixels }
@@ -83,7 +95,12 @@ fn restore_in(edit nodes: [Node], outer: Lines, policy: Policy, edit report: Rep
       lines = outer.inside(element, attributes)
     }
 
-    if lines.are_flat() and (needs_font or children.any(stands_for_image)) {
+    // Other words keep a flat line, which is how senders keep a <sup> from spreading its paragraph.
+    needs_lines = lines.are_flat()
+      and (needs_font
+        or children.any(stands_for_image)
+        or (lines.has_stale_height and children.any(has_words_to_show)))
+    if needs_lines {
       set_lines_back(edit attributes, policy, edit report)
       lines = outer.inside(element, attributes)
     }
