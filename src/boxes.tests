@@ -1,3 +1,4 @@
+import html
 import ./policy { Allowlist }
 import ./trying { kept, removed }
 
@@ -33,4 +34,83 @@ test "words don't spill out of a box that scrolled, or that has no height" {
 test "a rule with no words keeps its height" {
   expect kept(`<div style="height:1px;background:#ccc">&nbsp;</div>`)
     == "<div style=\"height:1px;background:#ccc;\">\u{a0}</div>"
+}
+
+// Each says whether it leaves the box 2px high or less.
+const heights: List<(Text, Bool)> = [
+  ("height:0", true),
+  ("height:2px", true),
+  ("height:1.5PT", true),
+  ("height:0%", true),
+  ("height:.1em", true),
+  ("height:50px;height:0", true),
+  ("height:0!important;height:50px", true),
+  ("height:0;height:null", true),
+  ("height:2.1px", false),
+  ("height:200px", false),
+  ("height:10%", false),
+  ("height:1em", false),
+  ("height:0;height:auto", false),
+]
+
+// Each says whether `overflow:hidden` is what decides.
+const overflows: List<(Text, Bool)> = [
+  ("", false),
+  ("overflow:hidden", true),
+  ("OVERFLOW: Hidden !important;overflow:auto", true),
+  ("overflow:auto;overflow:hidden", true),
+  ("overflow:hidden;overflow-y:hidden;overflow:clip", true),
+  ("overflow:auto", false),
+  ("overflow:clip", false),
+  ("overflow:hidden auto", false),
+  ("overflow-y:scroll", false),
+  ("overflow-x:hidden", false),
+  ("overflow:hidden;overflow:visible", false),
+  ("overflow:hidden;overflow-y:auto", false),
+  ("overflow:scroll!important;overflow:hidden", false),
+]
+
+// Each says whether it shows words.
+const contents: List<(Text, Bool)> = [
+  ("a", true),
+  ("<p><b>a</b></p>", true),
+  ("<img alt=a>", true),
+  ("<p style=font-size:0><img alt=a></p>", true),
+  ("&nbsp;<br><img src=cid:1>", false),
+  ("<p style=display:none>a</p><p style=font-size:1px>a</p>", false),
+]
+
+// Returns the properties that the first element has.
+fn properties_of(markup: Str) -> List<Text> {
+  [:start(tag), ..] = html.tokens(markup) else panic("there's no element")
+  (tag.get("style") else "").split(';').map(each => copy each.cut(':').0)
+}
+
+test "a box keeps its height just where words can't spill out of it" {
+  left_out = each("", "overflow", "max-height")
+  (inside, has_words) = each(contents)
+  for (height, is_tiny) in heights {
+    for (overflow, is_hidden) in overflows {
+      message = "<div style='{height};max-height:99px;{overflow}'>{inside}</div>"
+      properties = properties_of(kept(message, without(left_out)))
+      clips = is_hidden and left_out != "overflow"
+      could_spill = has_words and not clips and (is_tiny or overflow != "")
+      expect properties.has("overflow") == clips
+      expect properties.has("max-height") == (clips and left_out != "max-height")
+      expect properties.has("height") != could_spill
+      expect removed(message, without(left_out)).contains("style height: could_cover")
+        == could_spill
+    }
+  }
+}
+
+test "an unclosed box cuts nothing off, and nothing spills out of it" {
+  for (height, _) in heights {
+    for (overflow, _) in overflows {
+      if overflow == "" { continue }
+
+      markup = kept("<div style='{height};max-height:99px;{overflow}'>a<p>b</p>")
+      expect markup == "<div>a<p>b</p></div>"
+    }
+  }
 }

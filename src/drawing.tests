@@ -25,7 +25,7 @@ fn runs_in(markup: Str) -> List<(Text, List<Tag>)> {
 // Only the elements from `sized_from` on have a say in the size of the words.
 fn draw(text: Str, open: [Tag], sized_from: Size = 0) -> Word {
   behind = behind_of(open, is_in_block: false)
-  is_hidden = open.any(tag => display_of(tag) == "none")
+  is_hidden = open.any(tag => display_of(tag) == "none" or cuts_off(tag))
     or font_pixels(open[sized_from..]) <= 2.0
     or has_flat_lines(open[sized_from..])
   Word { text, color: mix(color_of(open), behind), behind, is_hidden }
@@ -161,6 +161,13 @@ fn background_of(open: [Tag]) -> Color? {
   if takes_bgcolor and tag.get("bgcolor") is some(value) { return attribute_color(value) }
 
   colors.parse(if tag.name == "mark" { "yellow" } else { "transparent" })
+}
+
+// How many words fit isn't worked out, so a box that clips to any size is taken to hide them all.
+fn cuts_off(tag: Tag) -> Bool {
+  style_of(tag, "overflow") == "hidden"
+    and display_of(tag) != "inline"
+    and ["height", "max-height", "width"].any(size => (style_of(tag, size) else "auto") != "auto")
 }
 
 fn display_of(tag: Tag) -> Text {

@@ -25,6 +25,11 @@ const ways_to_hide: List<Text> = [
   "line-height:.1",
   "line-height:0%",
   "font:16px/0 a",
+  "display:block;overflow:hidden;height:0",
+  "display:block;overflow:hidden;height:40px",
+  "display:block;overflow:hidden;max-height:0",
+  "display:block;overflow:hidden;max-height:40px",
+  "display:block;overflow:hidden;width:0",
 ]
 
 const phrases: List<Text> = ["span", "b", "font", "a"]
@@ -158,6 +163,7 @@ test "a missing end tag makes no word in or after a hiding element harder to rea
     "<div style='font-size:0;color:{color}'><p style=font-size:16px;background:{each(shades)}>a</p>",
     "<div style='display:none;color:{color}'>preview",
     "<div style='font-size:1px;color:{color}'>preview",
+    "<div style='max-height:0;overflow:hidden;color:{color}'>preview",
   )
   box = "<center style='color:{outer};background:{behind}'>"
   rest = each("<p>b</p>", "<div style=background:#333><p style=background:#ccc>b</p></div>")
