@@ -7,7 +7,7 @@
 part proofs/browser
 
 import ./attributes { Kept }
-import ./spelling { Token, has_no_end_tag }
+import ./spelling { Token, has_no_end_tag, kept_spelling }
 import ./vocabulary { Element }
 
 // Whether a browser builds just the tree that the tokens spell, and is left with nothing open and
@@ -21,8 +21,11 @@ pub spec fn builds_as_written(tokens: [Token]) -> Bool {
 // anything but add a child to the innermost element, or close that element at its own end tag.
 spec data Parser { open: List<Element>, active: List<Entry>, has_strayed: Bool }
 
-// `depth` is the element's position in `open`. The entry for a cell or a caption is a marker.
-spec data Entry { element: Element, attributes: List<Kept>, depth: Int }
+// `depth` is the element's position in `open`. The entry for a cell or a caption is a marker. A
+// browser knows the attributes only as they're written.
+spec data Entry { element: Element, attributes: List<u8>, depth: Int }
+
+spec fn written(attributes: [Kept]) -> List<u8> { attributes.flat_map(kept => kept_spelling(kept)) }
 
 spec fn Parser.read_all(self, tokens: [Token]) -> Parser {
   last = tokens.last() else return self
@@ -48,7 +51,7 @@ spec fn Parser.start(self, element: Element, attributes: List<Kept>) -> Parser {
   if element is :a and since_marker(@active, :a).size > 0 { return @stray() }
   if has_no_end_tag(element) { return self }
 
-  entry = Entry { element, attributes, depth: @open.size }
+  entry = Entry { element, attributes: written(attributes), depth: @open.size }
   active = if is_marker(element) {
     @active + [entry]
   } else if is_formatting(element) {

@@ -92,7 +92,7 @@ proof fn a_start_tag_opens(parser: Parser, element: Element, attributes: List<Ke
 
   making_room_keeps_step(parser.open, parser.active, Entry {
     element,
-    attributes,
+    attributes: written(attributes),
     depth: parser.open.size,
   })
 }
