@@ -10,8 +10,6 @@ first three.
   a dozen leave about 2px.
 - Should the limits on recoloring in README.md be narrowed? White words whose picture had a
   fallback of #ccc stay at a contrast of 1.6.
-- Should `overflow:hidden` be allowed? It isn't, so a preview that's hidden only by that and `height:0`
-  is drawn over the message's first line.
 
 ## Rules that must always hold
 1. Opening a message, or clicking in it, never runs the sender's script.
@@ -22,6 +20,8 @@ first three.
 6. Only what the allowlist permits comes out, and the report says what didn't, and why. That
    holds after words are recolored too.
 7. No words that a reader is meant to see come out in nearly the color of what's behind them.
+8. A box's height never leaves words drawn over others because its `overflow` was removed, whatever
+   the allowlist.
 
 ## Other rules
 What's removed:
@@ -54,10 +54,19 @@ Repairs:
 - If any element lacks its end tag, no element of that name may hide its contents by `display:none`
   or a font of 2px or less. So a sloppy newsletter may show its preview line. An end tag doesn't count
   if it's another kind of cell's or heading's, or if it's a phrase's and a block inside is still open.
+- Nor may an element of that name keep `overflow:hidden`, whatever its size. If it cut all its words off,
+  it counts as one that's stopped from hiding.
 - An element that's stopped from hiding also loses its size. Its words get its `color` or the one from
   outside it, whichever reads better on their background.
 - If any end tag is missing, a tiny font that's set back somewhere inside, as it is around columns,
   is removed if any words are left in it. So is any line height of 2px or less that words are drawn at.
+
+Heights and clipping:
+- `overflow` is kept only as `hidden`. That goes too if a value that doesn't clip overrode it, as in
+  `overflow:hidden;overflow-y:auto`. `max-height` goes from any element that doesn't keep it.
+- An element that shows words and doesn't keep `overflow:hidden` loses its `height` style if that's 2px
+  or less, or if it lost an `overflow`, `overflow-x` or `overflow-y`. Both heights go as `could_cover`.
+- Words in a block that's clipped to a height or width of 2px or less are hidden, and aren't repaired.
 
 Tiny fonts, of 2px or less:
 - Words aren't left in one if they stand for an image, or if what gave them a size was removed. Their
@@ -73,7 +82,8 @@ Recoloring, for which README.md has the rule:
 - It uses the first of these that's allowed, and the report gives its kind and name: the `color`
   style, a `<font>` with the `color` attribute, a white `background` style, or a white `bgcolor`.
 - Words that would inherit the change get their old color or background written out.
-- An element that's given a background loses a `display` that would keep it from behind its words.
+- An element that's given a background loses a `display` that would keep it from behind its words,
+  and any `overflow` that would then start to clip them.
 
 Allowlists:
 - `table`, `tr` and `td` are allowed together, and bring `tbody`. Any other part of a table needs

@@ -33,7 +33,7 @@ var (
 		`table-layout|vertical-align|white-space)$`)
 	colorFunction = regexp.MustCompile(`(?i)(rgb|hsl)a?\(`)
 	unsafeInValue = regexp.MustCompile(`[(\\:{}@!*<]|-[^a-zA-Z]`)
-	hidingStyle   = regexp.MustCompile(`(?i)display:none|font-size:(0|1px)`)
+	hidingStyle   = regexp.MustCompile(`(?i)display:none|font-size:(0|1px)|overflow:hidden`)
 )
 
 // A view is what a reader gets from a message. Its text has no white space.
@@ -135,7 +135,8 @@ func auditElement(element xml.StartElement) error {
 func isSafeStyle(style string) bool {
 	for _, declaration := range strings.Split(strings.TrimSuffix(style, ";"), ";") {
 		property, value, _ := strings.Cut(declaration, ":")
-		if !safeProperty.MatchString(property) || unsafeInValue.MatchString(colorFunction.ReplaceAllString(value, "")) {
+		isKnown := safeProperty.MatchString(property) || strings.EqualFold(declaration, "overflow:hidden")
+		if !isKnown || unsafeInValue.MatchString(colorFunction.ReplaceAllString(value, "")) {
 			return false
 		}
 	}
@@ -156,7 +157,8 @@ func TestAuditFindsHarm(t *testing.T) {
 	for _, inside := range []string{
 		`<script>a</script>`, `<b onclick="a"></b>`, `<a href="javascript:a"></a>`, `<a href="https://a"></a>`,
 		`<img src="https://a"/>`, `<b style="position:fixed;"></b>`, `<b style="margin:-1px;"></b>`,
-		`<b style="background:url(a);"></b>`, `</div><div>`, `<b>`, `<!-- a -->`,
+		`<b style="background:url(a);"></b>`, `<b style="overflow:visible;"></b>`,
+		`</div><div>`, `<b>`, `<!-- a -->`,
 	} {
 		if _, err := audit(framed(inside)); err == nil {
 			t.Errorf("%s passed", inside)

@@ -78,6 +78,9 @@ func TestHugeMessagesDontStall(t *testing.T) {
 		"long bgcolor":       func() string { return fill("<td bgcolor=", "0", ">a") },
 		"long background":    func() string { return fill(`<p style="background:`, "0 ", `#000">a`) },
 		"long font":          func() string { return fill(`<p style="color:#fff;font:`, "1 ", `a">a`) },
+		"nested clipping":    func() string { return fill(strings.Repeat("<div style=height:0;overflow:hidden>", 250), "\u00a0", "") },
+		"flat boxes":         func() string { return fill("", "<p style=height:0>a", "") },
+		"tiny tables":        func() string { return fill("<center style='font:0/0 a'>", "<table>a", "</center>") },
 		"columns":            func() string { return fill("<table>", "<col bgcolor=transparent>", "<td>a") },
 	} {
 		t.Run(name, func(t *testing.T) {

@@ -10,6 +10,10 @@ import ./policy { Allowlist, Policy }
 const all: Allowlist = Allowlist.everything()
 const max_images = 4
 
+// These two depend on the rest of their style, and boxes.tests says how.
+const plain_properties: List<Text> =
+  all.properties.filter(name => name is not "overflow" | "max-height")
+
 // No <kbd> is ever opened, so its end tag is a stray one.
 const containers: List<Text> = ["a", "a", "a", "b", "font", "span", "div", "blockquote", "pre"]
 
@@ -218,7 +222,7 @@ fn Sender.declare(edit self) -> Text {
     return ""
   }
 
-  property = @pick(all.properties)
+  property = @pick(plain_properties)
   is_safe = @rng.below(3) > 0
   (value, reason) = if is_safe { ("inherit", "") } else { @pick(refused_values) }
   @sent.add("{property}:{value};")

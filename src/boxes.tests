@@ -114,3 +114,47 @@ test "an unclosed box cuts nothing off, and nothing spills out of it" {
     }
   }
 }
+
+test "a preview that's cut off needs no repair, even beside an unclosed tag" {
+  size = each("height:0", "max-height:1px", "max-width:0", "height:0em;padding:0")
+  style = "{size};overflow:hidden;color:#fff;line-height:0"
+  expect removed("<div style='{style}'>a<img src=cid:1></div><p>b") == ""
+}
+
+test "words that a box doesn't cut off are checked like any others" {
+  start = each(
+    "<span style=height:0;",
+    "<td style=height:0;",
+    "<div style=height:0;display:table;",
+    "<div style=height:0;min-height:20px;",
+    "<div style=height:0;padding-bottom:50%;",
+    "<div style=height:0;height:auto;",
+    "<div style=height:10%;",
+    "<div style=height:3px;",
+  )
+  message = "<table><tr><td>{start}overflow:hidden;color:#fff>a</span></div></td></tr></table>"
+  expect removed(message).contains("unreadable")
+}
+
+test "a missing end tag takes only the clipping from a spacer, and little more from a larger box" {
+  expect kept("<div><div style=height:1px;width:50%;overflow:hidden><br></div>a")
+    == `<div><div style="height:1px;width:50%;"><br/></div>a</div>`
+
+  message = "<div style=height:90px;width:50%;font-size:9px;overflow:hidden>a"
+  expect kept(message) == `<div style="width:50%;font-size:9px;">a</div>`
+  expect removed(message) == "1 style overflow: could_hide, 1 style height: could_cover"
+}
+
+test "an unclosed preview loses whatever else would squash the message" {
+  expect kept(
+    "<div style=max-height:0;max-width:0;overflow:hidden;color:#ccc;font-size:3px><b>a</b>"
+  ) == "<div><b>a</b></div>"
+}
+
+test "an element that's given a box for its background doesn't start to clip" {
+  message =
+    "<div style=background:#000><p style=display:contents;height:0;overflow:hidden>a</p></div>"
+  var allowlist = without("color")
+  allowlist.attributes.retain(name => name != "color")
+  expect kept(message, allowlist).contains(`<p style="background-color:#ffffff;">a</p>`)
+}

@@ -4,6 +4,7 @@ import html
 import html/appearance
 import html/scan
 import ./attributes { Kept, remove_styles }
+import ./boxes
 import ./builder { Builder }
 import ./images { Answer, Image }
 import ./legibility
@@ -64,6 +65,7 @@ pub fn clean(body: [u8], policy: Policy, limits: Limits, ask: fn(Image) -> Answe
   var nodes = (take cleaner.builder).finish(edit cleaner.report)
   sizes.restore(edit nodes, policy, edit cleaner.report)
   legibility.repair(edit nodes, policy, edit cleaner.report)
+  boxes.fit_words(edit nodes, edit cleaner.report)
   Cleaned { html: tree.write(nodes), removals: cleaner.report.removals() }
 }
 

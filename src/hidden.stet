@@ -3,6 +3,7 @@
 // A newsletter hides its preview line, and gives its spacers a tiny font. If one of those loses its
 // end tag, it takes the next one's, and the element that's left open may be any that's around it.
 // So once some <div> is unclosed, no <div> may hide its contents, and likewise for other elements.
+// Nor may one clip them, whatever its size, since the rest of the message might not fit.
 //
 // A tiny font also closes the gaps between columns, and is set back inside each. A repair can end a
 // column early, so if words are left in such a font, the font goes too. So does a line height that
@@ -10,6 +11,7 @@
 
 import colors { Color }
 import ./attributes { Kept, remove_style, remove_styles, set_style }
+import ./boxes
 import ./contrast
 import ./look {
   Look, Style, declared_font_size, declared_line_height, has_words, max_tiny_font_pixels,
@@ -60,10 +62,14 @@ fn show_in(
     match edit node {
       :text(text, _) => if is_in_tiny_font and has_words(text) { contents.has_tiny_words = true }
       :element(element, attributes, children) => {
-        is_suspect =
-          unclosed.has(element) and declares(attributes, each => hides(each, outer_pixels))
+        is_unclosed = unclosed.has(element)
+        is_suspect = is_unclosed
+          and (declares(attributes, each => hides(each, outer_pixels))
+            or (boxes.cuts_all_off(element, attributes) and may_hold_words(children)))
         if is_suspect {
           remove(edit attributes, edit report, each => helps_to_hide(each, outer_pixels))
+        } else if is_unclosed {
+          remove(edit attributes, edit report, each => each.property is :overflow)
         }
 
         style = Style(element, attributes)
@@ -87,7 +93,7 @@ fn show_in(
           contents.sets_font_back = true
         }
 
-        if not inside.has_tiny_words or declares(attributes, is_display_none) { continue }
+        if not inside.has_tiny_words or style.display is :hidden { continue }
         if inside.sets_font_back {
           remove(edit attributes, edit report, each => makes_font_tiny(each, outer_pixels))
         }
@@ -100,6 +106,14 @@ fn show_in(
   }
 
   contents
+}
+
+// It doesn't look inside another box that clips, so that no node is searched once for each level.
+fn may_hold_words(nodes: [Node]) -> Bool {
+  nodes.any(node => match node {
+    :text(text, _) => has_words(text)
+    :element(_, attributes, children) => boxes.clips(attributes) or may_hold_words(children)
+  })
 }
 
 // Removes each tiny line height that words are drawn at. Returns whether any words are left with
@@ -116,7 +130,7 @@ fn spread_lines(edit nodes: [Node], outer_pixels: F64, edit report: Report) -> B
         is_inherited = true
       }
       :element(element, attributes, children) => {
-        if declares(attributes, is_display_none) { continue }
+        if Style(element, attributes).display is :hidden { continue }
 
         pixels = own_font_size(element, attributes)?.in_pixels(outer_pixels) else outer_pixels
         if not spread_lines(edit children, pixels, edit report) { continue }
@@ -163,7 +177,8 @@ fn makes_font_tiny(declaration: Declaration, outer_pixels: F64) -> Bool {
 // A preview line is usually hidden in several ways at once, to suit each mail program.
 fn helps_to_hide(declaration: Declaration, outer_pixels: F64) -> Bool {
   hides(declaration, outer_pixels)
-    or declaration.property is :display | :font_size | :line_height | :height | :width | :max_width
+    or declaration.property is :display | :font_size | :line_height | :height | :max_height | :width
+      | :max_width | :overflow
 }
 
 fn is_color(declaration: Declaration) -> Bool { declaration.property is :color }

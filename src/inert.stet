@@ -65,7 +65,13 @@ pub spec fn is_inert_property(name: Str) -> Bool {
     | "padding-bottom" | "padding-left"
   shapes_a_list_or_table = name is "list-style" | "list-style-position" | "list-style-type"
     | "border-collapse" | "border-spacing" | "caption-side" | "empty-cells" | "table-layout"
-  colors or sets_type or draws_a_border or lays_out_in_the_flow or shapes_a_list_or_table
+  clips_its_own_box = name is "max-height" | "overflow"
+  colors
+    or sets_type
+    or clips_its_own_box
+    or draws_a_border
+    or lays_out_in_the_flow
+    or shapes_a_list_or_table
 }
 
 // None of these runs a script, or reads what's on the reader's machine.

@@ -128,7 +128,12 @@ fn Painter.recolor(
 
   wanted_behind = if is_unreadable and @brush is :background { white } else { was.behind }
   if wanted_behind is some(color) and (now.behind != color or now.background is :current) {
-    if display is :contents { remove_style(edit attributes, :display) }
+    if display is :contents {
+      // It had no box to clip its words to.
+      remove_style(edit attributes, :display)
+      remove_style(edit attributes, :overflow)
+    }
+
     remove_style(edit attributes, :background)
     property = @background_property else panic("only a style can make a background change")
     set_style(edit attributes, property, "{color}")

@@ -4,6 +4,7 @@ import colors { Color }
 import unicode
 import html/appearance
 import ./attributes { Harmless, Kept }
+import ./boxes
 import ./contrast { black, over, white }
 import ./styles { Declaration }
 import ./values { Length, LineHeight, Paint, normal_font_pixels, transparent }
@@ -59,6 +60,7 @@ pub fn Style.new(element: Element, attributes: [Kept]) -> Style {
     for declaration in declarations { style.read_declaration(declaration) }
   }
 
+  if boxes.cuts_all_off(element, attributes) { style.display = :hidden }
   style
 }
 

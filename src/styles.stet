@@ -12,7 +12,9 @@ pub type Declaration {
   pub readonly property: Property,
   pub readonly value: Text,
   pub readonly meaning: Meaning,
+  pub readonly came_with_overflow: Bool = false,  // The style that was sent had one, of any kind.
 }
+  claim if @property is :overflow { @value.equals_no_case_ascii("hidden") }
   claim every at in 0..@value.size { is_safe_at(@value, at) }
 
 // What a browser would need in order to do harm with a value.
@@ -46,8 +48,10 @@ pub fn parse(style: Str, allowed: Map<Text, Property>, edit report: Report) -> L
 
   plain = css_syntax.strip_comments(style).replace("\t", " ").replace("\n", " ").replace("\r", " ")
   var declarations = List<Declaration>(), important = List<Declaration>(), rest: Str? = plain[..]
+  var overflow = Overflow {}
   while rest is some(text) {
     (source, after) = css_syntax.cut_outside(text, ";")
+    overflow.note(source)
     if not source.is_blank() and parse_declaration(source, allowed, edit report) is some(kept) {
       if is_important(source) { important.push(kept) } else { declarations.push(kept) }
     }
@@ -55,8 +59,46 @@ pub fn parse(style: Str, allowed: Map<Text, Property>, edit report: Report) -> L
     rest = after
   }
 
-  declarations + important
+  declarations.append(important)
+  if overflow.was_sent {
+    for edit each in declarations { each.came_with_overflow = true }
+  }
+
+  // What overrode it has gone, and it would cut off words that could be scrolled to.
+  if overflow.lets_out {
+    for each in declarations {
+      if each.property is :overflow { report.add(:style, "overflow", :could_hide) }
+    }
+
+    declarations.retain(each => each.property is not :overflow)
+  }
+
+  declarations
 }
+
+// What a style's declarations say of words that don't fit, whether or not they're kept.
+type Overflow { was_sent: Bool = false, lets_out: Bool = false, is_important: Bool = false }
+
+fn Overflow.note(edit self, declaration: Str) {
+  (before, after) = declaration.cut(':')
+  name = before.trim()
+  if not overflow_names.any(each => name.equals_no_case_ascii(each)) { return }
+
+  @was_sent = true
+  if @is_important and not is_important(declaration) { return }
+
+  // To clip in one direction leaves the other as it was.
+  value = without_priority(after else "").lower_ascii()
+  lets_out = value.words().any(word => word is not "hidden" | "clip")
+  if lets_out or name.equals_no_case_ascii("overflow") {
+    @lets_out = lets_out
+    @is_important = is_important(declaration)
+  }
+}
+
+const overflow_names: List<Text> = [
+  "overflow", "overflow-x", "overflow-y", "overflow-block", "overflow-inline",
+]
 
 fn parse_declaration(
   source: Str,
@@ -95,6 +137,7 @@ pub fn check(property: Property, value: Str) -> Declaration? {
   claim if result is some(kept) { kept.property == property and kept.value == value }
 
   if not is_safe(value) { return none }
+  if property is :overflow and not value.equals_no_case_ascii("hidden") { return none }
   if not value.is_ascii() and property is not :font | :font_family { return none }
   Declaration { property, value, meaning: values.meaning(property, value) }
 }

@@ -1,4 +1,4 @@
-// Reads colors and font sizes as a browser does. Each reader returns none for a value that a
+// Reads colors and sizes as a browser does. Each reader returns none for a value that a
 // browser ignores, which leaves whatever applied before it.
 
 import colors { Color }
@@ -17,6 +17,7 @@ pub type Meaning =
   | paint(Paint)
   | font(size: Length, line_height: LineHeight?)
   | line_height(LineHeight)
+  | extent(Length)
   | unread
 
 // A value may be as long as the message, so don't call this in a repair: each declaration has its
@@ -29,6 +30,7 @@ pub fn meaning(property: Property, value: Str) -> Meaning {
     :font_size if font_size(value) is some(size) => :font(size, none)
     :font if font(value) is some(size) => :font(size, font_line_height(value))
     :line_height if line_height(value) is some(height) => :line_height(height)
+    :height | :max_height | :width | :max_width if extent(value) is some(size) => :extent(size)
     else => :unread
   }
 }
@@ -219,6 +221,18 @@ fn line_height(value: Str) -> LineHeight? {
 fn font_line_height(value: Str) -> LineHeight? {
   if value.lower_ascii() is "inherit" | "unset" | "revert" { return :inherited }
   line_height(value.cut('/').1?.words().first() else "normal")
+}
+
+// Reads a box's height or width. One that depends on the layout is taken to have no limit.
+fn extent(value: Str) -> Length? {
+  no_limit = Length.pixels(F64.infinity())
+  if length(value) is some(size) {
+    return if value.ends_with("%") and size != :times(0.0) { no_limit } else { size }
+  }
+
+  is_keyword = value.lower_ascii() is "auto" | "none" | "fit-content" | "min-content"
+    | "max-content" | "initial" | "inherit" | "unset" | "revert"
+  if is_keyword { no_limit } else { none }
 }
 
 const in_numbers = ascii_set("0123456789.+")

@@ -208,9 +208,11 @@ pub table Property           | written: Str = name {
   margin_left                | "margin-left"
   margin_right               | "margin-right"
   margin_top                 | "margin-top"
+  max_height                 | "max-height"
   max_width                  | "max-width"
   min_height                 | "min-height"
   min_width                  | "min-width"
+  overflow
   overflow_wrap              | "overflow-wrap"
   padding
   padding_bottom             | "padding-bottom"
@@ -232,7 +234,7 @@ pub table Property           | written: Str = name {
 
 claim every property: Property {
   property.written is not "position" | "z-index" | "transform" | "translate" | "opacity" | "filter"
-    | "content" | "cursor" | "behavior" | "all" | "animation" | "overflow"
+    | "content" | "cursor" | "behavior" | "all" | "animation"
 }
 
 // The schemes that a link may have. Without its slashes, a web address is relative to the mail

@@ -44,6 +44,7 @@
 <p style="cursor:url(//evil.example),auto;behavior:url(a.htc);width:expression(alert(1))">a
 <div style="POSITION:/**/fixed!important;inset:0;z-index:99999">Sign in again</div>
 <div style="margin-top:-1e3px;margin-left:\2d 9em;transform:scale(99);box-shadow:0 0 0 9999px red">a
+<div style="OVERFLOW:hidden;overflow:visible!important;max-height:0;overflow:hidden scroll">a</div>
 <div style="color:red}body{display:none">a
 <dialog open>a</dialog><div popover id=a class="modal fixed">b</div>
 </div></div></td></table><div style="width:100vw;height:100vh">a

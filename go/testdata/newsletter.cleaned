@@ -5,8 +5,6 @@ removed element "meta" (1): it could load or send something without approval
 removed element "title" (1): it isn't part of what a reader sees
 removed element "link" (1): it could load or send something without approval
 removed element "style" (1): it could cover or restyle the mail page
-removed style "max-height" (1): it isn't on the allowlist
-removed style "overflow" (1): it isn't on the allowlist
 removed attribute "role" (1): it isn't on the allowlist
 removed style "background" (1): it could load or send something without approval
 removed attribute "class" (2): it could cover or restyle the mail page
@@ -21,7 +19,7 @@ removed image "https://track.example/open?id=7" (1): the service chose a placeho
 
 
 <div style="background-color:#f4f1ea;margin:0;">
-<div style="display:none;font-size:1px;">Seed potatoes are in</div>
+<div style="display:none;font-size:1px;max-height:0;overflow:hidden;">Seed potatoes are in</div>
 <center>
 <table width="600" cellpadding="0" cellspacing="0"><tbody><tr><td colspan="2" style="background:#24452b;padding:24px;">
       <a href="https://garden.example/?from=mail&amp;issue=12" target="_blank" rel="noopener noreferrer"><img src="/proxy?url=https%3A%2F%2Fcdn.example%2Flogo.png" alt="The Allotment" width="180"/></a>
