@@ -61,7 +61,8 @@ images, links, and inline styles for color, type, spacing and borders. You can t
 | Depth (fixed) | 160 for phrases, 256 for blocks, 384 for tables | It's flattened, and keeps its words, links and tables |
 
 On one core, a 100 KB newsletter takes 2 to 3 ms. The worst messages that we could make within
-those limits took about 3 seconds and 750 MB, so lower the limits if many may be cleaned at once.
+those limits took about 4 seconds and 1.2 GB, so lower the limits if many may be cleaned at once.
+They have a million table rows that each need repairs. The slowest text or style takes about 3.
 
 ## Words that would vanish
 Pictures behind words, gradients and style sheets are removed, which can leave white words on white.

@@ -43,6 +43,7 @@ func manyColors() string {
 // Such a step would take hours, so the deadline can leave room for a slow and busy machine.
 func TestHugeMessagesDontStall(t *testing.T) {
 	deep := strings.Repeat("<div>", 300) + strings.Repeat("<table><td>", 100)
+	tiny := "<center style='font:0/0 a;color:#fff'><table>"
 	for name, message := range map[string]func() string{
 		"newsletters":        func() string { return fill("", sample(t, "newsletter.html"), "") },
 		"nested blocks":      func() string { return fill("", "<div>a", "") },
@@ -80,7 +81,8 @@ func TestHugeMessagesDontStall(t *testing.T) {
 		"long font":          func() string { return fill(`<p style="color:#fff;font:`, "1 ", `a">a`) },
 		"nested clipping":    func() string { return fill(strings.Repeat("<div style=height:0;overflow:hidden>", 250), "\u00a0", "") },
 		"flat boxes":         func() string { return fill("", "<p style=height:0>a", "") },
-		"tiny tables":        func() string { return fill("<center style='font:0/0 a'>", "<table>a", "</center>") },
+		"tiny rows":          func() string { return fill(tiny, "<tr>a&notin&notin&notin", "</table></center>") },
+		"tiny faint rows":    func() string { return fill(tiny, "<tr style=color:#fefefe>a", "</table></center>") },
 		"columns":            func() string { return fill("<table>", "<col bgcolor=transparent>", "<td>a") },
 	} {
 		t.Run(name, func(t *testing.T) {
