@@ -1,15 +1,11 @@
 # Notes
 
 ## Open questions
-Each of these has been tried, and can leave honest words unreadable. A browser does the same with the
-first three.
-- Should a quote or comment that's never closed give up its words when a later one closes it? It
-  doesn't, so `<p style="color:red>Hello</p><p style="color:blue">` loses "Hello". Guessing where it
-  ended would break the values and comments that really hold markup.
-- Should unclosed `<small>`, `<sub>` and `<sup>` in one block stop shrinking its words? They don't, and
-  a dozen leave about 2px.
-- Should the limits on recoloring in README.md be narrowed? White words whose picture had a
-  fallback of #ccc stay at a contrast of 1.6.
+- Should a box lose its height when the `overflow` that went wasn't in its own style? It doesn't, so
+  words can spill from a box that a style sheet made scroll, or from a fixed box around one that grew.
+- Should a sender's own words be brought out of `line-height:0` when their font isn't tiny? They aren't,
+  unless an end tag is missing, since `<sup style="line-height:0">` is honest. But so they stay flat in a
+  table under a flat line, which a browser sets back if the message has no doctype.
 
 ## Rules that must always hold
 1. Opening a message, or clicking in it, never runs the sender's script.

@@ -49,9 +49,16 @@ Any number of goroutines may call `Clean` at once. The service has four duties:
 
 ## What it keeps
 The default allowlist is all of [src/vocabulary.stet](src/vocabulary.stet): text, lists, tables,
-images, links, and inline styles for color, type, spacing and borders. You can take names out of
-`options.Allowlist`. Adding one is an error, so no allowlist makes the output unsafe.
-[NOTES.md](NOTES.md) has the rules for repairs.
+images, links, and inline styles for color, type, spacing, borders and `overflow:hidden`. You can take
+names out of `options.Allowlist`. Adding one is an error, so no allowlist makes the output unsafe.
+[NOTES.md](NOTES.md) has the rules for repairs, which have these limits:
+- A quote or comment that's never closed takes the words up to a later one that closes it, as in a
+  browser. So `<p style="color:red>Hello</p><p style="color:blue">` loses "Hello".
+- Unclosed `<small>`, `<sub>` and `<sup>` in one block go on shrinking its words. A dozen leave about 2px.
+- A tiny font outside a table doesn't hide the words in it, so a preview in such a table shows.
+- Layout isn't worked out. Words that `overflow:hidden` cuts off stay cut off, even if a style that was
+  removed would have made room for them. A box that lost no `overflow` of its own keeps a height above
+  2px, whether or not its words fit.
 
 | Limit | Default | Past it |
 |-|-|-|
@@ -78,13 +85,12 @@ reason `unreadable`. All other words keep their colors, and the colors behind th
 Colors come from `color`, `background` and `background-color` styles, `<font color>`, a table's
 `bgcolor`, links and `<mark>`. Hex, `rgb()`, `hsl()`, the standard names and transparency are
 understood, and a value that a browser ignores is ignored. In a style, `windowtext` and `canvastext`
-count as black, and `window` and `canvas` as white.
+count as black, and `window` and `canvas` as white. A `<col>` or `<colgroup>` loses its background.
 
 The rule has limits:
 - A contrast from 1.5 to 4.5 is left as it is, though it may be hard to read.
-- Words that the sender put under `display:none`, or in a font of 2px or less, stay hidden. Spaces,
-  and characters that draw nothing, aren't words.
-- A tiny font outside a table doesn't hide the words in it, so a preview in such a table shows.
+- Words that the sender put under `display:none`, in a font of 2px or less, or in a box that's clipped
+  to 2px or less, stay hidden. Spaces, and characters that draw nothing, aren't words.
 - Words are left alone where a color can't be worked out. That's so for any other system color, such as
   `buttonface`.
 - Layout isn't worked out, so words that overflow or float out of a box are taken to be on its
@@ -108,7 +114,8 @@ The rule has limits:
   to the mail page, and it opens in a new tab with no referrer.
 - Only an `<img>` has a `src`, which is a web address, a path, a `cid:` or a bitmap's `data:`.
 - A style value has no escape, comment, second declaration or negative number, and has `(` only after
-  `rgb`, `rgba`, `hsl` or `hsla`. That its quotes are closed is only tested.
+  `rgb`, `rgba`, `hsl` or `hsla`. That its quotes are closed is only tested. An `overflow` inside the
+  frame is only ever `hidden`.
 
 That proof says what can't come out. A cleaner that dropped or refused everything would pass it, so
 what does come out is only tested. The browser is our own model of the HTML standard, in
@@ -134,6 +141,8 @@ indexes and sums are guarded. A failure gives `ErrStopped` and no HTML, and harm
   words, on samples and generated messages that lose their end tags, and on generated tag soup.
 - That no removal leaves words in a tiny font, on generated messages and allowlists, and that stopping
   an element from hiding its words doesn't lower their contrast, on mixes of eight colors.
+- That an image's words are never left in a flat line, and that a box keeps or loses its height by the rules
+  in NOTES.md, on mixes of styles and allowlists.
 - That what's allowed is kept, and that the report has all the rest, with the right reasons, counts
   and order. Generated messages are compared exactly, with all four parts of the allowlist narrowed.
 - That no words vanish and the others keep their colors, on generated messages and allowlists. They're
