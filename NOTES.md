@@ -68,7 +68,8 @@ Tiny fonts, of 2px or less:
 - Words aren't left in one if they stand for an image, or if what gave them a size was removed. Their
   element gets `font-size:initial` and `line-height:normal`, and the report's reason is `too_small`.
 - Nor are an image's words left at a line height of 2px or less. Their element gets `line-height:normal`,
-  as `too_small`. If that isn't allowed, it gets `font:initial`, and so does one whose font was set back.
+  as `too_small`. If that isn't allowed, it gets `font:initial`, as does one whose font was set back and
+  whose lines are still flat.
 - One outside a table doesn't hide the words in it, whatever the doctype, and nor does a flat line that
   comes with it. One on a table or inside it does, but not in another table further in.
 - Style sheets aren't read. After one, any block, link, or element with a `class` or `id` is taken to

@@ -141,8 +141,8 @@ indexes and sums are guarded. A failure gives `ErrStopped` and no HTML, and harm
   words, on samples and generated messages that lose their end tags, and on generated tag soup.
 - That no removal leaves words in a tiny font, on generated messages and allowlists, and that stopping
   an element from hiding its words doesn't lower their contrast, on mixes of eight colors.
-- That an image's words are never left in a flat line, and that a box keeps or loses its height by the rules
-  in NOTES.md, on mixes of styles and allowlists.
+- That an image's words are never left in a flat line, and that a box keeps or loses its height
+  by the rules in NOTES.md, on mixes of styles and allowlists.
 - That what's allowed is kept, and that the report has all the rest, with the right reasons, counts
   and order. Generated messages are compared exactly, with all four parts of the allowlist narrowed.
 - That no words vanish and the others keep their colors, on generated messages and allowlists. They're
