@@ -86,6 +86,7 @@ func TestHugeMessagesDontStall(t *testing.T) {
 		"columns":            func() string { return fill("<table>", "<col bgcolor=transparent>", "<td>a") },
 	} {
 		t.Run(name, func(t *testing.T) {
+			t.Parallel()
 			cleanInTime(t, message(), answering(approveAll))
 		})
 	}

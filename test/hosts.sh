@@ -5,4 +5,6 @@ set -e
 stet build mailclean.stet --lib c -o go/lib
 cd go
 go vet ./...
-go test -count=1 ./...
+
+# A huge message may need over a gigabyte.
+go test -count=1 -parallel 2 ./...
