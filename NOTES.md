@@ -1,11 +1,8 @@
 # Notes
 
 ## Open questions
-- Should a box lose its height when the `overflow` that went wasn't in its own style? It doesn't, so
-  words can spill from a box that a style sheet made scroll, or from a fixed box around one that grew.
-- Should a sender's own words be brought out of `line-height:0` when their font isn't tiny? They aren't,
-  unless an end tag is missing, since `<sup style="line-height:0">` is honest. But so they stay flat in a
-  table under a flat line, which a browser sets back if the message has no doctype.
+- Should a rule for `html`, or for a `body` that has no tag, style the message? It doesn't, since there's
+  no kept element to write it in. So `body{font-family:Arial}` does nothing without a `<body>`.
 
 ## Rules that must always hold
 1. Opening a message, or clicking in it, never runs the sender's script.
@@ -18,6 +15,10 @@
 7. No words that a reader is meant to see come out in nearly the color of what's behind them.
 8. A box's height never leaves words drawn over others because its `overflow` was removed, whatever
    the allowlist.
+9. No style sheet runs a script, loads anything, styles the mail page, or brings out what the
+   allowlist forbids.
+10. A message looks as it would if its sender had written the rules that apply inline.
+11. No style sheet stalls the service, however its rules and elements multiply.
 
 ## Other rules
 What's removed:
@@ -36,6 +37,22 @@ What's removed:
 - Characters that XML forbids are removed, bytes that aren't UTF-8 become U+FFFD, and lines end in LF.
 - An element or image that's removed is reported once, with nothing for its attributes or end tag.
 - The report names 200 different removals. It counts any others without their names.
+
+Style sheets, for which README.md says which rules apply:
+- A sheet's declaration counts as written in the element's own style, for every other rule here. One
+  that's overridden is still written, before the one that wins.
+- Selectors go by the message as it's repaired with every element allowed, at any depth. A `tbody`, `tr`
+  or `colgroup` that a browser would add is matched and styled. A list, table or cell that a repair adds isn't.
+- The first `<html>` and `<body>` are around the whole message, wherever they stand. A later `<body>` is
+  an element where it stands.
+- `:link` is an `<a>` that was sent with an `href`, even one that's refused. A name may have escapes.
+- An empty list of media is true, and a width of `0` needs no `px`.
+- A refused declaration is reported once for each kept element that its rule matches. So is one with a
+  quote or a bracket left open, and a rule that's inside another.
+- A skipped selector or at-rule is reported where its sheet stands, as a `style` that's `not_allowed`.
+  `@import` and `@font-face` are `could_load`. Nothing is reported for a rule that matches nothing, or
+  for what's under a false query.
+- Sheets that pass a limit are reported as one `style` with no name, as `over_limit`.
 
 Repairs:
 - An element with no end tag ends with its parent, or at a start tag that it can't hold. A stray end tag closes nothing.
@@ -70,10 +87,12 @@ Tiny fonts, of 2px or less:
 - Nor are an image's words left at a line height of 2px or less. Their element gets `line-height:normal`,
   as `too_small`. If that isn't allowed, it gets `font:initial`, as does one whose font was set back and
   whose lines are still flat.
-- One outside a table doesn't hide the words in it, whatever the doctype, and nor does a flat line that
-  comes with it. One on a table or inside it does, but not in another table further in.
-- Style sheets aren't read. After one, any block, link, or element with a `class` or `id` is taken to
-  have had a size, unless its own style gives one. So a preview may show if it has one of those inside.
+- One outside a table doesn't hide the words in it, whatever the doctype. One on a table or inside it
+  does, but not in another table further in. The same goes for a line height that comes to 2px or less,
+  in any font, and even if the table is removed. The words' element gets `line-height:normal`, as `too_small`.
+- If a rule with a `font-size` or `font` had a selector skipped, or the sheets passed a limit, then after
+  the first sheet any block, link, or element with a `class` or `id` is taken to have had a size, unless
+  its own style gives one. So a preview may show if it has one of those inside.
 
 Recoloring, for which README.md has the rule:
 - It uses the first of these that's allowed, and the report gives its kind and name: the `color`
