@@ -4,7 +4,7 @@
 import ./attributes { Kept }
 import ./carried { Carried }
 import ./hidden
-import ./look { max_tiny_font_pixels, own_font_size }
+import ./look { max_tiny_font_pixels, own_font_size, own_line_height }
 import ./nesting { Context }
 import ./permits { permits_attributes, permits_node, permits_nodes }
 import ./policy { Policy, elements_are_found, repairs_are_allowed }
@@ -23,6 +23,8 @@ type Open {
   is_ended: Bool = false,    // Its end tag has come, so it closes once its last child does.
   shown_before: Int = 0,
   font_pixels: F64 = normal_font_pixels,  // This is the size that the sender meant.
+  // These were removed, are still open, and began after the line height was set.
+  lost_tables: Int = 0,
 }
 
 spec fn Open.obeys(self, policy: Policy) -> Bool {
@@ -74,6 +76,8 @@ pub fn Builder.add_text(edit self, take text: Text, is_for_image: Bool = false) 
     :image
   } else if @is_in_tiny_font() {
     :preview
+  } else if @stack[@stack.size - 1].lost_tables > 0 {
+    :table
   } else {
     :words
   }
@@ -88,6 +92,12 @@ pub fn Builder.is_in_tiny_font(self) -> Bool {
 // Notes that something that was removed gave a normal font to the rest of the innermost element.
 pub fn Builder.note_normal_font(edit self) {
   @stack[@stack.size - 1].font_pixels = normal_font_pixels
+}
+
+// Notes the start tag or the end tag of a table that was removed.
+pub fn Builder.note_lost_table(edit self, is_start: Bool) {
+  edit count = @stack[@stack.size - 1].lost_tables
+  if is_start { count += 1 } else if count > 0 { count -= 1 }
 }
 
 // Keeps the next words apart from the last, in place of a tag that would have.
@@ -216,7 +226,17 @@ fn Builder.open(
   inside = @context().inside(element.role)
   outer_pixels = @stack[@stack.size - 1].font_pixels
   font_pixels = own_font_size(element, attributes)?.in_pixels(outer_pixels) else outer_pixels
-  @stack.push(Open { element, attributes, inside, is_implied, shown_before: @shown, font_pixels })
+  var lost_tables = @stack[@stack.size - 1].lost_tables
+  if lost_tables > 0 and own_line_height(attributes) is not :inherited { lost_tables = 0 }
+  @stack.push(Open {
+    element,
+    attributes,
+    inside,
+    is_implied,
+    shown_before: @shown,
+    font_pixels,
+    lost_tables,
+  })
 }
 
 fn Builder.reopen_carried(edit self) {

@@ -99,7 +99,7 @@ fn Cleaner.read(edit self, message: Str, ask: fn(Image) -> Answer) {
 fn Cleaner.start(edit self, tag: Tag) {
   element = @policy.elements.get(tag.name) else {
     @report.add(:element, tag.name, reason_against_element(tag.name))
-    return @skip_tag(tag.name)
+    return @skip_tag(tag.name, is_start: true)
   }
 
   if @builder.skips(element) { return @report.add(:element, tag.name, :over_limit) }
@@ -207,12 +207,13 @@ fn Cleaner.keep_attribute(edit self, element: Element, name: Str, written: Str) 
 }
 
 fn Cleaner.end(edit self, name: Str) {
-  element = @policy.elements.get(name) else return @skip_tag(name)
+  element = @policy.elements.get(name) else return @skip_tag(name, is_start: false)
   if element is :br { return @start(Tag { name }) }  // A browser reads </br> as <br>.
   if @builder.end(element) is some(reason) { @report.add(:element, "/{name}", reason) }
 }
 
-fn Cleaner.skip_tag(edit self, name: Str) {
+fn Cleaner.skip_tag(edit self, name: Str, is_start: Bool) {
+  if name == "table" { @builder.note_lost_table(is_start) }
   if appearance.separates_words(name) { @builder.end_line() }
 }
 

@@ -22,12 +22,13 @@ fn runs_in(markup: Str) -> List<(Text, List<Tag>)> {
   runs
 }
 
-// Only the elements from `sized_from` on have a say in the size of the words.
-fn draw(text: Str, open: [Tag], sized_from: Size = 0) -> Word {
+// Only the elements from `sized_from` on have a say in the size of the words, and only those from
+// `spaced_from` on in the height of their lines.
+fn draw(text: Str, open: [Tag], sized_from: Size = 0, spaced_from: Size = 0) -> Word {
   behind = behind_of(open, is_in_block: false)
   is_hidden = open.any(tag => display_of(tag) == "none" or cuts_off(tag))
     or font_pixels(open[sized_from..]) <= 2.0
-    or has_flat_lines(open[sized_from..])
+    or has_flat_lines(open[sized_from..], spaced_from - sized_from)
   Word { text, color: mix(color_of(open), behind), behind, is_hidden }
 }
 
@@ -35,8 +36,9 @@ pub fn words_in(markup: Str) -> List<Word> {
   runs_in(markup).map(((text, open)) => draw(text, open))
 }
 
-// Returns the words as their sender meant them, for whom a table starts afresh in a tiny font. It
-// leaves out those that such a table gives a flat line of its own, which may show or not.
+// Returns the words as their sender meant them, for whom a table starts afresh in a tiny font or a
+// flat line. It leaves out those that a table in a tiny font gives a flat line of its own, which
+// may show or not.
 pub fn words_meant_in(markup: Str) -> List<Word> {
   var words = List<Word>()
   for (text, open) in runs_in(markup) {
@@ -45,8 +47,13 @@ pub fn words_meant_in(markup: Str) -> List<Word> {
       if tag.name == "table" and font_pixels(open[..at]) <= 2.0 { start = at }
     }
 
-    is_unsure = start > 0 and font_pixels(open[start..]) > 2.0 and has_flat_lines(open[start..])
-    if not is_unsure { words.push(draw(text, open, sized_from: start)) }
+    table = open.find_last_where(tag => tag.name == "table") else 0
+    is_unsure = start > 0
+      and font_pixels(open[start..]) > 2.0
+      and has_flat_lines(open[start..], table - start)
+    if not is_unsure {
+      words.push(draw(text, open, sized_from: start, spaced_from: table))
+    }
   }
 
   words
@@ -210,7 +217,10 @@ fn in_pixels(length: Str, em: F64) -> F64 {
 }
 
 // Lines that are 2px apart or less are drawn on top of each other.
-fn has_flat_lines(open: [Tag]) -> Bool { line_pixels(open, font_pixels(open)) <= 2.0 }
+fn has_flat_lines(open: [Tag], spaced_from: Size) -> Bool {
+  open[spaced_from..].any(tag => (style_of(tag, "font line-height") else "inherit") != "inherit")
+    and line_pixels(open, font_pixels(open)) <= 2.0
+}
 
 // Returns the height of a line of words in a font of `words_pixels`. A plain number goes by that
 // font, and a length by the font where it's written.

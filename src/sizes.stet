@@ -64,7 +64,7 @@ pub fn restore(edit nodes: [Node], policy: Policy, edit report: Report) {
 data Lines {
   font_pixels: F64 = normal_font_pixels,
   height: Length = normal_lines,
-  has_stale_height: Bool = false,  // It came with a tiny font, from outside a table.
+  has_stale_height: Bool = false,  // It came from outside a table.
 }
 
 fn Lines.inside(self, element: Element, attributes: [Kept]) -> Lines {
@@ -73,8 +73,7 @@ fn Lines.inside(self, element: Element, attributes: [Kept]) -> Lines {
   Lines {
     font_pixels,
     height: height.resolve(font_pixels, @height),
-    has_stale_height: height is :inherited
-      and (@has_stale_height or (element is :table and @are_tiny())),
+    has_stale_height: height is :inherited and (@has_stale_height or element is :table),
   }
 }
 
@@ -98,7 +97,7 @@ fn restore_in(edit nodes: [Node], outer: Lines, policy: Policy, edit report: Rep
     // Other words keep a flat line, which is how senders keep a <sup> from spreading its paragraph.
     needs_lines = lines.are_flat()
       and (needs_font
-        or children.any(stands_for_image)
+        or children.any(has_words_to_spread)
         or (lines.has_stale_height and children.any(has_words_to_show)))
     if needs_lines {
       set_lines_back(edit attributes, policy, edit report)
@@ -110,10 +109,12 @@ fn restore_in(edit nodes: [Node], outer: Lines, policy: Policy, edit report: Rep
 }
 
 fn has_words_to_show(node: Node) -> Bool {
-  node is :text(text, :words | :image) and has_words(text)
+  node is :text(text, :words | :table | :image) and has_words(text)
 }
 
-fn stands_for_image(node: Node) -> Bool { node is :text(text, :image) and has_words(text) }
+fn has_words_to_spread(node: Node) -> Bool {
+  node is :text(text, :table | :image) and has_words(text)
+}
 
 fn set_font_back(edit attributes: List<Kept>, policy: Policy, edit report: Report) {
   claim stays_permitted(policy, old attributes, attributes)

@@ -139,6 +139,40 @@ test "a tiny font on a table, or inside it, does" {
   expect shown_words(kept(preview)) == [] and removed(preview) == ""
 }
 
+test "a flat line outside a table doesn't flatten its words, whatever the font" {
+  message = `<div style="line-height:0"><table><tr><td>One<br>Two</td></tr></table></div>`
+  expect kept(message).contains(`<td style="line-height:normal;">One<br/>Two</td>`)
+  expect removed(message) == "1 style line-height: too_small"
+}
+
+test "other flat lines stay" {
+  message = each(
+    `<p>a<sup style="line-height:0">1</sup></p>`,
+    `<table style="line-height:0"><tr><td>1</td></tr></table>`,
+    `<table><tr><td style="line-height:0"><p>1</p></td></tr></table>`,
+  )
+  expect word(kept(message), "1").is_hidden and removed(message) == ""
+}
+
+fn without_tables(take allowlist: Allowlist) -> Allowlist {
+  Allowlist { ..allowlist, elements: ["div", "p", "sup"] }
+}
+
+test "a table's words can be read in any font and line, even if the table is removed" {
+  narrowed = without(each("", "line-height", "font-size", "font"))
+  allowlist = if each(true, false) { narrowed } else { without_tables(narrowed) }
+  for outer in type_styles {
+    message = "<div style='{outer}'><table><tr><td><p>A</p></td></tr></table></div>"
+    expect shown_words(kept(message, allowlist)) == ["A"]
+  }
+}
+
+test "a flat line stays inside a table that's removed, and after it" {
+  message = "<div style=line-height:0><table><tr><td><p>a<sup style=line-height:0>b</sup></p>"
+    + "</td></tr></table><p>c</p></div>"
+  expect shown_words(kept(message, without_tables(Allowlist.everything()))) == ["a"]
+}
+
 const names: List<Text> = ["div", "center", "span", "font", "main", "button", "label"]
 
 // `meant` is the same message with each size written plainly, and each image as its description.

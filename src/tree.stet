@@ -7,9 +7,9 @@ import ./spelling { css, kept_spelling, node_tokens, pair, spelled, token_spelli
 import ./styles { Declaration }
 import ./vocabulary { Attribute, Element }
 
-// Text is a preview if its sender put it in a tiny font. Each of these has more right to be seen
-// than the one before.
-pub type Purpose = preview | words | image
+// Text is a preview if its sender put it in a tiny font. It's `table` if its line height is from
+// outside a table that was removed. Each of these has more right to be seen than the one before.
+pub type Purpose = preview | words | table | image
 
 pub type Node = text(Text, Purpose) | element(Element, List<Kept>, List<Node>)
 
