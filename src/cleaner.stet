@@ -217,27 +217,11 @@ fn Cleaner.skip_tag(edit self, name: Str, is_start: Bool) {
   if appearance.separates_words(name) { @builder.end_line() }
 }
 
-const controls = ascii_set_where(c => c < ' ' and c is not '\t' | '\n' | '\r')
-
-// Removes the characters that XML forbids. A form feed is a space in HTML, so it still parts words.
 fn Cleaner.printable(edit self, take text: Text) -> Text {
-  if text.find_in(controls) is none
-      and not text.contains("\u{fffe}")
-      and not text.contains("\u{ffff}") {
-    return text
-  }
+  if tokens.is_printable(text) { return text }
 
   @report.add(:characters, "control characters", :malformed)
-  var rest = ""
-  for c in text.chars {
-    match c {
-      '\u{c}' => rest.push(' ')
-      '\u{fffe}' | '\u{ffff}' => {}
-      else => if c >= ' ' or c is '\t' | '\n' | '\r' { rest.push_char(c) }
-    }
-  }
-
-  rest
+  tokens.printable(text)
 }
 
 // This only explains a removal. What's removed is whatever the policy doesn't have.

@@ -152,3 +152,23 @@ fn begins_with_name(source: [u8], name: Str) -> Bool {
     and source[..name.size].equals_no_case_ascii(name)
     and (source[name.size].is_space() or source[name.size] is '>' | '/')
 }
+
+const controls = ascii_set_where(c => c < ' ' and c is not '\t' | '\n' | '\r')
+
+pub fn is_printable(text: Str) -> Bool {
+  text.find_in(controls) is none and not text.contains("\u{fffe}") and not text.contains("\u{ffff}")
+}
+
+// Removes the characters that XML forbids. A form feed is a space in HTML, so it still parts words.
+pub fn printable(text: Str) -> Text {
+  var rest = ""
+  for c in text.chars {
+    match c {
+      '\u{c}' => rest.push(' ')
+      '\u{fffe}' | '\u{ffff}' => {}
+      else => if c >= ' ' or c is '\t' | '\n' | '\r' { rest.push_char(c) }
+    }
+  }
+
+  rest
+}
