@@ -27,13 +27,27 @@ pub type Token =
 // each later tag or comment would take quadratic time.
 pub type Reader {
   source: Str,
-  at: Size = 0,
+  pub readonly at: Size = 0,
+  pub readonly code: Str = "",  // This is what was in the latest element that holds code.
+  is_skimming: Bool = false,
   has_endless_tag: Bool = false,
   has_endless_comment: Bool = false,
   spans: List<scan.Attribute> = [],
 } where at <= source.size
 
 pub fn Reader.new(source: Str) -> Reader { Reader { source } }
+
+// Returns a reader that decodes nothing. Its texts are empty, and its tags have no attributes.
+pub fn Reader.skimming(source: Str) -> Reader { Reader { source, is_skimming: true } }
+
+// Returns an attribute of the latest tag as it was written.
+pub fn Reader.written(self, name: Str) -> Str? {
+  span = try @spans.first_where(span => {
+    @source[span.name_start..span.name_end].equals_no_case_ascii(name)
+  })
+
+  @source[span.value_start..span.value_end]
+}
 
 pub fn Reader.next(edit self) -> Token? {
   // Reading always moves on, and only stops at the end of the message.
@@ -54,7 +68,7 @@ pub fn Reader.next(edit self) -> Token? {
 }
 
 fn Reader.read_text(edit self, end: Size) -> Token {
-  text = html.unescape(@source[@at..end])
+  text = if @is_skimming { "" } else { html.unescape(@source[@at..end]) }
   @at = end
   :text(text)
 }
@@ -104,10 +118,13 @@ fn Reader.read_tag(edit self, is_start: Bool) -> Token {
 
   if holds_code(name) {
     has_own_text = name is "script" | "style" | "title" and not tag.is_self_closing
-    @at = code_end(@source, @at, name, has_own_text)
+    (contents_end, end) = code_end(@source, @at, name, has_own_text)
+    @code = @source[@at..contents_end]
+    @at = end
     return :code(name)
   }
 
+  if @is_skimming { return :start(Tag { name }) }
   :start(Tag { name, attributes: @spans.map(span => read_attribute(@source, span)) })
 }
 
@@ -125,18 +142,18 @@ fn holds_code(name: Str) -> Bool {
   name is "script" | "style" | "title" | "iframe" | "noembed" | "noframes" | "template"
 }
 
-// Returns where the element `name` ends, given that its contents begin at `start`. It's unclosed if
-// the next tag with its name isn't an end tag, and then it's empty, unless it has text of its own,
-// which ends at the first tag of any kind.
-fn code_end(source: [u8], start: Size, name: Str, has_own_text: Bool) -> Size {
+// Returns where the contents of the element `name` end, and where it does, given that they begin at
+// `start`. It's unclosed if the next tag with its name isn't an end tag, and then it's empty,
+// unless it has text of its own, which ends at the first tag of any kind.
+fn code_end(source: [u8], start: Size, name: Str, has_own_text: Bool) -> (Size, Size) {
   require start <= source.size
-  claim start <= result <= source.size
+  claim start <= result.0 <= result.1 <= source.size
 
   var first_tag = source.size, at = start
   while source[at..].find('<') is some(distance) {
     at += distance
     if scan.is_end_tag(source, at, name) {
-      return if source[at..].find('>') is some(last) { at + last + 1 } else { source.size }
+      return (at, if source[at..].find('>') is some(last) { at + last + 1 } else { source.size })
     }
 
     if scan.markup_at(source, at) is :start_tag | :end_tag { first_tag = min(first_tag, at) }
@@ -144,7 +161,7 @@ fn code_end(source: [u8], start: Size, name: Str, has_own_text: Bool) -> Size {
     at += 1
   }
 
-  if has_own_text { first_tag } else { start }
+  if has_own_text { (first_tag, first_tag) } else { (start, start) }
 }
 
 fn begins_with_name(source: [u8], name: Str) -> Bool {
