@@ -5,7 +5,7 @@ import ./attributes { Kept }
 import ./carried { Carried }
 import ./hidden
 import ./look { max_tiny_font_pixels, own_font_size, own_line_height }
-import ./nesting { Context }
+import ./nesting { Context, shields }
 import ./permits { permits_attributes, permits_node, permits_nodes }
 import ./policy { Policy, elements_are_found, repairs_are_allowed }
 import ./report { Reason, Report }
@@ -311,14 +311,4 @@ fn Builder.find_open(self, element: Element) -> Size? {
 // Senders often mix up the levels of a heading, and the two kinds of cell.
 fn is_ended_by(open: Element, end_tag: Element) -> Bool {
   open == end_tag or (open.role == end_tag.role and open.role is :heading | :cell)
-}
-
-// Whether an open element keeps an end tag from reaching those around it.
-fn shields(open: Role, end_tag: Role) -> Bool {
-  match open {
-    :table => true
-    :list => end_tag is :item
-    :glossary => end_tag is :entry
-    else => false
-  }
 }

@@ -11,7 +11,7 @@ pub data Format { element: Element, attributes: List<Kept> }
 
 // Without these, one long tag and many short paragraphs would make the output quadratic in size.
 // Only a link may use the second half of the bytes.
-const max_formats = 8
+pub const max_formats = 8
 const max_copied_bytes = 2 << 20
 
 // A browser carries no more than this of one format, so unclosed small print stops shrinking.

@@ -82,3 +82,13 @@ table repair_between_cells(parent: Role, role: Role) -> Repair? {
   :row_group    | _                                       => :open(:tr)
   _             | _                                       => :open(:td)
 }
+
+// Whether an open element keeps an end tag from reaching those around it.
+pub fn shields(open: Role, end_tag: Role) -> Bool {
+  match open {
+    :table => true
+    :list => end_tag is :item
+    :glossary => end_tag is :entry
+    else => false
+  }
+}

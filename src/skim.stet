@@ -39,6 +39,7 @@ pub fn read(source: Str, max_tags: Size) -> Skimmed {
         class: reader.written("class") else "",
         id: reader.written("id") else "",
       })
+      :end("br") => skimmed.marks.push(Mark { end, kind: :start_tag, name: "br" })
       :end(name) => skimmed.marks.push(Mark { end, kind: :end_tag, name })
       :text(_) if not source[start..end].is_blank() and skimmed.marks.last()?.kind != :words =>
         skimmed.marks.push(Mark { end, kind: :words })
