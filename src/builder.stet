@@ -47,8 +47,9 @@ pub type Builder {
   stack: List<Open>,  // It begins with the frame.
   pub readonly policy: read Policy,
   carried: Carried = Carried(),
-  unclosed: Set<Element> = Set(),      // One of each of these wasn't closed by its own end tag.
-  skipped: Map<Element, Int> = Map(),  // The end tags to come of elements that were too deep.
+  unclosed: Set<Element> = Set(),       // One of each of these wasn't closed by its own end tag.
+  skipped: Map<Element, Int> = Map(),   // The end tags to come of elements that were too deep.
+  implied_parts: Set<Element> = Set(),  // One of each of these had a style, and no tags.
   line: Line = :empty,
   shown: Int = 0,  // This counts the runs of words, images and rules so far.
 } where stack.size >= 1
@@ -121,7 +122,12 @@ pub fn Builder.skips(edit self, element: Element) -> Bool {
   true
 }
 
-pub fn Builder.start(edit self, element: Element, take attributes: List<Kept>) {
+pub fn Builder.start(
+  edit self,
+  element: Element,
+  take attributes: List<Kept>,
+  is_implied: Bool = false,
+) {
   proved require @policy.has_element(element) and permits_attributes(@policy, element, attributes)
 
   proof repairs_are_allowed(@policy, element)
@@ -142,7 +148,8 @@ pub fn Builder.start(edit self, element: Element, take attributes: List<Kept>) {
   if element.role.is_void() {
     @append(:element(element, attributes, []))
   } else {
-    @open(element, attributes)
+    if is_implied { @implied_parts.add(element) }
+    @open(element, attributes, is_implied)
   }
 }
 
@@ -277,6 +284,9 @@ fn Builder.close(edit self) {
       @unclosed.add(closed.element)
       if closed.element.role is :format | :link { @carried.add(closed.element, closed.attributes) }
     }
+
+    // A part that has no tags relies on its table's end tag.
+    if closed.element is :table and not closed.is_ended { @unclosed.add_all(@implied_parts) }
 
     // A cell that was opened for a stray tag would push its row's real cells aside.
     is_empty = if closed.element is :td {

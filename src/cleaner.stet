@@ -7,13 +7,16 @@ import ./attributes { Kept, remove_styles }
 import ./boxes
 import ./builder { Builder }
 import ./images { Answer, Image }
+import ./inlining { Inlined }
 import ./legibility
 import ./links
+import ./media { Pixels, default_pane_width }
 import ./permits { permits_attribute, permits_attributes }
 import ./policy { Policy, attributes_are_found, elements_are_found }
 import ./report { Reason, Removal, Report }
 import ./safety { is_permitted }
 import ./sizes
+import ./skim
 import ./styles
 import ./tokens { Reader, Tag }
 import ./tree
@@ -40,20 +43,27 @@ TooLarge is Shown {
 type Cleaner {
   policy: read Policy,
   limits: Limits,
+  pane_width: Pixels,
   builder: Builder,
   report: Report,
   image_count: Int = 0,
-  has_style_sheet: Bool = false,
+  // A sheet has come, and a font size in one may not have been applied.
+  may_lack_sizes: Bool = false,
 }
   claim identical(@builder.policy, @policy)
 
-pub fn clean(body: [u8], policy: Policy, limits: Limits, ask: fn(Image) -> Answer) -> Cleaned
-    fails TooLarge {
+pub fn clean(
+  body: [u8],
+  policy: Policy,
+  limits: Limits,
+  ask: fn(Image) -> Answer,
+  pane_width: Pixels = default_pane_width,
+) -> Cleaned fails TooLarge {
   claim if body.size > limits.max_bytes { fails }
   claim if succeeds { is_permitted(result.html, policy) }
 
   if body.size > limits.max_bytes { fail :bytes(limits.max_bytes) }
-  var cleaner = Cleaner { policy, limits, builder: Builder(policy), report: Report() }
+  var cleaner = Cleaner { policy, limits, pane_width, builder: Builder(policy), report: Report() }
 
   if body.utf8() is some(message) {
     cleaner.read(message, ask)
@@ -72,25 +82,42 @@ pub fn clean(body: [u8], policy: Policy, limits: Limits, ask: fn(Image) -> Answe
 fn Cleaner.read(edit self, message: Str, ask: fn(Image) -> Answer) {
   // A NUL stays, to be reported with the other control characters.
   source = scan.normalize_text(message.trim_prefix("\u{feff}"), nul: "\u{0}")
+  var inlined = inlining.work_out(skim.read(source, @limits.max_tags), @pane_width) catch _ {
+    @report.add(:style, "", :over_limit)
+    Inlined { may_lack_sizes: true }
+  }
+
   var reader = Reader(source), tags = 0
   while reader.next() is some(token) {
     if token is not :text(_) { tags += 1 }
     if tags > @limits.max_tags { fail TooLarge.tags(@limits.max_tags) }
 
-    match take token {
-      :start(tag) => if tag.name == "img" {
-        @add_image(tag, ask)
-      } else {
-        @start(tag)
-        @note_font(tag)
+    // A sheet is reported before what was skipped in it.
+    if token is :code(name) { @report.add(:element, name, reason_against_element(name)) }
+
+    var from_sheets = ""
+    while inlined.take_change(reader.at) is some(change) {
+      match take change {
+        :style(style) => from_sheets = style
+        :implied(element, style) => @imply(with_style(Tag { name: element.name }, style))
+        :skipped(name, reason) => @report.add(:style, name, reason)
       }
-      :end(name) => @end(name)
+    }
+
+    match take token {
+      :start(sent) => {
+        tag = with_style(sent, from_sheets)
+        if tag.name == "img" {
+          @add_image(tag, ask)
+        } else {
+          @start(tag)
+          @note_font(tag)
+        }
+      }
+      :end(name) => @end(name, from_sheets)
       :text(text) => @builder.add_text(@printable(text))
       :comment => @report.add(:comment, "", :not_shown)
-      :code(name) => {
-        if name == "style" { @has_style_sheet = true }
-        @report.add(:element, name, reason_against_element(name))
-      }
+      :code(name) => if name == "style" { @may_lack_sizes = inlined.may_lack_sizes }
       :broken_tag => @report.add(:element, "", :malformed)
     }
   }
@@ -113,10 +140,29 @@ fn Cleaner.start(edit self, tag: Tag) {
   @builder.start(element, kept)
 }
 
+// Starts a part of a table that has no tag, so that it can have a style.
+fn Cleaner.imply(edit self, tag: Tag) {
+  element = @policy.elements.get(tag.name) else return
+  @builder.start(element, @keep_attributes(element, tag), is_implied: true)
+}
+
+// The tag's own style comes last, so it wins. `styles.parse` then puts what's important after both.
+fn with_style(take tag: Tag, take from_sheets: Text) -> Tag {
+  if from_sheets.is_empty() { return tag }
+
+  if edit tag.attributes.first_where(attribute => attribute.0 == "style") is some(own) {
+    own.1 = from_sheets + own.1
+  } else {
+    tag.attributes.push(("style", from_sheets))
+  }
+
+  tag
+}
+
 fn Cleaner.note_font(edit self, tag: Tag) {
   if @builder.is_in_tiny_font()
       and not html.is_void(tag.name)
-      and sizes.may_set_font_back(tag, @has_style_sheet) {
+      and sizes.may_set_font_back(tag, @may_lack_sizes) {
     @builder.note_normal_font()
   }
 }
@@ -206,9 +252,11 @@ fn Cleaner.keep_attribute(edit self, element: Element, name: Str, written: Str) 
   none
 }
 
-fn Cleaner.end(edit self, name: Str) {
+fn Cleaner.end(edit self, name: Str, from_sheets: Str) {
   element = @policy.elements.get(name) else return @skip_tag(name, is_start: false)
-  if element is :br { return @start(Tag { name }) }  // A browser reads </br> as <br>.
+
+  // A browser reads </br> as <br>.
+  if element is :br { return @start(with_style(Tag { name }, from_sheets)) }
   if @builder.end(element) is some(reason) { @report.add(:element, "/{name}", reason) }
 }
 

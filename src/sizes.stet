@@ -18,10 +18,10 @@ import ./values { Length, normal_font_pixels, normal_lines }
 import ./vocabulary { Element }
 
 // Whether a tag, as it was sent, may give its words a size that can be seen in any font. A size
-// that can't be worked out is taken to. Style sheets aren't read, so one is taken to size any block
-// or link, and whatever has a name for it to go by. A table starts from a normal font, as it does
-// in a message with no doctype.
-pub fn may_set_font_back(tag: Tag, has_style_sheet: Bool) -> Bool {
+// that can't be worked out is taken to. A sheet that may lack some of its sizes is taken to size
+// any block or link, and whatever has a name for it to go by. A table starts from a normal font, as
+// it does in a message with no doctype.
+pub fn may_set_font_back(tag: Tag, may_lack_sizes: Bool) -> Bool {
   outer_pixels = if tag.name == "table" { normal_font_pixels } else { 0.0 }
   style = css_syntax.strip_comments(tag.get("style") else "")
   var answer: Bool? = none, important: Bool? = none, rest: Str? = style[..]
@@ -38,7 +38,7 @@ pub fn may_set_font_back(tag: Tag, has_style_sheet: Bool) -> Bool {
   if tag.name == "table" or (tag.name == "font" and tag.get("size") is not none) { return true }
 
   has_name = tag.attributes.any(((name, _)) => name is "class" | "id")
-  has_style_sheet and (has_name or tag.name == "a" or appearance.separates_words(tag.name))
+  may_lack_sizes and (has_name or tag.name == "a" or appearance.separates_words(tag.name))
 }
 
 // Returns none if the declaration isn't about the font's size.

@@ -55,7 +55,7 @@ test "a preview is left alone, whatever is removed from it" {
   expect not removed("<style></style>{preview}").contains("too_small")
 }
 
-test "a style sheet may have sized a link, a block or whatever has a name, and nothing else" {
+test "a skipped rule may have sized a link, a block or whatever has a name, and nothing else" {
   (inside, may_be_sized) = each(
     (`<a href="https://a.example/">Shop</a>`, true),
     ("<p>Shop</p>", true),
@@ -64,7 +64,9 @@ test "a style sheet may have sized a link, a block or whatever has a name, and n
     ("<span title=pre>Shop</span>", false),
   )
   message = `<div style="font-size:0">` + inside + "</div>"
-  expect word(kept(`<style>a{font-size:16px}</style>` + message), "Shop").is_hidden != may_be_sized
+  expect word(kept(`<style>[a]{font-size:16px}</style>` + message), "Shop").is_hidden
+    != may_be_sized
+  expect word(kept(`<style>[a]{color:red} i{font-size:16px}</style>` + message), "Shop").is_hidden
   expect word(kept(message), "Shop").is_hidden
 }
 

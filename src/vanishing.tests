@@ -35,7 +35,7 @@ test "a headline that loses its picture can be read" {
 }
 
 test "a button that loses its style sheet can be read" {
-  message = `<style>.button{background:#06c}</style>`
+  message = `<style>[class=button]{background:#06c}</style>`
     + `<a class="button" href="https://a.example/pay"><font color="#FFFFFF">Pay now</font></a>`
   expect is_repaired(message, "Pay now")
   expect kept(message).starts_with(`<a href="https://a.example/pay" `)

@@ -14,7 +14,7 @@ removed element "/span" (1): it was malformed or out of place
 <blockquote type="cite" style="margin:0 0 0 .8ex;border-left:1px #ccc solid;padding-left:1ex;">
   
   <div lang="EN-GB">
-  <p><font face="Calibri">Which <b>day <i>suits</i></b><i> you</i>?
+  <p style="margin:0;"><font face="Calibri">Which <b>day <i>suits</i></b><i> you</i>?
   </font></p><p><font face="Calibri">1.
   See <a href="https://rooms.example/book?day=thu&amp;room=4" target="_blank" rel="noopener noreferrer">the booking page</a></font></p>
   <table border="1"><tbody><tr><td>Room</td><td>Seats
