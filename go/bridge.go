@@ -119,6 +119,15 @@ func defaultLimits() Limits {
 	return Limits{MaxBytes: int(limits.max_bytes), MaxTags: int(limits.max_tags), MaxImages: int(limits.max_images)}
 }
 
+func defaultPaneWidth() int {
+	c := beginCall()
+	defer c.end()
+
+	var width C.int64_t
+	mustReturn(C.mailclean_try_default_pane_width(c.heap, &width))
+	return int(width)
+}
+
 func clean(body string, options Options) (Result, error) {
 	c := beginCall()
 	defer c.end()
@@ -143,7 +152,8 @@ func clean(body string, options Options) (Result, error) {
 
 	var outcome C.mailclean_CleanedOrRefusal
 	ask := C.mailclean_clean_ask(C.mailcleanAsk)
-	status := C.mailclean_try_clean(c.heap, bytes, &allowlist, &limits, ask, unsafe.Pointer(&handle), &outcome)
+	width := C.int64_t(options.PaneWidth)
+	status := C.mailclean_try_clean(c.heap, bytes, &allowlist, &limits, ask, unsafe.Pointer(&handle), width, &outcome)
 	if asker.panicked != nil {
 		panic(asker.panicked)
 	}

@@ -14,7 +14,7 @@ import (
 type Allowlist struct {
 	Elements   []string // such as "td"
 	Attributes []string // such as "colspan"
-	Properties []string // of inline styles, such as "font-size"
+	Properties []string // of styles, such as "font-size"
 	Schemes    []string // of links, such as "https"
 }
 
@@ -57,6 +57,8 @@ func Placeholder(text string) Answer { return Answer{placeholder, text} }
 type Options struct {
 	Allowlist Allowlist
 	Limits    Limits
+	// PaneWidth is the reading pane's width in pixels, which a style sheet's media queries go by.
+	PaneWidth int
 	// Image is called for each image in turn, on the goroutine that called Clean, which passes on
 	// any panic. If it's nil, no image is loaded.
 	Image func(Image) Answer
@@ -95,9 +97,9 @@ var (
 // DefaultAllowlist returns a new copy of the widest allowlist.
 func DefaultAllowlist() Allowlist { return defaultAllowlist() }
 
-// DefaultOptions returns the default allowlist and limits, with no image approved.
+// DefaultOptions returns the default allowlist and limits, with a pane of 800 pixels and no image approved.
 func DefaultOptions() Options {
-	return Options{Allowlist: DefaultAllowlist(), Limits: defaultLimits()}
+	return Options{Allowlist: DefaultAllowlist(), Limits: defaultLimits(), PaneWidth: defaultPaneWidth()}
 }
 
 // Clean rebuilds body, which is HTML in UTF-8. Any number of goroutines may call it at once.
@@ -115,6 +117,9 @@ func (options Options) check() error {
 		if limit < 0 || int64(limit) > 1<<56 {
 			return fmt.Errorf("a limit has to be from 0 to 2^56, not %d", limit)
 		}
+	}
+	if options.PaneWidth < 0 {
+		return fmt.Errorf("the pane's width has to be 0 or more, not %d", options.PaneWidth)
 	}
 	list := options.Allowlist
 	for _, name := range slices.Concat(list.Elements, list.Attributes, list.Properties, list.Schemes) {

@@ -2,6 +2,7 @@ package mailclean
 
 import (
 	"errors"
+	"math"
 	"reflect"
 	"testing"
 )
@@ -37,6 +38,20 @@ func TestEmptyBodyAndAllowlist(t *testing.T) {
 	}
 }
 
+func TestPaneWidth(t *testing.T) {
+	options := DefaultOptions()
+	if options.PaneWidth != 800 {
+		t.Errorf("the default is %d", options.PaneWidth)
+	}
+	body := "<style>@media (min-width:1px){p{margin:0}}</style><p>"
+	for width, want := range map[int]string{0: "<p></p>", math.MaxInt: `<p style="margin:0;"></p>`} {
+		options.PaneWidth = width
+		if got := mustClean(t, body, options).HTML; got != framed(want) {
+			t.Errorf("at %d, it became %q", width, got)
+		}
+	}
+}
+
 func TestRefusals(t *testing.T) {
 	for name, test := range map[string]struct {
 		change func(*Options)
@@ -45,6 +60,7 @@ func TestRefusals(t *testing.T) {
 		"bytes":          {func(o *Options) { o.Limits.MaxBytes = 7 }, ErrTooLarge},
 		"tags":           {func(o *Options) { o.Limits.MaxTags = 1 }, ErrTooLarge},
 		"negative limit": {func(o *Options) { o.Limits.MaxTags = -1 }, ErrBadOptions},
+		"negative width": {func(o *Options) { o.PaneWidth = -1 }, ErrBadOptions},
 		"unsafe name":    {func(o *Options) { o.Allowlist.Elements[0] = "script" }, ErrBadOptions},
 		"empty name":     {func(o *Options) { o.Allowlist.Schemes[0] = "" }, ErrBadOptions},
 		"invalid name":   {func(o *Options) { o.Allowlist.Schemes[0] = "\xff" }, ErrBadOptions},

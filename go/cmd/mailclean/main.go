@@ -15,20 +15,22 @@ import (
 
 func main() {
 	proxy := flag.String("proxy", "", "load remote images from this `prefix` and their escaped address")
+	width := flag.Int("width", mailclean.DefaultOptions().PaneWidth, "the reading pane's width in `pixels`")
 	flag.Parse()
 	if flag.NArg() > 0 {
 		flag.Usage()
 		os.Exit(2)
 	}
 
-	if err := run(*proxy, os.Stdin, os.Stdout, os.Stderr); err != nil {
+	if err := run(*proxy, *width, os.Stdin, os.Stdout, os.Stderr); err != nil {
 		fmt.Fprintln(os.Stderr, err)
 		os.Exit(1)
 	}
 }
 
-func run(proxy string, message io.Reader, html, report io.Writer) error {
+func run(proxy string, width int, message io.Reader, html, report io.Writer) error {
 	options := mailclean.DefaultOptions()
+	options.PaneWidth = width
 	options.Image = func(image mailclean.Image) mailclean.Answer { return chooseImage(proxy, image) }
 
 	// One byte past the limit is enough to have the message refused.
