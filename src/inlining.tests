@@ -143,10 +143,10 @@ test "nothing in a sheet swallows an element's own style" (pieces: List<u8>) {
 
 test "sheets may reach their limits, but not pass them" {
   message = skim.read(`<style media=all>p{a:b}</style><p><p><style>i{}</style>`, 99)
-  limits = SheetLimits { max_sheet_bytes: 12, max_steps: 28, max_added_bytes: 8 }
+  limits = SheetLimits { max_sheet_bytes: 12, max_steps: 20, max_added_bytes: 8 }
   expect work_out(message, 800, limits) succeeds
   expect work_out(message, 800, SheetLimits { ..limits, max_sheet_bytes: 11 }) fails OverLimit {}
-  expect work_out(message, 800, SheetLimits { ..limits, max_steps: 27 }) fails OverLimit {}
+  expect work_out(message, 800, SheetLimits { ..limits, max_steps: 19 }) fails OverLimit {}
   expect work_out(message, 800, SheetLimits { ..limits, max_added_bytes: 7 }) fails OverLimit {}
 }
 

@@ -34,7 +34,7 @@ pub fn Origin.name(self, marks: [Mark]) -> Str {
 }
 
 // This keeps the places to a few for each tag that a message may have.
-const steps_per_place = 8
+const steps_per_place = 4
 
 // One that has no place of its own has its parent's depth.
 data Open { origin: Origin, depth: Size, inside: Context, is_ended: Bool = false }

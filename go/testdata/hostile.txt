@@ -52,3 +52,7 @@
 <a href=https://a.example><div><a href=https://b.example></a></div></a><div>a
 <img name=cookie src=cid:1><form name=getElementById><a id=config href=https://evil.example>
 <plaintext><script>alert(1)</script>
+<style>*{position:fixed!important;background:red url(//evil.example);margin:-9px;width:expression(alert(1))}</style><p>a
+<style>p{font-family:"\"><script>alert(1)</script>";color:red" onclick="alert(1)}</style><p class=a id=b>a
+<style>p{background:u}p{rl(//evil.example)}p{font-family:'}</style><p style="';background:url(//evil.example)">a
+<style>@media all{@font-face{src:url(//evil.example)}html,body,tbody,:link{overflow:visible;list-style:\75rl(a)}}</style><body><td>a
