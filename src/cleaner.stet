@@ -144,6 +144,7 @@ fn Cleaner.start(edit self, tag: Tag) {
 fn Cleaner.imply(edit self, tag: Tag) {
   element = @policy.elements.get(tag.name) else return
   @builder.start(element, @keep_attributes(element, tag), is_implied: true)
+  @note_font(tag)
 }
 
 // The tag's own style comes last, so it wins. `styles.parse` then puts what's important after both.

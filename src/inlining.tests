@@ -104,6 +104,12 @@ test "a part of a table that has no tags is styled, and hides nothing if its tab
   expect shown_words(kept("{message}b")) == ["a", "b"]
 }
 
+test "nor are its words left in a tiny font if it loses its size" {
+  message =
+    `<style>table{font-size:0} tbody{font-size:calc(9px)}</style><table><tr><td>a</td></tr></table>`
+  expect shown_words(kept(message)) == ["a"]
+}
+
 test "a format that's carried on keeps its style, and still counts in matching" {
   expect kept(`<style>.a b{color:red} b > i{margin:0}</style><p class=a><b>c<p><i>d`)
     .ends_with(`<p><b style="color:red;"><i style="margin:0;">d</i></b></p>`)
