@@ -90,9 +90,9 @@ Tiny fonts, of 2px or less:
 - One outside a table doesn't hide the words in it, whatever the doctype. One on a table or inside it
   does, but not in another table further in. The same goes for a line height that comes to 2px or less,
   in any font, and even if the table is removed. The words' element gets `line-height:normal`, as `too_small`.
-- If a rule with a `font-size` or `font` had a selector skipped, or the sheets passed a limit, then after
-  the first sheet any block, link, or element with a `class` or `id` is taken to have had a size, unless
-  its own style gives one. So a preview may show if it has one of those inside.
+- If a rule with a `font-size` or `font` had a selector skipped, any block, link, or element with a
+  `class` or `id` is taken to have had a size, unless its own style gives one. So a preview may show if it
+  has one of those inside. If the sheets passed a limit, that goes for whatever is after the first of them.
 
 Recoloring, for which README.md has the rule:
 - It uses the first of these that's allowed, and the report gives its kind and name: the `color`

@@ -47,7 +47,7 @@ type Cleaner {
   builder: Builder,
   report: Report,
   image_count: Int = 0,
-  // A sheet has come, and a font size in one may not have been applied.
+  // A font size in a sheet may not have been applied.
   may_lack_sizes: Bool = false,
 }
   claim identical(@builder.policy, @policy)
@@ -82,11 +82,14 @@ pub fn clean(
 fn Cleaner.read(edit self, message: Str, ask: fn(Image) -> Answer) {
   // A NUL stays, to be reported with the other control characters.
   source = scan.normalize_text(message.trim_prefix("\u{feff}"), nul: "\u{0}")
+  var is_over_limit = false
   var inlined = inlining.work_out(skim.read(source, @limits.max_tags), @pane_width) catch _ {
     @report.add(:style, "", :over_limit)
-    Inlined { may_lack_sizes: true }
+    is_over_limit = true
+    Inlined {}
   }
 
+  @may_lack_sizes = inlined.skips_a_size
   var reader = Reader(source), tags = 0
   while reader.next() is some(token) {
     if token is not :text(_) { tags += 1 }
@@ -117,7 +120,7 @@ fn Cleaner.read(edit self, message: Str, ask: fn(Image) -> Answer) {
       :end(name) => @end(name, from_sheets)
       :text(text) => @builder.add_text(@printable(text))
       :comment => @report.add(:comment, "", :not_shown)
-      :code(name) => if name == "style" { @may_lack_sizes = inlined.may_lack_sizes }
+      :code(name) => if name == "style" and is_over_limit { @may_lack_sizes = true }
       :broken_tag => @report.add(:element, "", :malformed)
     }
   }

@@ -21,7 +21,7 @@ pub type Change =
 pub data Effect { end: Size, change: Change }
 
 // The last effect is first.
-pub data Inlined { effects: List<Effect> = [], may_lack_sizes: Bool = false }
+pub data Inlined { effects: List<Effect> = [], skips_a_size: Bool = false }
 
 pub data SheetLimits {
   max_sheet_bytes: Size = 2 << 20,
@@ -47,7 +47,7 @@ pub fn work_out(
     if not media.holds(html.unescape_attribute(sent.media), pane_width) { continue }
 
     sheet = sheets.parse(sent.css, pane_width)
-    if sheet.skips_a_size { inlined.may_lack_sizes = true }
+    if sheet.skips_a_size { inlined.skips_a_size = true }
     for (name, reason) in sheet.skipped {
       inlined.effects.push(Effect { end: sent.end, change: :skipped(name, reason) })
     }

@@ -96,6 +96,12 @@ test "sizes are guessed only if a rule that has one was skipped" {
   expect shown_words(kept(message.replace(`.col{`, `[class=col]{`))) == ["Left", "Preview", "Log"]
 }
 
+test "that guess reaches as far as the sheet does, so also the words before it" {
+  message = "<div class=cols><div class=col>Left</div></div>"
+    + `<style>.cols{font-size:0} [class=col]{font-size:14px}</style>`
+  expect shown_words(kept(message)) == ["Left"]
+}
+
 test "a part of a table that has no tags is styled, and hides nothing if its table is unclosed" {
   message =
     `<style>table > tbody{display:none} tr{color:red} table > tr{margin:0}</style><table><td>a</td>`
