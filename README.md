@@ -9,7 +9,7 @@ You need Stet, Go 1.22 or later, and a C compiler for cgo.
 ```sh
 stet release mailclean.stet --lib c -o go/lib
 cd go
-go run ./cmd/mailclean -proxy '/proxy?url=' < testdata/newsletter.html
+go run ./cmd/mailclean -proxy '/proxy?url=' -width 480 < testdata/newsletter.html
 go test ./...
 ```
 
@@ -49,16 +49,16 @@ Any number of goroutines may call `Clean` at once. The service has four duties:
 
 ## What it keeps
 The default allowlist is all of [src/vocabulary.stet](src/vocabulary.stet): text, lists, tables,
-images, links, and inline styles for color, type, spacing, borders and `overflow:hidden`. You can take
+images, links, and styles for color, type, spacing, borders and `overflow:hidden`. You can take
 names out of `options.Allowlist`. Adding one is an error, so no allowlist makes the output unsafe.
 [NOTES.md](NOTES.md) has the rules for repairs, which have these limits:
 - A quote or comment that's never closed takes the words up to a later one that closes it, as in a
   browser. So `<p style="color:red>Hello</p><p style="color:blue">` loses "Hello".
 - Unclosed `<small>`, `<sub>` and `<sup>` in one block go on shrinking its words. A dozen leave about 2px.
-- A tiny font outside a table doesn't hide the words in it, so a preview in such a table shows.
+- A tiny font or flat line outside a table doesn't hide the words in it, so a preview in such a table shows.
 - Layout isn't worked out. Words that `overflow:hidden` cuts off stay cut off, even if a style that was
   removed would have made room for them. A box that lost no `overflow` of its own keeps a height above
-  2px, whether or not its words fit.
+  2px, whether or not its words fit. So words can spill from a fixed box around one that grew.
 
 | Limit | Default | Past it |
 |-|-|-|
@@ -66,15 +66,43 @@ names out of `options.Allowlist`. Adding one is an error, so no allowlist makes 
 | `MaxTags` | 1,000,000 | `ErrTooLarge` |
 | `MaxImages` | 2,000 | Later images show their descriptions, with no callback |
 | Depth (fixed) | 160 for phrases, 256 for blocks, 384 for tables | It's flattened, and keeps its words, links and tables |
+| Size of the style sheets (fixed) | 2 MiB in all | No sheet applies, and the report has `over_limit` |
+| Styles that they add (fixed) | 8 MiB, counting a rule's declarations for each element that it matches | The same |
+| Work to match them (fixed) | 20,000,000 steps | The same |
 
-On one core, a 100 KB newsletter takes 2 to 3 ms. The worst messages that we could make within
-those limits took about 4 seconds and 1.2 GB, so lower the limits if many may be cleaned at once.
-They have a million table rows that each need repairs. The slowest text or style takes about 3.
+An element takes 4 steps, and one for each byte of its `class` and `id`. A part of a selector, such as
+`p.note`, takes one step and one for each of its names when it's tried, and 4 more if it matches. It's
+only tried where its last name fits and the parts before it have matched. An end tag takes a step for
+each open element that it's compared with, or more if its name is long.
+
+On one core, a 100 KB newsletter takes about 3 ms. The worst messages that we could make within
+those limits took about 5 seconds and 1.2 GB, so lower the limits if many may be cleaned at once.
+They have a million table rows that each get a sheet's style and need repairs. With no sheet that's
+about 4 seconds, and the slowest text or style takes about 3.
+
+## Style sheets
+What a message's `<style>` sheets say is written into each element's own `style`, and is then cleaned
+as if the sender had put it there. No sheet, `class` or `id` comes out, and no sheet is ever fetched.
+- A sheet applies to the whole message, unless it's in something that goes with its contents, such as
+  a comment. Its own comments and broken rules are passed over as in a browser.
+- A selector may use element names, `*`, classes, ids and `:link`, combined as in `p.note`, or by a space
+  or `>`. Classes and ids are case-sensitive. Any other selector is skipped, and the rest of its list
+  applies. Elements that are removed count in matching, and so do `html` and `body` if they have no tags.
+- `@media` and a sheet's `media` understand `all`, `screen`, `only`, `and`, commas, and `min-width` and
+  `max-width` in px, both inclusive. A query with anything else is false. Other at-rules are skipped.
+- The width is `options.PaneWidth`, which `DefaultOptions` sets to 800. A negative one gives `ErrBadOptions`.
+- `!important` wins, then the element's own style, then the more specific selector, then the later
+  rule. A sheet beats attributes such as `bgcolor`.
+
+That has limits:
+- Words that only a skipped rule would reveal stay hidden, such as a menu that opens on `:hover`. The
+  exception is a skipped selector whose rule has a font size, for which NOTES.md gives a guess.
+- A rule has no effect on an element that's removed, such as `html`, or on a `body` that has no tag.
 
 ## Words that would vanish
-Pictures behind words, gradients and style sheets are removed, which can leave white words on white.
-So each word's color is compared with the nearest background color behind it, as a browser would
-draw the cleaned message. **If their WCAG 2 contrast ratio is below 1.5, it's raised to at least
+Pictures behind words, gradients and some rules of style sheets are removed, which can leave white
+words on white. So each word's color is compared with the nearest background color behind it, as a
+browser would draw the cleaned message. **If their WCAG 2 contrast ratio is below 1.5, it's raised to at least
 4.5,** even if the sender meant it. The words become black or white, or if the allowlist has no way
 to color words, they get a white background. The report counts each such run of words, with the
 reason `unreadable`. All other words keep their colors, and the colors behind them.
@@ -100,7 +128,7 @@ The rule has limits:
 - If `bgcolor` is the only color that's allowed, the whole cell turns white, behind its other words too.
 
 ## What's proved, and what isn't
-**Proved of the HTML that the library's `clean` returns,** for every message and allowlist
+**Proved of the HTML that the library's `clean` returns,** for every message, style sheet and allowlist
 ([src/safety.stet](src/safety.stet)):
 - It's the frame around some tags and escaped text, and nothing else. A browser finds just those
   tags and attributes, so no text or value can break out of its place.
@@ -129,6 +157,8 @@ the listed names are harmless is our reading of the standards. The proofs stop a
   own answer, in order and up to the limit, is only tested.
 - The copies of formats and links that are handed on to later blocks take at most 24 MiB to write,
   before any colors or sizes are added. That each is opened only once is only tested.
+- The styles that are worked out from the sheets come to at most 8 MiB, before they're cleaned and
+  escaped. That each is given to only one element is only tested.
 - A body with more than `MaxBytes` is refused.
 - The black or white that's chosen for words has a contrast of at least 4.5 with any opaque
   background. The formula for contrast, and finding the words and their background, are only tested.
@@ -139,10 +169,13 @@ indexes and sums are guarded. A failure gives `ErrStopped` and no HTML, and harm
 **Only tested:**
 - That honest messages keep their words, links and tables, and that a missing end tag hides no
   words, on samples and generated messages that lose their end tags, and on generated tag soup.
+- That a message with style sheets gets the markup and the removals that it would with their rules
+  written inline, by a slow model of selectors, on generated messages, sheets and allowlists. Broken
+  sheets, media queries and the report of what's skipped are tried on examples.
 - That no removal leaves words in a tiny font, on generated messages and allowlists, and that stopping
   an element from hiding its words doesn't lower their contrast, on mixes of eight colors.
-- That an image's words are never left in a flat line, and that a box keeps or loses its height
-  by the rules in NOTES.md, on mixes of styles and allowlists.
+- That an image's words are never left in a flat line, nor a table's in one from outside it, and that
+  a box keeps or loses its height by the rules in NOTES.md, on mixes of styles and allowlists.
 - That what's allowed is kept, and that the report has all the rest, with the right reasons, counts
   and order. Generated messages are compared exactly, with all four parts of the allowlist narrowed.
 - That no words vanish and the others keep their colors, on generated messages and allowlists. They're
