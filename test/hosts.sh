@@ -6,5 +6,5 @@ stet build mailclean.stet --lib c -o go/lib
 cd go
 go vet ./...
 
-# A huge message may need over a gigabyte.
-go test -count=1 -parallel 2 ./...
+# A huge message may need over a gigabyte. sheets.sh runs the test that's skipped here.
+go test -count=1 -parallel 2 -skip TestHugeSheets ./...
