@@ -1,8 +1,8 @@
 # Notes
 
 ## Open questions
-- Should a rule for `html`, or for a `body` that has no tag, style the message? It doesn't, since there's
-  no kept element to write it in. So `body{font-family:Arial}` does nothing without a `<body>`.
+- Is 64 MiB the right limit on what a base adds to a message's addresses? The ticket gives none, but a
+  huge base before a million links would make terabytes of them. Rule 5 outranks rule 12 there.
 
 ## Rules that must always hold
 1. Opening a message, or clicking in it, never runs the sender's script.
@@ -19,6 +19,8 @@
    allowlist forbids.
 10. A message looks as it would if its sender had written the rules that apply inline.
 11. No style sheet stalls the service, however its rules and elements multiply.
+12. A relative link or image leads where it would if its sender had written the address in full.
+13. A message with no `<base>` isn't changed or slowed by the rules for one.
 
 ## Other rules
 What's removed:
@@ -26,14 +28,14 @@ What's removed:
 - Scripts, style sheets, titles, frames, templates and comments go with their contents.
 - Forms lose their controls. What's in a `textarea`, `xmp` or `plaintext` is cleaned as markup.
 - `id`, `name` and `class` are removed, so links to a place in the message are too.
-- A relative link loses its address and keeps its words. One that begins with `//` becomes https.
+- With no base, a relative link loses its address and keeps its words. One that begins with `//` becomes https.
 - Every link opens in a new tab, with no referrer, whatever the allowlist says.
 - A declaration loses `!important`, and is written last instead. It goes if it has a negative number,
   an escape, or a function that isn't a color's. A `background` keeps its color without its image.
 - A `<col>` or `<colgroup>` loses its background, as `could_hide`, so its table's words can be checked.
 - The service is asked only about `<img>`. Pictures behind words and gradients are removed.
-- The service isn't asked about an image whose address is relative, a file, a script or an SVG in a
-  `data:` address. Its description is shown in brackets, as for any image that's refused.
+- The service isn't asked about an image whose address is relative with no base, a file, a script or an
+  SVG in a `data:` address. Its description is shown in brackets, as for any image that's refused.
 - Characters that XML forbids are removed, bytes that aren't UTF-8 become U+FFFD, and lines end in LF.
 - An element or image that's removed is reported once, with nothing for its attributes or end tag.
 - The report names 200 different removals. It counts any others without their names.
@@ -53,6 +55,17 @@ Style sheets, for which README.md says which rules apply:
   `@import` and `@font-face` are `could_load`. Nothing is reported for a rule that matches nothing, or
   for what's under a false query.
 - Sheets that pass a limit are reported as one `style` with no name, as `over_limit`.
+
+The base address, for which README.md has the rule:
+- A base names no host if it has only a user, a port, spaces or control characters before its path or
+  its first backslash. Its scheme may be in any case.
+- An address has a scheme if it begins with a letter, then any letters, digits, `+`, `-` or `.`, and a
+  colon. So `10:30.html` and `log?at=10:30` are relative.
+- As in RFC 3986, a backslash isn't a slash and `%2e` isn't a dot.
+- Control characters before a base or a relative address are passed over. Any others in a base count as
+  written in each address that takes them.
+- Toward its limit, a base counts what each address takes from it, escaped as in HTML. An address that
+  the allowlist or `MaxImages` refuses counts nothing.
 
 Repairs:
 - An element with no end tag ends with its parent, or at a start tag that it can't hold. A stray end tag closes nothing.
