@@ -35,11 +35,15 @@ pub fn check(written: Str, schemes: Map<Text, Scheme>) -> Link? {
 // Returns the address as a browser would understand it, with its scheme in lower case. One that
 // begins with // is taken to be https.
 pub fn normalize(written: Str) -> Text {
-  address = written.trim().replace("\t", "").replace("\n", "").replace("\r", "").replace(" ", "%20")
+  address = without_spaces(written)
   if address.starts_with("//") { return "https:{address}" }
 
   (scheme, rest) = address.cut(':')
   if rest is some(after) { "{scheme.lower_ascii()}:{after}" } else { address }
+}
+
+pub fn without_spaces(written: Str) -> Text {
+  written.trim().replace("\t", "").replace("\n", "").replace("\r", "").replace(" ", "%20")
 }
 
 // Explains why an address was refused.
