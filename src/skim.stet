@@ -1,6 +1,6 @@
-// Takes a quick first look at a message, for its style sheets and what their selectors go by.
+// Takes a quick first look at a message, for its base, its style sheets and what selectors go by.
 
-import ./tokens { Reader }
+import ./tokens { Reader, begins_with_name }
 
 // In each of these, `end` is where the token ends in the message, and nothing has been decoded.
 pub data SentSheet { end: Size, css: Str, media: Str }
@@ -16,18 +16,22 @@ pub data Mark {
 
 pub type Kind = start_tag | end_tag | words
 
-// The marks aren't all there unless there's a sheet.
-pub data Skimmed { sheets: List<SentSheet> = [], marks: List<Mark> = [] }
+// The marks aren't all there unless there's a sheet. `base` is the first `href` of a <base>.
+pub data Skimmed { sheets: List<SentSheet> = [], marks: List<Mark> = [], base: Str? = none }
 
 // It finds nothing in a message that has too many tags, since that's refused.
 pub fn read(source: Str, max_tags: Size) -> Skimmed {
   var skimmed = Skimmed {}, reader = Reader.skimming(source), tags = 0
-  last_chance = last_style_tag(source) else return skimmed
+  last_chance = last_style_or_base(source) else return skimmed
   while reader.at <= last_chance or not skimmed.sheets.is_empty() {
     start = reader.at
     token = reader.next() else break
     if token is not :text(_) { tags += 1 }
     if tags > max_tags { return Skimmed {} }
+
+    if token is :start(tag) and tag.name == "base" and skimmed.base is none {
+      skimmed.base = reader.written("href")
+    }
 
     end = reader.at
     match take token {
@@ -55,11 +59,12 @@ pub fn read(source: Str, max_tags: Size) -> Skimmed {
   skimmed
 }
 
-// Returns where the last `<style` is, whether or not it begins a tag.
-fn last_style_tag(source: [u8]) -> Size? {
+// Returns where the last `<style` or `<base` is, whether or not it begins a tag.
+fn last_style_or_base(source: [u8]) -> Size? {
   var end = source.size
   while source[..end].find_last('<') is some(at) {
-    if source[at..].first_items("<style".size).equals_no_case_ascii("<style") { return at }
+    rest = source[at + 1..]
+    if begins_with_name(rest, "style") or begins_with_name(rest, "base") { return at }
     end = at
   }
 

@@ -22,3 +22,21 @@ test "a message may reach the limit on tags" {
   expect read("<style></style><p>a", 2).sheets.size == 1
   expect read("<style></style><p>a", 1).sheets.size == 0
 }
+
+fn base_in(message: Str) -> Text? { read(message, 99).base }
+
+test base_in {
+  "<p>a</p></html><BASE/HREF=b&amp;>"                => "b&amp;"
+  "<base target=a><base href=b href=c><base href=d>" => "b"
+  "<base href><base href=a>"                         => ""
+  "<style></style><base href=a>"                     => "a"
+  "<base href=a><style></style>"                     => "a"
+  "<a href=a></base href=b><basefont href=c><base>"  => none
+  "<!-- <base href=a> --><p title='<base href=b>'>"  => none
+}
+
+test "a base goes with the contents of what it's in, unless that's never closed" {
+  name = each("script", "style", "title", "iframe", "noembed", "noframes", "template")
+  expect base_in("<{name}><base href=a></{name}><base href=b>") == "b"
+  expect base_in("<{name}><base href=a><base href=b>") == "a"
+}

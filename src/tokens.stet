@@ -164,7 +164,7 @@ fn code_end(source: [u8], start: Size, name: Str, has_own_text: Bool) -> (Size, 
   if has_own_text { (first_tag, first_tag) } else { (start, start) }
 }
 
-fn begins_with_name(source: [u8], name: Str) -> Bool {
+pub fn begins_with_name(source: [u8], name: Str) -> Bool {
   source.size > name.size
     and source[..name.size].equals_no_case_ascii(name)
     and (source[name.size].is_space() or source[name.size] is '>' | '/')
