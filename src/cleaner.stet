@@ -4,19 +4,20 @@ import html
 import html/appearance
 import html/scan
 import ./attributes { Kept, remove_styles }
+import ./base { Base }
 import ./boxes
 import ./builder { Builder }
 import ./images { Answer, Image }
 import ./inlining { Inlined }
 import ./legibility
-import ./links
+import ./links { Link }
 import ./media { Pixels, default_pane_width }
 import ./permits { permits_attribute, permits_attributes }
 import ./policy { Policy, attributes_are_found, elements_are_found }
 import ./report { Reason, Removal, Report }
 import ./safety { is_permitted }
 import ./sizes
-import ./skim
+import ./skim { Skimmed }
 import ./styles
 import ./tokens { Reader, Tag }
 import ./tree
@@ -46,6 +47,7 @@ type Cleaner {
   pane_width: Pixels,
   builder: Builder,
   report: Report,
+  base: Base? = none,
   image_count: Int = 0,
   // A font size in a sheet may not have been applied.
   may_lack_sizes: Bool = false,
@@ -83,7 +85,7 @@ fn Cleaner.read(edit self, message: Str, ask: fn(Image) -> Answer) {
   // A NUL stays, to be reported with the other control characters.
   source = scan.normalize_text(message.trim_prefix("\u{feff}"), nul: "\u{0}")
   var is_over_limit = false
-  var inlined = inlining.work_out(skim.read(source, @limits.max_tags), @pane_width) catch _ {
+  var inlined = inlining.work_out(@skim(source), @pane_width) catch _ {
     @report.add(:style, "", :over_limit)
     is_over_limit = true
     Inlined {}
@@ -124,6 +126,13 @@ fn Cleaner.read(edit self, message: Str, ask: fn(Image) -> Answer) {
       :broken_tag => @report.add(:element, "", :malformed)
     }
   }
+}
+
+// Skims the message, and notes its base.
+fn Cleaner.skim(edit self, source: Str) -> Skimmed {
+  skimmed = skim.read(source, @limits.max_tags)
+  if skimmed.base is some(written) { @base = Base.parse(html.unescape_attribute(written)) }
+  skimmed
 }
 
 fn Cleaner.start(edit self, tag: Tag) {
@@ -172,7 +181,8 @@ fn Cleaner.note_font(edit self, tag: Tag) {
 }
 
 fn Cleaner.add_image(edit self, take tag: Tag, ask: fn(Image) -> Answer) {
-  image = images.describe(tag)
+  var image = images.describe(tag)
+  if @base?.resolve(tag.get("src") else "") is some(address) { image.address = address }
   @image_count += 1
   outcome = if not @policy.elements.has("img") or not @policy.attributes.has("src") {
     image.refuse(:not_allowed)
@@ -234,10 +244,7 @@ fn Cleaner.keep_attribute(edit self, element: Element, name: Str, written: Str) 
 
   value = @printable(written)
   match @policy.attributes.get(name) {
-    some(:href) if element is :a => {
-      if links.check(value, @policy.schemes) is some(link) { return :href(link) }
-      @report.add(:link, value, links.reason_against(value))
-    }
+    some(:href) if element is :a => return :href(try @keep_link(value))
     some(:style) => {
       declarations = styles.parse(value, @policy.properties, edit @report)
       if not declarations.is_empty() { return :style(declarations) }
@@ -253,6 +260,18 @@ fn Cleaner.keep_attribute(edit self, element: Element, name: Str, written: Str) 
     }
   }
 
+  none
+}
+
+fn Cleaner.keep_link(edit self, take address: Text) -> Link? {
+  claim if result is some(link) {
+    any _, scheme in @policy.schemes { link.address.starts_with(scheme.prefix) }
+  }
+
+  if @base?.resolve(address) is some(full) { address = @printable(full) }
+  if links.check(address, @policy.schemes) is some(link) { return link }
+
+  @report.add(:link, address, links.reason_against(address))
   none
 }
 

@@ -56,3 +56,5 @@
 <style>p{font-family:"\"><script>alert(1)</script>";color:red" onclick="alert(1)}</style><p class=a id=b>a
 <style>p{background:u}p{rl(//evil.example)}p{font-family:'}</style><p style="';background:url(//evil.example)">a
 <style>@media all{@font-face{src:url(//evil.example)}html,body,tbody,:link{overflow:visible;list-style:\75rl(a)}}</style><body><td>a
+<base href='//a.example/"><script>alert(1)</script>&#1;&#xffff;/' target=_top><a href=b>a</a><img src=c>
+<a href="&#1;java&#9;script:alert(1)">a</a><a href=../../javascript:alert(1)>b</a><td background=c><base href=//evil.example>
