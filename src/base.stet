@@ -5,7 +5,15 @@
 
 import url
 import ./links
+import ./report { max_name_bytes }
 import ./tokens
+
+// Without this, one long base and many short links would make the output quadratic in size.
+pub const max_copied_bytes = 64 << 20
+
+// One that isn't whole has only enough of the base to judge its scheme and to name it in the
+// report.
+pub data Address { text: Text, is_whole: Bool = true }
 
 // The examples are for https://a.example/news/./2027/jan.html?id=7.
 pub type Base {
@@ -45,13 +53,39 @@ fn names_a_host(authority: Str) -> Bool {
   not tokens.printable(host).replace("%20", "").is_blank()
 }
 
-// Returns the full address, or none if this one isn't relative.
-pub fn Base.resolve(self, written: Str) -> Text? {
+pub fn Base.scheme(self) -> Str { @site.cut(':').0 }
+
+// Returns the full address, or none if this one isn't relative. It isn't whole if it's refused
+// anyway, or if what it takes from the base leaves `bytes_left` negative.
+pub fn Base.resolve(
+  self,
+  written: Str,
+  edit bytes_left: Int,
+  is_refused: Bool = false,
+) -> Address? {
   address = links.without_spaces(written.trim_start_chars(spaces_and_controls))
   if not is_relative(address) { return none }
 
   (inherited, own) = @after_site(address)
-  "{@site}{inherited}{own}"
+
+  // Measuring a copy takes as long as making it, so none is measured after one that didn't fit.
+  if not is_refused and bytes_left >= 0 {
+    bytes_left -= escaped_size(@site) + escaped_size(inherited)
+    if bytes_left >= 0 { return Address { text: "{@site}{inherited}{own}" } }
+  }
+
+  // The 4 is for a character that would be cut in two.
+  enough = max_name_bytes + 4
+  Address {
+    text: "{@site.first_bytes(enough)}{inherited.first_bytes(enough)}{own}",
+    is_whole: false,
+  }
+}
+
+fn escaped_size(text: Str) -> Size {
+  var escaped = ""
+  escaped.add_html_escaped(text)
+  escaped.size
 }
 
 fn is_relative(address: Str) -> Bool {

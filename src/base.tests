@@ -1,6 +1,9 @@
 import url
 
-fn resolved(base: Str, written: Str) -> Text? { (try Base.parse(base)).resolve(written) }
+fn resolved(base: Str, written: Str) -> Text? {
+  var bytes_left = max_copied_bytes
+  Base.parse(base)?.resolve(written, edit bytes_left)?.text
+}
 
 // These are from section 5.4 of RFC 3986.
 fn as_in_the_rfc(written: Str) -> Text? { resolved("http://a/b/c/d;p?q", written) }
@@ -53,6 +56,33 @@ test "a base has to be on the web and name a host" {
 test "an address that's empty, a fragment or already full isn't resolved" {
   address = each("", "#a", "//b", "/\t/b", "http:g", "CID:1", "java\nscript:a", "a1+-.:b")
   expect resolved("http://a/", each("", " \n", "\u{1}") + address) is none
+}
+
+fn wholes(base: Str, max_bytes: Size, addresses: List<Text>) -> List<Bool> {
+  parsed = Base.parse(base) else panic("it's a base")
+  var bytes_left: Int = max_bytes
+  addresses.filter_map(address => parsed.resolve(address, edit bytes_left)?.is_whole)
+}
+
+// https://a is 9 bytes.
+test wholes {
+  "//a/b/c?d", 33, ["x", "?x", "../x"] => [true, true, true]
+  "//a/b/c?d", 32, ["x", "?x", "../x"] => [true, true, false]
+  "//a/b/", 9, ["//c", "/a/long/path"] => [true]
+  "//a/b/", 10, ["x", "/x"]            => [false, false]
+  "//a/&/", 15, ["x"]                  => [true]
+  "//a/&/", 14, ["x"]                  => [false]
+}
+
+test "an address that's only reported costs nothing, and is named as the whole one is" {
+  long = "a".repeat(each(0..4)) + "😀".repeat(each(1, 22, 23, 24, 999))
+  base = each("https://{long}/b", "https://b/{long}")
+  parsed = Base.parse("{base}/") else panic("it's a base")
+  var bytes_left: Int = base.size
+  short = parsed.resolve("x", edit bytes_left, is_refused: true) else panic("it's relative")
+  expect not short.is_whole and short.text.size < 300
+  expect short.text.first_bytes(100) == "{base}/x".first_bytes(100)
+  expect parsed.resolve("x", edit bytes_left) == Address { text: "{base}/x" }
 }
 
 // Returns every path that has up to three of these segments.

@@ -91,6 +91,37 @@ test "a relative link carries on into the next block" {
     == "<p>{link("https://a/b", "B")}</p><p>{link("https://a/b", "C")}</p>"
 }
 
+// Each address that takes its folder takes a MiB.
+fn long_base() -> Text {
+  "<base href=https://a/{"b".repeat((1 << 20) - "https://a/".size)}/>"
+}
+
+test "past the base's limit, only relative addresses are lost, and no words are" {
+  (cleaned, asked) = declining(
+    long_base()
+      + "<img src=x>".repeat(64)
+      + "<a href=x>A</a><img src=x alt=B><a href=//c>C</a><img src=cid:1>"
+  )
+  expect asked.map(address => address.size) == List.filled(64, (1 << 20) + 2) + ["cid:1".size]
+  expect cleaned.html.ends_with("?<a>A</a>[B]{link("https://c", "C")}?</div>")
+
+  name = "https://a/{"b".repeat(90)}"
+  lost = cleaned.removals.filter(each => each.reason is :over_limit)
+  expect lost.map(each => (each.kind, each.name, each.count))
+    == [(:link, name, 1), (:image, name, 1)]
+}
+
+test "addresses that are refused anyway don't use up the base's limit" {
+  no_links = Allowlist { ..Allowlist.everything(), schemes: [] }
+  (refused, asked) = declining(long_base() + "<a href=x>".repeat(99) + "<img src=/y>", no_links)
+  expect asked == ["https://a/y"]
+  expect refused.removals.map(each => each.reason) == [:could_load, :not_allowed, :declined]
+
+  message = long_base() + "<img src=x>".repeat(99) + "<a href=/y>Y"
+  (cleaned, _) = declining(message, limits: Limits { max_images: 0 })
+  expect cleaned.html.contains(link("https://a/y", "Y"))
+}
+
 const bases: List<Text> = ["https://a", "http://u@a:80/B/c/d?e#f", "https://a/b/../c//é/"]
 const relative: List<Text> = ["x", "X?y=1:2", "../x", "../../..", "/x/./y#z", "?x", "x//y"]
 const others: List<Text> = ["", "#x", "//b/../x", "cid:1", "https:x", "&#1;javascript:x"]

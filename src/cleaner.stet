@@ -4,7 +4,7 @@ import html
 import html/appearance
 import html/scan
 import ./attributes { Kept, remove_styles }
-import ./base { Base }
+import ./base { Address, Base }
 import ./boxes
 import ./builder { Builder }
 import ./images { Answer, Image }
@@ -48,6 +48,7 @@ type Cleaner {
   builder: Builder,
   report: Report,
   base: Base? = none,
+  base_bytes_left: Int = base.max_copied_bytes,
   image_count: Int = 0,
   // A font size in a sheet may not have been applied.
   may_lack_sizes: Bool = false,
@@ -182,16 +183,22 @@ fn Cleaner.note_font(edit self, tag: Tag) {
 
 fn Cleaner.add_image(edit self, take tag: Tag, ask: fn(Image) -> Answer) {
   var image = images.describe(tag)
-  if @base?.resolve(tag.get("src") else "") is some(address) { image.address = address }
   @image_count += 1
-  outcome = if not @policy.elements.has("img") or not @policy.attributes.has("src") {
-    image.refuse(:not_allowed)
+  var refusal: Reason? = if not @policy.elements.has("img") or not @policy.attributes.has("src") {
+    :not_allowed
   } else if @image_count > @limits.max_images {
-    image.refuse(:over_limit)
+    :over_limit
   } else {
-    images.resolve(image, ask)
+    none
   }
 
+  is_refused = refusal is not none
+  if @base?.resolve(tag.get("src") else "", edit @base_bytes_left, is_refused) is some(full) {
+    image.address = full.text
+    if not is_refused and not full.is_whole { refusal = :over_limit }
+  }
+
+  outcome = if refusal is some(reason) { image.refuse(reason) } else { images.resolve(image, ask) }
   match take outcome {
     :shown(source) => {
       proof elements_are_found(@policy)
@@ -263,15 +270,23 @@ fn Cleaner.keep_attribute(edit self, element: Element, name: Str, written: Str) 
   none
 }
 
-fn Cleaner.keep_link(edit self, take address: Text) -> Link? {
+fn Cleaner.keep_link(edit self, take written: Text) -> Link? {
   claim if result is some(link) {
     any _, scheme in @policy.schemes { link.address.starts_with(scheme.prefix) }
   }
 
-  if @base?.resolve(address) is some(full) { address = @printable(full) }
-  if links.check(address, @policy.schemes) is some(link) { return link }
+  var address = Address { text: written }
+  is_refused = @base?.scheme() is some(scheme) and not @policy.schemes.has(scheme)
+  if @base?.resolve(address.text, edit @base_bytes_left, is_refused) is some(full) {
+    address = Address { ..full, text: @printable(full.text) }
+  }
 
-  @report.add(:link, address, links.reason_against(address))
+  match links.check(address.text, @policy.schemes) {
+    some(link) if address.is_whole => return link
+    some(_) => @report.add(:link, address.text, :over_limit)
+    none => @report.add(:link, address.text, links.reason_against(address.text))
+  }
+
   none
 }
 

@@ -24,7 +24,7 @@ pub table Reason | explanation: Str {
 pub data Removal { kind: Kind, name: Text, reason: Reason, count: Int }
 
 // These keep a report small, whatever the message holds.
-const max_name_bytes = 100
+pub const max_name_bytes = 100
 const max_named_removals = 200
 
 pub type Report { counts: Map<(Kind, Text, Reason), Int> = Map() }
