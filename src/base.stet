@@ -11,8 +11,7 @@ import ./tokens
 // Without this, one long base and many short links would make the output quadratic in size.
 pub const max_copied_bytes = 64 << 20
 
-// One that isn't whole has only enough of the base to judge its scheme and to name it in the
-// report.
+// One that isn't whole has only enough of the base to judge its scheme and to report it.
 pub data Address { text: Text, is_whole: Bool = true }
 
 // The examples are for https://a.example/news/./2027/jan.html?id=7.
@@ -22,6 +21,8 @@ pub type Base {
   folder: Text,        // /news/2027/
   slashes: List<Int>,  // These are the folder's, so that `..` needn't search a long name.
 }
+  claim @path.is_empty() or @path.starts_with("/")
+  claim @folder.starts_with("/")
 
 const path_ends = ascii_set("?#")
 const site_ends = ascii_set("/?#")
@@ -63,6 +64,13 @@ pub fn Base.resolve(
   edit bytes_left: Int,
   is_refused: Bool = false,
 ) -> Address? {
+  // No relative address leads to another scheme, host or port than the base's.
+  claim if result is some(full) and full.is_whole {
+    full.text.starts_with(@site)
+      and full.text.size > @site.size
+      and full.text[@site.size] is '/' | '?'
+  }
+
   address = links.without_spaces(written.trim_start_chars(spaces_and_controls))
   if not is_relative(address) { return none }
 
@@ -95,6 +103,8 @@ fn is_relative(address: Str) -> Bool {
 
 // Returns what follows the site in the full address: the part that's from the base, and the rest.
 fn Base.after_site(self, relative: Str) -> (Str, Text) {
+  claim (result.0 + result.1).starts_with("/") or (result.0 + result.1).starts_with("?")
+
   if relative.starts_with("?") { return (@path, relative) }
 
   path = relative.cut_in(path_ends).0
@@ -103,9 +113,10 @@ fn Base.after_site(self, relative: Str) -> (Str, Text) {
   (@folder[..@slashes[depth]], way_down + relative[path.size..])
 }
 
-// Returns how many folders a path goes up, and where it goes from there. So `a/../../b` is 1 and
-// /b.
+// Returns how many folders a path goes up, and where it goes next. So `a/../../b` gives 1 and /b.
 fn follow(path: Str) -> (Size, Text) {
+  claim result.1.starts_with("/")
+
   var levels_up = 0, way_down = "", ends_in_dots = false
   for segment in path.split('/') {
     ends_in_dots = segment is "." | ".."
