@@ -64,7 +64,11 @@ fn last_style_or_base(source: [u8]) -> Size? {
   var end = source.size
   while source[..end].find_last('<') is some(at) {
     rest = source[at + 1..]
-    if begins_with_name(rest, "style") or begins_with_name(rest, "base") { return at }
+    may_match = rest.first() is some('s' | 'S' | 'b' | 'B')  // Most don't, and this is quicker.
+    if may_match and (begins_with_name(rest, "style") or begins_with_name(rest, "base")) {
+      return at
+    }
+
     end = at
   }
 
