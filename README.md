@@ -69,6 +69,7 @@ names out of `options.Allowlist`. Adding one is an error, so no allowlist makes 
 | Size of the style sheets (fixed) | 2 MiB in all | No sheet applies, and the report has `over_limit` |
 | Styles that they add (fixed) | 8 MiB, counting a rule's declarations for each element that it matches | The same |
 | Work to match them (fixed) | 20,000,000 steps | The same |
+| What a base adds to addresses (fixed) | 64 MiB in all, which is 67 bytes for each of a million links | Later relative links and images keep only their words, as `over_limit` |
 
 An element takes 4 steps, and one for each byte of its `class` and `id`. A part of a selector, such as
 `p.note`, takes one step and one for each of its names when it's tried, and 4 more if it matches. It's
@@ -98,6 +99,18 @@ That has limits:
 - Words that only a skipped rule would reveal stay hidden, such as a menu that opens on `:hover`. The
   exception is a skipped selector whose rule has a font size, for which NOTES.md gives a guess.
 - A rule has no effect on an element that's removed, such as `html`, or on a `body` that has no tag.
+
+## The base address
+A relative `href` of an `<a>`, or `src` of an `<img>`, is resolved against the message's base by
+section 5.2 of RFC 3986. The full address then counts as what the sender wrote, for the allowlist, the
+callback and the report. With no base, such a link or image keeps only its words.
+- The base is the `href` of the first `<base>` that has one, and applies to the whole message. One
+  that's in something that goes with its contents, such as a comment, doesn't count.
+- It has to begin with `http://`, `https://` or `//`, which means https, and name a host. If it doesn't,
+  the message has no base.
+- As in any address, both are trimmed, lose their tabs and line breaks, and get `%20` for a space.
+- An address that's empty, begins with `#` or `//`, or has a scheme doesn't use the base.
+- `<base>` itself is removed, as `could_load`, and its `target` is ignored.
 
 ## Words that would vanish
 Pictures behind words, gradients and some rules of style sheets are removed, which can leave white
@@ -159,6 +172,8 @@ the listed names are harmless is our reading of the standards. The proofs stop a
   before any colors or sizes are added. That each is opened only once is only tested.
 - The styles that are worked out from the sheets come to at most 8 MiB, before they're cleaned and
   escaped. That each is given to only one element is only tested.
+- An address that's resolved in full begins with the base's scheme, host and port, and then has a `/` or
+  a `?`, so it can't name another host. Finding those parts of the base is only tested.
 - A body with more than `MaxBytes` is refused.
 - The black or white that's chosen for words has a contrast of at least 4.5 with any opaque
   background. The formula for contrast, and finding the words and their background, are only tested.
@@ -172,6 +187,9 @@ indexes and sums are guarded. A failure gives `ErrStopped` and no HTML, and harm
 - That a message with style sheets gets the markup and the removals that it would with their rules
   written inline, by a slow model of selectors, on generated messages, sheets and allowlists. Broken
   sheets, media queries and the report of what's skipped are tried on examples.
+- That a message with a base gets the markup, the removals and the callbacks that it would with its
+  addresses written in full, on generated messages and allowlists. Resolving is compared with Stet's `url`
+  library on small paths. Which `<base>` counts, and which addresses are relative, are tried on examples.
 - That no removal leaves words in a tiny font, on generated messages and allowlists, and that stopping
   an element from hiding its words doesn't lower their contrast, on mixes of eight colors.
 - That an image's words are never left in a flat line, nor a table's in one from outside it, and that

@@ -25,7 +25,8 @@ type Limits struct {
 	MaxImages int // Later images are replaced by their descriptions, with no call.
 }
 
-// An Image is what the sender wrote for an <img>. None of it can be trusted.
+// An Image is what the sender wrote for an <img>, with a relative address resolved against the
+// message's <base>. None of it can be trusted.
 type Image struct {
 	Address       string // It begins with "https://", "http://", "cid:", or "data:image/" and a bitmap's type.
 	Alt           string
