@@ -153,7 +153,8 @@ The rule has limits:
 - Each of them is also on the lists of harmless names in [src/inert.stet](src/inert.stet).
 - Only an `<a>` has an `href`. It begins with an allowed scheme, so it's never a script or relative
   to the mail page, and it opens in a new tab with no referrer.
-- Only an `<img>` has a `src`, which is a web address, a path, a `cid:` or a bitmap's `data:`.
+- Only an `<img>` has a `src`, which is a web address, a path, a `cid:`, or a `data:` address that's
+  marked as a PNG, GIF, JPEG or WebP. That the service approved it is proved only of a single step, below.
 - A style value has no escape, comment, second declaration or negative number, and has `(` only after
   `rgb`, `rgba`, `hsl` or `hsla`. That its quotes are closed is only tested. An `overflow` inside the
   frame is only ever `hidden`.
@@ -162,18 +163,19 @@ That proof says what can't come out. A cleaner that dropped or refused everythin
 what does come out is only tested. The browser is our own model of the HTML standard, in
 [src/lexer.stet](src/lexer.stet) and [src/browser.stet](src/browser.stet). It supposes that the page
 has no paragraph, link or format open around the frame, and it has no limit on depth and no CSS. That
-the listed names are harmless is our reading of the standards. The proofs stop at the Go package.
+the listed names are harmless is our reading of the standards. The Go package is only tested.
 
 **Proved of single steps:**
-- An image's address is accepted only if it's exactly what the callback approved. Deciding on an
-  image calls back once if it has an image's address, and otherwise never. That each `<img>` gets its
-  own answer, in order and up to the limit, is only tested.
+- An image's address is accepted only if it's exactly what the callback approved. The step that
+  decides calls back once for a web address, a `cid:` or one of those four kinds of `data:`, and never for
+  any other. That each `<img>` gets its own answer, in order and up to the limit, is only tested.
 - The copies of formats and links that are handed on to later blocks take at most 24 MiB to write,
   before any colors or sizes are added. That each is opened only once is only tested.
 - The styles that are worked out from the sheets come to at most 8 MiB, before they're cleaned and
   escaped. That each is given to only one element is only tested.
-- An address that's resolved in full begins with the base's scheme, host and port, and then has a `/` or
-  a `?`, so it can't name another host. Finding those parts of the base is only tested.
+- Joining a relative address to the base keeps the base's scheme, host and port. Finding those in the
+  base, and telling which addresses are relative, are only tested. So it isn't proved that every relative
+  link stays on the base's host.
 - A body with more than `MaxBytes` is refused.
 - The black or white that's chosen for words has a contrast of at least 4.5 with any opaque
   background. The formula for contrast, and finding the words and their background, are only tested.
