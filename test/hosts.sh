@@ -6,5 +6,5 @@ stet build mailclean.stet --lib c -o go/lib
 cd go
 go vet ./...
 
-# A huge message may need over a gigabyte. sheets.sh and bases.sh run the tests that are skipped here.
-go test -count=1 -parallel 2 -skip 'TestHugeSheets|TestHugeBases' ./...
+# A huge message may need over a gigabyte. The other scripts run the tests that are skipped here.
+go test -count=1 -parallel 2 -skip 'TestHugeSheets|TestHugeBases|TestCrowd' ./...
