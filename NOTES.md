@@ -21,6 +21,7 @@
 11. No style sheet stalls the service, however its rules and elements multiply.
 12. A relative link or image leads where it would if its sender had written the address in full.
 13. A message with no `<base>` isn't changed or slowed by the rules for one.
+14. No number of calls at once kills the service, or leaves calls waiting for each other for ever.
 
 ## Other rules
 What's removed:

@@ -39,7 +39,11 @@ for _, removal := range result.Removals {
 attribute onclick 1 it could run a script
 ```
 
-Any number of goroutines may call `Clean` at once. The service has four duties:
+Any number of goroutines may call `Clean` at once, however slow their callbacks are, and a callback may
+clean other messages. The package holds at most 192 threads. Past 128 calls at once, the others wait their
+turn, and those that have images to ask about take twice the work.
+
+The service has four duties:
 - Put `result.HTML` inside a `<div>` of a UTF-8 page, unchanged, and not inside a link or a format such
   as `<b>`. Its outer div is the *frame*, which keeps the message from drawing over the page. The
   page's own styles mustn't position what's in it.

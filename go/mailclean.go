@@ -6,6 +6,7 @@ import (
 	"errors"
 	"fmt"
 	"slices"
+	"sync"
 	"unicode/utf8"
 )
 
@@ -61,7 +62,7 @@ type Options struct {
 	// PaneWidth is the reading pane's width in pixels, which a style sheet's media queries go by.
 	PaneWidth int
 	// Image is called for each image in turn, on the goroutine that called Clean, which passes on
-	// any panic. If it's nil, no image is loaded.
+	// any panic. It may clean other messages. If it's nil, no image is loaded.
 	Image func(Image) Answer
 }
 
@@ -95,21 +96,37 @@ var (
 	ErrStopped = errors.New("mailclean: the cleaner stopped")
 )
 
+// The library is asked for these once, so that a crowd that wants them takes no threads.
+var defaults = sync.OnceValue(func() Options {
+	return Options{Allowlist: defaultAllowlist(), Limits: defaultLimits(), PaneWidth: defaultPaneWidth()}
+})
+
 // DefaultAllowlist returns a new copy of the widest allowlist.
-func DefaultAllowlist() Allowlist { return defaultAllowlist() }
+func DefaultAllowlist() Allowlist { return defaults().Allowlist.clone() }
+
+func (list Allowlist) clone() Allowlist {
+	return Allowlist{
+		Elements:   slices.Clone(list.Elements),
+		Attributes: slices.Clone(list.Attributes),
+		Properties: slices.Clone(list.Properties),
+		Schemes:    slices.Clone(list.Schemes),
+	}
+}
 
 // DefaultOptions returns the default allowlist and limits, with a pane of 800 pixels and no image approved.
 func DefaultOptions() Options {
-	return Options{Allowlist: DefaultAllowlist(), Limits: defaultLimits(), PaneWidth: defaultPaneWidth()}
+	options := defaults()
+	options.Allowlist = DefaultAllowlist()
+	return options
 }
 
-// Clean rebuilds body, which is HTML in UTF-8. Any number of goroutines may call it at once.
-// If it returns an error, there's no HTML to show.
+// Clean rebuilds body, which is HTML in UTF-8. Any number of goroutines may call it at once, though
+// some may wait their turn. If it returns an error, there's no HTML to show.
 func Clean(body string, options Options) (Result, error) {
 	if err := options.check(); err != nil {
 		return Result{}, fmt.Errorf("%w: %v", ErrBadOptions, err)
 	}
-	return clean(body, options)
+	return cleanOnFewThreads(body, options)
 }
 
 // check finds the values that the library's types can't hold.
