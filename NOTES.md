@@ -1,8 +1,7 @@
 # Notes
 
 ## Open questions
-- Is 64 MiB the right limit on what a base adds to a message's addresses? The ticket gives none, but a
-  huge base before a million links would make terabytes of them. Rule 5 outranks rule 12 there.
+There are none.
 
 ## Rules that must always hold
 1. Opening a message, or clicking in it, never runs the sender's script.
@@ -19,7 +18,8 @@
    allowlist forbids.
 10. A message looks as it would if its sender had written the rules that apply inline.
 11. No style sheet stalls the service, however its rules and elements multiply.
-12. A relative link or image leads where it would if its sender had written the address in full.
+12. A relative link or image leads where it would if its sender had written the address in full, until
+    the base has added 64 MiB to the message's addresses.
 13. A message with no `<base>` isn't changed or slowed by the rules for one.
 14. No number of calls at once kills the service, or leaves calls waiting for each other for ever.
 
