@@ -1,5 +1,7 @@
 // Tries the whole cleaner on elements that are left open inside one that's removed.
 
+import html
+import random { Rng }
 import ./policy { Allowlist }
 import ./trying { kept, removed }
 
@@ -54,4 +56,116 @@ test "a removed block doesn't end the paragraph that it's in" {
 test "removed elements add no depth, and no number of them hides a parent" {
   message = "<main>{"<o:p>".repeat(2000)}<del>a{"<label>".repeat(2000)}</main>b"
   expect kept(message) == "<del>a</del><br/>b" and not removed(message).contains("over_limit")
+}
+
+// A group can only be removed whole.
+const groups: List<Text> = [copy tables] + [
+  "th", "thead", "caption", "ul li", "ol", "dl dt dd", "p", "h1", "h2", "div", "span", "del", "b",
+  "font", "a",
+]
+
+// A message of well-nested elements, each with a title of its own, that has lost some end tags. It
+// has no more formats than can be carried on, since one that's removed makes room for another.
+type Sender { rng: Rng, eighths_lost: Int, message: Text = "", count: Int = 0, formats: Int = 0 }
+
+fn Sender.pick(edit self, names: Str) -> Text {
+  choices = names.words().list()
+  choices[@rng.below(choices.size)]
+}
+
+fn Sender.add_contents(edit self, open: [Text]) {
+  is_in_line = open.any(name => name is "p" | "h1" | "h2")
+  for _ in 0..=@rng.below(3) {
+    name = if is_in_line or @rng.below(2) == 0 {
+      @pick("span del del b font a a")
+    } else {
+      @pick("div section section p h1 h2 ul ol dl table table")
+    }
+
+    if name is "b" | "font" { @formats += 1 }
+    is_misplaced = (name == "a" and open.has("a")) or (name is "b" | "font" and @formats >= 8)
+    if open.size > 5 or @rng.below(3) == 0 or is_misplaced {
+      @count += 1
+      @message.add(" w{@count} ")
+    } else {
+      @add_element(name, open)
+    }
+  }
+}
+
+fn Sender.add_element(edit self, name: Str, open: [Text]) {
+  @count += 1
+  @message.add("<{name} title={name}:{@count}>")
+  inside = open + [copy name]
+  parts = match name {
+    "ul" | "ol" => "li"
+    "dl" => "dt dd"
+    "table" => "caption thead tr tr"
+    "thead" => "tr"
+    "tr" => "td th"
+    else => ""
+  }
+
+  if parts.is_empty() {
+    @add_contents(inside)
+  } else {
+    for _ in 0..=@rng.below(2) { @add_element(@pick(parts), inside) }
+  }
+
+  if @rng.below(8) >= @eighths_lost { @message.add("</{name}>") }
+}
+
+// Returns the titles of the elements around each word.
+fn titles_by_word(markup: Str) -> Map<Text, List<Text>> {
+  var open = List<Text>(), titles = Map<Text, List<Text>>()
+  for token in html.tokens(markup) {
+    match token {
+      :start(tag) => if not html.is_void(tag.name) { open.push(tag.get("title") else "") }
+      :end(_) => _ = open.pop()
+      :text(text) => for word in text.words() { titles[word] = open.filter(each => each != "") }
+      :comment(_) => {}
+    }
+  }
+
+  titles
+}
+
+// Returns each element that's inside one with these names, with that one.
+fn elements_inside(markup: Str, names: Str) -> List<(Text, Text)> {
+  var open = List<Text>(), pairs = List<(Text, Text)>(), seen = Set<Text>()
+  for token in html.tokens(markup) {
+    match token {
+      :start(tag) if not html.is_void(tag.name) => {
+        title = tag.get("title") else ""
+        if title != "" and not seen.has(title) {
+          seen.add(title)
+          parents = open.filter(each => names.words().has(each.cut(':').0))
+          pairs.append(parents.map(parent => (copy title, copy parent)))
+        }
+
+        open.push(title)
+      }
+      :end(_) => _ = open.pop()
+      else => {}
+    }
+  }
+
+  pairs
+}
+
+test "nothing takes in words past a removed parent that it wouldn't past a kept one" (seed: Int) {
+  var sender = Sender { rng: random.new(seed +% each(0..10)), eighths_lost: each(1, 4, 7) }
+  sender.add_contents([])
+  names = groups.filter(_ => sender.rng.below(6) == 0).join(" ") + " section"
+  block = sender.pick("section details dialog fieldset form hgroup main nav search summary")
+  renamed = sender.message.replace("<section", "<{block}").replace("</section", "</{block}")
+
+  whole = kept(sender.message)
+  (wanted, got) = (titles_by_word(whole), titles_by_word(kept(renamed, without(names))))
+  expect got.keys() == wanted.keys()
+  pairs = elements_inside(whole, names)
+  for word, titles in wanted {
+    added = (got.get(word) else panic("it has every word")).filter(each => not titles.has(each))
+    expect pairs.filter(((element, parent)) => added.has(element) and not titles.has(parent)) == []
+  }
 }
