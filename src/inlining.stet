@@ -5,8 +5,9 @@ import html
 import ./budget { Budget, OverLimit }
 import ./matcher { Matcher }
 import ./media { Pixels }
-import ./outline { Origin }
+import ./outline
 import ./report { Reason }
+import ./scopes { Origin }
 import ./selectors { Feature }
 import ./sheets { Rule }
 import ./skim { Mark, Skimmed }
@@ -101,7 +102,7 @@ fn styles_for(marks: [Mark], rules: [Rule], limits: SheetLimits) -> List<Effect>
 }
 
 fn features_of(origin: Origin, marks: [Mark], edit steps: Budget) -> List<Feature> {
-  var features: List<Feature> = [:name(origin.name(marks))]
+  var features: List<Feature> = [:name(outline.name_of(origin, marks))]
   if origin is :sent(at) | :carried(at) {
     mark = marks[at]
     steps.spend(mark.class.size + mark.id.size)

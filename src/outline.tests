@@ -1,3 +1,4 @@
+import html
 import random
 import ./trying { kept }
 
@@ -8,7 +9,7 @@ fn paths_in(message: Str) -> List<Text> {
   var steps = Budget(1 << 20), open = List<Text>(), paths = List<Text>()
   for place in places_of(marks, edit steps) {
     open.truncate(place.depth)
-    name = place.origin.name(marks)
+    name = name_of(place.origin, marks)
     if name == "wbr" { paths.push(open.join(" ")) }
     open.push(name)
   }
