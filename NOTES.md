@@ -22,6 +22,7 @@ There are none.
     the base has added 64 MiB to the message's addresses.
 13. A message with no `<base>` isn't changed or slowed by the rules for one.
 14. No number of calls at once kills the service, or leaves calls waiting for each other for ever.
+15. Removing an element never lets what was left open inside it take in more words than it would have.
 
 ## Other rules
 What's removed:
@@ -70,13 +71,17 @@ The base address, for which README.md has the rule:
 
 Repairs:
 - An element with no end tag ends with its parent, or at a start tag that it can't hold. A stray end tag closes nothing.
+- It ends with a parent that's removed just as if that were kept. A block that can never be allowed, such as
+  `main`, counts as a `section`, `menu` and `dir` as lists, and any other element as a `span`, but a control's
+  end tag doesn't wait for a block inside it. The tags of `html` and `head` end nothing.
+- A removed block doesn't end a kept paragraph that it's in. Its words only get their own line.
 - A title, style sheet or script with no end tag ends at the next tag, or at once if it's written as
   `<title/>`. A frame or template with no end tag is empty. A comment that never ends is read as
   markup. If a quote runs to the end of the message, its tag ends at its first `>`.
 - `<ann@example.com>` and `<https://example.com>` are text.
 - A stray item gets a list, a stray cell gets a table, and words between cells get a cell.
-- Formatting and links carry on into the next block, but not out of a cell. That's limited to eight
-  formats at a time, three that are alike, and 2 MiB of copied tags, after which the words are plain.
+- Formatting and links carry on into the next block, but not out of a cell, even a removed one. That's
+  limited to eight formats at a time, three that are alike, and 2 MiB of copied tags, after which the words are plain.
 - `<body>` is written as a `<div>` that has its colors.
 - If any element lacks its end tag, no element of that name may hide its contents by `display:none`
   or a font of 2px or less. So a sloppy newsletter may show its preview line. An end tag doesn't count

@@ -50,6 +50,10 @@ func TestHugeMessagesDontStall(t *testing.T) {
 		"nested tables":      func() string { return fill("", "<table>a", "") },
 		"stray cells":        func() string { return fill("", "<td>a</table>", "") },
 		"stray end tags":     func() string { return fill(strings.Repeat("<div>", 300), "</b>", "") },
+		"removed parents":    func() string { return fill(deep+"<p><del>", "<main><q>a</main>", "") },
+		"shielded end tags":  func() string { return fill("<main><table><td>"+strings.Repeat("<x>", 500_000), "</main>", "") },
+		"waiting end tags":   func() string { return fill(strings.Repeat("<x>", 333_000)+strings.Repeat("<nav>", 333_000), "</x>", "") },
+		"unknown names":      func() string { return numbered("<x%d>a", 1_000_000) },
 		"deep links":         func() string { return fill(deep, "<a href=//a>a", "") },
 		"carried formats":    func() string { return fill("<p><b><i><u><a title="+strings.Repeat("'", 999)+"a'>", "<p>a", "") },
 		"carried address":    func() string { return fill("<p><a href=//"+strings.Repeat("'", 99_999)+">", "<p>a", "") },

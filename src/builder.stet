@@ -9,6 +9,7 @@ import ./nesting { Context, shields }
 import ./permits { permits_attributes, permits_node, permits_nodes }
 import ./policy { Policy, elements_are_found, repairs_are_allowed }
 import ./report { Reason, Report }
+import ./scopes { Scope }
 import ./tree { Node, Purpose }
 import ./values { normal_font_pixels }
 import ./vocabulary { Element, Role }
@@ -21,6 +22,8 @@ type Open {
   children: List<Node> = [],
   is_implied: Bool = false,  // It had no start tag, and a repair opened it.
   is_ended: Bool = false,    // Its end tag has come, so it closes once its last child does.
+  mark: Size = 0,            // This is its start tag's, even in a copy. Marks begin at 1.
+  latest_mark: Size = 0,     // This is the latest of its own and those of the elements around it.
   shown_before: Int = 0,
   font_pixels: F64 = normal_font_pixels,  // This is the size that the sender meant.
   // These were removed, are still open, and began after the line height was set.
@@ -122,12 +125,8 @@ pub fn Builder.skips(edit self, element: Element) -> Bool {
   true
 }
 
-pub fn Builder.start(
-  edit self,
-  element: Element,
-  take attributes: List<Kept>,
-  is_implied: Bool = false,
-) {
+// An element with no mark is implied.
+pub fn Builder.start(edit self, element: Element, take attributes: List<Kept>, mark: Size?) {
   proved require @policy.has_element(element) and permits_attributes(@policy, element, attributes)
 
   proof repairs_are_allowed(@policy, element)
@@ -148,8 +147,8 @@ pub fn Builder.start(
   if element.role.is_void() {
     @append(:element(element, attributes, []))
   } else {
-    if is_implied { @implied_parts.add(element) }
-    @open(element, attributes, is_implied)
+    if mark is none { @implied_parts.add(element) }
+    @open(element, attributes, mark)
   }
 }
 
@@ -186,6 +185,12 @@ pub fn Builder.end(edit self, element: Element) -> Reason? {
   none
 }
 
+// Closes what's left open inside an element that has ended as it was sent.
+pub fn Builder.end_inside(edit self, scope: Scope) {
+  while @stack[@stack.size - 1].latest_mark >= scope.start { @close() }
+  if scope.name.role.is_table_part() { @carried.end_from(scope.start) }
+}
+
 pub fn Builder.finish(take self, edit report: Report) -> List<Node> {
   claim permits_nodes((old self).policy, result)
 
@@ -219,12 +224,7 @@ fn Builder.continue_line(edit self) {
   @line = :begun
 }
 
-fn Builder.open(
-  edit self,
-  element: Element,
-  take attributes: List<Kept>,
-  is_implied: Bool = false,
-) {
+fn Builder.open(edit self, element: Element, take attributes: List<Kept>, mark: Size?) {
   proved require @policy.has_element(element) and permits_attributes(@policy, element, attributes)
 
   proof repairs_are_allowed(@policy, element)
@@ -239,7 +239,9 @@ fn Builder.open(
     element,
     attributes,
     inside,
-    is_implied,
+    is_implied: mark is none,
+    mark: mark else 0,
+    latest_mark: max(mark else 0, @stack[@stack.size - 1].latest_mark),
     shown_before: @shown,
     font_pixels,
     lost_tables,
@@ -249,7 +251,7 @@ fn Builder.open(
 fn Builder.reopen_carried(edit self) {
   while @carried.take_outermost() is some(format) {
     if format.element is :a or @stack.size < max_phrase_depth {
-      @open(format.element, format.attributes)
+      @open(format.element, format.attributes, format.mark)
     }
   }
 }
@@ -266,7 +268,7 @@ fn Builder.make_room(edit self, role: Role) {
   while @context().repair_for(role) is some(repair) {
     match repair {
       :close_parent => @close()
-      :open(element) => @open(element, [], is_implied: true)
+      :open(element) => @open(element, [], mark: none)
     }
   }
 }
@@ -282,7 +284,9 @@ fn Builder.close(edit self) {
     if closed.element.role.is_table_part() { @carried.clear() }
     if not closed.is_ended and not closed.is_implied {
       @unclosed.add(closed.element)
-      if closed.element.role is :format | :link { @carried.add(closed.element, closed.attributes) }
+      if closed.element.role is :format | :link {
+        @carried.add(closed.element, closed.attributes, closed.mark)
+      }
     }
 
     // A part that has no tags relies on its table's end tag.

@@ -7,7 +7,8 @@ import ./policy { Policy }
 import ./spelling { kept_spelling, token_spelling }
 import ./vocabulary { Element }
 
-pub data Format { element: Element, attributes: List<Kept> }
+// `mark` is that of its start tag.
+pub data Format { element: Element, attributes: List<Kept>, mark: Size }
 
 // Without these, one long tag and many short paragraphs would make the output quadratic in size.
 // Only a link may use the second half of the bytes.
@@ -51,7 +52,7 @@ pub fn Carried.new() -> Carried {
   Carried {}
 }
 
-pub fn Carried.add(edit self, element: Element, attributes: [Kept]) {
+pub fn Carried.add(edit self, element: Element, attributes: [Kept], mark: Size) {
   is_link = element is :a
   if @formats.size >= max_formats and not is_link { return }
 
@@ -67,7 +68,7 @@ pub fn Carried.add(edit self, element: Element, attributes: [Kept]) {
   }
 
   @bytes_left -= size
-  @formats.push(Format { element, attributes: copy attributes })
+  @formats.push(Format { element, attributes: copy attributes, mark })
 }
 
 // Ends the innermost of this element, and returns whether there was one.
@@ -76,6 +77,9 @@ pub fn Carried.end(edit self, element: Element) -> Bool {
   _ = @formats.remove(position)
   true
 }
+
+// Ends those whose start tags are at this mark or after it.
+pub fn Carried.end_from(edit self, mark: Size) { @formats.retain(format => format.mark < mark) }
 
 pub fn Carried.clear(edit self) { @formats.clear() }
 

@@ -16,6 +16,7 @@ import ./permits { permits_attribute, permits_attributes }
 import ./policy { Policy, attributes_are_found, elements_are_found }
 import ./report { Reason, Removal, Report }
 import ./safety { is_permitted }
+import ./scopes { Edge, Name, Scope, Scopes }
 import ./sizes
 import ./skim { Skimmed }
 import ./styles
@@ -47,6 +48,8 @@ type Cleaner {
   pane_width: Pixels,
   builder: Builder,
   report: Report,
+  scopes: Scopes = Scopes(),
+  mark: Size = 0,  // This counts the tokens so far.
   base: Base? = none,
   base_bytes_left: Int = base.max_copied_bytes,
   image_count: Int = 0,
@@ -95,6 +98,7 @@ fn Cleaner.read(edit self, message: Str, ask: fn(Image) -> Answer) {
   @may_lack_sizes = inlined.skips_a_size
   var reader = Reader(source), tags = 0
   while reader.next() is some(token) {
+    @mark += 1
     if token is not :text(_) { tags += 1 }
     if tags > @limits.max_tags { fail TooLarge.tags(@limits.max_tags) }
 
@@ -121,7 +125,7 @@ fn Cleaner.read(edit self, message: Str, ask: fn(Image) -> Answer) {
         }
       }
       :end(name) => @end(name, from_sheets)
-      :text(text) => @builder.add_text(@printable(text))
+      :text(text) => @add_text(text)
       :comment => @report.add(:comment, "", :not_shown)
       :code(name) => if name == "style" and is_over_limit { @may_lack_sizes = true }
       :broken_tag => @report.add(:element, "", :malformed)
@@ -136,12 +140,37 @@ fn Cleaner.skim(edit self, source: Str) -> Skimmed {
   skimmed
 }
 
+fn Cleaner.add_text(edit self, take written: Text) {
+  text = @printable(written)
+  if not text.is_blank() {
+    @scopes.add_words(@mark, (edge, scope) => follow(edit @builder, edge, scope, false))
+  }
+
+  @builder.add_text(text)
+}
+
+fn Cleaner.start_scope(edit self, name: Name) {
+  @scopes.start(name, @mark, (edge, scope) => follow(edit @builder, edge, scope, name.is_removed))
+}
+
+fn Cleaner.end_scope(edit self, name: Name) {
+  _ = @scopes.end(name, (edge, scope) => follow(edit @builder, edge, scope, name.is_removed))
+}
+
+// The builder sees no tag that's removed. So it's told when a removed element ends, and when a
+// removed tag ends a cell.
+fn follow(edit builder: Builder, edge: Edge, scope: Scope, is_at_removed_tag: Bool) {
+  is_unseen = scope.name.is_removed or (is_at_removed_tag and scope.name.role is :cell | :caption)
+  if edge is :ended and is_unseen { builder.end_inside(scope) }
+}
+
 fn Cleaner.start(edit self, tag: Tag) {
   element = @policy.elements.get(tag.name) else {
     @report.add(:element, tag.name, reason_against_element(tag.name))
     return @skip_tag(tag.name, is_start: true)
   }
 
+  @start_scope(Name.of(element))
   if @builder.skips(element) { return @report.add(:element, tag.name, :over_limit) }
 
   kept = if element is :body {
@@ -150,13 +179,13 @@ fn Cleaner.start(edit self, tag: Tag) {
     @keep_attributes(element, tag)
   }
 
-  @builder.start(element, kept)
+  @builder.start(element, kept, @mark)
 }
 
 // Starts a part of a table that has no tag, so that it can have a style.
 fn Cleaner.imply(edit self, tag: Tag) {
   element = @policy.elements.get(tag.name) else return
-  @builder.start(element, @keep_attributes(element, tag), is_implied: true)
+  @builder.start(element, @keep_attributes(element, tag), mark: none)
   @note_font(tag)
 }
 
@@ -182,6 +211,7 @@ fn Cleaner.note_font(edit self, tag: Tag) {
 }
 
 fn Cleaner.add_image(edit self, take tag: Tag, ask: fn(Image) -> Answer) {
+  @start_scope(Name.of(:img))
   var image = images.describe(tag)
   @image_count += 1
   var refusal: Reason? = if not @policy.elements.has("img") or not @policy.attributes.has("src") {
@@ -204,7 +234,7 @@ fn Cleaner.add_image(edit self, take tag: Tag, ask: fn(Image) -> Answer) {
       proof elements_are_found(@policy)
       proof attributes_are_found(@policy)
       tag.attributes.retain(((name, _)) => name != "src")
-      @builder.start(:img, [Kept.src(source)] + @keep_attributes(:img, tag))
+      @builder.start(:img, [Kept.src(source)] + @keep_attributes(:img, tag), @mark)
     }
     :replaced(words, reason) => {
       @report.add(:image, image.address, reason)
@@ -296,9 +326,15 @@ fn Cleaner.end(edit self, name: Str, from_sheets: Str) {
   // A browser reads </br> as <br>.
   if element is :br { return @start(with_style(Tag { name }, from_sheets)) }
   if @builder.end(element) is some(reason) { @report.add(:element, "/{name}", reason) }
+  @end_scope(Name.of(element))
 }
 
 fn Cleaner.skip_tag(edit self, name: Str, is_start: Bool) {
+  if @scopes.name(name) is some(found) {
+    removed = Name { ..found, is_removed: true }
+    if is_start { @start_scope(removed) } else { @end_scope(removed) }
+  }
+
   if name == "table" { @builder.note_lost_table(is_start) }
   if appearance.separates_words(name) { @builder.end_line() }
 }

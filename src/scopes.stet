@@ -2,12 +2,14 @@
 // depth. It makes the builder's repairs to the tags as they were sent, and builds nothing.
 
 import html
+import html/appearance
 import ./carried { max_formats }
 import ./nesting { Context, shields }
 import ./vocabulary { Element, Role }
 
-// What matters of a tag's name. An end tag ends an element that has its key.
-pub data Name { key: Size, role: Role }
+// What matters of a tag's name. An end tag ends an element that has its key. If it may wait, that's
+// only once any block inside has ended too.
+pub data Name { key: Size, role: Role, may_wait: Bool, is_removed: Bool = false }
 
 pub fn Name.of(element: Element) -> Name {
   role = element.role
@@ -17,7 +19,7 @@ pub fn Name.of(element: Element) -> Name {
     else => element
   }
 
-  Name { key: Int(key), role }
+  Name { key: Int(key), role, may_wait: role is :phrase | :format }
 }
 
 // Each number is a mark, which the caller gives to each tag and run of words, counting up.
@@ -67,7 +69,9 @@ pub fn Scopes.name(edit self, written: Str) -> Name? {
   if Element.from_name(written) is some(element) { return Name.of(element) }
   if @other_names.get(written) is some(known) { return known }
 
-  name = Name { key: @innermost_of_key.size, role: role_of_other(written) }
+  role = role_of_other(written)
+  may_wait = role is :phrase and not appearance.separates_words(written)
+  name = Name { key: @innermost_of_key.size, role, may_wait }
   @innermost_of_key.push(0)
   @other_names[written] = name
   name
@@ -113,7 +117,7 @@ pub fn Scopes.end(edit self, name: Name, note: fn(Edge, Scope)) -> Size {
 
   @stack[position].is_ended = true
   @innermost_of_key[name.key] = @stack[position].outer_of_key
-  must_wait = holds_block and name.role is :phrase | :format
+  must_wait = holds_block and name.may_wait
   while not must_wait and @stack.size > position { @close(note) }
   reached
 }
