@@ -3,6 +3,7 @@
 
 import colors { Color }
 import html { Tag }
+import html/css_syntax
 
 // The colors are as they reach the eye, and are none if they're the reader's system's to choose.
 pub data Word { text: Text, color: Color?, behind: Color?, is_hidden: Bool }
@@ -110,15 +111,86 @@ fn mix(top: Color?, bottom: Color?) -> Color? {
   colors.rgb(red, green, blue)
 }
 
-// Returns the last value of any of these properties, leaving out the one mistake that tests make.
+// Returns the last value of any of these properties, leaving out the mistakes that tests make.
 fn style_of(tag: Tag, properties: Str) -> Text? {
   var found: Text? = none
   for declaration in (tag.get("style") else "").split(';') {
     (name, value) = declaration.cut(':')
-    if properties.words().has(name) and value is some(text) and text != "null" { found = text }
+    text = value else continue
+    if not properties.words().has(name) or text == "null" or malformed_colors.has(text) { continue }
+    found = if name == "background" { color_in_background(text) else found } else { text }
   }
 
   found
+}
+
+pub const malformed_colors: List<Text> = [
+  "rgba(0,0,0,0,5)", "rgba(#000,.5)", "rgb(0,0)", "rgb()", "rgb(0 0 0 0)", "rgb(0,0 0)",
+  "hsl(0,0,0)", "rgb(0px,0px,0px)", "hsla(black)", "argb(0,0,0)", "rgb(from)", "#00000", "-black",
+  "blak",
+]
+
+// Returns the color that a `background` names, or none if a browser ignores the declaration.
+fn color_in_background(value: Str) -> Text? {
+  layers = css_syntax.split_outside(value.replace("#", " #").replace(")", ") "), ",")
+  var color = "transparent"
+  for at, layer in layers {
+    var shape = ""
+    for part_at, part in css_syntax.split_outside(layer, "/") {
+      if part_at > 0 { shape.add("/") }
+      for word in css_syntax.split_at_spaces(part) {
+        shape.add(letter_for(word))
+        if letter_for(word) == "K" { color = word }
+      }
+    }
+
+    if shape.is_empty() or (shape.has('K') and at < layers.size - 1) { return none }
+    if not is_made_of(shape, layer_parts) { return none }
+  }
+
+  color
+}
+
+fn letter_for(word: Str) -> Str {
+  match word {
+    "left" | "right" => "H"
+    "top" | "bottom" => "V"
+    "center" => "C"
+    "0" | "5px" | "50%" => "L"
+    "auto" => "A"
+    "cover" | "contain" => "Z"
+    "no-repeat" | "round" => "R"
+    "repeat-x" => "X"
+    "fixed" => "F"
+    "border-box" => "B"
+    "none" => "N"
+    "inherit" => "?"
+    else => if malformed_colors.has(word) { "?" } else { "K" }
+  }
+}
+
+// From CSS Backgrounds 3. A layer has at most one from each of these, in any order.
+const layer_parts: List<List<Text>> = [
+  "H V C L HV HC HL CV CC CL LV LC LL VH VC CH HLV HLC HVL CVL VLH VLC VHL CHL HLVL VLHL".words()
+    .list()
+    .flat_map(at => ["", "/Z", "/L", "/A", "/LL", "/LA", "/AL", "/AA"].map(size => "{at}{size}")),
+  ["R", "RR", "X"],
+  ["F"],
+  ["B"],
+  ["B"],
+  ["N"],
+  ["K"],
+]
+
+fn is_made_of(shape: Str, parts: [List<Text>]) -> Bool {
+  for at, spellings in parts {
+    for spelling in spellings {
+      rest = shape.strip_prefix(spelling) else continue
+      if is_made_of(rest, parts[..at] + parts[at + 1..]) { return true }
+    }
+  }
+
+  shape.is_empty()
 }
 
 // The page is white with black words, which settles four of the system's colors.
@@ -158,10 +230,8 @@ fn behind_of(open: [Tag], is_in_block: Bool) -> Color? {
 
 fn background_of(open: [Tag]) -> Color? {
   tag = open[open.size - 1]
-  if style_of(tag, "background background-color") is some(value) {
-    color = value.replace("no-repeat", "").trim()
-    if color == "currentcolor" { return color_of(open) }
-    return style_color(if color.is_empty() { "transparent" } else { color })
+  if style_of(tag, "background background-color") is some(color) {
+    return if color == "currentcolor" { color_of(open) } else { style_color(color) }
   }
 
   takes_bgcolor = tag.name is "table" | "thead" | "tbody" | "tfoot" | "tr" | "td" | "th"
