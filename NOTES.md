@@ -33,7 +33,9 @@ What's removed:
 - With no base, a relative link loses its address and keeps its words. One that begins with `//` becomes https.
 - Every link opens in a new tab, with no referrer, whatever the allowlist says.
 - A declaration loses `!important`, and is written last instead. It goes if it has a negative number,
-  an escape, or a function that isn't a color's. A `background` keeps its color without its image.
+  an escape, or a function that isn't a color's.
+- A `background` loses just those parts, and any layer that has no others. If losing a number would make
+  it invalid, it loses its positions and sizes too.
 - A `<col>` or `<colgroup>` loses its background, as `could_hide`, so its table's words can be checked.
 - The service is asked only about `<img>`. Pictures behind words and gradients are removed.
 - The service isn't asked about an image whose address is relative with no base, a file, a script or an

@@ -129,7 +129,8 @@ reason `unreadable`. All other words keep their colors, and the colors behind th
 
 Colors come from `color`, `background` and `background-color` styles, `<font color>`, a table's
 `bgcolor`, links and `<mark>`. Hex, `rgb()`, `hsl()`, the standard names and transparency are
-understood, and a value that a browser ignores is ignored. In a style, `windowtext` and `canvastext`
+understood, and a value that a browser ignores is ignored, such as a malformed color or a
+`background` whose parts are out of place. In a style, `windowtext` and `canvastext`
 count as black, and `window` and `canvas` as white. A `<col>` or `<colgroup>` loses its background.
 
 The rule has limits:
@@ -137,7 +138,7 @@ The rule has limits:
 - Words that the sender put under `display:none`, in a font of 2px or less, or in a box that's clipped
   to 2px or less, stay hidden. Spaces, and characters that draw nothing, aren't words.
 - Words are left alone where a color can't be worked out. That's so for any other system color, such as
-  `buttonface`.
+  `buttonface`, and for a color that's made from another, as in `rgb(from red r g b)`.
 - Layout isn't worked out, so words that overflow or float out of a box are taken to be on its
   background. But as in a browser, a caption isn't on its table's background, and a block isn't on
   that of an inline element around it.

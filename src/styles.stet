@@ -4,6 +4,7 @@
 // negative, colors and quoted names, so whatever needs an escape or another function is left out.
 
 import html/css_syntax
+import ./backgrounds
 import ./report { Reason, Report }
 import ./values { Meaning }
 import ./vocabulary { Property }
@@ -122,7 +123,7 @@ fn parse_declaration(
   report.add(:style, name, reason_against_value(value) else :bad_value)
 
   // Light text needs the color that's behind a background's image.
-  if property is :background { check(property, safe_words(value)) } else { none }
+  if property is :background { without_pictures(value) } else { none }
 }
 
 pub fn is_important(declaration: Str) -> Bool {
@@ -192,18 +193,20 @@ fn is_balanced(value: [u8]) -> Bool {
   awaited is none
 }
 
-fn safe_words(value: Str) -> Text {
-  var words = "", rest: Str? = value
-  while rest is some(text) {
-    (word, after) = css_syntax.cut_outside(text, " ")
-    if is_safe(word) {
-      words.add(if words.is_empty() { word } else { " {word}" })
-    }
+fn without_pictures(background: Str) -> Declaration? {
+  claim if result is some(kept) { kept.property is :background }
 
-    rest = after
-  }
+  var lost_a_number = false
+  kept = try check(:background, backgrounds.keeping(background, part => {
+    is_kept = is_safe(part)
+    if not is_kept and not backgrounds.is_picture(part) { lost_a_number = true }
+    is_kept
+  }))
 
-  words
+  if kept.meaning is not :unread or not lost_a_number { return kept }
+
+  // What's left of a position or a size isn't one, and there's no picture for it to place.
+  check(:background, backgrounds.keeping(kept.value, part => not backgrounds.is_placement(part)))
 }
 
 // These two only explain a removal, so a disguise can at worst get a vaguer reason.

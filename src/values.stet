@@ -2,7 +2,7 @@
 // browser ignores, which leaves whatever applied before it.
 
 import colors { Color }
-import html/css_syntax
+import ./backgrounds
 import ./contrast { black, white }
 import ./vocabulary { Property }
 
@@ -26,7 +26,7 @@ pub fn meaning(property: Property, value: Str) -> Meaning {
   match property {
     :color if text_color(value) is some(color) => :paint(color)
     :background_color if background_color(value) is some(color) => :paint(color)
-    :background if background(value) is some(color) => :paint(color)
+    :background if backgrounds.color_of(value) is some(color) => :paint(color)
     :font_size if font_size(value) is some(size) => :font(size, none)
     :font if font(value) is some(size) => :font(size, font_line_height(value))
     :line_height if line_height(value) is some(height) => :line_height(height)
@@ -40,7 +40,7 @@ fn text_color(value: Str) -> Paint? {
   if value.equals_no_case_ascii("unset") { :inherited } else { paint(value) }
 }
 
-fn background_color(value: Str) -> Paint? {
+pub fn background_color(value: Str) -> Paint? {
   if value.equals_no_case_ascii("initial") or value.equals_no_case_ascii("unset") {
     return :fixed(transparent)
   }
@@ -49,7 +49,7 @@ fn background_color(value: Str) -> Paint? {
 }
 
 fn paint(value: Str) -> Paint? {
-  if colors.parse(value) is some(color) {
+  if parse_color(value) is some(color) {
     return if mixes_up_percents(value) { none } else { :fixed(color) }
   }
 
@@ -58,7 +58,23 @@ fn paint(value: Str) -> Paint? {
   if name == "inherit" { return :inherited }
   if name is "windowtext" | "canvastext" { return :fixed(black) }
   if name is "window" | "canvas" { return :fixed(white) }
-  if name.has('(') or name.starts_with("-") or is_up_to_the_browser(name) { :unknown } else { none }
+  if is_relative(name) or is_up_to_the_browser(name) { :unknown } else { none }
+}
+
+// A minifier writes hsl(0 0%0%), which a browser accepts and `colors.parse` doesn't.
+fn parse_color(value: Str) -> Color? {
+  colors.parse(value)
+    else if value.has('%') { colors.parse(value.replace("%", "% ")) } else { none }
+}
+
+// Whether it's made from another color, as rgb(from red r g b) is.
+fn is_relative(name: Str) -> Bool {
+  (function, rest) = name.cut('(')
+  function is "rgb" | "rgba" | "hsl" | "hsla"
+    and rest?.strip_suffix(")") is some(arguments)
+    and arguments.words().first() == "from"
+    and arguments.words().count() >= 5
+    and not arguments.has(',')
 }
 
 // `colors.parse` accepts hsl(0,0,0) and rgb(0,0%,0), and a browser doesn't.
@@ -70,6 +86,8 @@ fn mixes_up_percents(color: Str) -> Bool {
 }
 
 fn is_up_to_the_browser(name: Str) -> Bool {
+  if ["-webkit-", "-moz-", "-apple-"].any(vendor => name.starts_with(vendor)) { return true }
+
   name is "revert" | "revert-layer" | "accentcolor" | "accentcolortext" | "activeborder"
     | "activecaption" | "activetext" | "appworkspace" | "background" | "buttonborder" | "buttonface"
     | "buttonhighlight" | "buttonshadow" | "buttontext" | "captiontext" | "field" | "fieldtext"
@@ -78,48 +96,6 @@ fn is_up_to_the_browser(name: Str) -> Bool {
     | "menu" | "menutext" | "scrollbar" | "selecteditem" | "selecteditemtext" | "threeddarkshadow"
     | "threedface" | "threedhighlight" | "threedlightshadow" | "threedshadow" | "visitedtext"
     | "windowframe"
-}
-
-// Reads the color in a `background`. One that names no color clears the one that was there.
-fn background(value: Str) -> Paint? {
-  var found: Paint? = none, previous: Part = :comma, rest = value.trim()
-  while not rest.is_empty() {
-    size = max(1, css_syntax.find_outside(rest, between_parts))
-    word = rest[..size]
-    rest = rest[size..].trim_start()
-
-    part = part_of(word)
-    match part {
-      :color if found is none => found = try background_color(word)
-      :comma if found is none and previous is not :comma => {}
-      :slash if previous is :position => {}
-      :size if previous is :slash => {}
-      :position | :keyword => {}
-      else => return none
-    }
-
-    previous = part
-  }
-
-  if previous is :comma | :slash { none } else { found else :fixed(transparent) }
-}
-
-const between_parts = ascii_set(" ,/")
-
-type Part = color | position | size | keyword | comma | slash
-
-fn part_of(word: Str) -> Part {
-  if word.starts_with("#") { return :color }
-
-  match word.lower_ascii() {
-    "," => :comma
-    "/" => :slash
-    "left" | "right" | "top" | "bottom" | "center" => :position
-    "cover" | "contain" => :size
-    "auto" | "none" | "repeat" | "repeat-x" | "repeat-y" | "no-repeat" | "space" | "round"
-      | "scroll" | "fixed" | "local" | "border-box" | "padding-box" | "content-box" => :keyword
-    else => if length(word) is not none { :position } else { :color }
-  }
 }
 
 // Reads a `color` or `bgcolor` attribute, by the HTML standard's rules for a legacy color. They
@@ -237,7 +213,7 @@ fn extent(value: Str) -> Length? {
 
 const in_numbers = ascii_set("0123456789.+")
 
-fn length(value: Str) -> Length? {
+pub fn length(value: Str) -> Length? {
   end = value.skip(0, in_numbers)
   number = try value[..end].to_float()
   match value[end..].lower_ascii() {

@@ -9,7 +9,7 @@ fn shown(paint: Paint?) -> Text {
 }
 
 fn in_color(value: Str) -> Text { shown(text_color(value)) }
-fn in_background(value: Str) -> Text { shown(background(value)) }
+fn in_background(value: Str) -> Text { shown(backgrounds.color_of(value)) }
 fn in_attribute(value: Str) -> Text { shown(attribute_color(value)) }
 
 test in_color {
@@ -22,6 +22,7 @@ test in_color {
   "rgb(0 0 255 / .5)"   => "#0000ff80"
   "hsl(120,100%,25%)"   => "#008000"
   "hsl(120deg 100 25)"  => "#008000"
+  "hsl(0 0%100%)"       => "#ffffff"
   "initial"             => "#000000"
   "unset"               => "inherited"
   "currentColor"        => "current"
@@ -109,7 +110,7 @@ test in_font {
 
 test "any value can be read" (value: Text) {
   expect (text_color(value) is none) == (background_color(value) is none)
-  expect background(value) succeeds
+  expect backgrounds.color_of(value) succeeds
   expect attribute_color(value) succeeds
   expect font(value) succeeds
 }
