@@ -260,3 +260,19 @@ test "whatever is removed, the words that were meant to be seen are, and preview
   expect shown_words(meant).filter(each => not shown.has(each)) == []
   if allowlist.properties.has("font-size") { expect not shown.has("preview") }
 }
+
+test "a button's words can be seen in a tiny font, unless it says otherwise" {
+  message = `<table><tr><td style="font-size:0"><a href="https://a.example/pay">`
+    + "<button>Pay now</button></a></td></tr></table>"
+  expect kept(message).contains(`style="font-size:initial;line-height:normal;">Pay now</a>`)
+  expect removed(message) == "1 element button: not_allowed, 1 style font-size: too_small"
+  expect kept(message) == kept(message.replace("<button", "<button style=font-size:16px"))
+  expect shown_words(kept(message.replace("<button", "<button style=font-size:0"))) == []
+}
+
+test "so can those of a block in a button, which ends the paragraph around it" {
+  message = "<div style=font-size:0><p><a><button><div>Pay</div></button></a></p></div>"
+  expect shown_words(kept(message)) == ["Pay"]
+  expect shown_words(kept("<div style=font-size:0><p><button>a</button><div>b</div></div>"))
+    == ["a"]
+}
