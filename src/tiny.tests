@@ -175,7 +175,10 @@ test "a flat line stays inside a table that's removed, and after it" {
   expect shown_words(kept(message, without_tables(Allowlist.everything()))) == ["a"]
 }
 
-const names: List<Text> = ["div", "center", "span", "font", "main", "button", "label"]
+// A browser gives each of these a font of its own.
+const controls: List<Text> = ["button", "textarea", "select"]
+
+const names: List<Text> = controls + ["div", "center", "span", "font", "main", "label"]
 
 // `meant` is the same message with each size written plainly, and each image as its description.
 type Sender { rng: Rng, has_sheet: Bool, sent: Text = "", meant: Text = "", count: Int = 0 }
@@ -224,9 +227,10 @@ fn Sender.add_table(edit self, depth: Int) {
 
 fn Sender.add_element(edit self, depth: Int) {
   name = names[@rng.below(names.size)]
-  by_sheet = if @has_sheet { "16px" } else { "100%" }
-  by_name = if name == "center" { by_sheet } else { "100%" }
-  (attribute, size) = match @rng.below(12) {
+  by_browser = if controls.has(name) { "16px" } else { "100%" }
+  by_sheet = if @has_sheet { "16px" } else { by_browser }
+  by_name = if name == "center" { by_sheet } else { by_browser }
+  (attribute, size) = match @rng.below(14) {
     0..=2 => ("style=font-size:0", "0")
     3 => ("style='font:1px a'", "1px")
     4 => ("style=font-size:16px", "16px")
@@ -235,12 +239,16 @@ fn Sender.add_element(edit self, depth: Int) {
     7 => ("style=font-size:100%", "100%")
     8 => (if @rng.below(2) == 0 { "class=a" } else { "id=a" }, by_sheet)
     9 => ("size=3", if name == "font" { "16px" } else { by_name })
+    10 => ("style=font:inherit", "100%")
+    11 => ("style=font-size:revert", by_browser)
     else => ("", by_name)
   }
 
-  @add("<{name} {attribute}>", "<{name} style=font-size:{size}>")
+  // The model would read a textarea's contents as text.
+  drawn = if name == "textarea" { "button" } else { name }
+  @add("<{name} {attribute}>", "<{drawn} style=font-size:{size}>")
   @add_contents(depth + 1)
-  @add("</{name}>", "</{name}>")
+  @add("</{name}>", "</{drawn}>")
 }
 
 test "whatever is removed, the words that were meant to be seen are, and previews aren't" (
@@ -275,4 +283,23 @@ test "so can those of a block in a button, which ends the paragraph around it" {
   expect shown_words(kept(message)) == ["Pay"]
   expect shown_words(kept("<div style=font-size:0><p><button>a</button><div>b</div></div>"))
     == ["a"]
+}
+
+test "a control hides its words just if its style gives them a tiny font or the one around it" {
+  (name, (style, is_hidden)) = (
+    each(controls),
+    each(
+      ("", false),
+      ("color:red;font-family:inherit", false),
+      ("font-size:12px", false),
+      ("font-size:0;font-size:revert", false),
+      ("font-size:1px", true),
+      ("font-size:1em", true),
+      ("font-size:inherit", true),
+      ("font:unset", true),
+    ),
+  )
+  control = each("<{name} style={style}>", "<style>{name}\{{style}}</style><{name}>")
+  message = "<div style=font-size:0>{control}<b>a</b></{name}></div>"
+  expect word(kept(message), "a").is_hidden == is_hidden
 }
