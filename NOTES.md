@@ -23,6 +23,8 @@ There are none.
 13. A message with no `<base>` isn't changed or slowed by the rules for one.
 14. No number of calls at once kills the service, or leaves calls waiting for each other for ever.
 15. Removing an element never lets what was left open inside it take in more words than it would have.
+16. Words that a browser would have shown aren't left hidden, tiny or in their background's color because
+    a picture, a control, a sheet's own start tag or an overriding value was removed.
 
 ## Other rules
 What's removed:
@@ -105,6 +107,7 @@ Heights and clipping:
 Tiny fonts, of 2px or less:
 - Words aren't left in one if they stand for an image, or if what gave them a size was removed. Their
   element gets `font-size:initial` and `line-height:normal`, and the report's reason is `too_small`.
+- A `button`, `textarea` or `select` gave its words a size, unless its style gives a tiny or inherited one.
 - Nor are an image's words left at a line height of 2px or less. Their element gets `line-height:normal`,
   as `too_small`. If that isn't allowed, it gets `font:initial`, as does one whose font was set back and
   whose lines are still flat.

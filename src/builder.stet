@@ -50,9 +50,10 @@ pub type Builder {
   stack: List<Open>,  // It begins with the frame.
   pub readonly policy: read Policy,
   carried: Carried = Carried(),
-  unclosed: Set<Element> = Set(),       // One of each of these wasn't closed by its own end tag.
-  skipped: Map<Element, Int> = Map(),   // The end tags to come of elements that were too deep.
+  unclosed: Set<Element> = Set(),  // One of each of these wasn't closed by its own end tag.
+  skipped: Map<Element, Int> = Map(),  // The end tags to come of elements that were too deep.
   implied_parts: Set<Element> = Set(),  // One of each of these had a style, and no tags.
+  control: Size? = none,  // This is the mark of a removed control that's open and sizes its words.
   line: Line = :empty,
   shown: Int = 0,  // This counts the runs of words, images and rules so far.
 } where stack.size >= 1
@@ -97,6 +98,9 @@ pub fn Builder.is_in_tiny_font(self) -> Bool {
 pub fn Builder.note_normal_font(edit self) {
   @stack[@stack.size - 1].font_pixels = normal_font_pixels
 }
+
+// Notes the start tag of a control that sizes its words, or with none, a control's end tag.
+pub fn Builder.note_control(edit self, mark: Size?) { @control = mark }
 
 // Notes the start tag or the end tag of a table that was removed.
 pub fn Builder.note_lost_table(edit self, is_start: Bool) {
@@ -286,6 +290,15 @@ fn Builder.close(edit self) {
       @unclosed.add(closed.element)
       if closed.element.role is :format | :link {
         @carried.add(closed.element, closed.attributes, closed.mark)
+      }
+    }
+
+    // A block in a button ends the paragraph around both here, though not in a browser.
+    if @control is some(mark) and closed.latest_mark < mark {
+      if closed.is_ended or closed.element.role.is_table_part() {
+        @control = none
+      } else if @is_in_tiny_font() {
+        @note_normal_font()
       }
     }
 

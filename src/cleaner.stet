@@ -203,6 +203,10 @@ fn with_style(take tag: Tag, take from_sheets: Text) -> Tag {
 }
 
 fn Cleaner.note_font(edit self, tag: Tag) {
+  if sizes.is_control(tag.name) and sizes.may_set_font_back(tag, @may_lack_sizes) {
+    @builder.note_control(@mark)
+  }
+
   if @builder.is_in_tiny_font()
       and not html.is_void(tag.name)
       and sizes.may_set_font_back(tag, @may_lack_sizes) {
@@ -335,6 +339,7 @@ fn Cleaner.skip_tag(edit self, name: Str, is_start: Bool) {
     if is_start { @start_scope(removed) } else { @end_scope(removed) }
   }
 
+  if not is_start and sizes.is_control(name) { @builder.note_control(none) }
   if name == "table" { @builder.note_lost_table(is_start) }
   if appearance.separates_words(name) { @builder.end_line() }
 }

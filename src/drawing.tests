@@ -264,7 +264,7 @@ fn font_pixels(open: [Tag]) -> F64 {
 
   if value == "initial" { return 16.0 }
 
-  if value == "inherit" {
+  if value is "inherit" | "revert" {
     outer
   } else {
     in_pixels(value.trim_prefix("bold ").cut(' ').0.cut('/').0, outer)

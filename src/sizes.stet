@@ -17,17 +17,19 @@ import ./tree { Node }
 import ./values { Length, normal_font_pixels, normal_lines }
 import ./vocabulary { Element }
 
+// A browser gives these a font of their own.
+pub fn is_control(name: Str) -> Bool { name is "button" | "textarea" | "select" }
+
 // Whether a tag, as it was sent, may give its words a size that can be seen in any font. A size
 // that can't be worked out is taken to. A sheet that may lack some of its sizes is taken to size
 // any block or link, and whatever has a name for it to go by. A table starts from a normal font, as
 // it does in a message with no doctype.
 pub fn may_set_font_back(tag: Tag, may_lack_sizes: Bool) -> Bool {
-  outer_pixels = if tag.name == "table" { normal_font_pixels } else { 0.0 }
   style = css_syntax.strip_comments(tag.get("style") else "")
   var answer: Bool? = none, important: Bool? = none, rest: Str? = style[..]
   while rest is some(text) {
     (declaration, after) = css_syntax.cut_outside(text, ";")
-    if sets_font_back(declaration, outer_pixels) is some(is_set_back) {
+    if sets_font_back(declaration, tag.name) is some(is_set_back) {
       if styles.is_important(declaration) { important = is_set_back } else { answer = is_set_back }
     }
 
@@ -35,14 +37,15 @@ pub fn may_set_font_back(tag: Tag, may_lack_sizes: Bool) -> Bool {
   }
 
   if (important else answer) is some(by_style) { return by_style }
-  if tag.name == "table" or (tag.name == "font" and tag.get("size") is not none) { return true }
+  if tag.name == "table" or is_control(tag.name) { return true }
+  if tag.name == "font" and tag.get("size") is not none { return true }
 
   has_name = tag.attributes.any(((name, _)) => name is "class" | "id")
   may_lack_sizes and (has_name or tag.name == "a" or appearance.separates_words(tag.name))
 }
 
 // Returns none if the declaration isn't about the font's size.
-fn sets_font_back(declaration: Str, outer_pixels: F64) -> Bool? {
+fn sets_font_back(declaration: Str, element: Str) -> Bool? {
   (name, written) = declaration.cut(':')
   value = styles.without_priority(try written)
   meaning = match name.trim().lower_ascii() {
@@ -51,6 +54,9 @@ fn sets_font_back(declaration: Str, outer_pixels: F64) -> Bool? {
     else => return none
   }
 
+  if is_control(element) and value.equals_no_case_ascii("revert") { return true }
+
+  outer_pixels = if element == "table" { normal_font_pixels } else { 0.0 }
   meaning is not :font(size, _) or size.in_pixels(outer_pixels) > max_tiny_font_pixels
 }
 
