@@ -1,5 +1,6 @@
 // Tries the whole cleaner on sheets, scripts and templates that hold their own start tags.
 
+import random { Rng }
 import ./trying { kept, removed }
 
 test "a sheet that mentions its own tag still applies" {
@@ -28,4 +29,63 @@ test "one that has no end tag doesn't take a later one's" {
   expect kept(
     `<style>.a{color:red}<p class=a>One</p><style>.b{color:blue}</style><p class=b>Two</p>`
   ) == `<p style="color:red;">One</p><p style="color:blue;">Two</p>`
+}
+
+// Returns one of the choices, which have bars between them.
+fn pick(edit rng: Rng, choices: Str) -> Text {
+  all = choices.split('|').list()
+  all[rng.below(all.size)]
+}
+
+// Returns what a well-formed element with this name may hold.
+fn contents(edit rng: Rng, name: Str, depth: Int = 0) -> Text {
+  var all = ""
+  for _ in 0..rng.below(4) {
+    tag = pick(
+      edit rng,
+      "<{name}>|<{name.upper_ascii()} a=b>|<p>no</p><{name}>|<{name}>no</{name}>",
+    )
+    piece = match name {
+      "style" => pick(edit rng, `i{top:0}|/* it's @ */|i{content:"@"}|i{content:'\'@'}|<!-- |-->`)
+      "script" => pick(
+        edit rng,
+        `if (i<n && a<b) f();|w('@');|w("it's @");|w('\\', '@');|/* @ */|// it's @¶|w(§¶@§);`,
+      )
+      else => pick(edit rng, `no|<p>it's|<!-- @ -->|<b title="@">|<script>'@'</script>|#`)
+    }
+
+    all.add(
+      if piece == "#" and depth < 3 {
+        "<template>{contents(edit rng, name, depth + 1)}</template>"
+      } else {
+        piece.replace("@", tag).replace("¶", "\n").replace("§", "`")
+      }
+    )
+  }
+
+  all
+}
+
+test "whichever are closed go whole, and the others take no words" (seed: Int) {
+  var rng = random.new(seed +% each(0..10)), message = "", words = ""
+  name = each("style", "script", "template")
+  count = 1 + rng.below(4)
+  for n in 0..count {
+    message.add(
+      if rng.below(3) > 0 {
+        "<{name}>{contents(edit rng, name)}</{name}>"
+      } else if name == "template" {
+        "<template>"
+      } else {
+        "<{name}>" + pick(edit rng, `|a{b:c}|x('a')|/* it's */`)
+      }
+    )
+
+    paragraph = "<p>w{n}{pick(edit rng, `| don't| 5" | https://a.example| /*|`)}</p>"
+    message.add(paragraph)
+    words.add(paragraph)
+  }
+
+  expect kept(message) == kept(words)
+  expect removed(message).starts_with("{count} element {name}:")
 }
