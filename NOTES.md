@@ -79,6 +79,8 @@ Repairs:
   `main`, counts as a `section`, `menu` and `dir` as lists, and any other element as a `span`, but a control's
   end tag doesn't wait for a block inside it. The tags of `html` and `head` end nothing.
 - A removed block doesn't end a kept paragraph that it's in. Its words only get their own line.
+- A title or frame has no end tag if the next tag with its name is a start tag. README.md has the rule for
+  scripts, sheets and templates.
 - A title, style sheet or script with no end tag ends at the next tag, or at once if it's written as
   `<title/>`. A frame or template with no end tag is empty. A comment that never ends is read as
   markup. If a quote runs to the end of the message, its tag ends at its first `>`.

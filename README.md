@@ -58,6 +58,11 @@ names out of `options.Allowlist`. Adding one is an error, so no allowlist makes 
 [NOTES.md](NOTES.md) has the rules for repairs, which have these limits:
 - A quote or comment that's never closed takes the words up to a later one that closes it, as in a
   browser. So `<p style="color:red>Hello</p><p style="color:blue">` loses "Hello".
+- A script or sheet may hold its own start tag only in a string or a comment, with no tag before its end
+  that's outside one. Otherwise it counts as unclosed, and the markup in it shows. So does one that's inside
+  an open quote of an earlier, unclosed one. And an unclosed one that stops in the middle of a string or a
+  comment takes the words up to a later one's end tag, if something there closes that quote.
+- Templates pair up by their tags, so an unclosed one takes the words up to a stray `</template>`.
 - Unclosed `<small>`, `<sub>` and `<sup>` in one block go on shrinking its words. A dozen leave about 2px.
 - A tiny font or flat line outside a table doesn't hide the words in it, so a preview in such a table shows.
 - Layout isn't worked out. Words that `overflow:hidden` cuts off stay cut off, even if a style that was

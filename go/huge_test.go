@@ -62,6 +62,10 @@ func TestHugeMessagesDontStall(t *testing.T) {
 		"lost sizes":         func() string { return fill("<style></style><center style=font-size:0>", "<p>a", "</center>") },
 		"unclosed code":      func() string { return fill("", "<style><title><script><iframe>", "") },
 		"code with spaces":   func() string { return fill("", "<style\f><title\r><script\t><iframe/>", "") },
+		"quoted scripts":     func() string { return fill("", `<script>/*"`, "") },
+		"commented sheets":   func() string { return fill("", "/*<style>*/", "<p>") },
+		"nested templates":   func() string { return fill("", "<template>", "</template>") },
+		"unclosed templates": func() string { return fill("", "<template><template></template>", "") },
 		"bare addresses":     func() string { return strings.Repeat("<a@>", 25<<20/4) },
 		"unclosed comments":  func() string { return fill("", "<!-- a >", "") },
 		"unclosed quotes":    func() string { return fill("", `<a b=">" `, "") },

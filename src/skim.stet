@@ -1,6 +1,7 @@
 // Takes a quick first look at a message, for its base, its style sheets and what selectors go by.
 
-import ./tokens { Reader, begins_with_name }
+import ./code { begins_with_name }
+import ./tokens { Reader }
 
 // In each of these, `end` is where the token ends in the message, and nothing has been decoded.
 pub data SentSheet { end: Size, css: Str, media: Str }

@@ -7,6 +7,7 @@
 
 import html
 import html/scan
+import ./code
 
 pub data Tag { name: Text, attributes: List<(Text, Text)> = [] }
 
@@ -24,7 +25,8 @@ pub type Token =
   | broken_tag
 
 // The two flags record that a search ran to the end of the message. Repeating such a search for
-// each later tag or comment would take quadratic time.
+// each later tag or comment would take quadratic time. So would repeating one for the end of some
+// code.
 pub type Reader {
   source: Str,
   pub readonly at: Size = 0,
@@ -32,6 +34,8 @@ pub type Reader {
   is_skimming: Bool = false,
   has_endless_tag: Bool = false,
   has_endless_comment: Bool = false,
+  searched_to: Size = 0,  // A search for the end of a script or a sheet gave up here.
+  template_ends: Map<Size, Size>? = none,  // These are by where the contents begin.
   spans: List<scan.Attribute> = [],
 } where at <= source.size
 
@@ -51,6 +55,19 @@ pub fn Reader.written(self, name: Str) -> Str? {
 
 pub fn Reader.next(edit self) -> Token? {
   // Reading always moves on, and only stops at the end of the message.
+  claim if result is none { old @at == @source.size } else { @at > old @at }
+
+  token = try @next_outside_code()
+  if token is :start(tag) and tag.name == "template" {
+    @skip_code(@find_template_end(), has_own_text: false)
+    return :code("template")
+  }
+
+  token
+}
+
+// This reads a template's tags like any others.
+fn Reader.next_outside_code(edit self) -> Token? {
   claim if result is none { old @at == @source.size } else { @at > old @at }
 
   if @at == @source.size { return none }
@@ -118,9 +135,7 @@ fn Reader.read_tag(edit self, is_start: Bool) -> Token {
 
   if holds_code(name) {
     has_own_text = name is "script" | "style" | "title" and not tag.is_self_closing
-    (contents_end, end) = code_end(@source, @at, name, has_own_text)
-    @code = @source[@at..contents_end]
-    @at = end
+    @skip_code(@find_end_tag(name, has_own_text), has_own_text)
     return :code(name)
   }
 
@@ -139,35 +154,58 @@ fn is_bracketed_address(tag_name: Str) -> Bool {
 }
 
 fn holds_code(name: Str) -> Bool {
-  name is "script" | "style" | "title" | "iframe" | "noembed" | "noframes" | "template"
+  name is "script" | "style" | "title" | "iframe" | "noembed" | "noframes"
 }
 
-// Returns where the contents of the element `name` end, and where it does, given that they begin at
-// `start`. It's unclosed if the next tag with its name isn't an end tag, and then it's empty,
-// unless it has text of its own, which ends at the first tag of any kind.
-fn code_end(source: [u8], start: Size, name: Str, has_own_text: Bool) -> (Size, Size) {
-  require start <= source.size
-  claim start <= result.0 <= result.1 <= source.size
+// Returns where the end tag is of the element `name`, which has just begun. That's the next tag
+// with its name, unless it's a script or a sheet that only quotes its own start tag.
+fn Reader.find_end_tag(edit self, name: Str, has_own_text: Bool) -> Size? {
+  next = try code.next_own_tag(@source, @at, name)
+  if scan.is_end_tag(@source, next, name) { return next }
+  if not has_own_text or name == "title" or @at < @searched_to { return none }
 
-  var first_tag = source.size, at = start
-  while source[at..].find('<') is some(distance) {
-    at += distance
-    if scan.is_end_tag(source, at, name) {
-      return (at, if source[at..].find('>') is some(last) { at + last + 1 } else { source.size })
-    }
-
-    if scan.markup_at(source, at) is :start_tag | :end_tag { first_tag = min(first_tag, at) }
-    if begins_with_name(source[at + 1..], name) { break }
-    at += 1
+  match code.search_past_quotes(@source, @at, name) {
+    :found(end_tag) => return end_tag
+    :gave_up(at) => @searched_to = at
   }
 
-  if has_own_text { (first_tag, first_tag) } else { (start, start) }
+  none
 }
 
-pub fn begins_with_name(source: [u8], name: Str) -> Bool {
-  source.size > name.size
-    and source[..name.size].equals_no_case_ascii(name)
-    and (source[name.size].is_space() or source[name.size] is '>' | '/')
+// Does the same for a template, which may hold others.
+fn Reader.find_template_end(edit self) -> Size? {
+  next = try code.next_own_tag(@source, @at, "template")
+  if scan.is_end_tag(@source, next, "template") { return next }
+
+  if @template_ends is none { @template_ends = @pair_templates() }
+  @template_ends?.get(@at)
+}
+
+// Pairs up the tags of the template that has just begun, and those of all the later ones.
+fn Reader.pair_templates(self) -> Map<Size, Size> {
+  var reader = Reader { source: @source, at: @at, is_skimming: true }
+  var open: List<Size> = [@at], ends = Map<Size, Size>()
+  loop {
+    start = reader.at
+    match reader.next_outside_code() else return ends {
+      :start(tag) if tag.name == "template" => open.push(reader.at)
+      :end("template") => if open.pop() is some(contents) { ends[contents] = start }
+      else => {}
+    }
+  }
+}
+
+// An element with no end tag is empty, unless it has text of its own, which ends at any tag.
+fn Reader.skip_code(edit self, end_tag: Size?, has_own_text: Bool) {
+  claim @at >= old @at and @source == old @source
+
+  start = @at
+  contents_end = end_tag else if has_own_text { code.next_tag(@source, start) } else { start }
+  @code = @source[start..contents_end]
+  @at = contents_end
+  if end_tag is not none {
+    @at = if @source[@at..].find('>') is some(last) { @at + last + 1 } else { @source.size }
+  }
 }
 
 const controls = ascii_set_where(c => c < ' ' and c is not '\t' | '\n' | '\r')
