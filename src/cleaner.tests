@@ -92,3 +92,10 @@ test "no character that XML forbids comes out, from anywhere" (text: Text) {
     c is '\t' | '\n' | '\r' | ' '..='\u{fffd}' | '\u{10000}'..='\u{10ffff}'
   })
 }
+
+test "a reply keeps the addresses that it has in angle brackets" {
+  message = "Call <tel:+123> or see <WWW.example.com> or <ftp://x.example><o:p></o:p>"
+  expect kept(message)
+    == "Call &lt;tel:+123&gt; or see &lt;WWW.example.com&gt; or &lt;ftp://x.example&gt;"
+  expect removed(message) == "1 element o:p: not_allowed"
+}
