@@ -99,3 +99,16 @@ test "a reply keeps the addresses that it has in angle brackets" {
     == "Call &lt;tel:+123&gt; or see &lt;WWW.example.com&gt; or &lt;ftp://x.example&gt;"
   expect removed(message) == "1 element o:p: not_allowed"
 }
+
+test "any address that could be a link is text in angle brackets, whatever is allowed" {
+  start = each(Allowlist.everything().schemes.map(scheme => "{scheme}:") + ["www."])
+  lower = start + each("a", "//a.example/b?c=d", "+1 555 0100", "")
+  address = each(lower, lower.upper_ascii())
+  allowlist = each(Allowlist.everything(), Allowlist { ..allowing([]), schemes: [] })
+  expect kept("<{address}>", allowlist) == "&lt;{address}&gt;"
+  expect removed("<{address}>", allowlist) == ""
+}
+
+test "a name that only looks like one is a tag" {
+  expect kept("<{each("o:p", "st1:city", "www", "tel", "telx:a", "x:tel:", "javascript:a")}>") == ""
+}
