@@ -84,7 +84,8 @@ Repairs:
 - A title, style sheet or script with no end tag ends at the next tag, or at once if it's written as
   `<title/>`. A frame or template with no end tag is empty. A comment that never ends is read as
   markup. If a quote runs to the end of the message, its tag ends at its first `>`.
-- `<ann@example.com>` and `<https://example.com>` are text.
+- `<ann@example.com>` is text. So is whatever begins with `www.`, or with a scheme of the default allowlist and
+  its colon, as in `<tel:+123>`, in any case and under any allowlist.
 - A stray item gets a list, a stray cell gets a table, and words between cells get a cell.
 - Formatting and links carry on into the next block, but not out of a cell, even a removed one. That's
   limited to eight formats at a time, three that are alike, and 2 MiB of copied tags, after which the words are plain.

@@ -8,6 +8,7 @@
 import html
 import html/scan
 import ./code
+import ./vocabulary { Scheme }
 
 pub data Tag { name: Text, attributes: List<(Text, Text)> = [] }
 
@@ -150,7 +151,9 @@ fn read_attribute(source: Str, span: scan.Attribute) -> (Text, Text) {
 
 // Mail programs often quote <ann@example.com> or <https://example.com> without escaping it.
 fn is_bracketed_address(tag_name: Str) -> Bool {
-  tag_name.has('@') or tag_name == "http:" or tag_name == "https:"
+  tag_name.has('@')
+    or tag_name.starts_with("www.")
+    or (tag_name.cut(':') is (scheme, some(_)) and Scheme.from_name(scheme) is not none)
 }
 
 fn holds_code(name: Str) -> Bool {
