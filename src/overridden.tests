@@ -1,5 +1,6 @@
 // Tries the whole cleaner on words that a refused value would have revealed.
 
+import random
 import ./trying { kept, removed }
 
 fn styled(style: Str) -> Text { "<div style=\"{style}\">A</div>" }
@@ -31,4 +32,42 @@ test "so does one that hides nothing, or that a browser wouldn't have overridden
     styled("overflow:hidden;height:0;height:-1px"),
   )
   expect not removed(message).contains("could_hide")
+}
+
+type Value = hides | shows | refused | ignored
+
+fn Value.spelled(self, property: Str) -> Str {
+  match self {
+    :hides => if property == "display" { "NONE" } else { "1px" }
+    :shows => if property == "display" { "block" } else { "500px" }
+    :refused => if property == "display" { "var(--x, block)" } else { "Calc(500px + -1px)" }
+    :ignored => "null"
+  }
+}
+
+test "words are hidden just if a hiding value won, and no other is lost without need" (seed: Int) {
+  var rng = random.new(seed +% each(0..10))
+  property = each("display", "height", "max-height", "width")
+  sent = List.filled_by(1 + rng.below(5), _ => (Value.all[rng.below(4)], rng.below(4) == 0))
+  written = sent.map(((value, is_important)) => {
+    "{property}:{value.spelled(property)}{if is_important { "!important" } else { "" }};"
+  })
+
+  in_sheet = rng.below(written.size + 1)
+  markup = "<style>div\{overflow:hidden;{written[..in_sheet].join("")}}</style>"
+    + styled(written[in_sheet..].join(""))
+
+  // These go from the weakest to the strongest.
+  values = sent.sorted_by(each => each.1).map(each => each.0).filter(value => value is not :ignored)
+  cleaned = kept(markup)
+  left = cleaned.split(';')
+    .filter_map(each => each.strip_prefix("{property}:"))
+    .filter(each => each != "null")
+  is_hidden = left.last() == Value.hides.spelled(property)
+  expect is_hidden == (values.last() == :hides)
+
+  would_hide = values.last_where(value => value is not :refused) == :hides
+  expect removed(markup).contains("could_hide") == (would_hide and not is_hidden)
+  expect left.count(each => each == Value.shows.spelled(property))
+    == values.count(each => each is :shows)
 }
