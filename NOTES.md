@@ -105,6 +105,9 @@ Heights and clipping:
   `overflow:hidden;overflow-y:auto`. `max-height` goes from any element that doesn't keep it.
 - An element that shows words and doesn't keep `overflow:hidden` loses its `height` style if that's 2px
   or less, or if it lost an `overflow`, `overflow-x` or `overflow-y`. Both heights go as `could_cover`.
+- If a `display`, `height`, `max-height` or `width` is refused for a function such as `var()` or `calc()`, a
+  value of that property that it overrode, and that would now hide the words, goes too, as `could_hide`.
+  That's `display:none`, or 2px or less in a box that clips. `url()` and `expression()` override nothing.
 - Words in a block that's clipped to a height or width of 2px or less are hidden, and aren't repaired.
 
 Tiny fonts, of 2px or less:

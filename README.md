@@ -66,7 +66,7 @@ names out of `options.Allowlist`. Adding one is an error, so no allowlist makes 
 - Unclosed `<small>`, `<sub>` and `<sup>` in one block go on shrinking its words. A dozen leave about 2px.
 - A tiny font or flat line outside a table doesn't hide the words in it, so a preview in such a table shows.
 - Layout isn't worked out. Words that `overflow:hidden` cuts off stay cut off, even if a style that was
-  removed would have made room for them. A box that lost no `overflow` of its own keeps a height above
+  removed would have made room for them, but for the tiny sizes that NOTES.md names. A box that lost no `overflow` of its own keeps a height above
   2px, whether or not its words fit. So words can spill from a fixed box around one that grew.
 
 | Limit | Default | Past it |

@@ -73,6 +73,13 @@ pub fn cuts_all_off(element: Element, attributes: [Kept]) -> Bool {
     })
 }
 
+// Whether a tiny height or width might cut off the element's words.
+pub fn may_cut_off(element: Element, attributes: [Kept]) -> Bool {
+  clips(attributes)
+    and (takes_a_size(element, attributes)
+      or last_declared(attributes, each => each.property is :display | :float) is not none)
+}
+
 // A phrase has no size of its own, and a table or a cell grows to fit.
 fn takes_a_size(element: Element, attributes: [Kept]) -> Bool {
   if last_declared(attributes, each => each.property is :display) is some(display) {

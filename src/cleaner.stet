@@ -7,6 +7,7 @@ import ./attributes { Kept, remove_styles }
 import ./base { Address, Base }
 import ./boxes
 import ./builder { Builder }
+import ./hidden
 import ./images { Answer, Image }
 import ./inlining { Inlined }
 import ./legibility
@@ -269,6 +270,8 @@ fn Cleaner.keep_attributes(edit self, element: Element, tag: Tag) -> List<Kept> 
   for (name, value) in tag.attributes {
     if @keep_attribute(element, name, value) is some(kept) { all_kept.push(kept) }
   }
+
+  hidden.remove_stale(element, edit all_kept, edit @report)
 
   // Which cells are in which column isn't worked out, so words can't be checked against its color.
   if element is :col | :colgroup {

@@ -1,4 +1,4 @@
-// Keeps a missing end tag from hiding a message.
+// Keeps a missing end tag, or a refused value, from hiding a message.
 //
 // A newsletter hides its preview line, and gives its spacers a tiny font. If one of those loses its
 // end tag, it takes the next one's, and the element that's left open may be any that's around it.
@@ -37,6 +37,18 @@ pub fn show_suspects(
 
   _ = show_in(edit nodes, Look {}, none, unclosed, policy, edit report)
   _ = spread_lines(edit nodes, normal_font_pixels, edit report)
+}
+
+// Removes the values that hide an element's words only because what overrode them was refused.
+pub fn remove_stale(element: Element, edit attributes: List<Kept>, edit report: Report) {
+  claim every policy: Policy { stays_permitted(policy, old attributes, attributes) }
+
+  if not declares(attributes, each => each.is_stale) { return }
+
+  may_cut_off = boxes.may_cut_off(element, attributes)
+  remove(edit attributes, edit report, each => {
+    each.is_stale and (each.property is :display or may_cut_off)
+  })
 }
 
 // What some nodes do with the font around them.

@@ -5,8 +5,9 @@
 
 import html/css_syntax
 import ./backgrounds
+import ./look { max_tiny_font_pixels }
 import ./report { Reason, Report }
-import ./values { Meaning }
+import ./values { Meaning, normal_font_pixels }
 import ./vocabulary { Property }
 
 pub type Declaration {
@@ -14,6 +15,7 @@ pub type Declaration {
   pub readonly value: Text,
   pub readonly meaning: Meaning,
   pub readonly came_with_overflow: Bool = false,  // The style that was sent had one, of any kind.
+  pub readonly is_stale: Bool = false,  // It may hide words, and what overrode it was refused.
 }
   claim if @property is :overflow { @value.equals_no_case_ascii("hidden") }
   claim every at in 0..@value.size { is_safe_at(@value, at) }
@@ -49,18 +51,27 @@ pub fn parse(style: Str, allowed: Map<Text, Property>, edit report: Report) -> L
 
   plain = css_syntax.strip_comments(style).replace("\t", " ").replace("\n", " ").replace("\r", " ")
   var declarations = List<Declaration>(), important = List<Declaration>(), rest: Str? = plain[..]
-  var overflow = Overflow {}
+  var overflow = Overflow {}, refused = Map<Property, Rank>()
   while rest is some(text) {
     (source, after) = css_syntax.cut_outside(text, ";")
     overflow.note(source)
-    if not source.is_blank() and parse_declaration(source, allowed, edit report) is some(kept) {
-      if is_important(source) { important.push(kept) } else { declarations.push(kept) }
-    }
-
     rest = after
+    if source.is_blank() { continue }
+
+    if parse_declaration(source, allowed, edit report) is some(kept) {
+      if is_important(source) { important.push(kept) } else { declarations.push(kept) }
+    } else if property_it_may_reveal(source) is some(property) {
+      rank = if is_important(source) { (true, important.size) } else { (false, declarations.size) }
+      refused[property] = max(rank, refused.get(property) else rank)
+    }
   }
 
+  plain_count = declarations.size
   declarations.append(important)
+  for property, (was_important, count) in refused {
+    mark_stale(edit declarations, property, if was_important { plain_count + count } else { count })
+  }
+
   if overflow.was_sent {
     for edit each in declarations { each.came_with_overflow = true }
   }
@@ -75,6 +86,53 @@ pub fn parse(style: Str, allowed: Map<Text, Property>, edit report: Report) -> L
   }
 
   declarations
+}
+
+// Whether a declaration is important, and how many of the kept ones like that came before it.
+type Rank = (Bool, Size)
+
+// Returns the property of a refused declaration, if a browser would have worked out its value from
+// a function, and so might have shown words that an earlier value hides.
+fn property_it_may_reveal(declaration: Str) -> Property? {
+  (name, after) = declaration.cut(':')
+  value = try after
+  if not value.has('(') or reason_against_value(value) is some(:could_run | :could_load) {
+    return none
+  }
+
+  match name.trim().lower_ascii() {
+    "display" => :display
+    "height" => :height
+    "max-height" => :max_height
+    "width" => :width
+    else => none
+  }
+}
+
+// Marks the hiding values that would be left in force by a refused one, which overrode the first
+// `count`.
+fn mark_stale(edit declarations: [Declaration], property: Property, count: Size) {
+  claim every at in 0..declarations.size {
+    declarations[at].property == (old declarations)[at].property
+  }
+
+  for at in reverse 0..declarations.size {
+    if declarations[at].property != property { continue }
+
+    hides = may_hide(declarations[at]) else continue
+    if at >= count or not hides { return }
+    declarations[at].is_stale = true
+  }
+}
+
+// Returns none if a browser ignores this `display` or size.
+fn may_hide(declaration: Declaration) -> Bool? {
+  if declaration.meaning is :extent(size) {
+    return size.in_pixels(normal_font_pixels) <= max_tiny_font_pixels
+  }
+
+  value = declaration.value.lower_ascii()
+  if declaration.property is :display and values.is_display(value) { value == "none" } else { none }
 }
 
 // What a style's declarations say of words that don't fit, whether or not they're kept.

@@ -211,6 +211,17 @@ fn extent(value: Str) -> Length? {
   if is_keyword { no_limit } else { none }
 }
 
+// Whether a browser knows this value of `display`, which is in lower case.
+pub fn is_display(value: Str) -> Bool {
+  value.words().all(word => {
+    word.trim_prefix("-webkit-").trim_prefix("inline-") is "none" | "contents" | "inline" | "block"
+      | "flow" | "flow-root" | "list-item" | "flex" | "grid" | "box" | "ruby" | "table"
+      | "table-cell" | "table-row" | "table-row-group" | "table-header-group" | "table-footer-group"
+      | "table-caption" | "table-column" | "table-column-group" | "inherit" | "initial" | "unset"
+      | "revert"
+  })
+}
+
 const in_numbers = ascii_set("0123456789.+")
 
 pub fn length(value: Str) -> Length? {
