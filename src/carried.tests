@@ -68,3 +68,11 @@ test "of the formats that are alike, three are carried, and they leave room for 
   last = kept(message).split_text("<p>").last() else panic("there's a paragraph")
   expect last.count("</{name}>") == 1 + min(count, 3) and last.contains("other")
 }
+
+test "many long links in one block are all kept, and cost later words nothing" {
+  link = `<a href="https://a.example/` + "x".repeat(1982) + `">L`
+  message = "<div>{link.repeat(1100)}</a></div><p><b>one<p>two"
+  html = kept(message)
+  expect html.count(">L</a>") == 1100 and html.ends_with("<p><b>one</b></p><p><b>two</b></p>")
+  expect removed(message) == ""
+}
