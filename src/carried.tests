@@ -76,3 +76,27 @@ test "many long links in one block are all kept, and cost later words nothing" {
   expect html.count(">L</a>") == 1100 and html.ends_with("<p><b>one</b></p><p><b>two</b></p>")
   expect removed(message) == ""
 }
+
+// Returns how many later paragraphs a format of some 10 KB is copied into.
+fn copies_after(start: Str) -> Int {
+  kept(start + "<p><u title={"y".repeat(10_000)}>" + "<p>z".repeat(200)).count("z</u>")
+}
+
+test "a tag that's never copied leaves the limit on copies as it was" {
+  (name, title) = (each("a", "b"), "x".repeat(100_000))
+  tag = "<{name} title={title}>"
+  unit = each(
+    "<p>{tag}a</p></{name}>",
+    "<main>{tag}a</main></{name}>",
+    "<table><td>{tag}a<td>b</table>",
+    "<table><td><p>{tag}a</p></td></table>",
+    "<a title={title}>a<a>b</a>",
+  )
+  expect not removed(unit.repeat(25)).contains("over_limit")
+  expect copies_after(unit.repeat(25)) == copies_after("")
+}
+
+test "nor is a format that's too deep to copy charged for" {
+  message = "{"<div>".repeat(157)}<p><b title={"x".repeat(1_100_000)}><div><div><div>a"
+  expect removed(message) == ""
+}
