@@ -88,7 +88,8 @@ Repairs:
   its colon, as in `<tel:+123>`, in any case and under any allowlist.
 - A stray item gets a list, a stray cell gets a table, and words between cells get a cell.
 - Formatting and links carry on into the next block, but not out of a cell, even a removed one. That's
-  limited to eight formats at a time, three that are alike, and 2 MiB of copied tags, after which the words are plain.
+  limited to eight formats at a time, three that are alike, and 2 MiB of tags that are really copied,
+  after which the words are plain.
 - `<body>` is written as a `<div>` that has its colors.
 - If any element lacks its end tag, no element of that name may hide its contents by `display:none`
   or a font of 2px or less. So a sloppy newsletter may show its preview line. An end tag doesn't count

@@ -253,10 +253,8 @@ fn Builder.open(edit self, element: Element, take attributes: List<Kept>, mark: 
 }
 
 fn Builder.reopen_carried(edit self) {
-  while @carried.take_outermost() is some(format) {
-    if format.element is :a or @stack.size < max_phrase_depth {
-      @open(format.element, format.attributes, format.mark)
-    }
+  while @carried.take_outermost(is_too_deep: @stack.size >= max_phrase_depth) is some(format) {
+    @open(format.element, format.attributes, format.mark)
   }
 }
 

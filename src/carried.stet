@@ -24,12 +24,11 @@ pub type Carried {
   pub readonly has_run_out: Bool = false,
 }
   claim every method { @allowance() <= (old self).allowance() }
+  claim every method except [take_outermost, pay_for] { @allowance() == (old self).allowance() }
 
 // The most bytes that the copies still to come can add to the output. It starts at a fixed size,
 // never grows, and pays for each copy in full.
-spec fn Carried.allowance(self) -> Int {
-  12 * @bytes_left + @formats.sum(format => written_size(format))
-}
+spec fn Carried.allowance(self) -> Int { 12 * @bytes_left }
 
 spec fn written_size(format: Format) -> Int {
   token_spelling(:start(format.element, format.attributes)).size
@@ -53,21 +52,11 @@ pub fn Carried.new() -> Carried {
 }
 
 pub fn Carried.add(edit self, element: Element, attributes: [Kept], mark: Size) {
-  is_link = element is :a
-  if @formats.size >= max_formats and not is_link { return }
+  if @formats.size >= max_formats and element is not :a { return }
 
   alike = @formats.count(format => format.element == element and format.attributes == attributes)
   if alike >= max_alike { return }
 
-  size = 2 * element.tag.size + "<></>".size + attributes.sum(kept => kept.rough_size())
-  prove attributes.flat_map(kept => kept_spelling(kept)).size
-    <= 12 * attributes.sum(kept => kept.rough_size())
-  if size > @bytes_left - (if is_link { 0 } else { max_copied_bytes / 2 }) {
-    @has_run_out = true
-    return
-  }
-
-  @bytes_left -= size
   @formats.push(Format { element, attributes: copy attributes, mark })
 }
 
@@ -83,10 +72,39 @@ pub fn Carried.end_from(edit self, mark: Size) { @formats.retain(format => forma
 
 pub fn Carried.clear(edit self) { @formats.clear() }
 
-pub fn Carried.take_outermost(edit self) -> Format? {
+// Returns the outermost of those that can be copied and paid for, and drops any outside it. Where
+// it's too deep for a format, only a link can be.
+pub fn Carried.take_outermost(edit self, is_too_deep: Bool) -> Format? {
   claim if result is some(format) {
-    @allowance() == (old self).allowance() - written_size(format)
+    @allowance() <= (old self).allowance() - written_size(format)
   }
 
-  @formats.pop()
+  // Nothing but a copy is paid for.
+  claim if result is none { @allowance() == (old self).allowance() }
+
+  while @formats.pop() is some(format) {
+    if (format.element is :a or not is_too_deep) and @pay_for(format) { return format }
+  }
+
+  none
+}
+
+fn Carried.pay_for(edit self, format: Format) -> Bool {
+  claim if result {
+    @allowance() <= (old self).allowance() - written_size(format)
+  } else {
+    @allowance() == (old self).allowance()
+  }
+
+  Format { element, attributes, .. } = format
+  size = 2 * element.tag.size + "<></>".size + attributes.sum(kept => kept.rough_size())
+  prove attributes.flat_map(kept => kept_spelling(kept)).size
+    <= 12 * attributes.sum(kept => kept.rough_size())
+  if size > @bytes_left - (if element is :a { 0 } else { max_copied_bytes / 2 }) {
+    @has_run_out = true
+    return false
+  }
+
+  @bytes_left -= size
+  true
 }
