@@ -10,6 +10,7 @@ import ./permits { permits_attributes, permits_node, permits_nodes }
 import ./policy { Policy, elements_are_found, repairs_are_allowed }
 import ./report { Reason, Report }
 import ./scopes { Scope }
+import ./tokens
 import ./tree { Node, Purpose }
 import ./values { normal_font_pixels }
 import ./vocabulary { Element, Role }
@@ -68,7 +69,7 @@ pub fn Builder.new(policy: Policy) -> Builder {
 
 // Words that stand for an image are meant to show in any font, as the image would have.
 pub fn Builder.add_text(edit self, take text: Text, is_for_image: Bool = false) {
-  if text.is_blank() {
+  if tokens.is_blank(text) {
     if @context().is_between_cells() or text.is_empty() { return }
   } else {
     @make_room(:phrase)

@@ -143,7 +143,7 @@ fn Cleaner.skim(edit self, source: Str) -> Skimmed {
 
 fn Cleaner.add_text(edit self, take written: Text) {
   text = @printable(written)
-  if not text.is_blank() {
+  if not tokens.is_blank(text) {
     @scopes.add_words(@mark, (edge, scope) => follow(edit @builder, edge, scope, false))
   }
 

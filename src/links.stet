@@ -42,8 +42,13 @@ pub fn normalize(written: Str) -> Text {
   if rest is some(after) { "{scheme.lower_ascii()}:{after}" } else { address }
 }
 
+const spaces = ascii_set(" \t\n\r")
+
 pub fn without_spaces(written: Str) -> Text {
-  written.trim().replace("\t", "").replace("\n", "").replace("\r", "").replace(" ", "%20")
+  address = written.trim()
+  if address.find_in(spaces) is none { return address }
+
+  address.replace("\t", "").replace("\n", "").replace("\r", "").replace(" ", "%20")
 }
 
 // Explains why an address was refused.

@@ -46,8 +46,9 @@ pub fn read(source: Str, max_tags: Size) -> Skimmed {
       })
       :end("br") => skimmed.marks.push(Mark { end, kind: :start_tag, name: "br" })
       :end(name) => skimmed.marks.push(Mark { end, kind: :end_tag, name })
-      :text(_) if not source[start..end].is_blank() and skimmed.marks.last()?.kind != :words =>
-        skimmed.marks.push(Mark { end, kind: :words })
+      :text(_)
+        if not tokens.is_blank(source[start..end]) and skimmed.marks.last()?.kind != :words =>
+          skimmed.marks.push(Mark { end, kind: :words })
       :code("style") => skimmed.sheets.push(SentSheet {
         end,
         css: reader.code,

@@ -42,6 +42,8 @@ pub proof fn no_value_does_harm(declaration: Declaration, at: Size) {
   }
 }
 
+const breaks = ascii_set("\t\n\r")
+
 // Returns the declarations of `style` that are allowed and safe, and reports the others. Those that
 // were important come last, so that they still win over the rest.
 pub fn parse(style: Str, allowed: Map<Text, Property>, edit report: Report) -> List<Declaration> {
@@ -49,7 +51,11 @@ pub fn parse(style: Str, allowed: Map<Text, Property>, edit report: Report) -> L
     any _, property in allowed { property == kept.property }
   }
 
-  plain = css_syntax.strip_comments(style).replace("\t", " ").replace("\n", " ").replace("\r", " ")
+  var plain = css_syntax.strip_comments(style)
+  if plain.find_in(breaks) is not none {
+    plain = plain.replace("\t", " ").replace("\n", " ").replace("\r", " ")
+  }
+
   var declarations = List<Declaration>(), important = List<Declaration>(), rest: Str? = plain[..]
   var overflow = Overflow {}, refused = Map<Property, Rank>()
   while rest is some(text) {

@@ -68,7 +68,7 @@ pub fn Reader.next(edit self) -> Token? {
 }
 
 // This reads a template's tags like any others.
-fn Reader.next_outside_code(edit self) -> Token? {
+inline fn Reader.next_outside_code(edit self) -> Token? {
   claim if result is none { old @at == @source.size } else { @at > old @at }
 
   if @at == @source.size { return none }
@@ -128,7 +128,7 @@ fn Reader.read_tag(edit self, is_start: Bool) -> Token {
   }
 
   tag = found else panic("a tag that wasn't found has been skipped")
-  name = scan.normalize_name(@source[name_start..tag.name_end])
+  name = read_name(@source[name_start..tag.name_end], tag.is_verbatim)
   if is_start and is_bracketed_address(name) { return @read_text(tag.end) }
 
   @at = tag.end
@@ -145,8 +145,13 @@ fn Reader.read_tag(edit self, is_start: Bool) -> Token {
 }
 
 fn read_attribute(source: Str, span: scan.Attribute) -> (Text, Text) {
-  name = scan.normalize_name(source[span.name_start..span.name_end])
-  (name, html.unescape_attribute(source[span.value_start..span.value_end]))
+  name = read_name(source[span.name_start..span.name_end], span.is_name_verbatim)
+  value = source[span.value_start..span.value_end]
+  (name, if span.is_value_verbatim { copy value } else { html.unescape_attribute(value) })
+}
+
+fn read_name(written: Str, is_verbatim: Bool) -> Text {
+  if is_verbatim { written } else { scan.normalize_name(written) }
 }
 
 // Mail programs often quote <ann@example.com> or <https://example.com> without escaping it.
@@ -211,10 +216,18 @@ fn Reader.skip_code(edit self, end_tag: Size?, has_own_text: Bool) {
   }
 }
 
+// Most texts are settled by their first byte that isn't an ASCII space, which is quicker to find.
+pub fn is_blank(text: Str) -> Bool {
+  rest = text.trim_start()
+  rest.is_empty() or (rest[0] is not '!'..='~' and rest.is_blank())
+}
+
 const controls = ascii_set_where(c => c < ' ' and c is not '\t' | '\n' | '\r')
 
 pub fn is_printable(text: Str) -> Bool {
-  text.find_in(controls) is none and not text.contains("\u{fffe}") and not text.contains("\u{ffff}")
+  // Both of the others begin with 0xef, which few texts have.
+  text.find_in(controls) is none
+    and not (text.bytes.has(0xef) and (text.contains("\u{fffe}") or text.contains("\u{ffff}")))
 }
 
 // Removes the characters that XML forbids. A form feed is a space in HTML, so it still parts words.
