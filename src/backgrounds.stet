@@ -106,7 +106,7 @@ fn Kind.is_placement(self) -> Bool {
 
 fn kind_of(part: Str) -> Kind {
   if part.starts_with("#") { return :color }
-  if values.length(part) is not none { return :length }
+  if values.length(part) is not none or is_in_rare_units(part) { return :length }
 
   match part.lower_ascii() {
     "left" | "right" => :side
@@ -122,6 +122,14 @@ fn kind_of(part: Str) -> Kind {
     "none" => :no_picture
     else => :color
   }
+}
+
+// Nothing here needs to know how long these are, only that a browser accepts them.
+fn is_in_rare_units(part: Str) -> Bool {
+  end = part.skip(0, values.in_numbers)
+  part[..end].to_float() is not none
+    and part[end..].lower_ascii() is "q" | "lh" | "rlh" | "cap" | "ic" | "vi" | "vb" | "dvw" | "dvh"
+      | "svw" | "svh" | "lvw" | "lvh" | "cqw" | "cqh" | "cqi" | "cqb"
 }
 
 fn is_layer(parts: [Kind]) -> Bool {

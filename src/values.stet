@@ -222,7 +222,7 @@ pub fn is_display(value: Str) -> Bool {
   })
 }
 
-const in_numbers = ascii_set("0123456789.+")
+pub const in_numbers = ascii_set("0123456789.+")
 
 pub fn length(value: Str) -> Length? {
   end = value.skip(0, in_numbers)

@@ -44,6 +44,7 @@ test in_background {
   "top left rgb(1, 2, 3) no-repeat"   => "#010203"
   "#123 50% 0 / cover"                => "#112233"
   "center/100% auto rgb(0 0 0 / 50%)" => "#00000080"
+  "1dvh 2LH #123"                     => "#112233"
   "no-repeat, top #123"               => "#112233"
   "no-repeat"                         => "#00000000"
   "none"                              => "#00000000"
