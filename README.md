@@ -58,11 +58,12 @@ names out of `options.Allowlist`. Adding one is an error, so no allowlist makes 
 [NOTES.md](NOTES.md) has the rules for repairs, which have these limits:
 - A quote or comment that's never closed takes the words up to a later one that closes it, as in a
   browser. So `<p style="color:red>Hello</p><p style="color:blue">` loses "Hello".
-- A script or sheet may hold its own start tag only in a string or a comment, with no tag before its end
-  that's outside one. Otherwise it counts as unclosed, and the markup in it shows. So does one that's inside
-  an open quote of an earlier, unclosed one. And an unclosed one that stops in the middle of a string or a
-  comment takes the words up to a later one's end tag, if something there closes that quote.
+- A script or sheet may hold its own start tag only in a string or a comment that ends before its end tag,
+  and only if it has no tags outside those. Otherwise it counts as unclosed, and any markup in it shows.
+  An unclosed one that stops inside a string or a comment takes the words up to a later one's end tag, if
+  something in between closes that. If nothing does, later ones can't hold their own start tags.
 - Templates pair up by their tags, so an unclosed one takes the words up to a stray `</template>`.
+- What's left open in a kept paragraph runs on through a removed block in it, as in `<p><del>a<main>b`.
 - Unclosed `<small>`, `<sub>` and `<sup>` in one block go on shrinking its words. A dozen leave about 2px.
 - A tiny font or flat line outside a table doesn't hide the words in it, so a preview in such a table shows.
 - Layout isn't worked out. Words that `overflow:hidden` cuts off stay cut off, even if a style that was
@@ -83,7 +84,7 @@ names out of `options.Allowlist`. Adding one is an error, so no allowlist makes 
 An element takes 4 steps, and one for each byte of its `class` and `id`. A part of a selector, such as
 `p.note`, takes one step and one for each of its names when it's tried, and 4 more if it matches. It's
 only tried where its last name fits and the parts before it have matched. An end tag takes a step for
-each open element that it's compared with, or more if its name is long.
+each open element that it reaches, from the innermost, or more if its name is long.
 
 On one core, a 100 KB newsletter takes about 3 ms. The worst messages that we could make within
 those limits took about 5 seconds and 1.2 GB, so lower the limits if many may be cleaned at once.
@@ -180,7 +181,8 @@ the listed names are harmless is our reading of the standards. The Go package is
   decides calls back once for a web address, a `cid:` or one of those four kinds of `data:`, and never for
   any other. That each `<img>` gets its own answer, in order and up to the limit, is only tested.
 - The copies of formats and links that are handed on to later blocks take at most 24 MiB to write,
-  before any colors or sizes are added. That each is opened only once is only tested.
+  before any colors or sizes are added. Nothing counts toward that but a copy that's handed on. That each
+  is opened just once is only tested.
 - The styles that are worked out from the sheets come to at most 8 MiB, before they're cleaned and
   escaped. That each is given to only one element is only tested.
 - Joining a relative address to the base keeps the base's scheme, host and port. Finding those in the
@@ -196,6 +198,10 @@ indexes and sums are guarded. A failure gives `ErrStopped` and no HTML, and harm
 **Only tested:**
 - That honest messages keep their words, links and tables, and that a missing end tag hides no
   words, on samples and generated messages that lose their end tags, and on generated tag soup.
+- That what's left open in a removed element takes in no more words past it than if it were kept, on
+  generated messages and allowlists, and that a closed script, sheet or template goes whole.
+- That a valid background keeps its color, and that words are recolored just where a browser ignores
+  one, on generated backgrounds. That a refused value leaves no hiding one in force, on generated styles.
 - That a message with style sheets gets the markup and the removals that it would with their rules
   written inline, by a slow model of selectors, on generated messages, sheets and allowlists. Broken
   sheets, media queries and the report of what's skipped are tried on examples.
@@ -212,7 +218,8 @@ indexes and sums are guarded. A failure gives `ErrStopped` and no HTML, and harm
   read back by our own model of how a browser draws, in [src/drawing.tests](src/drawing.tests).
 - That the output is well-formed XML, and still safe when it reaches Go. Go's XML parser and separate
   rules audit it for every name that can be allowed, for hostile messages, and for 20,000 splices.
-- The other limits, the running time, and the Go package, including calls at the same time.
+- The other limits, the running time, and the Go package. Crowds of thousands of calls, whose callbacks
+  wait for each other, take few threads and end as they would alone.
 
 **Not tested:** the output hasn't been shown in a real browser. That the frame clips a message rests
 on what CSS says of `overflow`.
