@@ -27,6 +27,7 @@ type Open {
   latest_mark: Size = 0,     // This is the latest of its own and those of the elements around it.
   shown_before: Int = 0,
   font_pixels: F64 = normal_font_pixels,  // This is the size that the sender meant.
+  has_lost_size: Bool = false,            // Something that was removed gave it that size.
   // These were removed, are still open, and began after the line height was set.
   lost_tables: Int = 0,
 }
@@ -97,7 +98,9 @@ pub fn Builder.is_in_tiny_font(self) -> Bool {
 
 // Notes that something that was removed gave a normal font to the rest of the innermost element.
 pub fn Builder.note_normal_font(edit self) {
-  @stack[@stack.size - 1].font_pixels = normal_font_pixels
+  edit innermost = @stack[@stack.size - 1]
+  innermost.font_pixels = normal_font_pixels
+  innermost.has_lost_size = true
 }
 
 // Notes the start tag of a control that sizes its words, or with none, a control's end tag.
@@ -192,7 +195,13 @@ pub fn Builder.end(edit self, element: Element) -> Reason? {
 
 // Closes what's left open inside an element that has ended as it was sent.
 pub fn Builder.end_inside(edit self, scope: Scope) {
-  while @stack[@stack.size - 1].latest_mark >= scope.start { @close() }
+  while @stack[@stack.size - 1].latest_mark >= scope.start {
+    // The size may have come from a format, which carries on.
+    had_lost_size = @stack[@stack.size - 1].has_lost_size
+    @close()
+    if had_lost_size and @is_in_tiny_font() { @note_normal_font() }
+  }
+
   if scope.name.role.is_table_part() { @carried.end_from(scope.start) }
 }
 

@@ -303,3 +303,11 @@ test "a control hides its words just if its style gives them a tiny font or the 
   message = "<div style=font-size:0>{control}<b>a</b></{name}></div>"
   expect word(kept(message), "a").is_hidden == is_hidden
 }
+
+test "words keep a size that was removed, though a removed parent ends the element that they began in" {
+  inside = each("<a style=font-size:calc(16px)>", "<p><font size=2>", "<span><font size=2><b>")
+  var allowlist = Allowlist.everything()
+  allowlist.elements.retain(name => name != "font")
+  message = "<div style=font-size:0><main>{inside}Pay </main>now</div>"
+  expect shown_words(kept(message, allowlist)) == ["Pay", "now"]
+}
