@@ -98,6 +98,8 @@ fn Carried.pay_for(edit self, format: Format) -> Bool {
 
   Format { element, attributes, .. } = format
   size = 2 * element.tag.size + "<></>".size + attributes.sum(kept => kept.rough_size())
+
+  // Each rough byte stands for at most 12 that are written, which is the allowance's rate.
   prove attributes.flat_map(kept => kept_spelling(kept)).size
     <= 12 * attributes.sum(kept => kept.rough_size())
   if size > @bytes_left - (if element is :a { 0 } else { max_copied_bytes / 2 }) {

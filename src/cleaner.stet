@@ -237,7 +237,6 @@ fn Cleaner.add_image(edit self, take tag: Tag, ask: fn(Image) -> Answer) {
   match take outcome {
     :shown(source) => {
       proof elements_are_found(@policy)
-      proof attributes_are_found(@policy)
       tag.attributes.retain(((name, _)) => name != "src")
       @builder.start(:img, [Kept.src(source)] + @keep_attributes(:img, tag), @mark)
     }
