@@ -181,8 +181,8 @@ the listed names are harmless is our reading of the standards. The Go package is
   decides calls back once for a web address, a `cid:` or one of those four kinds of `data:`, and never for
   any other. That each `<img>` gets its own answer, in order and up to the limit, is only tested.
 - The copies of formats and links that are handed on to later blocks take at most 24 MiB to write,
-  before any colors or sizes are added. Nothing counts toward that but a copy that's handed on. That each
-  is opened just once is only tested.
+  before any colors or sizes are added. Only the step that hands one on counts anything toward that.
+  That it counts no more than that copy, and that each is opened just once, are only tested.
 - The styles that are worked out from the sheets come to at most 8 MiB, before they're cleaned and
   escaped. That each is given to only one element is only tested.
 - Joining a relative address to the base keeps the base's scheme, host and port. Finding those in the
