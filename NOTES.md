@@ -4,51 +4,44 @@
 There are none.
 
 ## Rules that must always hold
-1. Opening a message, or clicking in it, never runs the sender's script.
-2. Opening a message loads nothing but the addresses that the service approved.
-3. A message stays in its own box: it can't cover the mail page's controls or close the page's tags.
-4. An honest message keeps its words, safe links and tables, even if its tags were never closed.
-5. No message stalls the service, however huge or deeply nested it is, or however many colors it has.
-6. Only what the allowlist permits comes out, and the report says what didn't, and why. That
-   holds after words are recolored too.
-7. No words that a reader is meant to see come out in nearly the color of what's behind them.
-8. A box's height never leaves words drawn over others because its `overflow` was removed, whatever
+1. Opening a message, or clicking in it, never runs the sender's script, whether that's in its markup
+   or in a style sheet.
+2. Opening a message loads nothing but the addresses that the service approved, whatever its sheets say.
+3. A message stays in its own box: it can't cover the mail page's controls, style the page or close its tags.
+4. Only what the allowlist permits comes out, and the report says what didn't, and why. That holds
+   after sheets are applied and words are recolored too.
+5. An honest message keeps its words, safe links and tables, even if its tags were never closed. Words
+   that a reader is meant to see never come out in nearly the color of what's behind them. Nor are they
+   left hidden or tiny because a picture, a control, a sheet's own start tag or an overriding value was removed.
+6. Removing an element never lets what was left open inside it take in more words than it would have.
+7. A box's height never leaves words drawn over others because its `overflow` was removed, whatever
    the allowlist.
-9. No style sheet runs a script, loads anything, styles the mail page, or brings out what the
-   allowlist forbids.
-10. A message looks as it would if its sender had written the rules that apply inline.
-11. No style sheet stalls the service, however its rules and elements multiply.
-12. A relative link or image leads where it would if its sender had written the address in full, until
-    the base has added 64 MiB to the message's addresses.
-13. A message with no `<base>` isn't changed or slowed by the rules for one.
-14. No number of calls at once kills the service, or leaves calls waiting for each other for ever.
-15. Removing an element never lets what was left open inside it take in more words than it would have.
-16. Words that a browser would have shown aren't left hidden, tiny or in their background's color because
-    a picture, a control, a sheet's own start tag or an overriding value was removed.
+8. A message looks as it would if its sender had written the rules that apply inline.
+9. A relative link or image leads where it would if its sender had written the address in full, until
+   the base has added 64 MiB to the message's addresses.
+10. No message stalls the service, however huge or deeply nested it is, however many colors it has, and
+    however its sheets' rules and its elements multiply.
+11. No number of calls at once kills the service, or leaves calls waiting for each other for ever.
 
 ## Other rules
 What's removed:
 - An element that isn't allowed leaves its words. If it was a block or a cell, they get their own line.
 - Scripts, style sheets, titles, frames, templates and comments go with their contents.
 - Forms lose their controls. What's in a `textarea`, `xmp` or `plaintext` is cleaned as markup.
-- `id`, `name` and `class` are removed, so links to a place in the message are too.
-- With no base, a relative link loses its address and keeps its words. One that begins with `//` becomes https.
-- Every link opens in a new tab, with no referrer, whatever the allowlist says.
+- A link to a place in the message loses its address, since no element keeps its `id` or `name`.
+- An address that begins with `//` becomes https.
 - A declaration loses `!important`, and is written last instead. It goes if it has a negative number,
   an escape, or a function that isn't a color's.
 - A `background` loses just those parts, and any layer that has no others. If losing a number would make
   it invalid, it loses its positions and sizes too.
 - A `<col>` or `<colgroup>` loses its background, as `could_hide`, so its table's words can be checked.
-- The service is asked only about `<img>`. Pictures behind words and gradients are removed.
-- The service isn't asked about an image whose address is relative with no base, a file, a script or an
-  SVG in a `data:` address. Its description is shown in brackets, as for any image that's refused.
+- An image that's refused shows its description in brackets, whether or not the service was asked.
 - Characters that XML forbids are removed, bytes that aren't UTF-8 become U+FFFD, and lines end in LF.
 - An element or image that's removed is reported once, with nothing for its attributes or end tag.
 - The report names 200 different removals. It counts any others without their names.
 
 Style sheets, for which README.md says which rules apply:
-- A sheet's declaration counts as written in the element's own style, for every other rule here. One
-  that's overridden is still written, before the one that wins.
+- A declaration that's overridden is still written, before the one that wins.
 - Selectors go by the message as it's repaired with every element allowed, at any depth. A `tbody`, `tr`
   or `colgroup` that a browser would add is matched and styled. A list, table or cell that a repair adds isn't.
 - The first `<html>` and `<body>` are around the whole message, wherever they stand. A later `<body>` is
@@ -79,8 +72,7 @@ Repairs:
   `main`, counts as a `section`, `menu` and `dir` as lists, and any other element as a `span`, but a control's
   end tag doesn't wait for a block inside it. The tags of `html` and `head` end nothing.
 - A removed block doesn't end a kept paragraph that it's in. Its words only get their own line.
-- A title or frame has no end tag if the next tag with its name is a start tag. README.md has the rule for
-  scripts, sheets and templates.
+- A title or frame has no end tag if the next tag with its name is a start tag.
 - A title, style sheet or script with no end tag ends at the next tag, or at once if it's written as
   `<title/>`. A frame or template with no end tag is empty. A comment that never ends is read as
   markup. If a quote runs to the end of the message, its tag ends at its first `>`.
@@ -102,14 +94,13 @@ Repairs:
   is removed if any words are left in it. So is any line height of 2px or less that words are drawn at.
 
 Heights and clipping:
-- `overflow` is kept only as `hidden`. That goes too if a value that doesn't clip overrode it, as in
-  `overflow:hidden;overflow-y:auto`. `max-height` goes from any element that doesn't keep it.
+- `overflow:hidden` goes if a value that doesn't clip overrode it, as in `overflow:hidden;overflow-y:auto`.
+  `max-height` goes from any element that doesn't keep it.
 - An element that shows words and doesn't keep `overflow:hidden` loses its `height` style if that's 2px
   or less, or if it lost an `overflow`, `overflow-x` or `overflow-y`. Both heights go as `could_cover`.
 - If a `display`, `height`, `max-height` or `width` is refused for a function such as `var()` or `calc()`, a
   value of that property that it overrode, and that would now hide the words, goes too, as `could_hide`.
   That's `display:none`, or 2px or less in a box that clips. `url()` and `expression()` override nothing.
-- Words in a block that's clipped to a height or width of 2px or less are hidden, and aren't repaired.
 
 Tiny fonts, of 2px or less:
 - Words aren't left in one if they stand for an image, or if what gave them a size was removed. Their
