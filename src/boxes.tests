@@ -31,6 +31,18 @@ test "words don't spill out of a box that scrolled, or that has no height" {
   expect kept(`<div style="height:0;opacity:0">Preview</div>`) == "<div>Preview</div>"
 }
 
+test "a box still clips if its overflow was important" {
+  message = `<div style="overflow:hidden!important;overflow-y:auto;max-height:40px">A</div>`
+  expect kept(message) == `<div style="max-height:40px;overflow:hidden;">A</div>`
+  expect removed(message) == "1 style overflow-y: not_allowed"
+
+  weaker = message.replace("!important", "")
+  expect kept(weaker) == "<div>A</div>"
+  expect removed(weaker)
+    == "1 style overflow-y: not_allowed, 1 style overflow: could_hide, "
+      + "1 style max-height: could_cover"
+}
+
 test "a rule with no words keeps its height" {
   expect kept(`<div style="height:1px;background:#ccc">&nbsp;</div>`)
     == "<div style=\"height:1px;background:#ccc;\">\u{a0}</div>"

@@ -89,3 +89,8 @@ test "whichever are closed go whole, and the others take no words" (seed: Int) {
   expect kept(message) == kept(words)
   expect removed(message).starts_with("{count} element {name}:")
 }
+
+test "a sheet in a template that holds another doesn't apply" {
+  message = `<template><style>p{color:red}</style><template></template></template><p>A</p>`
+  expect kept(message) == "<p>A</p>" and removed(message) == "1 element template: not_shown"
+}

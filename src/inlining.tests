@@ -174,3 +174,10 @@ test "past a limit no sheet applies, and sizes are guessed" {
   expect removed(message)
     == "1 style : over_limit, 2 element style: could_cover, 1 style font-size: too_small"
 }
+
+test "a sheet goes by the same repairs as the markup" {
+  expect kept(`<style>h1 i{color:red}</style><h1><i>A</i></h2><i>B</i>`)
+    == `<h1><i style="color:red;">A</i></h1><i>B</i>`
+  expect kept(`<style>b i{color:red}</style><b><p>One</b> <i>two</i></p><i>three</i>`)
+    == `<b><p>One <i style="color:red;">two</i></p></b><i>three</i>`
+}

@@ -15,6 +15,18 @@ test "words show when the value that revealed them is refused" {
   expect removed(clipped) == "1 style max-height: bad_value, 1 style max-height: could_hide"
 }
 
+test "a sheet's important value is overridden only by another that's important" {
+  message = `<style>.a{DISPLAY:none ! IMPORTANT}</style>`
+    + `<div class=a style="display:var(--x)!important">A</div>`
+  refusals =
+    "1 element style: could_cover, 1 attribute class: could_cover, " + "1 style display: bad_value"
+  expect kept(message) == "<div>A</div>"
+  expect removed(message) == "{refusals}, 1 style display: could_hide"
+
+  weaker = message.replace("!important", "")
+  expect kept(weaker) == styled("display:none;") and removed(weaker) == refusals
+}
+
 test "a hiding value that won stays" {
   message = styled("display:none!important;display:var(--x,block)")
   expect kept(message) == styled("display:none;")

@@ -44,6 +44,12 @@ test "a removed parent needs no end tag either" {
   expect kept("<a><del>a<a>b", without("a")) == "<del>a</del>b"
 }
 
+test "a list that a repair adds ends with a removed parent" {
+  message = "<nav><li><del>Old</nav>New"
+  expect kept(message) == "<ul><li><del>Old</del></li></ul>New"
+  expect removed(message) == "1 element nav: not_allowed"
+}
+
 test "a removed phrase waits for a block inside it, but a control doesn't" {
   expect kept("<o:p><div>a</o:p>b</div>c") == "<div>ab</div>c"
   expect kept("<button><div>a</button>b") == "<div>a</div>b"

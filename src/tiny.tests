@@ -55,6 +55,37 @@ test "a preview is left alone, whatever is removed from it" {
   expect not removed("<style></style>{preview}").contains("too_small")
 }
 
+test "2px is tiny and 2.1px isn't, for a font and for a box" {
+  message = `<p style="color:#fff;font-size:2px">A</p><p style="color:#fff;font-size:2.1px">B</p>`
+    + `<div style="height:2px">C</div><div style="height:2.1px">D</div>`
+  expect kept(message)
+    == `<p style="color:#fff;font-size:2px;">A</p><p style="font-size:2.1px;color:#000000;">B</p>`
+      + `<div>C</div><div style="height:2.1px;">D</div>`
+  expect removed(message) == "1 style color: unreadable, 1 style height: could_cover"
+}
+
+test "a font that's 0 times one too large to work out neither hides words nor fills a box" {
+  huge = "<span style=font-size:{"9".repeat(200)}em>"
+  words = "{huge}{huge}<b style=font-size:0em;color:#fff>a</b></span></span>"
+  expect removed("<div style=height:0>{words}</div>") == "1 style color: unreadable"
+}
+
+test "a removed element's style is read like any other" {
+  message = `<div style="font-size:0">`
+    + `<span><label style="font-size:0!important;font-size:16px">A</label></span>`
+    + `<span><label style="font-size:0;/*;*/FONT:16px serif">B</label></span></div>`
+  expect kept(message)
+    == `<div style="font-size:0;"><span>A</span>`
+      + `<span style="font-size:initial;line-height:normal;">B</span></div>`
+  expect removed(message) == "2 element label: not_allowed, 1 style font-size: too_small"
+}
+
+test "a size that can't be read is taken to have shown its words, and a bare name isn't" {
+  (style, is_shown) = each(("font-size:", true), ("font:0\na", true), ("font-size", false))
+  message = "<div style=font-size:0><label style='{style}'>a</label></div>"
+  expect removed(message).contains("too_small") == is_shown
+}
+
 test "a skipped rule may have sized a link, a block or whatever has a name, and nothing else" {
   (inside, may_be_sized) = each(
     (`<a href="https://a.example/">Shop</a>`, true),
