@@ -1,5 +1,5 @@
+import ./helpers { kept, removed }
 import ./policy { Allowlist }
-import ./trying { kept, removed }
 
 test "layout and descriptions are kept" {
   expect kept(`<p ALIGN=center title='"><b>' dir=rtl>`)

@@ -2,7 +2,7 @@
 
 import random { Rng }
 import ./drawing { malformed_colors, word }
-import ./trying { kept, removed }
+import ./helpers { kept, removed }
 
 fn on(background: Str) -> Text {
   `<p style="color:#fff;background:` + background + `">Sale</p>`

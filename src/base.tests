@@ -1,3 +1,5 @@
+// Tries a base by itself, on one address at a time.
+
 import url
 
 fn resolved(base: Str, written: Str) -> Text? {

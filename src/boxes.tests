@@ -1,6 +1,6 @@
 import html
+import ./helpers { kept, removed }
 import ./policy { Allowlist }
-import ./trying { kept, removed }
 
 fn without(property: Str) -> Allowlist {
   var allowlist = Allowlist.everything()

@@ -1,4 +1,4 @@
-import ./trying { kept, removed }
+import ./helpers { kept, removed }
 
 test "unclosed tags are closed where a browser closes them" {
   expect kept("<p>one<p>two<div>three") == "<p>one</p><p>two</p><div>three</div>"

@@ -1,4 +1,4 @@
-import ./trying { kept, removed }
+import ./helpers { kept, removed }
 import ./vocabulary { Element }
 
 test "formatting carries on until its end tag" {

@@ -1,5 +1,5 @@
+import ./helpers { kept, removed }
 import ./policy { Allowlist }
-import ./trying { kept, removed }
 
 test "code goes with its contents, and other elements leave their words" {
   message = "<title>Hi</title><script>a()</script><!-- b --><o:p>one</o:p><svg>two</br>"

@@ -1,7 +1,7 @@
 // Tries the whole cleaner on sheets, scripts and templates that hold their own start tags.
 
 import random { Rng }
-import ./trying { kept, removed }
+import ./helpers { kept, removed }
 
 test "a sheet that mentions its own tag still applies" {
   message = `<style>/* Some apps drop <style> blocks, so don't rely on it */ `

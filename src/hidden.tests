@@ -1,5 +1,5 @@
 import ./drawing { word }
-import ./trying { kept, removed }
+import ./helpers { kept, removed }
 
 test "a well-formed message may hide its preview" {
   expect kept("<div style=display:none>a</div><p>b") == `<div style="display:none;">a</div><p>b</p>`

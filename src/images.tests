@@ -1,6 +1,6 @@
 import ./cleaner { Limits }
+import ./helpers { kept, removed }
 import ./policy { Allowlist, Policy }
-import ./trying { kept, removed }
 
 test "only the approved address comes out" {
   message = "<img alt=A src=https://example.com/a srcset='https://example.com/b 2x' onload=a()>"

@@ -1,7 +1,9 @@
+// Tries examples of style sheets, mostly on the whole cleaner.
+
 import ./cleaner { Limits }
 import ./drawing { shown_words, word }
+import ./helpers { kept, removed }
 import ./policy { Allowlist, Policy }
-import ./trying { kept, removed }
 
 const sheet_removed = "1 element style: could_cover"
 

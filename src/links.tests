@@ -1,5 +1,5 @@
+import ./helpers { kept, removed }
 import ./policy { Allowlist, Policy }
-import ./trying { kept, removed }
 
 fn checked(written: Str) -> Text? {
   check(written, Policy(Allowlist.everything()).schemes)?.address

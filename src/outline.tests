@@ -1,6 +1,6 @@
 import html
 import random
-import ./trying { kept }
+import ./helpers { kept }
 
 // Returns the names of the elements around each <wbr>, from the outside in.
 fn paths_in(message: Str) -> List<Text> {

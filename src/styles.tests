@@ -1,7 +1,7 @@
 import colors
 import ./drawing { word }
+import ./helpers { kept }
 import ./policy { Allowlist, Policy }
-import ./trying { kept }
 
 // Shows the declarations that are kept, and then the reasons for the others.
 fn parsed(style: Str) -> Text {

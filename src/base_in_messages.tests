@@ -3,8 +3,8 @@
 import random { Rng }
 import url
 import ./cleaner { Cleaned, Limits }
+import ./helpers { kept, removed }
 import ./policy { Allowlist, Policy }
-import ./trying { kept, removed }
 
 fn link(address: Str, words: Str) -> Text {
   "<a href=\"{address}\" target=\"_blank\" rel=\"noopener noreferrer\">{words}</a>"

@@ -2,8 +2,8 @@
 
 import html
 import random
+import ./helpers { kept }
 import ./policy { Allowlist }
-import ./trying { kept }
 
 // One element of each role, twice as many of those that tables and lists need, and an unknown one.
 const names: List<Text> = [

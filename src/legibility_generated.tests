@@ -1,11 +1,11 @@
-// Tries the whole cleaner on messages with colors anywhere, under allowlists that leave more or
-// fewer ways to change one.
+// Tries the whole cleaner on generated messages with colors anywhere, under allowlists that leave
+// more or fewer ways to change one.
 
 import html
 import random { Rng }
 import ./drawing { words_in, words_meant_in }
+import ./helpers { cleaned, kept }
 import ./policy { Allowlist }
-import ./trying { cleaned, kept }
 import ./vocabulary { Element }
 
 // Many of these are near each other, or near the page's own colors.

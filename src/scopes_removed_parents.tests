@@ -2,8 +2,8 @@
 
 import html
 import random { Rng }
+import ./helpers { kept, removed }
 import ./policy { Allowlist }
-import ./trying { kept, removed }
 
 fn without(names: Str) -> Allowlist {
   var allowlist = Allowlist.everything()

@@ -3,8 +3,8 @@
 import random { Rng }
 import ./cleaner { Limits }
 import ./drawing { shown_words, word }
+import ./helpers { kept, removed }
 import ./policy { Allowlist, Policy }
-import ./trying { kept, removed }
 
 test "a link that's only a refused image can be seen" {
   message = `<table><tr><td style="font-size:0;line-height:0"><a href="https://a.example/pay">`

@@ -1,8 +1,8 @@
-// Tries the whole cleaner on words that are in nearly the color of what's behind them.
+// Tries the whole cleaner on examples of words that are in nearly the color of what's behind them.
 
 import ./drawing { word, words_in }
+import ./helpers { kept, removed }
 import ./policy { Allowlist }
-import ./trying { kept, removed }
 
 // Whether the words come out readable, with one repair in the report.
 fn is_repaired(message: Str, text: Str, allowlist: Allowlist = Allowlist.everything()) -> Bool {

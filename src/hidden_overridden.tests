@@ -1,7 +1,7 @@
 // Tries the whole cleaner on words that a refused value would have revealed.
 
 import random
-import ./trying { kept, removed }
+import ./helpers { kept, removed }
 
 fn styled(style: Str) -> Text { "<div style=\"{style}\">A</div>" }
 

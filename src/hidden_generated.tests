@@ -3,7 +3,7 @@
 import html
 import random { Rng }
 import ./drawing { shown_among, shown_words, word, words_meant_in }
-import ./trying { kept }
+import ./helpers { kept }
 
 const ways_to_hide: List<Text> = [
   "display:none",

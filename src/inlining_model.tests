@@ -2,8 +2,8 @@
 // inline by a slow model. The model parses nothing, and searches outward from each element.
 
 import random { Rng }
+import ./helpers { cleaned }
 import ./policy { Allowlist }
-import ./trying { cleaned }
 
 const declarations: List<Text> = [
   "color:red",
