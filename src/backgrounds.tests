@@ -2,7 +2,7 @@
 
 import random { Rng }
 import ./drawing { malformed_colors, word }
-import ./helpers { kept, removed }
+import ./helpers { kept, pick_text, removed }
 
 fn on(background: Str) -> Text {
   `<p style="color:#fff;background:` + background + `">Sale</p>`
@@ -31,24 +31,23 @@ test "a malformed color is no background" {
 }
 
 // Returns one of the choices, which have bars between them.
-fn pick(edit rng: Rng, choices: Str) -> Text {
-  all = choices.split('|').list()
-  all[rng.below(all.size)]
-}
-
 fn valid_layer(edit rng: Rng, is_last: Bool) -> List<Text> {
-  position = pick(
+  position = pick_text(
     edit rng,
     "||top|left top|0 50%|right 5px bottom 5px|-5px|top -5px left 0|left -5px|calc(1px + 1%) top",
   )
-  size = pick(edit rng, "|| / cover| / 50% auto| / min(5px, 9%)| / auto calc(5px)")
+  size = pick_text(edit rng, "|| / cover| / 50% auto| / min(5px, 9%)| / auto calc(5px)")
   var parts: List<Text> = [
-    pick(edit rng, `url(a.png)|URL('a, b#c)')|linear-gradient(#111, rgb(0,0,0) 50%)|none`),
+    pick_text(edit rng, `url(a.png)|URL('a, b#c)')|linear-gradient(#111, rgb(0,0,0) 50%)|none`),
     if position.is_empty() { "" } else { position + size },
-    pick(edit rng, "||no-repeat|round no-repeat|repeat-x"),
-    pick(edit rng, "||fixed"),
-    pick(edit rng, "||border-box"),
-    if is_last { pick(edit rng, "#000|black|rgb(0, 0, 0)|rgb(0 0 0 / 1)") } else { "" },
+    pick_text(edit rng, "||no-repeat|round no-repeat|repeat-x"),
+    pick_text(edit rng, "||fixed"),
+    pick_text(edit rng, "||border-box"),
+    if is_last {
+      pick_text(edit rng, "#000|black|rgb(0, 0, 0)|rgb(0 0 0 / 1)")
+    } else {
+      ""
+    },
   ]
   rng.shuffle(edit parts)
   parts.filter(part => not part.is_empty())
@@ -79,12 +78,12 @@ test "words are recolored just where a browser ignores their background" (seed: 
   var rng = random.new(seed +% each(0..30))
   var parts = List.filled_by(
     rng.below(6),
-    _ => pick(
+    _ => pick_text(
       edit rng,
       "left|right|top|center|0|5px|/|/|,|auto|cover|no-repeat|repeat-x|fixed|border-box|none|inherit",
     ),
   )
-  parts.insert(rng.below(parts.size + 1), pick(edit rng, "#000|rgb(0,0,0)"))
+  parts.insert(rng.below(parts.size + 1), pick_text(edit rng, "#000|rgb(0,0,0)"))
 
   message = on(spaced(parts, edit rng).trim())
   is_ignored = word(message, "Sale").has_vanished()

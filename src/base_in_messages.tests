@@ -3,7 +3,7 @@
 import random { Rng }
 import url
 import ./cleaner { Cleaned, Limits }
-import ./helpers { kept, removed }
+import ./helpers { kept, pick, removed, without }
 import ./policy { Allowlist, Policy }
 
 fn link(address: Str, words: Str) -> Text {
@@ -58,8 +58,7 @@ test "only a relative link takes the base" {
 }
 
 test "the allowlist judges the full address" {
-  var allowlist = Allowlist.everything()
-  allowlist.schemes.retain(scheme => scheme != "http")
+  allowlist = without(schemes: "http")
   message = `<base href="http://a.example/"><a href="pay">Pay</a>`
   expect kept(message, allowlist) == "<a>Pay</a>"
   expect removed(message, allowlist)
@@ -136,8 +135,6 @@ const parts: List<Text> = [
   "<style>:link\{color:red}</style>",
   "<!-- <base href=//c> -->",
 ]
-
-fn pick(edit rng: Rng, choices: [Text]) -> Text { choices[rng.below(choices.size)] }
 
 test "a message comes out as it would with its addresses written in full" (seed: Int) {
   var rng = random.new(seed), allowlist = Allowlist.everything()

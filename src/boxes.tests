@@ -1,12 +1,5 @@
 import html
-import ./helpers { kept, removed }
-import ./policy { Allowlist }
-
-fn without(property: Str) -> Allowlist {
-  var allowlist = Allowlist.everything()
-  allowlist.properties.retain(name => name != property)
-  allowlist
-}
+import ./helpers { kept, removed, without }
 
 test "what the sender cut off stays cut off" {
   height = each("height", "max-height")
@@ -18,8 +11,8 @@ test "what the sender cut off stays cut off" {
 test "a preview that can't be cut off takes its own room" {
   height = each("height", "max-height")
   message = `<div style="` + height + `:0;overflow:hidden">Preview</div><p>Hello</p>`
-  expect kept(message, without("overflow")) == "<div>Preview</div><p>Hello</p>"
-  expect removed(message, without("overflow"))
+  expect kept(message, without(properties: "overflow")) == "<div>Preview</div><p>Hello</p>"
+  expect removed(message, without(properties: "overflow"))
     == "1 style overflow: not_allowed, 1 style {height}: could_cover"
   expect kept(message.replace("</div>", "")) == "<div>Preview<p>Hello</p></div>"
 }
@@ -104,13 +97,13 @@ test "a box keeps its height just where words can't spill out of it" {
   for (height, is_tiny) in heights {
     for (overflow, is_hidden) in overflows {
       message = "<div style='{height};max-height:99px;{overflow}'>{inside}</div>"
-      properties = properties_of(kept(message, without(left_out)))
+      properties = properties_of(kept(message, without(properties: left_out)))
       clips = is_hidden and left_out != "overflow"
       could_spill = has_words and not clips and (is_tiny or overflow != "")
       expect properties.has("overflow") == clips
       expect properties.has("max-height") == (clips and left_out != "max-height")
       expect properties.has("height") != could_spill
-      expect removed(message, without(left_out)).contains("style height: could_cover")
+      expect removed(message, without(properties: left_out)).contains("style height: could_cover")
         == could_spill
     }
   }
@@ -166,7 +159,6 @@ test "an unclosed preview loses whatever else would squash the message" {
 test "an element that's given a box for its background doesn't start to clip" {
   message =
     "<div style=background:#000><p style=display:contents;height:0;overflow:hidden>a</p></div>"
-  var allowlist = without("color")
-  allowlist.attributes.retain(name => name != "color")
+  allowlist = without(attributes: "color", properties: "color")
   expect kept(message, allowlist).contains(`<p style="background-color:#ffffff;">a</p>`)
 }

@@ -2,8 +2,7 @@
 
 import html
 import random
-import ./helpers { kept }
-import ./policy { Allowlist }
+import ./helpers { kept, only_elements, pick }
 
 // One element of each role, twice as many of those that tables and lists need, and an unknown one.
 const names: List<Text> = [
@@ -17,7 +16,7 @@ fn soup(seed: Int, size: Int) -> (Text, Text) {
   var rng = random.new(seed), message = "", words = ""
   end_tag_share = rng.below(5)
   for n in 0..size {
-    name = names[rng.below(names.size)]
+    name = pick(edit rng, names)
     choice = rng.below(10)
     if choice < end_tag_share {
       message.add("</{name}>")
@@ -63,7 +62,7 @@ test "only allowed elements come out, whichever those are" (seed: Int, size: u8)
   }
 
   (message, words) = soup(seed, size)
-  markup = kept(message, Allowlist { ..Allowlist.everything(), elements })
+  markup = kept(message, only_elements(elements))
   expect words_of(markup) == words
   expect html.tokens(markup).all(token => token is not :start(tag) or elements.has(tag.name))
 }

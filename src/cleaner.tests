@@ -1,4 +1,4 @@
-import ./helpers { kept, removed }
+import ./helpers { kept, only_elements, removed }
 import ./policy { Allowlist }
 
 test "code goes with its contents, and other elements leave their words" {
@@ -9,13 +9,11 @@ test "code goes with its contents, and other elements leave their words" {
       + "1 comment : not_shown, 1 element o:p: not_allowed, 1 element svg: could_run"
 }
 
-fn allowing(elements: List<Text>) -> Allowlist { Allowlist { ..Allowlist.everything(), elements } }
-
 test "words stay apart when the tags between them are removed" {
   table = "<table><tr><td>a</td><td>b<b>c</b></table>d"
-  expect kept(table, allowing(["br"])) == "a<br/>bc<br/>d"
-  expect kept(table, allowing([])) == "a\nbc\nd"
-  expect kept("a<br>b<hr>c<p>d", allowing([])) == "a\nb\nc\nd"
+  expect kept(table, only_elements(["br"])) == "a<br/>bc<br/>d"
+  expect kept(table, only_elements([])) == "a\nbc\nd"
+  expect kept("a<br>b<hr>c<p>d", only_elements([])) == "a\nb\nc\nd"
   expect kept("<form><p>a</p></form>b</p>c") == "<p>a</p>b<br/>c"
   expect kept("<select><option>a<option>b</select>") == "a<br/>b"
 }
@@ -104,7 +102,7 @@ test "any address that could be a link is text in angle brackets, whatever is al
   start = each(Allowlist.everything().schemes.map(scheme => "{scheme}:") + ["www."])
   lower = start + each("a", "//a.example/b?c=d", "+1 555 0100", "")
   address = each(lower, lower.upper_ascii())
-  allowlist = each(Allowlist.everything(), Allowlist { ..allowing([]), schemes: [] })
+  allowlist = each(Allowlist.everything(), Allowlist { ..only_elements([]), schemes: [] })
   expect kept("<{address}>", allowlist) == "&lt;{address}&gt;"
   expect removed("<{address}>", allowlist) == ""
 }

@@ -4,6 +4,7 @@
 
 import random { Rng }
 import ./cleaner { Limits }
+import ./helpers { pick }
 import ./images { Answer, Image }
 import ./policy { Allowlist, Policy }
 
@@ -94,8 +95,6 @@ fn compose(seed: Int) -> Sender {
   sender
 }
 
-fn Sender.pick<T: Copy>(edit self, choices: [T]) -> T { choices[@rng.below(choices.size)] }
-
 fn Sender.remove(edit self, kind: Str, name: Str, reason: Str) {
   @removals.increment("{kind} {name}: {reason}")
 }
@@ -115,12 +114,12 @@ fn Sender.add_contents(edit self, open: [Text]) {
         @remove("characters", "control characters", "malformed")
       }
       2 => {
-        (name, reason) = @pick(code_elements)
+        (name, reason) = pick(edit @rng, code_elements)
         @add("<{name}>a<b></{name}>", "")
         @remove("element", name, reason)
       }
       3 => {
-        (name, reason) = @pick(refused_elements)
+        (name, reason) = pick(edit @rng, refused_elements)
         @add("<{name} onclick=a>d</{name}>", "d")
         @remove("element", name, reason)
       }
@@ -130,7 +129,7 @@ fn Sender.add_contents(edit self, open: [Text]) {
       }
       5 | 6 => @add_image()
       else => {
-        name = @pick(containers)
+        name = pick(edit @rng, containers)
         if not (name == "a" and open.has("a")) { @add_element(name, open) }
       }
     }
@@ -153,12 +152,12 @@ fn Sender.add_element(edit self, name: Str, open: [Text]) {
 }
 
 fn Sender.add_attributes(edit self, element: Str) {
-  name = @pick(all.attributes)
+  name = pick(edit @rng, all.attributes)
   if name is not "href" | "src" | "style" { @add_plain_attribute(name) }
   if element == "a" or @rng.below(4) == 0 { @add_href(element) }
   if @rng.below(2) == 0 { @add_style() }
   if @rng.below(2) == 0 {
-    (refused, reason) = @pick(refused_attributes)
+    (refused, reason) = pick(edit @rng, refused_attributes)
     @add(" {refused}=a", "")
     @remove("attribute", refused, reason)
   }
@@ -170,7 +169,7 @@ fn Sender.add_attributes(edit self, element: Str) {
 }
 
 fn Sender.add_plain_attribute(edit self, name: Str) {
-  value = @pick<Text>(["1", "1", "a(b)"])
+  value = pick<Text>(edit @rng, ["1", "1", "a(b)"])
 
   @sent.add(" {name.upper_ascii()}={value}")
   if not @allowlist.attributes.has(name) {
@@ -183,12 +182,12 @@ fn Sender.add_plain_attribute(edit self, name: Str) {
 }
 
 fn Sender.add_href(edit self, element: Str) {
-  scheme = @pick(all.schemes)
+  scheme = pick(edit @rng, all.schemes)
   is_safe = @rng.below(3) > 0
   (address, reason) = if is_safe {
     ("{scheme}://a", "not_allowed")
   } else {
-    @pick(refused_addresses)
+    pick(edit @rng, refused_addresses)
   }
 
   @sent.add(" href={address}")
@@ -216,15 +215,15 @@ fn Sender.add_style(edit self) {
 // Sends a declaration, and returns what's kept of it.
 fn Sender.declare(edit self) -> Text {
   if @rng.below(6) == 0 {
-    (refused, reason) = @pick(refused_properties)
+    (refused, reason) = pick(edit @rng, refused_properties)
     @sent.add("{refused}:inherit;")
     @remove("style", refused, reason)
     return ""
   }
 
-  property = @pick(plain_properties)
+  property = pick(edit @rng, plain_properties)
   is_safe = @rng.below(3) > 0
-  (value, reason) = if is_safe { ("inherit", "") } else { @pick(refused_values) }
+  (value, reason) = if is_safe { ("inherit", "") } else { pick(edit @rng, refused_values) }
   @sent.add("{property}:{value};")
   is_allowed = @allowlist.properties.has(property)
   if is_allowed and is_safe { return "{property}:{value};" }
@@ -244,12 +243,12 @@ fn answer(image: Image) -> Answer {
 
 fn Sender.add_image(edit self) {
   @image_count += 1
-  wish = @pick<Text>(["approve", "approve", "misapprove", "replace", "decline"])
+  wish = pick<Text>(edit @rng, ["approve", "approve", "misapprove", "replace", "decline"])
   is_safe = @rng.below(4) > 0
   (address, against) = if is_safe {
     ("cid:{wish}/{@image_count}", "")
   } else {
-    @pick(refused_addresses)
+    pick(edit @rng, refused_addresses)
   }
 
   is_allowed = @allowlist.elements.has("img") and @allowlist.attributes.has("src")

@@ -1,7 +1,7 @@
 // Tries the whole cleaner on sheets, scripts and templates that hold their own start tags.
 
 import random { Rng }
-import ./helpers { kept, removed }
+import ./helpers { kept, pick_text, removed }
 
 test "a sheet that mentions its own tag still applies" {
   message = `<style>/* Some apps drop <style> blocks, so don't rely on it */ `
@@ -32,26 +32,22 @@ test "one that has no end tag doesn't take a later one's" {
 }
 
 // Returns one of the choices, which have bars between them.
-fn pick(edit rng: Rng, choices: Str) -> Text {
-  all = choices.split('|').list()
-  all[rng.below(all.size)]
-}
-
 // Returns what a well-formed element with this name may hold.
 fn contents(edit rng: Rng, name: Str, depth: Int = 0) -> Text {
   var all = ""
   for _ in 0..rng.below(4) {
-    tag = pick(
+    tag = pick_text(
       edit rng,
       "<{name}>|<{name.upper_ascii()} a=b>|<p>no</p><{name}>|<{name}>no</{name}>",
     )
     piece = match name {
-      "style" => pick(edit rng, `i{top:0}|/* it's @ */|i{content:"@"}|i{content:'\'@'}|<!-- |-->`)
-      "script" => pick(
+      "style" =>
+        pick_text(edit rng, `i{top:0}|/* it's @ */|i{content:"@"}|i{content:'\'@'}|<!-- |-->`)
+      "script" => pick_text(
         edit rng,
         `if (i<n && a<b) f();|w('@');|w("it's @");|w('\\', '@');|/* @ */|// it's @¶|w(§¶@§);`,
       )
-      else => pick(edit rng, `no|<p>it's|<!-- @ -->|<b title="@">|<script>'@'</script>|#`)
+      else => pick_text(edit rng, `no|<p>it's|<!-- @ -->|<b title="@">|<script>'@'</script>|#`)
     }
 
     all.add(
@@ -77,11 +73,11 @@ test "whichever are closed go whole, and the others take no words" (seed: Int) {
       } else if name == "template" {
         "<template>"
       } else {
-        "<{name}>" + pick(edit rng, `|a{b:c}|x('a')|/* it's */`)
+        "<{name}>" + pick_text(edit rng, `|a{b:c}|x('a')|/* it's */`)
       }
     )
 
-    paragraph = "<p>w{n}{pick(edit rng, `| don't| 5" | https://a.example| /*|`)}</p>"
+    paragraph = "<p>w{n}{pick_text(edit rng, `| don't| 5" | https://a.example| /*|`)}</p>"
     message.add(paragraph)
     words.add(paragraph)
   }

@@ -3,7 +3,7 @@
 import html
 import random { Rng }
 import ./drawing { shown_among, shown_words, word, words_meant_in }
-import ./helpers { kept }
+import ./helpers { kept, pick }
 
 const ways_to_hide: List<Text> = [
   "display:none",
@@ -44,8 +44,6 @@ fn compose(seed: Int) -> Text {
   writer.message
 }
 
-fn Writer.pick(edit self, choices: [Text]) -> Text { choices[@rng.below(choices.size)] }
-
 fn Writer.add_word(edit self) {
   @message.add("w{@count} ")
   @count += 1
@@ -54,7 +52,12 @@ fn Writer.add_word(edit self) {
 fn Writer.add_contents(edit self, open: [Text]) {
   is_in_line = open.any(name => name is "p" | "h1" | "h2")
   for _ in 0..=@rng.below(3) {
-    name = if is_in_line or @rng.below(2) == 0 { @pick(phrases) } else { @pick(blocks) }
+    name = if is_in_line or @rng.below(2) == 0 {
+      pick(edit @rng, phrases)
+    } else {
+      pick(edit @rng, blocks)
+    }
+
     if open.size > 5 or @rng.below(3) == 0 or (name == "a" and open.has("a")) {
       @add_word()
     } else {
@@ -69,8 +72,8 @@ fn Writer.add_element(edit self, name: Str, open: [Text]) {
 
   // Newsletters close the gaps between columns with a tiny font, and set it back inside them.
   match @rng.below(8) {
-    0 => @message.add(" style='{@pick(ways_to_hide)}'")
-    1 => @message.add(" style='{@pick(["font-size:16px", "font:16px a"])}'")
+    0 => @message.add(" style='{pick(edit @rng, ways_to_hide)}'")
+    1 => @message.add(" style='{pick(edit @rng, ["font-size:16px", "font:16px a"])}'")
     else => {}
   }
 
@@ -79,7 +82,7 @@ fn Writer.add_element(edit self, name: Str, open: [Text]) {
   match name {
     "ul" => for _ in 0..=@rng.below(2) { @add_element("li", inside) }
     "table" => for _ in 0..=@rng.below(2) { @add_element("tr", inside) }
-    "tr" => for _ in 0..=@rng.below(2) { @add_element(@pick(["td", "th"]), inside) }
+    "tr" => for _ in 0..=@rng.below(2) { @add_element(pick(edit @rng, ["td", "th"]), inside) }
     else => {
       if name is "a" | "td" | "th" { @add_word() }
       @add_contents(inside)

@@ -2,7 +2,7 @@
 // inline by a slow model. The model parses nothing, and searches outward from each element.
 
 import random { Rng }
-import ./helpers { cleaned }
+import ./helpers { cleaned, pick }
 import ./policy { Allowlist }
 
 const declarations: List<Text> = [
@@ -77,10 +77,8 @@ fn cascade(rules: [Rule], open: [Part], own: [Text]) -> List<Text> {
 // A sloppy one leaves out end tags, so its rules can't depend on what's around an element.
 type Sender { rng: Rng, is_sloppy: Bool, rules: List<Rule> = [], sent: Text = "", meant: Text = "" }
 
-fn Sender.pick<T: Copy>(edit self, choices: [T]) -> T { choices[@rng.below(choices.size)] }
-
 fn Sender.pick_some(edit self, choices: [Text], least: Int) -> List<Text> {
-  List.filled_by(least + @rng.below(3), _ => @pick(choices))
+  List.filled_by(least + @rng.below(3), _ => pick(edit @rng, choices))
 }
 
 fn Sender.selector(edit self) -> List<Part> {
@@ -89,7 +87,11 @@ fn Sender.selector(edit self) -> List<Part> {
   }
 
   List.filled_by(1 + @rng.below(3), at => Part {
-    name: if @rng.below(3) == 0 { "*" } else { @pick(names + ["html", "body", "tbody", "td"]) },
+    name: if @rng.below(3) == 0 {
+      "*"
+    } else {
+      pick(edit @rng, names + ["html", "body", "tbody", "td"])
+    },
     others: if @rng.below(2) == 0 { @pick_some(others, least: 0) } else { [] },
     is_child: at > 0 and @rng.below(2) == 0,
   })
@@ -107,7 +109,7 @@ fn Sender.sheet(edit self) -> Text {
     selectors = List.filled_by(1 + @rng.below(2), _ => @selector())
     style = @pick_some(declarations, least: 1)
     rule = "{selectors.map(each => spelled(each)).join(",")}\{{style.join(";")}}"
-    (query, applies) = if @rng.below(4) == 0 { @pick(queries) } else { ("", true) }
+    (query, applies) = if @rng.below(4) == 0 { pick(edit @rng, queries) } else { ("", true) }
     sheet.add(if query.is_empty() { rule } else { "@media {query}\{{rule}}" })
     if applies { @rules.push(Rule { selectors, style }) }
   }
@@ -122,7 +124,7 @@ fn Sender.add(edit self, markup: Str) {
 
 fn Sender.add_contents(edit self, open: [Part]) {
   for _ in 0..=@rng.below(3) {
-    name = @pick(names)
+    name = pick(edit @rng, names)
     is_misplaced = open.any(
       outer => (outer.name == "a" and name == "a")
         or (outer.name == "p" and name is "div" | "main" | "p" | "table")

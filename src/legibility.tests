@@ -1,21 +1,13 @@
 // Tries the whole cleaner on examples of words that are in nearly the color of what's behind them.
 
 import ./drawing { word, words_in }
-import ./helpers { kept, removed }
+import ./helpers { kept, removed, without }
 import ./policy { Allowlist }
 
 // Whether the words come out readable, with one repair in the report.
 fn is_repaired(message: Str, text: Str, allowlist: Allowlist = Allowlist.everything()) -> Bool {
   word(kept(message, allowlist), text).is_readable()
     and removed(message, allowlist).count("unreadable") == 1
-}
-
-// Returns the default allowlist, less these attributes and properties.
-fn without(attributes: Str, properties: Str) -> Allowlist {
-  var allowlist = Allowlist.everything()
-  allowlist.attributes.retain(name => not attributes.words().has(name))
-  allowlist.properties.retain(name => not properties.words().has(name))
-  allowlist
 }
 
 test "a button that loses its gradient can be read" {
@@ -123,20 +115,23 @@ test "a repair uses the best way that the allowlist leaves" {
   message = "<table><td bgcolor=#000>a</table>"
   cell = each(
     (Allowlist.everything(), `<td bgcolor="#000" style="color:#ffffff;">a</td>`),
-    (without("style", ""), `<td bgcolor="#000"><font color="#ffffff">a</font></td>`),
-    (without("color", "color"), `<td bgcolor="#000" style="background-color:#ffffff;">a</td>`),
+    (without(attributes: "style"), `<td bgcolor="#000"><font color="#ffffff">a</font></td>`),
     (
-      without("color", "color background-color"),
+      without(attributes: "color", properties: "color"),
+      `<td bgcolor="#000" style="background-color:#ffffff;">a</td>`,
+    ),
+    (
+      without(attributes: "color", properties: "color background-color"),
       `<td bgcolor="#000" style="background:#ffffff;">a</td>`,
     ),
-    (without("color style", ""), `<td bgcolor="#ffffff">a</td>`),
+    (without(attributes: "color style"), `<td bgcolor="#ffffff">a</td>`),
   )
   expect kept(message, cell.0).contains(cell.1) and is_repaired(message, "a", cell.0)
 }
 
 test "with only bgcolor, a cell turns white and the other cells keep their colors" {
   message = "<table bgcolor=#00f><td><p>a <a href=https://a>b</a></p><table><td>c</table><td>d"
-  expect words_in(kept(message, without("color style", ""))).map(each => each.colors())
+  expect words_in(kept(message, without(attributes: "color style"))).map(each => each.colors())
     == ["#000000 on #ffffff", "#0000ee on #ffffff", "#000000 on #0000ff", "#000000 on #0000ff"]
 }
 
@@ -150,7 +145,7 @@ test "a background doesn't follow its words to their new color" {
 }
 
 test "with only bgcolor, a block in an inline cell is readable too" {
-  allowlist = without("color", "color background background-color")
+  allowlist = without(attributes: "color", properties: "color background background-color")
   expect is_repaired(
     "<table bgcolor=#000><td bgcolor=#fff style=display:inline><p>a",
     "a",

@@ -4,7 +4,7 @@
 import html
 import random { Rng }
 import ./drawing { words_in, words_meant_in }
-import ./helpers { cleaned, kept }
+import ./helpers { cleaned, kept, pick }
 import ./policy { Allowlist }
 import ./vocabulary { Element }
 
@@ -59,8 +59,6 @@ fn compose(seed: Int) -> Sender {
   sender
 }
 
-fn Sender.pick(edit self, choices: [Text]) -> Text { choices[@rng.below(choices.size)] }
-
 fn Sender.add(edit self, markup: Str) {
   @sent.add(markup)
   @left.add(markup)
@@ -78,13 +76,18 @@ fn Sender.add_contents(edit self, place: Place) {
         @add(if @rng.below(5) == 0 { "\u{a0}" } else { "w{@count}" })
       }
       2 | 3 => {
-        name = if @rng.below(2) == 0 { @pick(common_phrases) } else { @pick(phrases) }
+        name = if @rng.below(2) == 0 {
+          pick(edit @rng, common_phrases)
+        } else {
+          pick(edit @rng, phrases)
+        }
+
         if @allowlist.elements.has(name) and not (name == "a" and place.is_in_link) {
           @add_element(name, place)
         }
       }
       4 => @add_element("div", place)
-      5 => @add_element(@pick(blocks), place)
+      5 => @add_element(pick(edit @rng, blocks), place)
       else => @add_table(place)
     }
   }
@@ -94,7 +97,7 @@ fn Sender.add_element(edit self, name: Str, place: Place) {
   @start(name)
   match name {
     "ul" | "ol" => @add_element("li", place.inside(name))
-    "dl" => @add_element(@pick(["dt", "dd"]), place.inside(name))
+    "dl" => @add_element(pick(edit @rng, ["dt", "dd"]), place.inside(name))
     else => @add_contents(place.inside(name))
   }
 
@@ -110,10 +113,10 @@ fn Sender.add_table(edit self, place: Place) {
     @add("</colgroup>")
   }
 
-  group = @pick(["thead", "tbody", "tfoot"])
+  group = pick(edit @rng, ["thead", "tbody", "tfoot"])
   @start(group)
   @start("tr")
-  for _ in 0..=@rng.below(2) { @add_element(@pick(["td", "th"]), place) }
+  for _ in 0..=@rng.below(2) { @add_element(pick(edit @rng, ["td", "th"]), place) }
   @add("</tr></{group}></table>")
 }
 
@@ -127,7 +130,7 @@ fn Sender.start(edit self, name: Str) {
   // A browser ignores these two on most elements.
   for attribute in ["color", "bgcolor"] {
     if @rng.below(3) > 0 { continue }
-    color = if @rng.below(5) == 0 { "000000" } else { @pick(palette) }
+    color = if @rng.below(5) == 0 { "000000" } else { pick(edit @rng, palette) }
     @sent.add(" {attribute}=\"{color}\"")
     if @allowlist.attributes.has(attribute) and may_have(name, attribute) {
       @left.add(" {attribute}=\"{color}\"")
@@ -156,16 +159,16 @@ fn may_have(element: Str, name: Str) -> Bool {
 
 fn Sender.declaration(edit self, element: Str) -> (Text, Text) {
   match @rng.below(16) {
-    0..=2 => ("background-color", @pick(style_palette))
-    3 => ("background", "url(a) {@pick(style_palette)}")
+    0..=2 => ("background-color", pick(edit @rng, style_palette))
+    3 => ("background", "url(a) {pick(edit @rng, style_palette)}")
     4 => ("background", "url(a) no-repeat")
     5 => ("background", "currentcolor")
     6 => ("background-image", "url(b)")
-    7 => ("font-size", @pick(font_sizes))
+    7 => ("font-size", pick(edit @rng, font_sizes))
     8 | 9 if element is not "table" | "caption" | "thead" | "tbody" | "tfoot" | "tr" =>
-      ("display", @pick(displays))
+      ("display", pick(edit @rng, displays))
     10 => ("color", "inherit")
-    else => ("color", @pick(style_palette))
+    else => ("color", pick(edit @rng, style_palette))
   }
 }
 

@@ -1,6 +1,6 @@
 import html
 import random
-import ./helpers { kept }
+import ./helpers { kept, pick }
 
 // Returns the names of the elements around each <wbr>, from the outside in.
 fn paths_in(message: Str) -> List<Text> {
@@ -47,7 +47,7 @@ const names: List<Text> = [
 test "tag soup nests as the builder nests it" (seed: Int) {
   var rng = random.new(seed +% each(0..10)), message = ""
   for n in 0..60 {
-    name = names[rng.below(names.size)]
+    name = pick(edit rng, names)
     message.add(match rng.below(8) {
       0 => "<wbr>a"  // With no words, a cell that a repair adds would be dropped.
       1 => "a"

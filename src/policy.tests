@@ -1,4 +1,4 @@
-fn only(elements: List<Text>) -> Allowlist { Allowlist { ..Allowlist.everything(), elements } }
+import ./helpers { only_elements }
 
 test "a policy has just what its allowlist names" {
   policy = Policy(Allowlist {
@@ -15,15 +15,15 @@ test "a policy has just what its allowlist names" {
 test "nothing unsafe can be allowed" {
   all = Allowlist.everything()
   expect Policy(all) succeeds
-  expect Policy(only(["script"])) fails :unsupported("script")
+  expect Policy(only_elements(["script"])) fails :unsupported("script")
   expect Policy(Allowlist { ..all, attributes: ["onclick"] }) fails :unsupported("onclick")
   expect Policy(Allowlist { ..all, properties: ["position"] }) fails :unsupported("position")
   expect Policy(Allowlist { ..all, schemes: ["javascript"] }) fails :unsupported("javascript")
 }
 
 test "the parts of a table or a list are allowed together" {
-  expect Policy(only(["table", "tr", "td"])).elements.has("tbody")
-  expect Policy(only(["tr", "td"])) fails :incomplete("tr", "table")
-  expect Policy(only(["table", "tr", "th"])) fails :incomplete("table", "td")
-  expect Policy(only(["ol", "li"])) fails :incomplete("li", "ul")
+  expect Policy(only_elements(["table", "tr", "td"])).elements.has("tbody")
+  expect Policy(only_elements(["tr", "td"])) fails :incomplete("tr", "table")
+  expect Policy(only_elements(["table", "tr", "th"])) fails :incomplete("table", "td")
+  expect Policy(only_elements(["ol", "li"])) fails :incomplete("li", "ul")
 }

@@ -2,14 +2,7 @@
 
 import html
 import random { Rng }
-import ./helpers { kept, removed }
-import ./policy { Allowlist }
-
-fn without(names: Str) -> Allowlist {
-  var allowlist = Allowlist.everything()
-  allowlist.elements.retain(name => not names.words().has(name))
-  allowlist
-}
+import ./helpers { kept, pick_text, removed, without }
 
 const tables = "table caption colgroup col thead tbody tfoot tr td th"
 
@@ -20,7 +13,7 @@ test "today's price isn't struck out with the old one" {
 test "a link ends with its cell, even if tables are removed" {
   message = `<table><tr><td><a href="https://a.example/stop">Unsubscribe</td>`
     + "<td>Your order has shipped</td></tr></table><p>Thanks</p>"
-  expect kept(message, without(tables))
+  expect kept(message, without(elements: tables))
     == `<a href="https://a.example/stop" target="_blank" rel="noopener noreferrer">Unsubscribe</a>`
       + "<br/>Your order has shipped<p>Thanks</p>"
 }
@@ -32,16 +25,16 @@ test "a form doesn't break up its table" {
 
 test "formats carry on past a removed block, and into a removed cell, but not out of one" {
   expect kept("<nav><b>a</nav>b") == "<b>a</b><b><br/>b</b>"
-  expect kept("<p><b>a</p><table><td>b<td><p><i>c</p></table>d", without(tables))
+  expect kept("<p><b>a</p><table><td>b<td><p><i>c</p></table>d", without(elements: tables))
     == "<p><b>a</b></p><b>b<p><i>c</i></p>d</b>"
-  expect kept("<table><td><a>a<th><i>b<th>c</table>", without("th"))
+  expect kept("<table><td><a>a<th><i>b<th>c</table>", without(elements: "th"))
     == "<table><tbody><tr><td><a>a</a><i><br/>b</i><br/>c</td></tr></tbody></table>"
 }
 
 test "a removed parent needs no end tag either" {
-  expect kept("<p><del>a<p>b", without("p")) == "<del>a</del><br/>b"
-  expect kept("<ul><li><del>a<li>b", without("ul li")) == "<del>a</del><br/>b"
-  expect kept("<a><del>a<a>b", without("a")) == "<del>a</del>b"
+  expect kept("<p><del>a<p>b", without(elements: "p")) == "<del>a</del><br/>b"
+  expect kept("<ul><li><del>a<li>b", without(elements: "ul li")) == "<del>a</del><br/>b"
+  expect kept("<a><del>a<a>b", without(elements: "a")) == "<del>a</del>b"
 }
 
 test "a list that a repair adds ends with a removed parent" {
@@ -74,18 +67,13 @@ const groups: List<Text> = [copy tables] + [
 // has no more formats than can be carried on, since one that's removed makes room for another.
 type Sender { rng: Rng, eighths_lost: Int, message: Text = "", count: Int = 0, formats: Int = 0 }
 
-fn Sender.pick(edit self, names: Str) -> Text {
-  choices = names.words().list()
-  choices[@rng.below(choices.size)]
-}
-
 fn Sender.add_contents(edit self, open: [Text]) {
   is_in_line = open.any(name => name is "p" | "h1" | "h2")
   for _ in 0..=@rng.below(3) {
     name = if is_in_line or @rng.below(2) == 0 {
-      @pick("span del del b font a a")
+      pick_text(edit @rng, "span|del|del|b|font|a|a")
     } else {
-      @pick("div section section p h1 h2 ul ol dl table table")
+      pick_text(edit @rng, "div|section|section|p|h1|h2|ul|ol|dl|table|table")
     }
 
     if name is "b" | "font" { @formats += 1 }
@@ -105,17 +93,17 @@ fn Sender.add_element(edit self, name: Str, open: [Text]) {
   inside = open + [copy name]
   parts = match name {
     "ul" | "ol" => "li"
-    "dl" => "dt dd"
-    "table" => "caption thead tr tr"
+    "dl" => "dt|dd"
+    "table" => "caption|thead|tr|tr"
     "thead" => "tr"
-    "tr" => "td th"
+    "tr" => "td|th"
     else => ""
   }
 
   if parts.is_empty() {
     @add_contents(inside)
   } else {
-    for _ in 0..=@rng.below(2) { @add_element(@pick(parts), inside) }
+    for _ in 0..=@rng.below(2) { @add_element(pick_text(edit @rng, parts), inside) }
   }
 
   if @rng.below(8) >= @eighths_lost { @message.add("</{name}>") }
@@ -163,11 +151,14 @@ test "nothing takes in words past a removed parent that it wouldn't past a kept 
   var sender = Sender { rng: random.new(seed +% each(0..10)), eighths_lost: each(1, 4, 7) }
   sender.add_contents([])
   names = groups.filter(_ => sender.rng.below(6) == 0).join(" ") + " section"
-  block = sender.pick("section details dialog fieldset form hgroup main nav search summary")
+  block = pick_text(
+    edit sender.rng,
+    "section|details|dialog|fieldset|form|hgroup|main|nav|search|summary",
+  )
   renamed = sender.message.replace("<section", "<{block}").replace("</section", "</{block}")
 
   whole = kept(sender.message)
-  (wanted, got) = (titles_by_word(whole), titles_by_word(kept(renamed, without(names))))
+  (wanted, got) = (titles_by_word(whole), titles_by_word(kept(renamed, without(elements: names))))
   expect got.keys() == wanted.keys()
   pairs = elements_inside(whole, names)
   for word, titles in wanted {

@@ -3,7 +3,7 @@
 import random { Rng }
 import ./cleaner { Limits }
 import ./drawing { shown_words, word }
-import ./helpers { kept, removed }
+import ./helpers { kept, only_elements, pick, removed, without }
 import ./policy { Allowlist, Policy }
 
 test "a link that's only a refused image can be seen" {
@@ -131,14 +131,8 @@ const type_styles: List<Text> = [
   "font:16px a;font:inherit",
 ]
 
-fn without(property: Str) -> Allowlist {
-  var allowlist = Allowlist.everything()
-  allowlist.properties.retain(name => name != property)
-  allowlist
-}
-
 test "an image's words can be read in any font and line, which change only if they have to" {
-  allowlist = without(each("", "line-height", "font-size", "font"))
+  allowlist = without(properties: each("", "line-height", "font-size", "font"))
   for outer in type_styles {
     for inner in type_styles {
       message = "<div style='{outer}'><p style='{inner}'><b><img alt=A></b></p></div>"
@@ -187,13 +181,11 @@ test "other flat lines stay" {
   expect word(kept(message), "1").is_hidden and removed(message) == ""
 }
 
-fn without_tables(take allowlist: Allowlist) -> Allowlist {
-  Allowlist { ..allowlist, elements: ["div", "p", "sup"] }
-}
+const no_tables: List<Text> = ["div", "p", "sup"]
 
 test "a table's words can be read in any font and line, even if the table is removed" {
-  narrowed = without(each("", "line-height", "font-size", "font"))
-  allowlist = if each(true, false) { narrowed } else { without_tables(narrowed) }
+  narrowed = without(properties: each("", "line-height", "font-size", "font"))
+  allowlist = each(narrowed, Allowlist { ..narrowed, elements: no_tables })
   for outer in type_styles {
     message = "<div style='{outer}'><table><tr><td><p>A</p></td></tr></table></div>"
     expect shown_words(kept(message, allowlist)) == ["A"]
@@ -203,7 +195,7 @@ test "a table's words can be read in any font and line, even if the table is rem
 test "a flat line stays inside a table that's removed, and after it" {
   message = "<div style=line-height:0><table><tr><td><p>a<sup style=line-height:0>b</sup></p>"
     + "</td></tr></table><p>c</p></div>"
-  expect shown_words(kept(message, without_tables(Allowlist.everything()))) == ["a"]
+  expect shown_words(kept(message, only_elements(no_tables))) == ["a"]
 }
 
 // A browser gives each of these a font of its own.
@@ -257,7 +249,7 @@ fn Sender.add_table(edit self, depth: Int) {
 }
 
 fn Sender.add_element(edit self, depth: Int) {
-  name = names[@rng.below(names.size)]
+  name = pick(edit @rng, names)
   by_browser = if controls.has(name) { "16px" } else { "100%" }
   by_sheet = if @has_sheet { "16px" } else { by_browser }
   by_name = if name == "center" { by_sheet } else { by_browser }
@@ -337,8 +329,6 @@ test "a control hides its words just if its style gives them a tiny font or the 
 
 test "words keep a size that was removed, though a removed parent ends the element that they began in" {
   inside = each("<a style=font-size:calc(16px)>", "<p><font size=2>", "<span><font size=2><b>")
-  var allowlist = Allowlist.everything()
-  allowlist.elements.retain(name => name != "font")
   message = "<div style=font-size:0><main>{inside}Pay </main>now</div>"
-  expect shown_words(kept(message, allowlist)) == ["Pay", "now"]
+  expect shown_words(kept(message, without(elements: "font"))) == ["Pay", "now"]
 }
