@@ -1,11 +1,11 @@
 // Builds a tree from the tags and text that are kept, and repairs how they nest. Text is never
-// dropped or put in another order.
+// dropped or put in another order. The rules are in nesting, but for the limits on depth.
 
 import ./attributes { Kept }
 import ./carried { Carried }
 import ./hidden
 import ./look { max_tiny_font_pixels, own_font_size, own_line_height }
-import ./nesting { Context, shields }
+import ./nesting { Context }
 import ./permits { permits_attributes, permits_node, permits_nodes }
 import ./policy { Policy, elements_are_found, repairs_are_allowed }
 import ./report { Reason, Report }
@@ -18,6 +18,7 @@ import ./vocabulary { Element, Role }
 // An element that's still open.
 type Open {
   element: Element,
+  end_key: Element,
   attributes: List<Kept> = [],
   inside: Context,
   children: List<Node> = [],
@@ -65,7 +66,7 @@ pub type Builder {
   claim @carried.obeys(@policy)
 
 pub fn Builder.new(policy: Policy) -> Builder {
-  Builder { stack: [Open { element: :div, inside: Context {} }], policy }
+  Builder { stack: [Open { element: :div, end_key: :div, inside: Context {} }], policy }
 }
 
 // Words that stand for an image are meant to show in any font, as the image would have.
@@ -145,10 +146,9 @@ pub fn Builder.start(edit self, element: Element, take attributes: List<Kept>, m
   }
 
   @make_room(element.role)
-  if element is :a { _ = @carried.end(:a) }
+  if nesting.replaces_carried(element.role) { _ = @carried.end(element) }
+  if nesting.reopens_carried(element.role) { @reopen_carried() }
 
-  // Nothing is carried into a cell, so it has to be around the table.
-  if element.role.is_inline() or element is :table { @reopen_carried() }
   if element is :img { @continue_line() }
   if element is :br | :hr { @line = :empty }
   if element is :img | :hr { @shown += 1 }
@@ -176,13 +176,9 @@ pub fn Builder.end(edit self, element: Element) -> Reason? {
   }
 
   @stack[position].is_ended = true
+  must_wait = @stack[position + 1..].any(open => nesting.waits_for(element.role, open.element.role))
 
-  // Closing <b> in `<b><p>one</b> two` would split the paragraph. A link can't wait like that, or
-  // it would take in words that aren't its own.
-  holds_block = @stack[position + 1..].any(open => not open.element.role.is_inline())
-  must_wait = holds_block and element.role is :phrase | :format
-
-  // Either way, it may hold words that come after its own end.
+  // One that waits, or that takes another's end tag, may hold words that come after its own end.
   ended = @stack[position].element
   if must_wait or ended != element { @unclosed.add(ended) }
 
@@ -202,7 +198,7 @@ pub fn Builder.end_inside(edit self, scope: Scope) {
     if had_lost_size and @is_in_tiny_font() { @note_normal_font() }
   }
 
-  if scope.name.role.is_table_part() { @carried.end_from(scope.start) }
+  if nesting.stops_carrying(scope.name.role) { @carried.end_from(scope.start) }
 }
 
 pub fn Builder.finish(take self, edit report: Report) -> List<Node> {
@@ -243,7 +239,7 @@ fn Builder.open(edit self, element: Element, take attributes: List<Kept>, mark: 
 
   proof repairs_are_allowed(@policy, element)
   if not element.role.is_inline() { @line = :empty }
-  if element.role.is_table_part() { @carried.clear() }
+  if nesting.stops_carrying(element.role) { @carried.clear() }
   inside = @context().inside(element.role)
   outer_pixels = @stack[@stack.size - 1].font_pixels
   font_pixels = own_font_size(element, attributes)?.in_pixels(outer_pixels) else outer_pixels
@@ -251,6 +247,7 @@ fn Builder.open(edit self, element: Element, take attributes: List<Kept>, mark: 
   if lost_tables > 0 and own_line_height(attributes) is not :inherited { lost_tables = 0 }
   @stack.push(Open {
     element,
+    end_key: nesting.end_key(element),
     attributes,
     inside,
     is_implied: mark is none,
@@ -273,9 +270,9 @@ fn Builder.make_room(edit self, role: Role) {
   proved require @policy.has_room_for(role)
   claim @context().repair_for(role) is none
 
-  // A list that was opened for stray items ends with them.
-  is_in_implied_list = @stack[@stack.size - 1].is_implied and @context().parent is :list | :glossary
-  if is_in_implied_list and role is not :item | :entry { @close() }
+  if @stack[@stack.size - 1].is_implied and nesting.ends_implied(@context().parent, role) {
+    @close()
+  }
 
   while @context().repair_for(role) is some(repair) {
     match repair {
@@ -293,12 +290,10 @@ fn Builder.close(edit self) {
     if not closed.element.role.is_inline() { @line = :empty }
     if @stack.size < max_phrase_depth and not @skipped.is_empty() { @skipped.clear() }
 
-    if closed.element.role.is_table_part() { @carried.clear() }
+    if nesting.stops_carrying(closed.element.role) { @carried.clear() }
     if not closed.is_ended and not closed.is_implied {
       @unclosed.add(closed.element)
-      if closed.element.role is :format | :link {
-        @carried.add(closed.element, closed.attributes, closed.mark)
-      }
+      @carried.add(closed.element, closed.attributes, closed.mark)
     }
 
     // A block in a button ends the paragraph around both here, though not in a browser.
@@ -334,16 +329,12 @@ fn Builder.close(edit self) {
 fn Builder.find_open(self, element: Element) -> Size? {
   claim if result is some(position) { 1 <= position < @stack.size }
 
+  key = nesting.end_key(element)
   for position in reverse 1..@stack.size {
     open = @stack[position]
-    if is_ended_by(open.element, element) and not open.is_ended { return position }
-    if shields(open.element.role, element.role) { return none }
+    if open.end_key == key and not open.is_ended { return position }
+    if nesting.shields(open.element.role, element.role) { return none }
   }
 
   none
-}
-
-// Senders often mix up the levels of a heading, and the two kinds of cell.
-fn is_ended_by(open: Element, end_tag: Element) -> Bool {
-  open == end_tag or (open.role == end_tag.role and open.role is :heading | :cell)
 }

@@ -2,6 +2,7 @@
 // around the next words, so the link in `<p><a href=…><div>Buy</div></a>` isn't lost.
 
 import ./attributes { Kept }
+import ./nesting
 import ./permits { permits_attributes }
 import ./policy { Policy }
 import ./spelling { kept_spelling, token_spelling }
@@ -10,9 +11,8 @@ import ./vocabulary { Element }
 // `mark` is that of its start tag.
 pub data Format { element: Element, attributes: List<Kept>, mark: Size }
 
-// Without these, one long tag and many short paragraphs would make the output quadratic in size.
+// Without this, one long tag and many short paragraphs would make the output quadratic in size.
 // Only a link may use the second half of the bytes.
-pub const max_formats = 8
 const max_copied_bytes = 2 << 20
 
 // A browser carries no more than this of one format, so unclosed small print stops shrinking.
@@ -51,8 +51,9 @@ pub fn Carried.new() -> Carried {
   Carried {}
 }
 
+// Takes an element that was closed before its end tag, if it's one that carries on.
 pub fn Carried.add(edit self, element: Element, attributes: [Kept], mark: Size) {
-  if @formats.size >= max_formats and element is not :a { return }
+  if not nesting.is_carried(element.role, @formats.size) { return }
 
   alike = @formats.count(format => format.element == element and format.attributes == attributes)
   if alike >= max_alike { return }

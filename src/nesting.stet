@@ -1,4 +1,5 @@
-// Says where an element may go, and how to make room for one that arrives elsewhere.
+// Has the rules for how tags nest: where an element may go, how to make room for one that arrives
+// elsewhere, what an end tag ends, and what carries on. Both builder and scopes go by them.
 //
 // Balanced tags aren't enough. A browser closes and moves elements by rules of its own, and an end
 // tag that's left over would then close the frame around the message. So an element is only put
@@ -83,6 +84,22 @@ table repair_between_cells(parent: Role, role: Role) -> Repair? {
   _             | _                                       => :open(:td)
 }
 
+// Whether what comes next ends the innermost element, if a repair opened that. A list that was
+// opened for stray items ends with them.
+pub fn ends_implied(innermost: Role, next: Role) -> Bool {
+  innermost is :list | :glossary and next is not :item | :entry
+}
+
+// An end tag ends an element that has the same key. Senders often mix up the levels of a heading,
+// and the two kinds of cell.
+pub fn end_key(element: Element) -> Element {
+  match element.role {
+    :heading => :h1
+    :cell => :td
+    else => element
+  }
+}
+
 // Whether an open element keeps an end tag from reaching those around it.
 pub fn shields(open: Role, end_tag: Role) -> Bool {
   match open {
@@ -92,3 +109,29 @@ pub fn shields(open: Role, end_tag: Role) -> Bool {
     else => false
   }
 }
+
+// Whether an element whose end tag has come stays open until one inside it closes. Closing <b> in
+// `<b><p>one</b> two` would split the paragraph. A link can't wait like that, or it would take in
+// words that aren't its own.
+pub fn waits_for(ended: Role, inner: Role) -> Bool {
+  ended is :phrase | :format and not inner.is_inline()
+}
+
+// Without this, the copies of many unclosed tags in many short paragraphs would be quadratic.
+const max_carried_formats = 8
+
+// Whether an element that's closed before its end tag carries on, when `count` already do. It then
+// waits to be reopened, unless its end tag comes first.
+pub fn is_carried(closed: Role, count: Size) -> Bool {
+  closed is :link or (closed is :format and count < max_carried_formats)
+}
+
+// Whether what's carried is reopened around what comes next. Nothing is carried into a cell, so it
+// has to be around the table.
+pub fn reopens_carried(next: Role) -> Bool { next.is_inline() or next is :table }
+
+// Whether a start tag ends a carried element of its own kind. A link can't be inside another.
+pub fn replaces_carried(next: Role) -> Bool { next is :link }
+
+// Whether nothing is carried into or out of an element.
+pub fn stops_carrying(role: Role) -> Bool { role.is_table_part() }

@@ -26,3 +26,9 @@ test "a cell starts afresh" {
     .inside(:cell)
   expect cell.repair_for(:link) is none and cell.repair_for(:item) == :open(:ul)
 }
+
+test "an end tag ends only its own element, or another heading or cell" {
+  (open, end_tag) = (each(Element.all), each(Element.all))
+  is_mixed_up = open.role == end_tag.role and open.role is :heading | :cell
+  expect (end_key(open) == end_key(end_tag)) == (open == end_tag or is_mixed_up)
+}

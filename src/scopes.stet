@@ -1,25 +1,22 @@
-// Follows which elements are open as a message's tags go by, with every element allowed, at any
-// depth. It makes the builder's repairs to the tags as they were sent, and builds nothing.
+// Follows which elements are open as a message's tags go by, and builds nothing. It has the same
+// rules as the builder, which are in nesting, and differs only in these ways:
+// - It has every element, even those that can never be allowed, since a selector may name one and a
+//   removed parent still ends what's inside it.
+// - It has no limit on depth, which only matters to a browser. So it can't search its stack for an
+//   end tag's element, as the builder does, and keeps an index instead.
+// - It carries a format on even where the builder leaves out the copy, as too deep, too long or one
+//   of too many alike. Those limits are on what's written.
 
 import html
 import html/appearance
-import ./carried { max_formats }
-import ./nesting { Context, shields }
+import ./nesting { Context }
 import ./vocabulary { Element, Role }
 
-// What matters of a tag's name. An end tag ends an element that has its key. If it may wait, that's
-// only once any block inside has ended too.
-pub data Name { key: Size, role: Role, may_wait: Bool, is_removed: Bool = false }
+// What matters of a tag's name. An end tag ends an element that has its key.
+pub data Name { key: Size, role: Role, never_waits: Bool = false, is_removed: Bool = false }
 
 pub fn Name.of(element: Element) -> Name {
-  role = element.role
-  key: Element = match role {
-    :heading => :h1
-    :cell => :td
-    else => element
-  }
-
-  Name { key: Int(key), role, may_wait: role is :phrase | :format }
+  Name { key: Int(nesting.end_key(element)), role: element.role }
 }
 
 // Each number is a mark, which the caller gives to each tag and run of words, counting up.
@@ -69,9 +66,10 @@ pub fn Scopes.name(edit self, written: Str) -> Name? {
   if Element.from_name(written) is some(element) { return Name.of(element) }
   if @other_names.get(written) is some(known) { return known }
 
+  // A control nests as a phrase, but a browser ends it at its end tag, with any block inside it.
   role = role_of_other(written)
-  may_wait = role is :phrase and not appearance.separates_words(written)
-  name = Name { key: @innermost_of_key.size, role, may_wait }
+  never_waits = appearance.separates_words(written)
+  name = Name { key: @innermost_of_key.size, role, never_waits }
   @innermost_of_key.push(0)
   @other_names[written] = name
   name
@@ -89,11 +87,14 @@ fn role_of_other(name: Str) -> Role {
 // Here and below, `note` is told of each element that begins or ends, in order.
 pub fn Scopes.start(edit self, name: Name, mark: Size, note: fn(Edge, Scope)) {
   @make_room(name.role, mark, note)
+  if nesting.replaces_carried(name.role) { _ = @end_carried(name) }
+  if nesting.reopens_carried(name.role) { @reopen_carried(mark, note) }
   @open(Scope { name, origin: :sent(mark), start: mark + 1 }, note)
 }
 
 pub fn Scopes.add_words(edit self, mark: Size, note: fn(Edge, Scope)) {
   @make_room(:phrase, mark, note)
+  @reopen_carried(mark, note)
 }
 
 // Returns how many open elements the end tag reached, from the innermost.
@@ -101,14 +102,14 @@ pub fn Scopes.end(edit self, name: Name, note: fn(Edge, Scope)) -> Size {
   if @end_carried(name) { return 0 }
 
   position = @innermost_of_key[name.key]
-  var shield = 0, holds_block = false
+  var shield = 0, must_wait = false
   if position < @stack.size - 1 {
     for role in Role.all {
       inner = @innermost_of_role[Int(role)]
       if inner <= position { continue }
 
-      if shields(role, name.role) { shield = max(shield, inner) }
-      if not role.is_inline() { holds_block = true }
+      if nesting.shields(role, name.role) { shield = max(shield, inner) }
+      if nesting.waits_for(name.role, role) and not name.never_waits { must_wait = true }
     }
   }
 
@@ -117,7 +118,6 @@ pub fn Scopes.end(edit self, name: Name, note: fn(Edge, Scope)) -> Size {
 
   @stack[position].is_ended = true
   @innermost_of_key[name.key] = @stack[position].outer_of_key
-  must_wait = holds_block and name.may_wait
   while not must_wait and @stack.size > position { @close(note) }
   reached
 }
@@ -126,7 +126,7 @@ fn Scopes.innermost(self) -> read Open { @stack[@stack.size - 1] }
 
 fn Scopes.open(edit self, scope: Scope, note: fn(Edge, Scope)) {
   Name { key, role, .. } = scope.name
-  if role.is_table_part() { @carried.clear() }
+  if nesting.stops_carrying(role) { @carried.clear() }
   note(:began, scope)
   if role.is_void() { return note(:ended, scope) }
 
@@ -144,7 +144,8 @@ fn Scopes.open(edit self, scope: Scope, note: fn(Edge, Scope)) {
 
 // Opens and closes elements until what's at `mark`, which has this role, can go next.
 fn Scopes.make_room(edit self, role: Role, mark: Size, note: fn(Edge, Scope)) {
-  if @innermost().scope.origin is :implied(:ul | :dl, _) and role is not :item | :entry {
+  if @innermost().scope.origin is :implied(element, _)
+      and nesting.ends_implied(element.role, role) {
     @close(note)
   }
 
@@ -157,12 +158,11 @@ fn Scopes.make_room(edit self, role: Role, mark: Size, note: fn(Edge, Scope)) {
       }
     }
   }
+}
 
-  if role is :link { _ = @end_carried(Name.of(:a)) }
-  if role.is_inline() or role is :table {
-    while @carried.pop() is some((name, original)) {
-      @open(Scope { name, origin: :carried(original), start: mark }, note)
-    }
+fn Scopes.reopen_carried(edit self, mark: Size, note: fn(Edge, Scope)) {
+  while @carried.pop() is some((name, original)) {
+    @open(Scope { name, origin: :carried(original), start: mark }, note)
   }
 }
 
@@ -180,9 +180,9 @@ fn Scopes.close(edit self, note: fn(Edge, Scope)) {
     Scope { name, origin, .. } = closed.scope
     if not closed.is_ended { @innermost_of_key[name.key] = closed.outer_of_key }
     @innermost_of_role[Int(name.role)] = closed.outer_of_role
-    if name.role.is_table_part() { @carried.clear() }
+    if nesting.stops_carrying(name.role) { @carried.clear() }
 
-    is_carried = name.role is :link or (name.role is :format and @carried.size < max_formats)
+    is_carried = nesting.is_carried(name.role, @carried.size)
     if is_carried and not closed.is_ended and origin is :sent(mark) | :carried(mark) {
       @carried.push((name, mark))
     }
