@@ -2,4 +2,4 @@ stet 55
 
 limits
   // A value is read once as it's kept, and a font once more as it was sent.
-  only src/styles, src/sizes may use src/values.meaning
+  only src/styles, src/previews may use src/values.meaning

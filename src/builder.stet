@@ -4,15 +4,14 @@
 import ./attributes { Kept }
 import ./carried { Carried }
 import ./hidden
-import ./look { max_tiny_font_pixels, own_font_size, own_line_height }
 import ./nesting { Context }
 import ./permits { permits_attributes, permits_node, permits_nodes }
 import ./policy { Policy, elements_are_found, repairs_are_allowed }
+import ./previews { Font }
 import ./report { Reason, Report }
 import ./scopes { Scope }
 import ./tokens
-import ./tree { Node, Purpose }
-import ./values { normal_font_pixels }
+import ./tree { Node }
 import ./vocabulary { Element, Role }
 
 // An element that's still open.
@@ -27,10 +26,7 @@ type Open {
   mark: Size = 0,            // This is its start tag's, even in a copy. Marks begin at 1.
   latest_mark: Size = 0,     // This is the latest of its own and those of the elements around it.
   shown_before: Int = 0,
-  font_pixels: F64 = normal_font_pixels,  // This is the size that the sender meant.
-  has_lost_size: Bool = false,            // Something that was removed gave it that size.
-  // These were removed, are still open, and began after the line height was set.
-  lost_tables: Int = 0,
+  font: Font = Font {},
 }
 
 spec fn Open.obeys(self, policy: Policy) -> Bool {
@@ -53,10 +49,9 @@ pub type Builder {
   stack: List<Open>,  // It begins with the frame.
   pub readonly policy: read Policy,
   carried: Carried = Carried(),
-  unclosed: Set<Element> = Set(),  // One of each of these wasn't closed by its own end tag.
-  skipped: Map<Element, Int> = Map(),  // The end tags to come of elements that were too deep.
+  unclosed: Set<Element> = Set(),       // One of each of these wasn't closed by its own end tag.
+  skipped: Map<Element, Int> = Map(),   // The end tags to come of elements that were too deep.
   implied_parts: Set<Element> = Set(),  // One of each of these had a style, and no tags.
-  control: Size? = none,  // This is the mark of a removed control that's open and sizes its words.
   line: Line = :empty,
   shown: Int = 0,  // This counts the runs of words, images and rules so far.
 } where stack.size >= 1
@@ -69,7 +64,6 @@ pub fn Builder.new(policy: Policy) -> Builder {
   Builder { stack: [Open { element: :div, end_key: :div, inside: Context {} }], policy }
 }
 
-// Words that stand for an image are meant to show in any font, as the image would have.
 pub fn Builder.add_text(edit self, take text: Text, is_for_image: Bool = false) {
   if tokens.is_blank(text) {
     if @context().is_between_cells() or text.is_empty() { return }
@@ -80,38 +74,11 @@ pub fn Builder.add_text(edit self, take text: Text, is_for_image: Bool = false) 
     @shown += 1
   }
 
-  purpose: Purpose = if is_for_image {
-    :image
-  } else if @is_in_tiny_font() {
-    :preview
-  } else if @stack[@stack.size - 1].lost_tables > 0 {
-    :table
-  } else {
-    :words
-  }
-
-  @append(:text(text, purpose))
+  @append(:text(text, @font().purpose(is_for_image)))
 }
 
-pub fn Builder.is_in_tiny_font(self) -> Bool {
-  @stack[@stack.size - 1].font_pixels <= max_tiny_font_pixels
-}
-
-// Notes that something that was removed gave a normal font to the rest of the innermost element.
-pub fn Builder.note_normal_font(edit self) {
-  edit innermost = @stack[@stack.size - 1]
-  innermost.font_pixels = normal_font_pixels
-  innermost.has_lost_size = true
-}
-
-// Notes the start tag of a control that sizes its words, or with none, a control's end tag.
-pub fn Builder.note_control(edit self, mark: Size?) { @control = mark }
-
-// Notes the start tag or the end tag of a table that was removed.
-pub fn Builder.note_lost_table(edit self, is_start: Bool) {
-  edit count = @stack[@stack.size - 1].lost_tables
-  if is_start { count += 1 } else if count > 0 { count -= 1 }
-}
+// Returns the innermost element's font. The cleaner tells it of each tag as it was sent.
+pub fn Builder.font(edit self) -> edit Font { @stack[@stack.size - 1].font }
 
 // Keeps the next words apart from the last, in place of a tag that would have.
 pub fn Builder.end_line(edit self) {
@@ -192,10 +159,9 @@ pub fn Builder.end(edit self, element: Element) -> Reason? {
 // Closes what's left open inside an element that has ended as it was sent.
 pub fn Builder.end_inside(edit self, scope: Scope) {
   while @stack[@stack.size - 1].latest_mark >= scope.start {
-    // The size may have come from a format, which carries on.
-    had_lost_size = @stack[@stack.size - 1].has_lost_size
+    font = @font()
     @close()
-    if had_lost_size and @is_in_tiny_font() { @note_normal_font() }
+    @font().take_over(font)
   }
 
   if nesting.stops_carrying(scope.name.role) { @carried.end_from(scope.start) }
@@ -241,10 +207,7 @@ fn Builder.open(edit self, element: Element, take attributes: List<Kept>, mark: 
   if not element.role.is_inline() { @line = :empty }
   if nesting.stops_carrying(element.role) { @carried.clear() }
   inside = @context().inside(element.role)
-  outer_pixels = @stack[@stack.size - 1].font_pixels
-  font_pixels = own_font_size(element, attributes)?.in_pixels(outer_pixels) else outer_pixels
-  var lost_tables = @stack[@stack.size - 1].lost_tables
-  if lost_tables > 0 and own_line_height(attributes) is not :inherited { lost_tables = 0 }
+  font = @font().inside(element, attributes)
   @stack.push(Open {
     element,
     end_key: nesting.end_key(element),
@@ -254,8 +217,7 @@ fn Builder.open(edit self, element: Element, take attributes: List<Kept>, mark: 
     mark: mark else 0,
     latest_mark: max(mark else 0, @stack[@stack.size - 1].latest_mark),
     shown_before: @shown,
-    font_pixels,
-    lost_tables,
+    font,
   })
 }
 
@@ -287,35 +249,15 @@ fn Builder.close(edit self) {
   loop {
     if @stack.size == 1 { panic("the frame can't be closed") }
     var closed = @stack.pop() else panic("the frame is always open")
-    if not closed.element.role.is_inline() { @line = :empty }
+    role = closed.element.role
+    if not role.is_inline() { @line = :empty }
     if @stack.size < max_phrase_depth and not @skipped.is_empty() { @skipped.clear() }
+    @font().resume(closed.font, role, closed.latest_mark, closed.is_ended)
 
-    if nesting.stops_carrying(closed.element.role) { @carried.clear() }
-    if not closed.is_ended and not closed.is_implied {
-      @unclosed.add(closed.element)
-      @carried.add(closed.element, closed.attributes, closed.mark)
-    }
+    if nesting.stops_carrying(role) { @carried.clear() }
+    if not closed.is_ended { @note_unclosed(closed) }
 
-    // A block in a button ends the paragraph around both here, though not in a browser.
-    if @control is some(mark) and closed.latest_mark < mark {
-      if closed.is_ended or closed.element.role.is_table_part() {
-        @control = none
-      } else if @is_in_tiny_font() {
-        @note_normal_font()
-      }
-    }
-
-    // A part that has no tags relies on its table's end tag.
-    if closed.element is :table and not closed.is_ended { @unclosed.add_all(@implied_parts) }
-
-    // A cell that was opened for a stray tag would push its row's real cells aside.
-    is_empty = if closed.element is :td {
-      closed.shown_before == @shown
-    } else {
-      closed.children.is_empty()
-    }
-
-    if not (closed.is_implied and is_empty) {
+    if not closed.is_needless(@shown) {
       // Most have one child, and spare room would be most of the tree.
       closed.children.shrink_to_fit()
       @append(:element(closed.element, closed.attributes, closed.children))
@@ -323,6 +265,25 @@ fn Builder.close(edit self) {
 
     if not @stack[@stack.size - 1].is_ended { return }
   }
+}
+
+// Takes an element that was closed with no end tag.
+fn Builder.note_unclosed(edit self, closed: Open) {
+  proved require @policy.has_element(closed.element) and closed.obeys(@policy)
+
+  if not closed.is_implied {
+    @unclosed.add(closed.element)
+    @carried.add(closed.element, closed.attributes, closed.mark)
+  }
+
+  // A part that has no tags relies on its table's end tag.
+  if closed.element is :table { @unclosed.add_all(@implied_parts) }
+}
+
+// Whether a repair opened it for nothing. A cell that was opened for a stray tag would push its
+// row's real cells aside, so it has to show something.
+fn Open.is_needless(self, shown: Int) -> Bool {
+  @is_implied and (if @element is :td { @shown_before == shown } else { @children.is_empty() })
 }
 
 // Returns the position in the stack of the element that this end tag closes.

@@ -122,7 +122,7 @@ fn Cleaner.read(edit self, message: Str, ask: fn(Image) -> Answer) {
           @add_image(tag, ask)
         } else {
           @start(tag)
-          @note_font(tag)
+          @builder.font().read_start_tag(tag, @mark, @may_lack_sizes)
         }
       }
       :end(name) => @end(name, from_sheets)
@@ -187,7 +187,7 @@ fn Cleaner.start(edit self, tag: Tag) {
 fn Cleaner.imply(edit self, tag: Tag) {
   element = @policy.elements.get(tag.name) else return
   @builder.start(element, @keep_attributes(element, tag), mark: none)
-  @note_font(tag)
+  @builder.font().read_start_tag(tag, @mark, @may_lack_sizes)
 }
 
 // The tag's own style comes last, so it wins. `styles.parse` then puts what's important after both.
@@ -201,18 +201,6 @@ fn with_style(take tag: Tag, take from_sheets: Text) -> Tag {
   }
 
   tag
-}
-
-fn Cleaner.note_font(edit self, tag: Tag) {
-  if sizes.is_control(tag.name) and sizes.may_set_font_back(tag, @may_lack_sizes) {
-    @builder.note_control(@mark)
-  }
-
-  if @builder.is_in_tiny_font()
-      and not html.is_void(tag.name)
-      and sizes.may_set_font_back(tag, @may_lack_sizes) {
-    @builder.note_normal_font()
-  }
 }
 
 fn Cleaner.add_image(edit self, take tag: Tag, ask: fn(Image) -> Answer) {
@@ -341,8 +329,7 @@ fn Cleaner.skip_tag(edit self, name: Str, is_start: Bool) {
     if is_start { @start_scope(removed) } else { @end_scope(removed) }
   }
 
-  if not is_start and sizes.is_control(name) { @builder.note_control(none) }
-  if name == "table" { @builder.note_lost_table(is_start) }
+  @builder.font().skip_tag(name, is_start)
   if appearance.separates_words(name) { @builder.end_line() }
 }
 

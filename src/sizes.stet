@@ -1,64 +1,17 @@
 // Gives a size to words that were meant to be seen, and were left in a tiny font or a flat line.
 //
 // A newsletter closes the gaps around its images and columns with a tiny font, and sets it back for
-// the words inside. What set it back may be removed, and an image may become words. So the builder
-// marks the words that were meant to be seen, and a preview, which wasn't, stays hidden.
+// the words inside. What set it back may be removed, and an image may become words. previews has
+// marked the words that were meant to be seen, and the others stay hidden.
 
-import html/appearance
-import html/css_syntax
 import ./attributes { Kept, set_style }
 import ./look { Style, has_words, max_tiny_font_pixels, own_font_size, own_line_height }
 import ./permits { permits_nodes, stays_permitted }
 import ./policy { Policy }
 import ./report { Report }
-import ./styles
-import ./tokens { Tag }
 import ./tree { Node }
 import ./values { Length, normal_font_pixels, normal_lines }
 import ./vocabulary { Element }
-
-// A browser gives these a font of their own.
-pub fn is_control(name: Str) -> Bool { name is "button" | "textarea" | "select" }
-
-// Whether a tag, as it was sent, may give its words a size that can be seen in any font. A size
-// that can't be worked out is taken to. A sheet that may lack some of its sizes is taken to size
-// any block or link, and whatever has a name for it to go by. A table starts from a normal font, as
-// it does in a message with no doctype.
-pub fn may_set_font_back(tag: Tag, may_lack_sizes: Bool) -> Bool {
-  style = css_syntax.strip_comments(tag.get("style") else "")
-  var answer: Bool? = none, important: Bool? = none, rest: Str? = style[..]
-  while rest is some(text) {
-    (declaration, after) = css_syntax.cut_outside(text, ";")
-    if sets_font_back(declaration, tag.name) is some(is_set_back) {
-      if styles.is_important(declaration) { important = is_set_back } else { answer = is_set_back }
-    }
-
-    rest = after
-  }
-
-  if (important else answer) is some(by_style) { return by_style }
-  if tag.name == "table" or is_control(tag.name) { return true }
-  if tag.name == "font" and tag.get("size") is not none { return true }
-
-  has_name = tag.attributes.any(((name, _)) => name is "class" | "id")
-  may_lack_sizes and (has_name or tag.name == "a" or appearance.separates_words(tag.name))
-}
-
-// Returns none if the declaration isn't about the font's size.
-fn sets_font_back(declaration: Str, element: Str) -> Bool? {
-  (name, written) = declaration.cut(':')
-  value = styles.without_priority(try written)
-  meaning = match name.trim().lower_ascii() {
-    "font-size" => values.meaning(:font_size, value)
-    "font" => values.meaning(:font, value)
-    else => return none
-  }
-
-  if is_control(element) and value.equals_no_case_ascii("revert") { return true }
-
-  outer_pixels = if element == "table" { normal_font_pixels } else { 0.0 }
-  meaning is not :font(size, _) or size.in_pixels(outer_pixels) > max_tiny_font_pixels
-}
 
 pub fn restore(edit nodes: [Node], policy: Policy, edit report: Report) {
   claim if permits_nodes(policy, old nodes) { permits_nodes(policy, nodes) }
