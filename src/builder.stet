@@ -268,7 +268,7 @@ fn Builder.close(edit self) {
 }
 
 // Takes an element that was closed with no end tag.
-fn Builder.note_unclosed(edit self, closed: Open) {
+inline fn Builder.note_unclosed(edit self, closed: Open) {
   proved require @policy.has_element(closed.element) and closed.obeys(@policy)
 
   if not closed.is_implied {

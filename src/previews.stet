@@ -13,8 +13,8 @@ import html
 import html/appearance
 import html/css_syntax
 import ./attributes { Kept }
+import ./declarations { Sent, Winner }
 import ./look { max_tiny_font_pixels, own_font_size, own_line_height }
-import ./styles
 import ./tokens { Tag }
 import ./tree { Purpose }
 import ./values { normal_font_pixels }
@@ -94,18 +94,12 @@ fn is_control(name: Str) -> Bool { name is "button" | "textarea" | "select" }
 // any block or link, and whatever has a name for it to go by. A table starts from a normal font, as
 // it does in a message with no doctype.
 fn may_set_font_back(tag: Tag, may_lack_sizes: Bool) -> Bool {
-  style = css_syntax.strip_comments(tag.get("style") else "")
-  var answer: Bool? = none, important: Bool? = none, rest: Str? = style[..]
-  while rest is some(text) {
-    (declaration, after) = css_syntax.cut_outside(text, ";")
-    if sets_font_back(declaration, tag.name) is some(is_set_back) {
-      if styles.is_important(declaration) { important = is_set_back } else { answer = is_set_back }
-    }
+  var winner = Winner<Bool?>(none)
+  declarations.each_in(css_syntax.strip_comments(tag.get("style") else ""), sent => {
+    if sets_font_back(sent, tag.name) is some(is_set_back) { winner.offer(sent, is_set_back) }
+  })
 
-    rest = after
-  }
-
-  if (important else answer) is some(by_style) { return by_style }
+  if winner.says is some(by_style) { return by_style }
   if tag.name == "table" or is_control(tag.name) { return true }
   if tag.name == "font" and tag.get("size") is not none { return true }
 
@@ -113,18 +107,14 @@ fn may_set_font_back(tag: Tag, may_lack_sizes: Bool) -> Bool {
   may_lack_sizes and (has_name or tag.name == "a" or appearance.separates_words(tag.name))
 }
 
-// Returns none if the declaration isn't about the font's size.
-fn sets_font_back(declaration: Str, element: Str) -> Bool? {
-  (name, written) = declaration.cut(':')
-  value = styles.without_priority(try written)
-  meaning = match name.trim().lower_ascii() {
-    "font-size" => values.meaning(:font_size, value)
-    "font" => values.meaning(:font, value)
-    else => return none
-  }
-
+// Returns none if the declaration isn't about the font's size. Unlike a value that's kept, this one
+// still has its line breaks, so a `font` that's parted by one can't be worked out.
+fn sets_font_back(sent: Sent, element: Str) -> Bool? {
+  value = try sent.value
+  property = try sent.font_property()
   if is_control(element) and value.equals_no_case_ascii("revert") { return true }
 
   outer_pixels = if element == "table" { normal_font_pixels } else { 0.0 }
-  meaning is not :font(size, _) or size.in_pixels(outer_pixels) > max_tiny_font_pixels
+  values.meaning(property, value) is not :font(size, _)
+    or size.in_pixels(outer_pixels) > max_tiny_font_pixels
 }

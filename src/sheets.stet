@@ -4,6 +4,7 @@
 
 import html/css_syntax
 import ./css
+import ./declarations { Sent }
 import ./media { Pixels }
 import ./report { Reason }
 import ./selectors { Selector }
@@ -85,9 +86,9 @@ fn Sheet.read_rule(edit self, prelude: Str, source: Str) -> Str {
   from source
 
   (block, after_block) = css.cut_outside(source, "}")
-  declarations = declarations_in(block)
-  has_size = declarations.any(each => each.cut(':').0.trim().lower_ascii() is "font-size" | "font")
-  var rule = Rule { selectors: [], style: declarations.join(";") + ";" }, rest = prelude
+  sources = declarations_in(block)
+  has_size = sources.any(each => Sent.parse(each).font_property() is not none)
+  var rule = Rule { selectors: [], style: sources.join(";") + ";" }, rest = prelude
   while not rest.is_empty() {
     (written, after) = css.cut_outside(rest, ",")
     if selectors.parse(written) is some(selector) {
@@ -100,13 +101,13 @@ fn Sheet.read_rule(edit self, prelude: Str, source: Str) -> Str {
     rest = after
   }
 
-  if not declarations.is_empty() and not rule.selectors.is_empty() { @rules.push(rule) }
+  if not sources.is_empty() and not rule.selectors.is_empty() { @rules.push(rule) }
   after_block
 }
 
 // One that would run on into the next keeps only its name, so that it's refused and reported.
 fn declarations_in(block: Str) -> List<Str> {
-  var declarations = List<Str>(), rest = block
+  var sources = List<Str>(), rest = block
   while not rest.is_empty() {
     (written, has_block, after) = cut_prelude(rest, at_rule_stops)
     rest = if has_block { css.cut_outside(after, "}").1 } else { after }
@@ -116,10 +117,10 @@ fn declarations_in(block: Str) -> List<Str> {
       declaration = declaration[..declaration.skip(0, in_property_names)]
     }
 
-    if not declaration.is_empty() { declarations.push(declaration) }
+    if not declaration.is_empty() { sources.push(declaration) }
   }
 
-  declarations
+  sources
 }
 
 const in_property_names = ascii_set_where(c => c.is_letter() or c.is_digit() or c == '-')

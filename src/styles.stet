@@ -5,6 +5,7 @@
 
 import html/css_syntax
 import ./backgrounds
+import ./declarations { Sent, Winner }
 import ./look { max_tiny_font_pixels }
 import ./report { Reason, Report }
 import ./values { Meaning, normal_font_pixels }
@@ -56,78 +57,77 @@ pub fn parse(style: Str, allowed: Map<Text, Property>, edit report: Report) -> L
     plain = plain.replace("\t", " ").replace("\n", " ").replace("\r", " ")
   }
 
-  var declarations = List<Declaration>(), important = List<Declaration>(), rest: Str? = plain[..]
-  var overflow = Overflow {}, refused = Map<Property, Rank>()
-  while rest is some(text) {
-    (source, after) = css_syntax.cut_outside(text, ";")
-    overflow.note(source)
-    rest = after
-    if source.is_blank() { continue }
+  var cascade = Cascade {}, overflow = Overflow {}
+  declarations.each_in(plain, sent => {
+    if sent.is_blank() { return }
 
-    if parse_declaration(source, allowed, edit report) is some(kept) {
-      if is_important(source) { important.push(kept) } else { declarations.push(kept) }
-    } else if property_it_may_reveal(source) is some(property) {
-      rank = if is_important(source) { (true, important.size) } else { (false, declarations.size) }
-      refused[property] = max(rank, refused.get(property) else rank)
+    overflow.note(sent)
+    if keep(sent, allowed, edit report) is some(kept) {
+      cascade.add(kept, sent)
+    } else {
+      cascade.add_refused(sent)
     }
-  }
+  })
 
-  plain_count = declarations.size
-  declarations.append(important)
-  for property, (was_important, count) in refused {
-    mark_stale(edit declarations, property, if was_important { plain_count + count } else { count })
-  }
-
-  if overflow.was_sent {
-    for edit each in declarations { each.came_with_overflow = true }
-  }
-
-  // What overrode it has gone, and it would cut off words that could be scrolled to.
-  if overflow.lets_out {
-    for each in declarations {
-      if each.property is :overflow { report.add(:style, "overflow", :could_hide) }
-    }
-
-    declarations.retain(each => each.property is not :overflow)
-  }
-
-  declarations
+  var all_kept = cascade.finish()
+  overflow.settle(edit all_kept, edit report)
+  all_kept
 }
 
-// Whether a declaration is important, and how many of the kept ones like that came before it.
-type Rank = (Bool, Size)
+// Puts the kept declarations in the order that a browser weighs them, and finds those that a
+// refused one overrode.
+type Cascade {
+  ordinary: List<Declaration> = [],
+  important: List<Declaration> = [],
+  // Each says how many kept declarations of its own priority came before it.
+  refused: Map<Property, Winner<Size>> = Map(),
+}
+
+fn Cascade.add(edit self, take kept: Declaration, sent: Sent) {
+  if sent.is_important { @important.push(kept) } else { @ordinary.push(kept) }
+}
+
+fn Cascade.add_refused(edit self, sent: Sent) {
+  property = property_it_may_reveal(sent) else return
+  var winner = @refused.get(property) else Winner<Size>(0)
+  winner.offer(sent, if sent.is_important { @important.size } else { @ordinary.size })
+  @refused[property] = winner
+}
+
+fn Cascade.finish(take self) -> List<Declaration> {
+  ordinary_count = @ordinary.size
+  var all_kept = @ordinary
+  all_kept.append(@important)
+  for property, winner in @refused {
+    count = if winner.is_important { ordinary_count + winner.says } else { winner.says }
+    mark_stale(edit all_kept, property, count)
+  }
+
+  all_kept
+}
 
 // Returns the property of a refused declaration, if a browser would have worked out its value from
 // a function, and so might have shown words that an earlier value hides.
-fn property_it_may_reveal(declaration: Str) -> Property? {
-  (name, after) = declaration.cut(':')
-  value = try after
+fn property_it_may_reveal(sent: Sent) -> Property? {
+  value = try sent.value
   if not value.has('(') or reason_against_value(value) is some(:could_run | :could_load) {
     return none
   }
 
-  match name.trim().lower_ascii() {
-    "display" => :display
-    "height" => :height
-    "max-height" => :max_height
-    "width" => :width
-    else => none
-  }
+  [Property.display, :height, :max_height, :width].first_where(each => sent.is_named(each.written))
 }
 
 // Marks the hiding values that would be left in force by a refused one, which overrode the first
 // `count`.
-fn mark_stale(edit declarations: [Declaration], property: Property, count: Size) {
-  claim every at in 0..declarations.size {
-    declarations[at].property == (old declarations)[at].property
-  }
+fn mark_stale(edit all_kept: [Declaration], property: Property, count: Size) {
+  claim every at in 0..all_kept.size { all_kept[at].property == (old all_kept)[at].property }
 
-  for at in reverse 0..declarations.size {
-    if declarations[at].property != property { continue }
+  for at in reverse 0..all_kept.size {
+    if all_kept[at].property != property { continue }
 
-    hides = may_hide(declarations[at]) else continue
+    hides = may_hide(all_kept[at]) else continue
     if at >= count or not hides { return }
-    declarations[at].is_stale = true
+    all_kept[at].is_stale = true
   }
 }
 
@@ -142,22 +142,30 @@ fn may_hide(declaration: Declaration) -> Bool? {
 }
 
 // What a style's declarations say of words that don't fit, whether or not they're kept.
-type Overflow { was_sent: Bool = false, lets_out: Bool = false, is_important: Bool = false }
+type Overflow { was_sent: Bool = false, lets_out: Winner<Bool> = Winner(false) }
 
-fn Overflow.note(edit self, declaration: Str) {
-  (before, after) = declaration.cut(':')
-  name = before.trim()
-  if not overflow_names.any(each => name.equals_no_case_ascii(each)) { return }
+fn Overflow.note(edit self, sent: Sent) {
+  if not overflow_names.any(name => sent.is_named(name)) { return }
 
   @was_sent = true
-  if @is_important and not is_important(declaration) { return }
 
   // To clip in one direction leaves the other as it was.
-  value = without_priority(after else "").lower_ascii()
+  value = (sent.value else "").lower_ascii()
   lets_out = value.words().any(word => word is not "hidden" | "clip")
-  if lets_out or name.equals_no_case_ascii("overflow") {
-    @lets_out = lets_out
-    @is_important = is_important(declaration)
+  if lets_out or sent.is_named("overflow") { @lets_out.offer(sent, lets_out) }
+}
+
+fn Overflow.settle(self, edit all_kept: List<Declaration>, edit report: Report) {
+  if not @was_sent { return }
+  for edit each in all_kept { each.came_with_overflow = true }
+
+  // What overrode it has gone, and it would cut off words that could be scrolled to.
+  if @lets_out.says {
+    for each in all_kept {
+      if each.property is :overflow { report.add(:style, "overflow", :could_hide) }
+    }
+
+    all_kept.retain(each => each.property is not :overflow)
   }
 }
 
@@ -165,18 +173,13 @@ const overflow_names: List<Text> = [
   "overflow", "overflow-x", "overflow-y", "overflow-block", "overflow-inline",
 ]
 
-fn parse_declaration(
-  source: Str,
-  allowed: Map<Text, Property>,
-  edit report: Report,
-) -> Declaration? {
+fn keep(sent: Sent, allowed: Map<Text, Property>, edit report: Report) -> Declaration? {
   claim if result is some(kept) {
     any _, property in allowed { property == kept.property }
   }
 
-  (before, after) = source.cut(':')
-  name = before.trim().lower_ascii()
-  value = without_priority(after else "")
+  name = sent.name.lower_ascii()
+  value = sent.value else ""
   property = allowed.get(name) else {
     report.add(:style, name, reason_against_property(name, value))
     return none
@@ -188,14 +191,6 @@ fn parse_declaration(
 
   // Light text needs the color that's behind a background's image.
   if property is :background { without_pictures(value) } else { none }
-}
-
-pub fn is_important(declaration: Str) -> Bool {
-  declaration.cut_last('!').1 is some(mark) and mark.trim().equals_no_case_ascii("important")
-}
-
-pub fn without_priority(value: Str) -> Str {
-  if is_important(value) { value.cut_last('!').0.trim() } else { value.trim() }
 }
 
 pub fn check(property: Property, value: Str) -> Declaration? {
