@@ -56,6 +56,19 @@ pub fn reason_against(name: Str) -> Reason {
   }
 }
 
+// An element has at most one style.
+pub fn last_declared(attributes: [Kept], is_wanted: fn(Declaration) -> Bool) -> read Declaration? {
+  for attribute in attributes {
+    if attribute is :style(declarations) { return declarations.last_where(is_wanted) }
+  }
+
+  none
+}
+
+pub fn declares(attributes: [Kept], is_wanted: fn(Declaration) -> Bool) -> Bool {
+  last_declared(attributes, is_wanted) is not none
+}
+
 pub fn set_style(edit attributes: List<Kept>, property: Property, value: Str) {
   claim every policy: Policy {
     if policy.has_attribute(:style) and policy.has_property(property) {

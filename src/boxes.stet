@@ -3,14 +3,14 @@
 // A box with `overflow:hidden` cuts off what doesn't fit. Any other lets it spill out, so it has to
 // be as high as its words if it has next to no height, or if it was meant to clip or scroll.
 
-import ./attributes { Kept, remove_styles }
-import ./look { Style, has_words, max_tiny_font_pixels }
+import ./attributes { Kept, declares, last_declared, remove_styles }
+import ./look { Style, has_words }
 import ./permits { permits_nodes }
 import ./policy { Policy }
 import ./report { Report }
 import ./styles { Declaration }
 import ./tree { Node }
-import ./values { Length, normal_font_pixels }
+import ./values { Length, is_tiny, is_visible, normal_font_pixels }
 import ./vocabulary { Element, Property }
 
 pub fn fit_words(edit nodes: [Node], edit report: Report) {
@@ -30,7 +30,7 @@ fn fit_in(edit nodes: [Node], outer_pixels: F64, is_shown: Bool, edit report: Re
   var shows_words = false
   for edit node in nodes {
     match edit node {
-      :text(text, _) => if is_shown and outer_pixels > max_tiny_font_pixels and has_words(text) {
+      :text(text, _) => if is_shown and is_visible(outer_pixels) and has_words(text) {
         shows_words = true
       }
       :element(element, attributes, children) => {
@@ -41,8 +41,7 @@ fn fit_in(edit nodes: [Node], outer_pixels: F64, is_shown: Bool, edit report: Re
         if holds_words { shows_words = true }
         if clips(attributes) { continue }
 
-        is_flat = extent(attributes, :height) is some(height)
-          and height.in_pixels(pixels) <= max_tiny_font_pixels
+        is_flat = extent(attributes, :height) is some(height) and is_tiny(height.in_pixels(pixels))
         remove_styles(edit attributes, :could_cover, edit report, each => match each.property {
           :height => holds_words and (is_flat or each.came_with_overflow)
           :max_height => true
@@ -57,17 +56,17 @@ fn fit_in(edit nodes: [Node], outer_pixels: F64, is_shown: Bool, edit report: Re
 
 // The only `overflow` that's kept is `hidden`.
 pub fn clips(attributes: [Kept]) -> Bool {
-  last_declared(attributes, each => each.property is :overflow) is not none
+  declares(attributes, each => each.property is :overflow)
 }
 
 // Whether an element is sure to cut off all that's in it.
 pub fn cuts_all_off(element: Element, attributes: [Kept]) -> Bool {
   clips(attributes)
     and takes_a_size(element, attributes)
-    and last_declared(attributes, may_add_room) is none
+    and not declares(attributes, may_add_room)
     and [Property.height, :max_height, :width, :max_width].any(property => {
       extent(attributes, property) is some(size) and match size {
-        :pixels(pixels) => pixels <= max_tiny_font_pixels
+        :pixels(pixels) => is_tiny(pixels)
         :times(factor) => factor == 0.0
       }
     })
@@ -77,7 +76,7 @@ pub fn cuts_all_off(element: Element, attributes: [Kept]) -> Bool {
 pub fn may_cut_off(element: Element, attributes: [Kept]) -> Bool {
   clips(attributes)
     and (takes_a_size(element, attributes)
-      or last_declared(attributes, each => each.property is :display | :float) is not none)
+      or declares(attributes, each => each.property is :display | :float))
 }
 
 // A phrase has no size of its own, and a table or a cell grows to fit.
@@ -104,12 +103,4 @@ fn extent(attributes: [Kept], property: Property) -> Length? {
   last =
     try last_declared(attributes, each => each.property == property and each.meaning is :extent(_))
   if last.meaning is :extent(size) { size } else { none }
-}
-
-fn last_declared(attributes: [Kept], is_wanted: fn(Declaration) -> Bool) -> read Declaration? {
-  for attribute in attributes {
-    if attribute is :style(declarations) { return declarations.last_where(is_wanted) }
-  }
-
-  none
 }

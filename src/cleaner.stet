@@ -258,7 +258,7 @@ fn Cleaner.keep_attributes(edit self, element: Element, tag: Tag) -> List<Kept> 
     if @keep_attribute(element, name, value) is some(kept) { all_kept.push(kept) }
   }
 
-  hidden.remove_stale(element, edit all_kept, edit @report)
+  hidden.remove_overridden(element, edit all_kept, edit @report)
 
   // Which cells are in which column isn't worked out, so words can't be checked against its color.
   if element is :col | :colgroup {

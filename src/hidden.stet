@@ -10,19 +10,18 @@
 // would draw them on top of each other.
 
 import colors { Color }
-import ./attributes { Kept, remove_style, remove_styles, set_style }
+import ./attributes { Kept, declares, remove_style, remove_styles, set_style }
 import ./boxes
 import ./contrast
 import ./look {
-  Look, Style, declared_font_size, declared_line_height, has_words, max_tiny_font_pixels,
-  own_font_size, own_line_height,
+  Look, Style, declared_font_size, declared_line_height, has_words, own_font_size, own_line_height,
 }
 import ./permits { permits_nodes, stays_permitted }
 import ./policy { Policy, attributes_are_found }
 import ./report { Report }
 import ./styles { Declaration }
 import ./tree { Node }
-import ./values { normal_font_pixels, normal_lines }
+import ./values { is_tiny, is_visible, normal_font_pixels, normal_lines }
 import ./vocabulary { Element }
 
 pub fn show_suspects(
@@ -40,14 +39,14 @@ pub fn show_suspects(
 }
 
 // Removes the values that hide an element's words only because what overrode them was refused.
-pub fn remove_stale(element: Element, edit attributes: List<Kept>, edit report: Report) {
+pub fn remove_overridden(element: Element, edit attributes: List<Kept>, edit report: Report) {
   claim every policy: Policy { stays_permitted(policy, old attributes, attributes) }
 
-  if not declares(attributes, each => each.is_stale) { return }
+  if not declares(attributes, each => each.is_overridden) { return }
 
   may_cut_off = boxes.may_cut_off(element, attributes)
   remove(edit attributes, edit report, each => {
-    each.is_stale and (each.property is :display or may_cut_off)
+    each.is_overridden and (each.property is :display or may_cut_off)
   })
 }
 
@@ -69,7 +68,7 @@ fn show_in(
 
   var contents = Contents {}
   outer_pixels = outer.font_pixels
-  is_in_tiny_font = outer_pixels <= max_tiny_font_pixels
+  is_in_tiny_font = is_tiny(outer_pixels)
   for edit node in nodes {
     match edit node {
       :text(text, _) => if is_in_tiny_font and has_words(text) { contents.has_tiny_words = true }
@@ -101,7 +100,7 @@ fn show_in(
         }
 
         inside = show_in(edit children, look, spare, unclosed, policy, edit report)
-        if inside.sets_font_back or (is_in_tiny_font and look.font_pixels > max_tiny_font_pixels) {
+        if inside.sets_font_back or (is_in_tiny_font and is_visible(look.font_pixels)) {
           contents.sets_font_back = true
         }
 
@@ -138,9 +137,7 @@ fn spread_lines(edit nodes: [Node], outer_pixels: F64, edit report: Report) -> B
   var is_inherited = false
   for edit node in nodes {
     match edit node {
-      :text(text, _) => if outer_pixels > max_tiny_font_pixels and has_words(text) {
-        is_inherited = true
-      }
+      :text(text, _) => if is_visible(outer_pixels) and has_words(text) { is_inherited = true }
       :element(element, attributes, children) => {
         if Style(element, attributes).display is :hidden { continue }
 
@@ -158,12 +155,7 @@ fn spread_lines(edit nodes: [Node], outer_pixels: F64, edit report: Report) -> B
 
 fn flattens_lines(declaration: Declaration) -> Bool {
   declared_line_height(declaration) is some(height)
-    and height.resolve(normal_font_pixels, normal_lines).in_pixels(normal_font_pixels)
-      <= max_tiny_font_pixels
-}
-
-fn declares(attributes: [Kept], is_wanted: fn(Declaration) -> Bool) -> Bool {
-  attributes.any(kept => kept is :style(declarations) and declarations.any(is_wanted))
+    and is_tiny(height.resolve(normal_font_pixels, normal_lines).in_pixels(normal_font_pixels))
 }
 
 fn remove(edit attributes: List<Kept>, edit report: Report, must_go: fn(Declaration) -> Bool) {
@@ -183,7 +175,7 @@ fn hides(declaration: Declaration, outer_pixels: F64) -> Bool {
 fn makes_font_tiny(declaration: Declaration, outer_pixels: F64) -> Bool {
   size = declared_font_size(declaration) else return false
   if size is :times(factor) and factor >= 1.0 { return false }
-  size.in_pixels(outer_pixels) <= max_tiny_font_pixels
+  is_tiny(size.in_pixels(outer_pixels))
 }
 
 // A preview line is usually hidden in several ways at once, to suit each mail program.

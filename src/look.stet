@@ -7,12 +7,11 @@ import ./attributes { Harmless, Kept }
 import ./boxes
 import ./contrast { black, over, white }
 import ./styles { Declaration }
-import ./values { Length, LineHeight, Paint, normal_font_pixels, transparent }
+import ./values { Length, LineHeight, Paint, is_tiny, normal_font_pixels, transparent }
 import ./vocabulary { Element }
 
 const link_blue = colors.rgb(0, 0, 0xee)
 const mark_yellow = colors.rgb(0xff, 0xff, 0)
-pub const max_tiny_font_pixels = 2.0
 
 // An element with `contents` has no background. An `inline` one has none behind a block inside it.
 // Any other box, such as a cell or an inline block, is `solid`.
@@ -156,7 +155,7 @@ pub fn has_words(text: Str) -> Bool {
 
 // Whether words here are meant to be seen, and are in nearly the color that's behind them.
 pub fn Look.is_unreadable(self) -> Bool {
-  if @font_pixels <= max_tiny_font_pixels { return false }
+  if is_tiny(@font_pixels) { return false }
 
   behind = @behind else return false
   over(@color, behind) is some(color) and contrast.is_too_low(color, behind)

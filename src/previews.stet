@@ -14,10 +14,10 @@ import html/appearance
 import html/css_syntax
 import ./attributes { Kept }
 import ./declarations { Sent, Winner }
-import ./look { max_tiny_font_pixels, own_font_size, own_line_height }
+import ./look { own_font_size, own_line_height }
 import ./tokens { Tag }
 import ./tree { Purpose }
-import ./values { normal_font_pixels }
+import ./values { is_tiny, is_visible, normal_font_pixels }
 import ./vocabulary { Element, Role }
 
 // The font that the sender meant, at the end of what an element holds so far.
@@ -33,7 +33,7 @@ pub data Font {
 // the image would have.
 pub fn Font.purpose(self, is_for_image: Bool) -> Purpose {
   if is_for_image { return :image }
-  if @is_tiny() { return :preview }
+  if is_tiny(@pixels) { return :preview }
   if @lost_tables > 0 { :table } else { :words }
 }
 
@@ -50,7 +50,7 @@ pub fn Font.inside(self, element: Element, attributes: [Kept]) -> Font {
 // Takes a start tag as it was sent, once the builder has opened its element or passed it over.
 pub fn Font.read_start_tag(edit self, tag: Tag, mark: Size, may_lack_sizes: Bool) {
   if is_control(tag.name) and may_set_font_back(tag, may_lack_sizes) { @control = mark }
-  if @is_tiny() and not html.is_void(tag.name) and may_set_font_back(tag, may_lack_sizes) {
+  if is_tiny(@pixels) and not html.is_void(tag.name) and may_set_font_back(tag, may_lack_sizes) {
     @set_back()
   }
 }
@@ -69,17 +69,15 @@ pub fn Font.resume(edit self, child: Font, role: Role, latest_mark: Size, is_end
 
   // A block in a button ends the paragraph around both here, though not in a browser.
   if @control is some(mark) and latest_mark < mark {
-    if is_ended or role.is_table_part() { @control = none } else if @is_tiny() { @set_back() }
+    if is_ended or role.is_table_part() { @control = none } else if is_tiny(@pixels) { @set_back() }
   }
 }
 
 // Takes the font of an element that a removed parent has just ended. Its size may have come from a
 // format, which carries on.
 pub fn Font.take_over(edit self, ended: Font) {
-  if ended.has_lost_size and @is_tiny() { @set_back() }
+  if ended.has_lost_size and is_tiny(@pixels) { @set_back() }
 }
-
-fn Font.is_tiny(self) -> Bool { @pixels <= max_tiny_font_pixels }
 
 fn Font.set_back(edit self) {
   @pixels = normal_font_pixels
@@ -115,6 +113,5 @@ fn sets_font_back(sent: Sent, element: Str) -> Bool? {
   if is_control(element) and value.equals_no_case_ascii("revert") { return true }
 
   outer_pixels = if element == "table" { normal_font_pixels } else { 0.0 }
-  values.meaning(property, value) is not :font(size, _)
-    or size.in_pixels(outer_pixels) > max_tiny_font_pixels
+  values.meaning(property, value) is not :font(size, _) or is_visible(size.in_pixels(outer_pixels))
 }

@@ -5,12 +5,12 @@
 // marked the words that were meant to be seen, and the others stay hidden.
 
 import ./attributes { Kept, set_style }
-import ./look { Style, has_words, max_tiny_font_pixels, own_font_size, own_line_height }
+import ./look { Style, has_words, own_font_size, own_line_height }
 import ./permits { permits_nodes, stays_permitted }
 import ./policy { Policy }
 import ./report { Report }
 import ./tree { Node }
-import ./values { Length, normal_font_pixels, normal_lines }
+import ./values { Length, is_tiny, normal_font_pixels, normal_lines }
 import ./vocabulary { Element }
 
 pub fn restore(edit nodes: [Node], policy: Policy, edit report: Report) {
@@ -23,7 +23,7 @@ pub fn restore(edit nodes: [Node], policy: Policy, edit report: Report) {
 data Lines {
   font_pixels: F64 = normal_font_pixels,
   height: Length = normal_lines,
-  has_stale_height: Bool = false,  // It came from outside a table.
+  is_set_outside_table: Bool = false,  // They're in a table, and the height is from outside it.
 }
 
 fn Lines.inside(self, element: Element, attributes: [Kept]) -> Lines {
@@ -32,12 +32,12 @@ fn Lines.inside(self, element: Element, attributes: [Kept]) -> Lines {
   Lines {
     font_pixels,
     height: height.resolve(font_pixels, @height),
-    has_stale_height: height is :inherited and (@has_stale_height or element is :table),
+    is_set_outside_table: height is :inherited and (@is_set_outside_table or element is :table),
   }
 }
 
-fn Lines.are_tiny(self) -> Bool { @font_pixels <= max_tiny_font_pixels }
-fn Lines.are_flat(self) -> Bool { @height.in_pixels(@font_pixels) <= max_tiny_font_pixels }
+fn Lines.are_tiny(self) -> Bool { is_tiny(@font_pixels) }
+fn Lines.are_flat(self) -> Bool { is_tiny(@height.in_pixels(@font_pixels)) }
 
 fn restore_in(edit nodes: [Node], outer: Lines, policy: Policy, edit report: Report) {
   claim if permits_nodes(policy, old nodes) { permits_nodes(policy, nodes) }
@@ -57,7 +57,7 @@ fn restore_in(edit nodes: [Node], outer: Lines, policy: Policy, edit report: Rep
     needs_lines = lines.are_flat()
       and (needs_font
         or children.any(has_words_to_spread)
-        or (lines.has_stale_height and children.any(has_words_to_show)))
+        or (lines.is_set_outside_table and children.any(has_words_to_show)))
     if needs_lines {
       set_lines_back(edit attributes, policy, edit report)
       lines = outer.inside(element, attributes)

@@ -6,9 +6,8 @@
 import html/css_syntax
 import ./backgrounds
 import ./declarations { Sent, Winner }
-import ./look { max_tiny_font_pixels }
 import ./report { Reason, Report }
-import ./values { Meaning, normal_font_pixels }
+import ./values { Meaning, is_tiny, normal_font_pixels }
 import ./vocabulary { Property }
 
 pub type Declaration {
@@ -16,7 +15,7 @@ pub type Declaration {
   pub readonly value: Text,
   pub readonly meaning: Meaning,
   pub readonly came_with_overflow: Bool = false,  // The style that was sent had one, of any kind.
-  pub readonly is_stale: Bool = false,  // It may hide words, and what overrode it was refused.
+  pub readonly is_overridden: Bool = false,  // It may hide words, and what overrode it was refused.
 }
   claim if @property is :overflow { @value.equals_no_case_ascii("hidden") }
   claim every at in 0..@value.size { is_safe_at(@value, at) }
@@ -100,7 +99,7 @@ fn Cascade.finish(take self) -> List<Declaration> {
   all_kept.append(@important)
   for property, winner in @refused {
     count = if winner.is_important { ordinary_count + winner.says } else { winner.says }
-    mark_stale(edit all_kept, property, count)
+    mark_overridden(edit all_kept, property, count)
   }
 
   all_kept
@@ -119,7 +118,7 @@ fn property_it_may_reveal(sent: Sent) -> Property? {
 
 // Marks the hiding values that would be left in force by a refused one, which overrode the first
 // `count`.
-fn mark_stale(edit all_kept: [Declaration], property: Property, count: Size) {
+fn mark_overridden(edit all_kept: [Declaration], property: Property, count: Size) {
   claim every at in 0..all_kept.size { all_kept[at].property == (old all_kept)[at].property }
 
   for at in reverse 0..all_kept.size {
@@ -127,15 +126,13 @@ fn mark_stale(edit all_kept: [Declaration], property: Property, count: Size) {
 
     hides = may_hide(all_kept[at]) else continue
     if at >= count or not hides { return }
-    all_kept[at].is_stale = true
+    all_kept[at].is_overridden = true
   }
 }
 
 // Returns none if a browser ignores this `display` or size.
 fn may_hide(declaration: Declaration) -> Bool? {
-  if declaration.meaning is :extent(size) {
-    return size.in_pixels(normal_font_pixels) <= max_tiny_font_pixels
-  }
+  if declaration.meaning is :extent(size) { return is_tiny(size.in_pixels(normal_font_pixels)) }
 
   value = declaration.value.lower_ascii()
   if declaration.property is :display and values.is_display(value) { value == "none" } else { none }

@@ -140,6 +140,14 @@ pub fn Length.in_pixels(self, outer_pixels: F64) -> F64 {
 // This also stands for the other named sizes, since it only matters that none of them is tiny.
 pub const normal_font_pixels = 16.0
 
+const max_tiny_pixels = 2.0
+
+// Whether a font, a line or a box is too small for words to be read in it.
+pub fn is_tiny(pixels: F64) -> Bool { pixels <= max_tiny_pixels }
+
+// A size of 0 times one that overflowed isn't a number, so it's neither this nor tiny.
+pub fn is_visible(pixels: F64) -> Bool { pixels > max_tiny_pixels }
+
 fn font_size(value: Str) -> Length? {
   if length(value) is some(size) { return size }
 
