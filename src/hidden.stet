@@ -34,7 +34,7 @@ pub fn show_suspects(
 
   if unclosed.is_empty() { return }
 
-  _ = show_in(edit nodes, Look {}, none, unclosed, policy, edit report)
+  _ = show_in(edit nodes, Palette {}, unclosed, policy, edit report)
   _ = spread_lines(edit nodes, normal_font_pixels, edit report)
 }
 
@@ -50,16 +50,11 @@ pub fn remove_overridden(element: Element, edit attributes: List<Kept>, edit rep
   })
 }
 
-// What some nodes do with the font around them.
-data Contents { has_tiny_words: Bool = false, sets_font_back: Bool = false }
-
-// `outer` is the look around the nodes. A preview's color is there to hide it, and a dark cell's is
-// what lets its words be read, so what's under a suspect gets its color or the one from outside it,
-// whichever reads better. `outer_spare` is the one of those that isn't in use.
+// A suspect is an unclosed element that hides its contents. This takes one walk, since the report
+// is in the order of the message.
 fn show_in(
   edit nodes: [Node],
-  outer: Look,
-  outer_spare: Color?,
+  outer: Palette,
   unclosed: Set<Element>,
   policy: Policy,
   edit report: Report,
@@ -67,56 +62,108 @@ fn show_in(
   claim if permits_nodes(policy, old nodes) { permits_nodes(policy, nodes) }
 
   var contents = Contents {}
-  outer_pixels = outer.font_pixels
-  is_in_tiny_font = is_tiny(outer_pixels)
+  pixels = outer.look.font_pixels
   for edit node in nodes {
     match edit node {
-      :text(text, _) => if is_in_tiny_font and has_words(text) { contents.has_tiny_words = true }
+      :text(text, _) => if is_tiny(pixels) and has_words(text) { contents.has_tiny_words = true }
       :element(element, attributes, children) => {
-        is_unclosed = unclosed.has(element)
-        is_suspect = is_unclosed
-          and (declares(attributes, each => hides(each, outer_pixels))
-            or (boxes.cuts_all_off(element, attributes) and may_hold_words(children)))
-        if is_suspect {
-          remove(edit attributes, edit report, each => helps_to_hide(each, outer_pixels))
-        } else if is_unclosed {
-          remove(edit attributes, edit report, each => each.property is :overflow)
-        }
-
+        is_suspect =
+          unclosed.has(element) and unhide(element, edit attributes, children, pixels, edit report)
         style = Style(element, attributes)
-        var look = outer.inside(style), spare = outer_spare
-        if style.color is not :inherited { spare = none }
-        if is_suspect and declares(attributes, is_color) {
-          var others = copy attributes
-          remove_style(edit others, :color)
-          spare = outer.inside(Style(element, others)).color
-          if reads_better(spare, look.color, look.behind) {
-            remove(edit attributes, edit report, is_color)
-            swap(edit look.color, edit spare)
-          }
-        } else if spare is some(color) and reads_better(color, look.color, look.behind) {
-          set_color(edit attributes, color, policy, edit report)
-          swap(edit look.color, edit spare)
-        }
-
-        inside = show_in(edit children, look, spare, unclosed, policy, edit report)
-        if inside.sets_font_back or (is_in_tiny_font and is_visible(look.font_pixels)) {
-          contents.sets_font_back = true
-        }
-
-        if not inside.has_tiny_words or style.display is :hidden { continue }
-        if inside.sets_font_back {
-          remove(edit attributes, edit report, each => makes_font_tiny(each, outer_pixels))
-        }
-
-        if is_in_tiny_font and own_font_size(element, attributes) is not some(:pixels(_)) {
-          contents.has_tiny_words = true
-        }
+        palette = choose_color(style, edit attributes, is_suspect, outer, policy, edit report)
+        inside = show_in(edit children, palette, unclosed, policy, edit report)
+        contents.add(free_tiny_words(style, edit attributes, inside, pixels, edit report))
       }
     }
   }
 
   contents
+}
+
+// Stops an unclosed element from hiding or clipping its contents. Returns whether it's a suspect.
+fn unhide(
+  element: Element,
+  edit attributes: List<Kept>,
+  children: [Node],
+  outer_pixels: F64,
+  edit report: Report,
+) -> Bool {
+  claim every policy: Policy { stays_permitted(policy, old attributes, attributes) }
+
+  is_suspect = declares(attributes, each => hides(each, outer_pixels))
+    or (boxes.cuts_all_off(element, attributes) and may_hold_words(children))
+  remove(edit attributes, edit report, each => {
+    if is_suspect { helps_to_hide(each, outer_pixels) } else { each.property is :overflow }
+  })
+
+  is_suspect
+}
+
+// A preview's color is there to hide it, and a dark cell's is what lets its words be read. So
+// what's under a suspect gets its color or the one from outside it, whichever reads better. `spare`
+// is the one of those that isn't in use.
+data Palette { look: Look = Look {}, spare: Color? = none }
+
+// Returns the palette inside an element.
+fn choose_color(
+  style: Style,
+  edit attributes: List<Kept>,
+  is_suspect: Bool,
+  outer: Palette,
+  policy: Policy,
+  edit report: Report,
+) -> Palette {
+  claim stays_permitted(policy, old attributes, attributes)
+
+  var look = outer.look.inside(style), spare = outer.spare
+  if style.color is not :inherited { spare = none }
+  if is_suspect and declares(attributes, is_color) {
+    var others = copy attributes
+    remove_style(edit others, :color)
+    spare = outer.look.inside(Style(style.element, others)).color
+    if reads_better(spare, look.color, look.behind) {
+      remove(edit attributes, edit report, is_color)
+      swap(edit look.color, edit spare)
+    }
+  } else if spare is some(color) and reads_better(color, look.color, look.behind) {
+    set_color(edit attributes, color, policy, edit report)
+    swap(edit look.color, edit spare)
+  }
+
+  Palette { look, spare }
+}
+
+// What some nodes do with the font around them.
+data Contents { has_tiny_words: Bool = false, sets_font_back: Bool = false }
+
+fn Contents.add(edit self, more: Contents) {
+  if more.has_tiny_words { @has_tiny_words = true }
+  if more.sets_font_back { @sets_font_back = true }
+}
+
+// Removes an element's tiny font if that's set back somewhere inside, and words are still left in
+// it. Returns what the element does with the font around it.
+fn free_tiny_words(
+  style: Style,
+  edit attributes: List<Kept>,
+  inside: Contents,
+  outer_pixels: F64,
+  edit report: Report,
+) -> Contents {
+  claim every policy: Policy { stays_permitted(policy, old attributes, attributes) }
+
+  has_tiny_words = inside.has_tiny_words and style.display is not :hidden
+  if has_tiny_words and inside.sets_font_back {
+    remove(edit attributes, edit report, each => makes_font_tiny(each, outer_pixels))
+  }
+
+  if not is_tiny(outer_pixels) { return Contents { sets_font_back: inside.sets_font_back } }
+
+  Contents {
+    has_tiny_words: has_tiny_words
+      and own_font_size(style.element, attributes) is not some(:pixels(_)),
+    sets_font_back: inside.sets_font_back or is_visible(style.font_size.in_pixels(outer_pixels)),
+  }
 }
 
 // It doesn't look inside another box that clips, so that no node is searched once for each level.
