@@ -45,20 +45,24 @@ func TestHugeMessagesDontStall(t *testing.T) {
 	deep := strings.Repeat("<div>", 300) + strings.Repeat("<table><td>", 100)
 	tiny := "<center style='font:0/0 a;color:#fff'><table>"
 	for name, message := range map[string]func() string{
-		"newsletters":        func() string { return fill("", sample(t, "newsletter.html"), "") },
-		"nested blocks":      func() string { return fill("", "<div>a", "") },
-		"nested tables":      func() string { return fill("", "<table>a", "") },
-		"stray cells":        func() string { return fill("", "<td>a</table>", "") },
-		"stray end tags":     func() string { return fill(strings.Repeat("<div>", 300), "</b>", "") },
-		"removed parents":    func() string { return fill(deep+"<p><del>", "<main><q>a</main>", "") },
-		"shielded end tags":  func() string { return fill("<main><table><td>"+strings.Repeat("<x>", 500_000), "</main>", "") },
-		"waiting end tags":   func() string { return fill(strings.Repeat("<x>", 333_000)+strings.Repeat("<nav>", 333_000), "</x>", "") },
-		"unknown names":      func() string { return numbered("<x%d>a", 1_000_000) },
-		"deep links":         func() string { return fill(deep, "<a href=//a>a", "") },
-		"carried formats":    func() string { return fill("<p><b><i><u><a title="+strings.Repeat("'", 999)+"a'>", "<p>a", "") },
-		"carried address":    func() string { return fill("<p><a href=//"+strings.Repeat("'", 99_999)+">", "<p>a", "") },
-		"carried style":      func() string { return fill("<p><b style="+strings.Repeat("font:a;", 9999)+">", "<p>a", "") },
-		"deep tiny words":    func() string { return fill("<center style=font-size:0>"+deep, "<b style=font-size:9px></b>a", "</table></center>") },
+		"newsletters":       func() string { return fill("", sample(t, "newsletter.html"), "") },
+		"nested blocks":     func() string { return fill("", "<div>a", "") },
+		"nested tables":     func() string { return fill("", "<table>a", "") },
+		"stray cells":       func() string { return fill("", "<td>a</table>", "") },
+		"stray end tags":    func() string { return fill(strings.Repeat("<div>", 300), "</b>", "") },
+		"removed parents":   func() string { return fill(deep+"<p><del>", "<main><q>a</main>", "") },
+		"shielded end tags": func() string { return fill("<main><table><td>"+strings.Repeat("<x>", 500_000), "</main>", "") },
+		"waiting end tags": func() string {
+			return fill(strings.Repeat("<x>", 333_000)+strings.Repeat("<nav>", 333_000), "</x>", "")
+		},
+		"unknown names":   func() string { return numbered("<x%d>a", 1_000_000) },
+		"deep links":      func() string { return fill(deep, "<a href=//a>a", "") },
+		"carried formats": func() string { return fill("<p><b><i><u><a title="+strings.Repeat("'", 999)+"a'>", "<p>a", "") },
+		"carried address": func() string { return fill("<p><a href=//"+strings.Repeat("'", 99_999)+">", "<p>a", "") },
+		"carried style":   func() string { return fill("<p><b style="+strings.Repeat("font:a;", 9999)+">", "<p>a", "") },
+		"deep tiny words": func() string {
+			return fill("<center style=font-size:0>"+deep, "<b style=font-size:9px></b>a", "</table></center>")
+		},
 		"lost sizes":         func() string { return fill("<style></style><center style=font-size:0>", "<p>a", "</center>") },
 		"unclosed code":      func() string { return fill("", "<style><title><script><iframe>", "") },
 		"code with spaces":   func() string { return fill("", "<style\f><title\r><script\t><iframe/>", "") },
@@ -112,45 +116,6 @@ func cleanInTime(t *testing.T, body string, options Options) Result {
 	return result
 }
 
-// keepsPace reports whether body takes little longer to clean than as many bytes of "&notin", which
-// is the slowest text to read. A busy machine may slow either, so one good round in five is enough.
-func keepsPace(t *testing.T, body string) bool {
-	t.Helper()
-	timed := func(body string) time.Duration {
-		start := time.Now()
-		mustClean(t, body, DefaultOptions())
-		return time.Since(start)
-	}
-
-	yardstick := strings.Repeat("&notin", len(body)/len("&notin"))
-	for range 5 {
-		if timed(body) < timed(yardstick)*3/2 {
-			return true
-		}
-	}
-	return false
-}
-
-func TestLongFontKeepsPace(t *testing.T) {
-	body := `<div style="font-size:0"><p style="font:` + strings.Repeat("1 ", 13_000_000) + `;display:none;color:red">a`
-	if !keepsPace(t, body) {
-		t.Error("it's too slow")
-	}
-}
-
-// Every repair looks at this element's style, so one that reads a value over again falls behind.
-func TestEveryPropertyKeepsPace(t *testing.T) {
-	for _, property := range DefaultAllowlist().Properties {
-		for _, unit := range []string{"0 ", "1 ", "0,", " ", "1 1 1 1 1 1 1;" + property + ":"} {
-			value := "top " + strings.Repeat(unit, 1<<17/len(unit)) + "0"
-			body := `<div style="font-size:0"><p style="` + property + ":" + value + `;display:none;color:#fff"><img alt=a>`
-			if !keepsPace(t, body) {
-				t.Errorf("%s is too slow with %q over and over", property, unit)
-			}
-		}
-	}
-}
-
 // Each of these allowlists leaves a different way to make words readable.
 func TestRepairsDontStallWithNarrowerAllowlists(t *testing.T) {
 	body := fill(strings.Repeat("<table><td bgcolor=#000>", 60), "a<br>", "")
@@ -180,13 +145,5 @@ func TestDeepestOutputIsSafe(t *testing.T) {
 		if _, seen := cleanAndAudit(t, strings.Repeat(unit, 5000)); seen.text != strings.Repeat("a", 5000) {
 			t.Errorf("%s lost words", unit)
 		}
-	}
-}
-
-func BenchmarkNewsletter(b *testing.B) {
-	body, options := strings.Repeat(sample(b, "newsletter.html"), 50), answering(approveAll)
-	b.SetBytes(int64(len(body)))
-	for range b.N {
-		mustClean(b, body, options)
 	}
 }

@@ -1,10 +1,6 @@
 #!/bin/sh
-# Builds the library for Go, and runs the Go tests on it.
-set -e
-
-stet build mailclean.stet --lib c -o go/lib
-cd go
+# Vets the Go package, and runs all its tests that have no script of their own.
+. test/common
 go vet ./...
-
-# A huge message may need over a gigabyte. The other scripts run the tests that are skipped here.
-go test -count=1 -parallel 2 -skip 'TestHugeSheets|TestHugeBases|TestCrowd' ./...
+others=$(tests_of "$project"/test/*.sh)
+go test -count=1 -skip "$others" ./...

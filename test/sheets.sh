@@ -1,11 +1,4 @@
 #!/bin/sh
-# Runs the huge style sheets, which would take hosts.sh over a minute. The two scripts may run at the
-# same time, so this one builds the library in a copy of the Go package.
-set -e
-
-copy=$(mktemp -d)
-trap 'rm -rf "$copy"' EXIT
-cp go/go.mod go/*.go go/*.c "$copy"
-stet build mailclean.stet --lib c -o "$copy/lib"
-cd "$copy"
-go test -count=1 -parallel 1 -run TestHugeSheets .
+# Runs the huge style sheets, one at a time.
+. test/common
+run_own_tests -parallel 1
