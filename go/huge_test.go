@@ -63,8 +63,12 @@ func TestHugeMessagesDontStall(t *testing.T) {
 		"deep tiny words": func() string {
 			return fill("<center style=font-size:0>"+deep, "<b style=font-size:9px></b>a", "</table></center>")
 		},
-		"lost sizes":         func() string { return fill("<style></style><center style=font-size:0>", "<p>a", "</center>") },
-		"unclosed code":      func() string { return fill("", "<style><title><script><iframe>", "") },
+		"lost sizes":    func() string { return fill("<style></style><center style=font-size:0>", "<p>a", "</center>") },
+		"unclosed code": func() string { return fill("", "<style><title><script><iframe>", "") },
+		"text after code": func() string {
+			code := "<style><title><script><iframe><noembed><noframes><template>"
+			return code + strings.Repeat("<", 25<<20-len(code))
+		},
 		"code with spaces":   func() string { return fill("", "<style\f><title\r><script\t><iframe/>", "") },
 		"quoted scripts":     func() string { return fill("", `<script>/*"`, "") },
 		"commented sheets":   func() string { return fill("", "/*<style>*/", "<p>") },
@@ -95,6 +99,7 @@ func TestHugeMessagesDontStall(t *testing.T) {
 		"flat boxes":         func() string { return fill("", "<p style=height:0>a", "") },
 		"tiny rows":          func() string { return fill(tiny, "<tr>a&notin&notin&notin", "</table></center>") },
 		"tiny faint rows":    func() string { return fill(tiny, "<tr style=color:#fefefe>a", "</table></center>") },
+		"tiny columns":       func() string { return fill(tiny, "<col style=font:a;font:a>a", "</table></center>") },
 		"columns":            func() string { return fill("<table>", "<col bgcolor=transparent>", "<td>a") },
 	} {
 		t.Run(name, func(t *testing.T) {
